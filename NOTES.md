@@ -1,0 +1,31 @@
+# Notes
+
+## Open questions about the spec
+- **How do the deadline and the hours at risk combine in the designer's list?** The earliest deadline comes first, and hours break a tie. Crews mostly set deadlines at the start of a shift, so ties are common.
+- **May a designer change an answer?** No, since the crew may be building it. A change of mind takes a new question, and isn't counted as rework.
+- **Is rework the estimate or the time really spent?** It's the hours to undo that the question gave when the foreman went ahead, since that's the figure the designer was shown.
+- **May the foreman go ahead at the very moment of the deadline?** Yes.
+
+## Rules that must always hold
+Each person has one role, and a manager puts them on the teams of the stores where they work.
+
+| Role | Sees | Does |
+|-|-|-|
+| Fitter | Their own stores | Asks questions, edits or withdraws their own, and ticks off answers as built |
+| Foreman | Their own stores | The same for anyone's question, and records going ahead with a fallback |
+| Designer | Their own stores | Answers questions |
+| Manager | Every store, and people's email addresses | Sets up stores and teams, invites people and gives roles. Doesn't ask, answer or go ahead |
+
+1. Nobody sees or changes anything at a store unless they're on its team or are a manager.
+2. Only a manager changes a store or its team.
+3. Every question has two to five different options, one of which is the fallback, a deadline, and the hours it would take to undo the fallback.
+4. Only the crew asks, in their own name, and with a deadline that's still to come.
+5. Only a designer answers, and with one of the question's options.
+6. Only a foreman goes ahead, never before the deadline, and never once there's an answer.
+7. Whatever is saved first stands. An answer, a go-ahead, a withdrawal or a tick is never changed or taken back, and no question is deleted.
+8. Nobody answers or goes ahead without being shown what the other did first. A designer who was shown that nothing was built never causes rework.
+9. Rework is counted only when an answer differs from a fallback that was already recorded as built. A late answer costs nothing if the crew hasn't gone ahead.
+10. A question is edited or withdrawn only by its asker or a foreman, and only while nothing has been decided. Its deadline is never brought forward.
+
+## Other rules that a user would notice
+- Someone who creates their own account is a fitter on no team, so they see nothing until a manager adds them to one.
