@@ -4,6 +4,7 @@ import server/two_worlds
 import ./account { joined, signed_in }
 import ./main { play }
 import ./people { invited }
+import ./shops { Setup }
 
 // This fails if someone can see or change what's at another's store, or use what's only for
 // managers. It finds each export by itself.
@@ -32,13 +33,15 @@ test "only a manager can tell what someone's email address is" with scenarios {
 
 // This is called for each of two teams, on one server.
 fn set_up_users(name: Str) -> Customer {
-  (user, signed_out, manager) = (joined(name), joined("old-{name}"), signed_in("admin"))
+  (signed_out, manager) = (joined("old-{name}"), signed_in("admin"))
   expect signed_out.post("/_calls/sign_out", "").status() == 204
   (leaver, leaver_id) = invited("left-{name}", :manager)
+  (user, user_id) = invited(name, :foreman)
+  _ = manager.send(Server.shops.add(Setup { name: "{name}'s store", team: [user_id] }))
   Customer {
     people: [user],
     staff: [copy manager],
-    staff_only: ["/_calls/people/*"],
+    staff_only: ["/_calls/people/*", "/_calls/shops/add", "/_calls/shops/update"],
     refused: [(signed_out, "/_calls/account/me")],
     leavers: [(leaver, manager.new_call(Server.people.set_disabled(leaver_id, true)))],
   }

@@ -1,7 +1,34 @@
-import test_tabs { open_tab }
-import server/scenarios
-import ./account { join_by_form }
+import test_tabs { css, open_tab }
+import server/scenarios { TestClient }
+import ./account { join_by_form, signed_in }
 import ./main { play }
+import ./people { id_of, invited }
+
+// Fay is a fitter, Frank is the foreman and Dana is the designer.
+pub data Team {
+  shop_id: Text,
+  manager: TestClient,
+  fay: TestClient,
+  frank: TestClient,
+  dana: TestClient,
+}
+
+// Sets up the store that most scenes take place in.
+pub fn high_street() -> Team {
+  (fay, fay_id) = invited("fay", :fitter)
+  (frank, frank_id) = invited("frank", :foreman)
+  (dana, dana_id) = invited("dana", :designer)
+  manager = signed_in("admin")
+  setup = Setup { name: "High Street", team: [fay_id, frank_id, dana_id] }
+  Team { shop_id: manager.send(Server.shops.add(setup)), manager, fay, frank, dana }
+}
+
+pub fn Team.change_shop(self, make_edit: fn(edit Setup)) {
+  was = @manager.send(Server.shops.one(@shop_id)).setup
+  var changed = copy was
+  make_edit(edit changed)
+  _ = @manager.send(Server.shops.update(@shop_id, Edit.of(was, changed)))
+}
 
 test "a newcomer is on no team, and a sign-out clears every tab" with scenarios, test_tabs {
   play(() => {
@@ -10,5 +37,67 @@ test "a newcomer is on no team, and a sign-out clears every tab" with scenarios,
     expect tab.is_visible("You aren't on a store's team yet. Ask your manager to add you.")
     open_tab("/").click("Sign out")
     expect tab.is_visible("Sign in") and not tab.is_visible("ann")
+  })
+}
+
+test "a manager adds a store, is told who its team lacks, and hands it over"
+    with scenarios, test_tabs {
+  play(() => {
+    _ = invited("dana", :designer)
+    tab = signed_in("admin").open_tab("/")
+    tab.click("Add a store")
+    tab.type("Name", "Quayside")
+    tab.type("Team", "dan")
+    tab.click(css("[role=option]"))
+    tab.click("Save")
+    expect tab.texts(css("article h2")) == ["Quayside"]
+      and tab.texts(css(".team .name")) == ["dana"]
+    expect tab.texts(css("article .alert")) == ["Without a foreman, nobody can go ahead."]
+
+    tab.click("Edit Quayside")
+    tab.click("Handed over, so it takes no new questions")
+    tab.click("Save")
+    expect tab.is_visible("Handed over") and tab.texts(css(".team .name")) == ["dana"]
+  })
+}
+
+test "only a manager can add or edit a store" with scenarios, test_tabs {
+  play(() => {
+    team = high_street()
+    setup = team.manager.send(Server.shops.one(team.shop_id)).setup
+    renaming = Server.shops.update(team.shop_id, Edit.of(setup, Setup { ..setup, name: "Mine" }))
+    for person in [team.fay, team.frank, team.dana] {
+      tab = person.open_tab("/")
+      expect tab.texts(css(".team .name")) == ["dana", "frank", "fay"]
+      expect not tab.is_visible("Add a store") and not tab.is_visible("Edit High Street")
+      expect person.send(Server.shops.add(setup)) fails e and e.kind is :forbidden
+      expect person.send(renaming) fails e and e.kind is :forbidden
+    }
+  })
+}
+
+test "someone who is taken off a team no longer sees its store" with scenarios {
+  play(() => {
+    team = high_street()
+    fay_id = id_of(team.manager, "fay")
+    team.change_shop(setup => setup.team.retain(id => id != fay_id))
+    expect team.fay.send(Server.shops.list()).is_empty()
+    expect team.fay.send(Server.shops.one(team.shop_id)) fails e and e.kind is :not_found
+  })
+}
+
+test "a team has only people with accounts, once each" with scenarios {
+  play(() => {
+    manager = signed_in("admin")
+    manager.send(Server.people.invite("ivy", "ivy@example.com", :fitter))
+    ivy = id_of(manager, "ivy")
+    expect manager.send(Server.shops.add(Setup { name: "Quayside", team: [ivy, ivy] })) fails e
+      and e.message == "Someone is on that team twice."
+
+    adding = Server.shops.add(Setup { name: "Quayside", team: [ivy] })
+    id = manager.send(adding)
+    manager.send(Server.people.withdraw(ivy))
+    expect manager.send(Server.shops.one(id)).setup.team.is_empty()
+    expect manager.send(adding) fails e and e.message.contains("no longer has an account")
   })
 }
