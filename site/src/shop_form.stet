@@ -9,7 +9,7 @@ import ./layout { Field }
 
 // `shop` is none for a new one.
 pub view ShopDialog(shop: Shop?, on.close) {
-  var draft = Draft.of(shop?.setup)
+  var draft = Draft.of(copy shop?.setup)
   live title = if shop is none { "New store" } else { "Edit the store" }
 
   <dialog.Dialog aria-label={@title} on.close={on.close()}>

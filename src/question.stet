@@ -1,0 +1,105 @@
+// A saved question, and each thing that can happen to it. access.stet says who may do them.
+import ../share/details { Details, Remark, Terms }
+import ../share/hours { Hours }
+
+// Who did something, by their user id, and when.
+pub data Stamp { by: Text, at: Moment }
+
+pub data Answer { stamp: Stamp, choice: Int, remark: Remark = "" }
+
+// Nobody can go ahead once there's an answer, so if a question has both, the go-ahead came first.
+pub data Question {
+  number: Int,  // from 1 at each store
+  details: Details,
+  asked: Stamp,
+  edited: Stamp? = none,
+  withdrawn: Stamp? = none,
+  built: Stamp? = none,  // when the foreman went ahead with the fallback
+  answer: Answer? = none,
+  finished: Stamp? = none,  // when the crew had built the answer
+}
+
+pub type Refusal =
+  | was_withdrawn
+  | was_answered(Answer)
+  | was_built(Stamp)
+  | was_edited
+  | not_an_option
+  | not_due
+  | deadline_passed
+
+pub fn Question.is_undecided(self) -> Bool { @awaits_answer() and @built is none }
+pub fn Question.awaits_answer(self) -> Bool { @answer is none and @withdrawn is none }
+pub fn Question.terms(self) -> Terms { Terms { details: @details, is_built: @built is not none } }
+
+pub fn Question.has_rework(self) -> Bool {
+  @built is not none and @answer is some(given) and given.choice != @details.fallback
+}
+
+// Whether the answer asks for something other than a fallback that's already there.
+pub fn Question.has_work(self) -> Bool { @has_rework() or (@answer is not none and @built is none) }
+
+pub fn Question.rework(self) -> Hours {
+  claim if @built is none or @answer is none { result == 0 }
+  claim if @built is not none and @answer is some(given) {
+    if given.choice == @details.fallback { result == 0 } else { result == @details.undo_hours }
+  }
+
+  if @has_rework() { @details.undo_hours } else { 0 }
+}
+
+pub fn ask(number: Int, details: Details, stamp: Stamp) -> Question {
+  claim succeeds == (stamp.at < details.deadline)
+
+  if details.deadline <= stamp.at { fail Refusal.deadline_passed }
+  Question { number, details, asked: stamp }
+}
+
+pub fn Question.with_answer(self, seen: Terms, given: Answer) -> Question {
+  claim succeeds
+    == (@answer is none
+      and @withdrawn is none
+      and seen.details == @details
+      and seen.is_built == (@built is not none)
+      and any option in @details.options { option.id == given.choice })
+  claim if succeeds { result.answer == given }
+
+  // A designer who was shown that nothing was built never causes rework, and any other causes no
+  // more than they were shown.
+  claim if succeeds and not seen.is_built { result.rework() == 0 }
+  claim if succeeds { result.rework() <= seen.details.undo_hours }
+
+  @check_awaits_answer()
+  if @built is some(stamp) and not seen.is_built { fail Refusal.was_built(stamp) }
+  if seen != @terms() { fail Refusal.was_edited }
+  if not @details.has_option(given.choice) { fail Refusal.not_an_option }
+  Question { ..self, answer: given }
+}
+
+pub fn Question.with_go_ahead(self, seen: Details, stamp: Stamp) -> Question {
+  claim succeeds
+    == (@answer is none
+      and @withdrawn is none
+      and @built is none
+      and seen == @details
+      and stamp.at >= @details.deadline)
+  claim if succeeds { result.built == stamp }
+
+  // Going ahead never turns an answer that came in time into rework.
+  claim if succeeds { result.rework() == 0 }
+
+  @check_undecided()
+  if seen != @details { fail Refusal.was_edited }
+  if stamp.at < @details.deadline { fail Refusal.not_due }
+  Question { ..self, built: stamp }
+}
+
+fn Question.check_awaits_answer(self) {
+  if @withdrawn is not none { fail Refusal.was_withdrawn }
+  if @answer is some(given) { fail Refusal.was_answered(given) }
+}
+
+pub fn Question.check_undecided(self) {
+  @check_awaits_answer()
+  if @built is some(stamp) { fail Refusal.was_built(stamp) }
+}
