@@ -1,9 +1,12 @@
 // What the server saves, and the rules that it follows. Rows are held in memory, and each change is
 // synced to a log on disk before the reply is sent.
 import server/members
+import server/private_rows { Private }
 import server/saved_state
 import server/store
 import ../share/roles { Role }
+import ./question { Question, Stamp }
+import ./question_rules { Actor }
 
 // A form shows the message that follows each `where`.
 pub type Name = Text
@@ -19,10 +22,21 @@ pub data Shop {
   is_handed_over: Bool = false,
 }
 
+// Each of these finds a store's questions by its id.
+pub data QuestionIndexes { all: store.Index<Text> }
+
+pub QuestionIndexes is store.Indexes<Text, Private<Question>> {
+  fn add_keys(edit self, _id: Text, stored: Private<Question>) { @all.add(stored.owner) }
+}
+
 pub type State {
   // By user id. Show these to others, and not email addresses.
   pub names: store.Table<Text, Name> = store.Table(),
   pub shops: store.Table<Text, Shop> = store.Table(),  // by id
+
+  // By id. A question's owner is its store, so only that store's team can look inside it.
+  pub questions: store.Table<Text, Private<Question>, store.InMemory, QuestionIndexes> =
+    store.Table(),
 }
 
 pub State is store.Tables
@@ -46,13 +60,44 @@ pub State is saved_state.Stored {
   // This runs after every change, whichever mutation, job or sign-up made it. If a rule is broken,
   // nothing is saved. state.tests breaks each on purpose.
   fn rules(before: State, after: State, edit tx: saved_state.Tx) {
-    State { names, shops } = after
+    State { names, shops, questions } = after
     is_manager = tx.role >= Role.manager.rank()
 
     only_own_name = names.all_changes(before.names, (member_id, _, _) => member_id == tx.user_id)
     tx.guard_rule("only a manager sets someone else's name", only_own_name or is_manager)
 
     shops_hold = shops.all_changes(before.shops, (_, _, shop) => is_manager and shop is not none)
-    tx.guard_rule("only a manager changes a store, and nobody deletes one", shops_hold)
+    kept_shops = tx.keeps_rule("only a manager changes a store, and nobody deletes one", shops_hold)
+    proved require kept_shops
+
+    by_the_team = questions.all_changes(before.questions, (_, was, new) => {
+      new is some(row)
+        and before.is_on_team(tx.user_id, row.owner)
+        and (was is none or was?.owner == row.owner)
+    })
+
+    kept_team =
+      tx.keeps_rule("only its team changes a question, which stays at its store", by_the_team)
+    proved require kept_team
+
+    actor = Actor { stamp: stamp(tx), role: roles.with_rank(tx.role) }
+    in_order = questions.all_changes(before.questions, (_, old_row, new_row) => {
+      row = new_row else return false
+      new = row.read(private_rows.read_as(row.owner)) else return false
+      earlier = old_row else return question_rules.starts_properly(new, actor)
+      was = earlier.read(private_rows.read_as(earlier.owner)) else return false
+      question_rules.changes_properly(was, new, actor)
+    })
+
+    kept_order =
+      tx.keeps_rule("a question starts and changes as question_rules.stet says", in_order)
+    proved require kept_order
   }
 }
+
+fn State.is_on_team(self, user_id: Str, shop_id: Str) -> Bool {
+  @shops.get(shop_id) is some(shop) and shop.team.has(user_id)
+}
+
+// Who is making this change, and when.
+pub fn stamp(tx: saved_state.Tx) -> Stamp { Stamp { by: tx.user_id, at: tx.now } }

@@ -1,13 +1,23 @@
 // These tests break each rule in `State.rules` on purpose. The mutations never do, so nothing else
 // would notice if a rule were weakened or removed.
+import ../share/details { Details }
+import ./question { answer_of, due, notch, pipe_details, pipe_question, shift }
 
 const high_street = Shop { name: "High Street", address: "", team: ["fay", "frank", "dana"] }
 
 // Returns whether the rules let this person make this edit.
-fn is_allowed(user_id: Str, role: Role, make_edit: fn(edit State)) -> Bool {
+fn is_allowed(
+  user_id: Str,
+  role: Role,
+  make_edit: fn(edit State),
+  at: Moment = due,
+  saved: Question = pipe_question(),
+) -> Bool {
   var before = State {}
   before.shops.insert("high", high_street)
-  var after = copy before, tx = saved_state.fake_tx(user_id, Moment.epoch(), role.rank())
+  before.shops.insert("quay", high_street)
+  before.questions.insert("pipe", Private("high", saved))
+  var after = copy before, tx = saved_state.fake_tx(user_id, at, role.rank())
   make_edit(edit after)
   saved_state.run_rules(before, after, edit tx)
   tx.broken_rule is none
@@ -22,4 +32,90 @@ test "only a manager changes a store, and nobody deletes one" (role: Role) {
   (id, changed) = (each("high", "new"), Shop { ..high_street, team: ["fay"] })
   expect is_allowed("fay", role, db => db.shops.put(id, changed)) == (role is :manager)
   expect not is_allowed("fay", role, db => db.shops.remove("high"))
+}
+
+// Returns whether the rules let whoever made the stamp turn one question into the other.
+fn may_change(was: Question, new: Question, by: Stamp, role: Role) -> Bool {
+  is_allowed(
+    by.by,
+    role,
+    db => db.questions.put("pipe", Private("high", new)),
+    at: by.at,
+    saved: was,
+  )
+}
+
+const by_frank = Stamp { by: "frank", at: due }
+const early = Stamp { by: "frank", at: due - 1ms }
+const asked = pipe_question()
+const built = Question { ..asked, built: by_frank }
+const answered = Question { ..asked, answer: answer_of(notch) }
+const withdrawn = Question { ..asked, withdrawn: by_frank }
+
+test "only its team changes a question, which stays at its store" {
+  outsider = Stamp { by: "otto", at: due }
+  expect not may_change(asked, Question { ..asked, built: outsider }, outsider, :foreman)
+  expect not is_allowed("frank", :foreman, db => db.questions.remove("pipe"))
+  expect not is_allowed("frank", :foreman, db => db.questions.put("pipe", Private("quay", asked)))
+}
+
+fn may_ask(new: Question, user_id: Str, role: Role) -> Bool {
+  is_allowed(user_id, role, db => db.questions.put("new", Private("high", new)), at: new.asked.at)
+}
+
+test "only the crew asks, in their own name, with time left and nothing decided" (role: Role) {
+  expect may_ask(asked, "fay", role) == (role is :fitter | :foreman)
+  expect not may_ask(asked, "frank", role)
+  expect not may_ask(Question { ..asked, asked: by_frank }, "frank", role)
+  expect not may_ask(each(built, answered), "fay", role)
+}
+
+test "only a designer answers, in their own name, and with one of the options" (role: Role) {
+  by_dana = answer_of(notch).stamp
+  expect may_change(asked, answered, by_dana, role) == (role is :designer)
+  expect not may_change(asked, answered, by_frank, role)
+  expect not may_change(asked, Question { ..asked, answer: answer_of(99) }, by_dana, role)
+}
+
+test "only a foreman goes ahead, never early, and never after an answer" (role: Role) {
+  expect may_change(asked, built, by_frank, role) == (role is :foreman)
+  expect not may_change(asked, Question { ..asked, built: early }, early, role)
+  expect not may_change(answered, Question { ..answered, built: by_frank }, by_frank, role)
+}
+
+test "whatever is saved first stands" (role: Role) {
+  finished = Question { ..answered, finished: by_frank }
+  other = answer_of(shift)
+  expect not may_change(each(built, answered, withdrawn), asked, by_frank, role)
+  expect not may_change(finished, answered, by_frank, role)
+  expect not may_change(answered, Question { ..answered, answer: other }, other.stamp, role)
+  expect not may_change(withdrawn, Question { ..withdrawn, answer: other }, other.stamp, role)
+  expect not may_change(built, Question { ..built, built: other.stamp }, other.stamp, role)
+}
+
+test "only its asker or a foreman revises a question, while it's undecided" (role: Role) {
+  later = pipe_details(due + 1h)
+  for revised in [Question { ..asked, details: later }, withdrawn] {
+    expect may_change(asked, revised, by_frank, role) == (role is :foreman)
+    expect may_change(asked, revised, Stamp { by: "fay", at: due }, role)
+      == (role is :fitter | :foreman)
+  }
+
+  decided = each(built, answered)
+  expect not may_change(decided, Question { ..decided, details: later }, by_frank, role)
+  expect not may_change(decided, Question { ..decided, withdrawn: by_frank }, by_frank, role)
+}
+
+test "an edit never brings the deadline forward, or leaves it in the past" {
+  sooner = Question { ..asked, details: pipe_details(due - 1h) }
+  expect not may_change(asked, sooner, asked.asked, :fitter)
+  swapped = Question { ..asked, details: Details { ..asked.details, fallback: notch } }
+  expect may_change(asked, swapped, early, :foreman)
+    and not may_change(asked, swapped, by_frank, :foreman)
+}
+
+test "only the crew ticks off an answer" (role: Role) {
+  finished = Question { ..answered, finished: by_frank }
+  expect may_change(answered, finished, by_frank, role) == (role is :fitter | :foreman)
+  expect not may_change(asked, Question { ..asked, finished: by_frank }, by_frank, role)
 }

@@ -75,7 +75,9 @@ view ShopCard(shop: Shop, may_edit: Bool) {
       <p class="alert warning">"Without a foreman, nobody can go ahead."</p>
     }
   </article>
-  if @is_editing { <ShopDialog shop={copy shop} on.close={@is_editing = false}/> }
+  if @is_editing {
+    <ShopDialog shop={copy shop} on.close={@is_editing = false}/>
+  }
 }
 
 fn lacks(shop: Shop, role: Role) -> Bool {

@@ -1,0 +1,75 @@
+// How a saved question may change, which `State.rules` asks after every mutation. These only
+// compare fields, and don't call the functions that make the changes, so that one slip can't alter
+// both.
+import ../share/roles { Role }
+import ./question { Question, Stamp }
+
+// Who is making a change, and when.
+pub data Actor { stamp: Stamp, role: Role }
+
+pub fn starts_properly(new: Question, actor: Actor) -> Bool {
+  actor.role is :fitter | :foreman
+    and actor.stamp.at < new.details.deadline
+    and new == Question { number: new.number, details: new.details, asked: actor.stamp }
+}
+
+pub fn changes_properly(was: Question, new: Question, actor: Actor) -> Bool {
+  keeps_the_record(was, new)
+    and is_answered_properly(was, new, actor)
+    and goes_ahead_properly(was, new, actor)
+    and is_revised_properly(was, new, actor)
+    and is_finished_properly(was, new, actor)
+}
+
+// Whatever a mutation does within these rules, only a designer's answer can change a question's
+// rework, and only if the fallback had been built before. It's then the hours given at that time.
+pub proof fn only_a_late_answer_causes_rework(was: Question, new: Question, actor: Actor) {
+  claim if changes_properly(was, new, actor) and new.rework() != was.rework() {
+    actor.role is :designer
+      and was.built is not none
+      and was.answer is none
+      and new.answer?.choice != was.details.fallback
+      and new.rework() == was.details.undo_hours
+  }
+}
+
+fn keeps_the_record(was: Question, new: Question) -> Bool {
+  new.number == was.number
+    and new.asked == was.asked
+    and (was.withdrawn is none or new == was)
+    and (was.built is none or new.built == was.built)
+    and (was.answer is none or new.answer == was.answer)
+    and (was.finished is none or new.finished == was.finished)
+}
+
+fn is_answered_properly(was: Question, new: Question, actor: Actor) -> Bool {
+  if new.answer == was.answer { return true }
+  actor.role is :designer
+    and new.answer is some(given)
+    and given.stamp == actor.stamp
+    and new.details.options.any(option => option.id == given.choice)
+}
+
+fn goes_ahead_properly(was: Question, new: Question, actor: Actor) -> Bool {
+  if new.built == was.built { return true }
+  actor.role is :foreman
+    and new.built == actor.stamp
+    and actor.stamp.at >= was.details.deadline
+    and new.answer is none
+}
+
+fn is_revised_properly(was: Question, new: Question, actor: Actor) -> Bool {
+  is_edited = new.details != was.details
+  if not is_edited and new.withdrawn == was.withdrawn { return true }
+  leaves_time =
+    new.details.deadline >= was.details.deadline and new.details.deadline > actor.stamp.at
+  (actor.role is :foreman or (actor.role is :fitter and was.asked.by == actor.stamp.by))
+    and new.answer is none
+    and new.built is none
+    and (leaves_time or not is_edited)
+}
+
+fn is_finished_properly(was: Question, new: Question, actor: Actor) -> Bool {
+  if new.finished == was.finished { return true }
+  actor.role is :fitter | :foreman and new.finished == actor.stamp and was.answer is not none
+}
