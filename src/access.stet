@@ -4,12 +4,40 @@ import calls
 import server/backend { User }
 import server/private_rows { Reader }
 import ../share/roles { Role }
+import ./question { Question }
 import ./state { Shop, State }
+
+pub type Action = read | ask | revise | answer | go_ahead | finish
+
+// Why someone at a store may not do something, or none if they may. The first row that matches
+// wins.
+table refusal(action: Action, role: Role, is_asker: Bool) -> Str? {
+  :read           | _                   | _    => none
+  :ask or :finish | :fitter or :foreman | _    => none
+  :ask            | _                   | _    => "Only the crew can ask a question."
+  :finish         | _                   | _    => "Only the crew can tick off their work."
+  :revise         | :foreman            | _    => none
+  :revise         | :fitter             | true => none
+  :revise         | _                   | _    => "Only its asker or a foreman can change it."
+  :answer         | :designer           | _    => none
+  :answer         | _                   | _    => "Only a designer can answer."
+  :go_ahead       | :foreman            | _    => none
+  :go_ahead       | _                   | _    => "Only a foreman can go ahead."
+}
 
 // Someone who has been let in to one store. Only this file can make one.
 pub check Viewer { reader: Reader, user_id: Text, role: Role, pub readonly shop: Shop }
 
 pub fn Viewer.shop_id(self) -> Str { @reader.owner }
+
+pub fn Viewer.permit(self, action: Action, is_asker: Bool = false) {
+  if refusal(action, @role, is_asker) is some(reason) { fail calls.forbidden(reason) }
+}
+
+// The page offers just these, so it needn't test roles itself.
+pub fn Viewer.allowed(self, saved: Question) -> List<Action> {
+  Action.all.filter(action => refusal(action, @role, saved.asked.by == @user_id) is none)
+}
 
 pub fn viewer_for(db: State, user_id: Str, role: Role, shop_id: Str) -> Viewer? {
   claim (result is not none)
@@ -33,4 +61,15 @@ pub fn shop(db: State, user: User, id: Str) -> Viewer {
 
 pub fn shops(db: State, user: User) -> List<Viewer> {
   db.shops.all().keys().filter_map(id => let_in(db, user, id))
+}
+
+// Returns the question if the user may do `action` to it. Otherwise the page shows why they may
+// not.
+pub fn question(db: State, user: User, id: Str, action: Action) -> (Viewer, Question) {
+  missing = calls.not_found("That question doesn't exist, or you aren't on its store's team.")
+  stored = db.questions.get(id) else fail missing
+  viewer = let_in(db, user, stored.owner) else fail missing
+  saved = copy (stored.read(viewer.reader) else fail missing)
+  viewer.permit(action, is_asker: saved.asked.by == user.id)
+  (viewer, saved)
 }

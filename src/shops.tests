@@ -1,34 +1,9 @@
 import test_tabs { css, open_tab }
-import server/scenarios { TestClient }
+import server/scenarios
 import ./account { join_by_form, signed_in }
 import ./main { play }
 import ./people { id_of, invited }
-
-// Fay is a fitter, Frank is the foreman and Dana is the designer.
-pub data Team {
-  shop_id: Text,
-  manager: TestClient,
-  fay: TestClient,
-  frank: TestClient,
-  dana: TestClient,
-}
-
-// Sets up the store that most scenes take place in.
-pub fn high_street() -> Team {
-  (fay, fay_id) = invited("fay", :fitter)
-  (frank, frank_id) = invited("frank", :foreman)
-  (dana, dana_id) = invited("dana", :designer)
-  manager = signed_in("admin")
-  setup = Setup { name: "High Street", team: [fay_id, frank_id, dana_id] }
-  Team { shop_id: manager.send(Server.shops.add(setup)), manager, fay, frank, dana }
-}
-
-pub fn Team.change_shop(self, make_edit: fn(edit Setup)) {
-  was = @manager.send(Server.shops.one(@shop_id)).setup
-  var changed = copy was
-  make_edit(edit changed)
-  _ = @manager.send(Server.shops.update(@shop_id, Edit.of(was, changed)))
-}
+import ./cast { high_street }
 
 test "a newcomer is on no team, and a sign-out clears every tab" with scenarios, test_tabs {
   play(() => {

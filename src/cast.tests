@@ -1,0 +1,56 @@
+// The people and the store that the scenes share.
+import calls { Edit }
+import time
+import server/scenarios { TestClient }
+import ../share/details { Details }
+import ./account { signed_in }
+import ./card { Card }
+import ./people { invited }
+import ./question { pipe_details }
+import ./questions
+import ./shops { Setup }
+
+// Fay is a fitter, Frank is the foreman and Dana is the designer.
+pub data Team {
+  shop_id: Text,
+  manager: TestClient,
+  fay: TestClient,
+  frank: TestClient,
+  dana: TestClient,
+}
+
+// Sets up the store that most scenes take place in.
+pub fn high_street() -> Team {
+  (fay, fay_id) = invited("fay", :fitter)
+  (frank, frank_id) = invited("frank", :foreman)
+  (dana, dana_id) = invited("dana", :designer)
+  manager = signed_in("admin")
+  setup = Setup { name: "High Street", team: [fay_id, frank_id, dana_id] }
+  Team { shop_id: manager.send(Server.shops.add(setup)), manager, fay, frank, dana }
+}
+
+pub fn Team.change_shop(self, make_edit: fn(edit Setup)) {
+  was = @manager.send(Server.shops.one(@shop_id)).setup
+  var changed = copy was
+  make_edit(edit changed)
+  _ = @manager.send(Server.shops.update(@shop_id, Edit.of(was, changed)))
+}
+
+// A scene starts just after 09:00 UTC on this day, and its tabs are in UTC.
+pub const tonight = time.parse("2027-03-01T22:00:00Z") else panic("that's a time")
+
+// This is near enough for a scene to wait for with a tab open.
+pub const soon = tonight - 12h - 55m
+
+// Has Fay ask a question, and returns its id.
+pub fn Team.ask(self, details: Details = pipe_details(soon)) -> Text {
+  @fay.send(Server.questions.ask(@shop_id, details))
+}
+
+pub fn Team.card(self, id: Str) -> Card { @manager.send(Server.questions.one(id)) }
+
+// The same people at a second store.
+pub fn Team.at_quayside(self) -> Team {
+  setup = Setup { ..@manager.send(Server.shops.one(@shop_id)).setup, name: "Quayside" }
+  Team { ..self, shop_id: @manager.send(Server.shops.add(setup)) }
+}

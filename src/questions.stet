@@ -1,0 +1,38 @@
+// Asking a question, and reading one.
+import calls
+import server/backend { Now, Tx, User }
+import server/private_rows { Private }
+import ../share/details { Details }
+import ./access
+import ./card { Card }
+import ./question
+import ./refusals { explain }
+import ./state { State, stamp }
+
+export query one(user: User, db: State, now: Now, id: Text) -> Card {
+  (viewer, saved) = access.question(db, user, id, :read)
+  Card(db, viewer, id, saved, now)
+}
+
+export mutation ask(
+  user: User,
+  edit db: State,
+  edit tx: Tx,
+  shop_id: Text,
+  details: Details,
+) -> Text {
+  viewer = access.shop(db, user, shop_id)
+  viewer.permit(:ask)
+  if viewer.shop.is_handed_over {
+    fail calls.invalid("{viewer.shop.name} has been handed over, so it takes no new questions.")
+  }
+
+  number = db.questions.count_by(it => it.all, shop_id) + 1
+  asked = question.ask(number, details, stamp(tx)) catch refusal {
+    fail explain(db, details, refusal)
+  }
+
+  id = tx.new_id()
+  db.questions.insert(id, Private(shop_id, asked))
+  id
+}

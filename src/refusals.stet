@@ -1,0 +1,30 @@
+// Puts each refusal into words. Whoever loses a race is told who won it, and with what.
+import calls { CallError }
+import ../share/details { Details }
+import ../share/hours { in_hours }
+import ./account { name_of }
+import ./question { Refusal }
+import ./state { State }
+
+pub fn explain(db: State, details: Details, refusal: Refusal) -> CallError {
+  match refusal {
+    :was_withdrawn => overtaken("The crew has withdrawn this question.")
+    :was_edited =>
+      overtaken("This question has been edited since you saw it. Please read it again.")
+    :was_answered(given) => {
+      (designer, choice) = (name_of(db, given.stamp.by), details.option_text(given.choice))
+      overtaken("{designer} answered first, and chose “{choice}”. That answer stands.")
+    }
+    :was_built(stamp) => {
+      (foreman, cost) = (name_of(db, stamp.by), in_hours(details.undo_hours))
+      overtaken(
+        "{foreman} has gone ahead with “{details.fallback_text()}”, which takes {cost} to undo."
+      )
+    }
+    :not_an_option => calls.invalid("Choose one of the options.")
+    :not_due => calls.invalid("The designer still has time. You can go ahead after the deadline.")
+    :deadline_passed => calls.invalid("Choose a deadline that's still to come.", field: "deadline")
+  }
+}
+
+fn overtaken(message: Str) -> CallError { calls.invalid(message).with_code("overtaken") }
