@@ -1,10 +1,11 @@
 @import "stet/look";
 
 /* Blueprint blue is the designer's color, and high-visibility yellow is the crew's. */
-@palette { color: #1d4ed8; gray: cool }
+@palette { color: #1d4ed8; gray: neutral }
 
 :root {
   --radius: 8px;
+  --font-size: 15px;
   --night: #111a2e;
   --hi-vis: #fcc419;
   --hazard: repeating-linear-gradient(-45deg, var(--hi-vis) 0 8px, var(--night) 8px 16px);
@@ -12,14 +13,28 @@
 
 /* The frame */
 .shell > header, .entrance > header { background: var(--night) }
-.brand { white-space: normal; line-height: 1.15 }
-.brand svg { flex: none; color: var(--hi-vis) }
+.brand { white-space: normal; line-height: 1.15; text-wrap: balance }
+.brand svg { flex: none; box-sizing: border-box; width: 2rem; height: 2rem; padding: .35rem; border-radius: var(--radius); background: var(--hi-vis); color: var(--night) }
 .shell > header nav [aria-current] svg { color: var(--hi-vis) }
 .account { flex-wrap: nowrap; justify-content: space-between }
 .account a { display: flex; gap: .6rem; align-items: center; min-width: 0; color: inherit; text-decoration: none; line-height: 1.25 }
 .account small { display: block; color: var(--muted-foreground) }
 .form-column { max-width: 42rem }
+.refused { max-width: 36rem; margin: 4rem auto; padding: 1rem; justify-items: center; text-align: center }
+.refused .button { margin-inline: auto }
 main { overflow-wrap: break-word }
+
+/* Text that someone typed, with their line breaks */
+.written { white-space: pre-wrap }
+
+/* Options. The fallback is marked with hazard tape wherever it's shown. */
+.options { display: grid; grid-template-columns: minmax(0, 1fr); gap: .5rem; margin: 0; padding: 0; border: 0; list-style: none }
+.option { position: relative; display: flex; flex-wrap: wrap; gap: .5rem .75rem; align-items: center; margin: 0; padding: .85rem 1rem .85rem 1.25rem; border: 1px solid var(--border); border-radius: var(--radius); background: var(--card); overflow: hidden }
+.option.fallback::before { content: ""; position: absolute; inset: 0 auto 0 0; width: 7px; background: var(--hazard) }
+.option.chosen, label.option:has(:checked) { border-color: var(--primary); outline: 1px solid var(--primary); background: color-mix(in srgb, var(--primary) 6%, var(--card)) }
+.option-text { flex: 1 1 11rem; min-width: 0; font-weight: 500 }
+.letter { display: grid; flex: none; place-items: center; width: 1.75rem; height: 1.75rem; border-radius: 6px; background: var(--muted); font-weight: 700 }
+.badge.hi-vis { border-color: transparent; background: var(--hi-vis); color: var(--night) }
 
 /* Signing in */
 .entrance { display: grid; min-height: 100dvh; grid-template-rows: auto 1fr }

@@ -25,6 +25,11 @@ table refusal(action: Action, role: Role, is_asker: Bool) -> Str? {
   :go_ahead       | _                   | _    => "Only a foreman can go ahead."
 }
 
+// Whether the user's role lets them do this at their own stores.
+pub fn may(user: User, action: Action) -> Bool {
+  refusal(action, roles.with_rank(user.role), is_asker: false) is none
+}
+
 // Someone who has been let in to one store. Only this file can make one.
 pub check Viewer { reader: Reader, user_id: Text, role: Role, pub readonly shop: Shop }
 

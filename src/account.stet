@@ -3,6 +3,7 @@ import calls
 import server/backend { Password, Session, User }
 import ../share/joining { anyone_may_join }
 import ../share/roles { Role }
+import ./access
 import ./account_mail
 import ./state { database, State }
 
@@ -10,10 +11,14 @@ pub type UserName = state.Name
 
 pub fn name_of(db: State, user_id: Str) -> Text { db.names.get(user_id) else "" }
 
-pub data Me { name: Text, role: Role }
+pub data Me { name: Text, role: Role, may_ask: Bool }
 
 export query me(user: User, db: State) -> Me {
-  Me { name: name_of(db, user.id), role: roles.with_rank(user.role) }
+  Me {
+    name: name_of(db, user.id),
+    role: roles.with_rank(user.role),
+    may_ask: access.may(user, :ask),
+  }
 }
 
 // The page calls this twice: the first call mails a code, and the second brings it. Without that, a

@@ -1,5 +1,6 @@
+import test_tabs { BrowserTab, css, open_blank_tab }
 import server/scenarios { anonymous, kill, start }
-import ./account { joined }
+import ./account { joined, sign_in_by_form }
 import ./main { play }
 import ./question { pipe_details }
 import ./cast { Team, high_street, tonight }
@@ -68,4 +69,75 @@ fn status_of_asking(team: Team, options: Str, fallback: Int, hours: Int) -> Int 
     "fallback": {fallback}, "deadline": "{tonight}", "undo_hours": {hours}}}
     """
   team.fay.post("/_calls/questions/ask", body).status()
+}
+
+// ## Through the page
+
+fn fill_in_question(tab: BrowserTab) {
+  tab.type("Question", "Which trim?")
+  tab.type("Option A", "Oak")
+  tab.type("Option B", "Ash")
+  tab.click("Fallback: B")
+  tab.type("Deadline", "2027-03-01T22:00")
+  tab.type("Hours to undo the fallback", "2.5")
+}
+
+test "a fitter asks, and the fallback stays with its option when another is removed"
+    with scenarios, test_tabs {
+  play(() => {
+    tab = high_street().fay.open_tab("/ask")
+    fill_in_question(tab)
+    tab.type("Where (optional)", "Tills")
+    tab.click("Add an option")
+    tab.type("Option C", "Steel")
+    tab.click("Remove option A")
+    expect tab.texts(css(".suggestions button")) == ["Mon 5:00 PM", "Mon 10:00 PM", "Tue 10:00 PM"]
+    tab.click("Tue 10:00 PM")
+    tab.click("Send to the designer")
+
+    expect tab.texts(css("h1")) == ["Which trim?"] and tab.is_visible("High Street · Q1 · Tills")
+    expect tab.texts(css(".option-text")) == ["Ash", "Steel"]
+    expect tab.texts(css(".fallback .option-text")) == ["Ash"]
+    expect tab.texts(css(".figure")) == ["Tue, Mar 2, 10:00 PM", "2.5 h"]
+  })
+}
+
+test "a mistake is explained, and what was typed stays" with scenarios, test_tabs {
+  play(() => {
+    tab = high_street().fay.open_tab("/ask")
+    for (field, typed, message) in [
+      ("Option B", "oak", "Options: Two of the options are the same."),
+      ("Hours to undo the fallback", "-1", "Enter from 0 to 999 hours."),
+      ("Deadline", "2027-03-01T08:00", "Choose a deadline that's still to come."),
+    ] {
+      fill_in_question(tab)
+      tab.type(field, typed)
+      tab.click("Send to the designer")
+      expect tab.is_visible(message) and tab.value("Question") == "Which trim?"
+    }
+  })
+}
+
+test "a question can't be sent once its fallback has been removed" with scenarios, test_tabs {
+  play(() => {
+    tab = high_street().fay.open_tab("/ask")
+    fill_in_question(tab)
+    tab.click("Add an option")
+    tab.type("Option C", "Steel")
+    tab.click("Remove option B")
+    tab.click("Send to the designer")
+    expect tab.is_visible("Mark one of the options as the fallback.")
+  })
+}
+
+test "a designer in another time zone sees the deadline by their own clock"
+    with scenarios, test_tabs {
+  play(() => {
+    team = high_street()
+    tab = open_blank_tab()
+    tab.set_time_zone("America/New_York")
+    tab.visit("/questions/{team.ask(pipe_details(tonight))}")
+    sign_in_by_form(tab, "dana", "a-password")
+    expect tab.is_visible("Mon, Mar 1, 5:00 PM")
+  })
 }

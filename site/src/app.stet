@@ -2,9 +2,11 @@
 // import that file here.
 import calls { CallError }
 import site
-import ./layout { Entrance }
+import ./layout { Entrance, Layout }
 import ./account_screen
+import ./ask_screen
 import ./people_screen
+import ./question_screen
 import ./reset_screens
 import ./shops_screen
 import ./sign_in { SignInForm }
@@ -14,12 +16,14 @@ const config = site.Config {}
 
 // This takes a screen's place if there's no such address, or if a query that the screen awaits is
 // refused.
-view ErrorPage(error: CallError) at else in Entrance {
+view ErrorPage(error: CallError) at else in Layout {
   // If a session has just ended, the layout is already offering a sign-in.
   if error.kind is :signed_out and not Server.session_ended {
-    <SignInForm/>
+    <Entrance><SignInForm/></Entrance>
   } else {
-    <h1>{error.message}</h1>
-    <a href="/">"Back to your desk"</a>
+    <div class="stack refused">
+      <h1>{error.message}</h1>
+      <a class="button" href="/">"Back to your desk"</a>
+    </div>
   }
 }

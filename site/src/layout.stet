@@ -23,7 +23,9 @@ pub view Layout(children: view()) {
 }
 
 // Goes around the screens that a visitor may see.
-pub view Entrance(children: view()) in Layout {
+pub view VisitorLayout(children: view()) in Layout { <Entrance>children()</Entrance> }
+
+pub view Entrance(children: view()) {
   <div class="entrance">
     <header class="dark">
       <p class="brand"><Icon name={icons.hard_hat}/>{app_name}</p>

@@ -1,0 +1,63 @@
+// The screen where the crew asks a question.
+import editing { Draft }
+import router
+import ../../share/details { Details, min_options }
+import ../../src/account
+import ../../src/questions
+import ../../src/shops { Shop }
+import ./layout { Shell }
+import ./question_fields { QuestionFields }
+
+view AskScreen(shop: Text = "") at "/ask" in Shell {
+  live me = await Server.account.me()
+  live all_shops = await Server.shops.list()
+  live open_shops = @all_shops.filter(it => not it.setup.is_handed_over)
+
+  <title>"Ask a question"</title>
+  <hgroup>
+    <h1>"Ask a question"</h1>
+    <p>
+      "Give the designer a few options, and say which you'll build if there's no answer in time."
+    </p>
+  </hgroup>
+  if not @me.may_ask {
+    <p class="empty">"Only the crew can ask a question."</p>
+  } else if @open_shops.is_empty() {
+    <p class="empty">"None of your stores takes questions. Ask your manager to add you to one."</p>
+  } else {
+    <AskForm open_shops={@open_shops} suggested={shop}/>
+  }
+}
+
+view AskForm(open_shops: [Shop], suggested: Str) {
+  var draft = Draft<Details>.blank().preset((edit new) => {
+    for id in 0..min_options { new.options.add().id.set(id) }
+  })
+
+  <form
+    class="form-column"
+    edits={edit @draft}
+    key={1}
+    on.submit={
+      id = await Server.questions.ask(form)
+      form.reset()
+      router.push("/questions/{id}")
+    }
+  >
+    <div>
+      <label>
+        "Store"
+        <select
+          name="shop_id"
+          required
+          value={if open_shops is [only] { only.id } else { Text(suggested) }}
+        >
+          if open_shops.size > 1 { <option value="">"Choose a store"</option> }
+          for shop in open_shops { <option value={shop.id}>{shop.setup.name}</option> }
+        </select>
+      </label>
+    </div>
+    <QuestionFields draft={edit @draft}/>
+    <footer><button class="primary">"Send to the designer"</button></footer>
+  </form>
+}

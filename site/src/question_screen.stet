@@ -1,0 +1,65 @@
+// One question, with all that has happened to it and whatever this person can do next.
+import widgets/relative_time { RelativeTime }
+import ../../share/hours { in_hours }
+import ../../src/card { Card, Event }
+import ../../src/questions
+import ./layout { Shell }
+import ./options { OptionList }
+import ./parts { StatusBadge, day_and_time, reference }
+
+view QuestionScreen(id: Text) at "/questions/{id}" in Shell {
+  live card = await Server.questions.one(id)
+
+  <title>"Q{@card.number}: {@card.details.title}"</title>
+  <hgroup>
+    <p class="row">
+      <span class="reference">{reference(@card)}</span><StatusBadge status={@card.status}/>
+    </p>
+    <h1>{@card.details.title}</h1>
+  </hgroup>
+  <div class="question">
+    <div class="stack">
+      if not @card.details.background.is_blank() {
+        <p class="written">{@card.details.background}</p>
+      }
+      <OptionList card={@card}/>
+    </div>
+    <aside class="stack">
+      <Stakes card={@card}/>
+      <History card={@card}/>
+    </aside>
+  </div>
+}
+
+view Stakes(card: Card) {
+  <dl class="card stakes">
+    <div>
+      <dt>"Deadline"</dt>
+      <dd class="figure">{day_and_time(card.details.deadline)}</dd>
+      if card.status is :waiting | :overdue {
+        <dd class.danger={card.status is :overdue}><RelativeTime at={card.details.deadline}/></dd>
+      }
+    </div>
+    <div>
+      <dt>"To undo the fallback"</dt>
+      <dd class="figure">{in_hours(card.details.undo_hours)}</dd>
+    </div>
+  </dl>
+}
+
+view History(card: Card) {
+  <ol class="history" aria-label="History">
+    <Step event={card.asked} what="asked"/>
+    if card.edited is some(event) { <Step event={event} what="edited it"/> }
+    if card.withdrawn is some(event) { <Step event={event} what="withdrew it"/> }
+    if card.built is some(event) { <Step event={event} what="went ahead"/> }
+    if card.answer is some(given) { <Step event={given.event} what="answered"/> }
+    if card.finished is some(event) { <Step event={event} what="ticked it off"/> }
+  </ol>
+}
+
+view Step(event: Event, what: Str) {
+  <li>
+    <p><strong>{event.by}</strong>" {what}"</p><small class="muted">{day_and_time(event.at)}</small>
+  </li>
+}
