@@ -1,10 +1,14 @@
 import server/access_test { Customer }
-import server/scenarios { anonymous }
+import server/scenarios { TestClient, anonymous, wait }
 import server/two_worlds
+import ../share/details { Details, Terms }
 import ./account { joined, signed_in }
 import ./main { play }
 import ./people { invited }
+import ./question { notch, pipe_details }
 import ./shops { Setup }
+import ./questions
+import ./decisions
 
 // This fails if someone can see or change what's at another's store, or use what's only for
 // managers. It finds each export by itself.
@@ -36,13 +40,34 @@ fn set_up_users(name: Str) -> Customer {
   (signed_out, manager) = (joined("old-{name}"), signed_in("admin"))
   expect signed_out.post("/_calls/sign_out", "").status() == 204
   (leaver, leaver_id) = invited("left-{name}", :manager)
-  (user, user_id) = invited(name, :foreman)
-  _ = manager.send(Server.shops.add(Setup { name: "{name}'s store", team: [user_id] }))
+  (foreman, foreman_id) = invited(name, :foreman)
+  (designer, designer_id) = invited("designer-{name}", :designer)
+  shop_id = manager.send(Server.shops.add(Setup {
+    name: "{name}'s store",
+    team: [foreman_id, designer_id],
+  }))
+
+  work_a_shift(name, shop_id, foreman, designer)
   Customer {
-    people: [user],
+    people: [foreman, designer],
     staff: [copy manager],
     staff_only: ["/_calls/people/*", "/_calls/shops/add", "/_calls/shops/update"],
     refused: [(signed_out, "/_calls/account/me")],
     leavers: [(leaver, manager.new_call(Server.people.set_disabled(leaver_id, true)))],
   }
+}
+
+// The test can't make up a valid question or wait for its deadline, so this shows it each call.
+fn work_a_shift(name: Str, shop_id: Str, foreman: TestClient, designer: TestClient) {
+  details = Details {
+    ..pipe_details(Clock.now() + 5s),
+    title: "{name}'s pipe",
+    place: name,
+    background: name,
+  }
+
+  ids = List.filled_by(2, _ => foreman.send(Server.questions.ask(shop_id, details)))
+  wait(5s)
+  foreman.send(Server.decisions.go_ahead(ids[0], details))
+  designer.send(Server.decisions.answer(ids[0], Terms { details, is_built: true }, notch, name))
 }

@@ -1,10 +1,11 @@
 // The people and the store that the scenes share.
-import calls { Edit }
+import calls { Edit, ExportCall }
 import time
 import server/scenarios { TestClient }
-import ../share/details { Details }
+import ../share/details { Details, Terms }
 import ./account { signed_in }
 import ./card { Card }
+import ./decisions
 import ./people { invited }
 import ./question { pipe_details }
 import ./questions
@@ -48,6 +49,21 @@ pub fn Team.ask(self, details: Details = pipe_details(soon)) -> Text {
 }
 
 pub fn Team.card(self, id: Str) -> Card { @manager.send(Server.questions.one(id)) }
+
+// These make the calls that a page would, if it showed the question as it is now.
+pub fn Team.answering(self, id: Str, choice: Int) -> ExportCall<()> {
+  card = @card(id)
+  Server.decisions.answer(
+    id,
+    Terms { details: card.details, is_built: card.built is not none },
+    choice,
+    "",
+  )
+}
+
+pub fn Team.going_ahead(self, id: Str) -> ExportCall<()> {
+  Server.decisions.go_ahead(id, @card(id).details)
+}
 
 // The same people at a second store.
 pub fn Team.at_quayside(self) -> Team {
