@@ -36,6 +36,20 @@ main { overflow-wrap: break-word }
 .letter { display: grid; flex: none; place-items: center; width: 1.75rem; height: 1.75rem; border-radius: 6px; background: var(--muted); font-weight: 700 }
 .badge.hi-vis { border-color: transparent; background: var(--hi-vis); color: var(--night) }
 
+button.go-ahead { background: var(--hi-vis); color: var(--night); font-weight: 600 }
+button.go-ahead:hover { background: color-mix(in srgb, var(--hi-vis) 88%, black) }
+
+/* Banners, which say what has been decided */
+.banner { --mood: var(--muted-foreground); display: flex; gap: .85rem; padding: 1rem; border: 1px solid color-mix(in srgb, var(--mood) 35%, transparent); border-radius: var(--radius); background: color-mix(in srgb, var(--mood) 9%, var(--card)) }
+.banner.good { --mood: light-dark(#15803d, #4ade80) }
+.banner.caution { --mood: light-dark(#c27c04, var(--hi-vis)) }
+.banner.bad { --mood: light-dark(#dc2626, #f87171) }
+.banner > svg { flex: none; width: 1.4rem; height: 1.4rem; color: var(--mood) }
+.banner > div { display: grid; gap: .25rem; justify-items: start; min-width: 0 }
+.banner h2 { font-size: 1.0625rem }
+.banner button { margin-top: .5rem; background: var(--foreground); color: var(--background) }
+.banner .remark { margin-top: .4rem; padding-inline-start: .75rem; border-inline-start: 3px solid var(--mood); font-style: italic }
+
 /* Signing in */
 .entrance { display: grid; min-height: 100dvh; grid-template-rows: auto 1fr }
 .entrance > header { display: grid; gap: 1rem; align-content: center; padding: clamp(1.5rem, 5vw, 5rem); background: var(--hazard) bottom / 100% 12px no-repeat, var(--night) }

@@ -1,6 +1,7 @@
 import tasks
-import server/scenarios { power_loss, start, wait }
-import ./cast { high_street }
+import test_tabs { BrowserTab, css }
+import server/scenarios { becomes_true, power_loss, start, wait }
+import ./cast { Team, high_street }
 import ./main { play }
 import ./people { invited }
 import ./question { notch, shift }
@@ -86,5 +87,109 @@ test "an answer is saved once, even if the server crashes or its disk fails" {
     retrying.send(answering)
     expect team.dana.send(team.answering(id, shift)) fails e
       and e.message == "dana answered first, and chose “Notch the panel”. That answer stands."
+  })
+}
+
+// ## Through the page
+
+// Opens an overdue question for Dana and for Frank.
+fn open_overdue(team: Team) -> (Text, BrowserTab, BrowserTab) {
+  id = team.ask()
+  wait(5m)
+  (id, team.dana.open_tab("/questions/{id}"), team.frank.open_tab("/questions/{id}"))
+}
+
+fn outcome(tab: BrowserTab) -> List<Text> { tab.texts(css(".outcome h2, .outcome p")) }
+
+test "the foreman's button appears at the deadline, and nobody else gets it" with test_tabs {
+  play(() => {
+    team = high_street()
+    address = "/questions/{team.ask()}"
+    wait(290s)
+    frank = team.frank.open_tab(address)
+    expect not frank.is_visible("Go ahead with the fallback")
+      and not frank.is_visible("Send answer")
+    expect becomes_true(15s, () => frank.is_visible("Go ahead with the fallback"))
+    for person in [team.fay, team.dana, team.manager] {
+      expect not person.open_tab(address).is_visible("Go ahead with the fallback")
+    }
+  })
+}
+
+test "the crew sees the answer and its remark, whatever the network does" with test_tabs {
+  play(() => {
+    (_, dana, frank) = open_overdue(high_street())
+    dana.click("Box it in")
+    dana.type("Anything to add? (optional)", "Leave a hatch.")
+    dana.set_network(each(:ok, :lost_request(1), :lost_reply(1)), only: "/_calls/decisions/answer")
+    dana.click("Send answer")
+    expect becomes_true(30s, () => dana.address() == "/")
+    wait(3s)
+    expect outcome(frank)
+      == ["Build this: Box it in", "dana answered, and there's no rework.", "Leave a hatch."]
+    expect frank.texts(css(".chosen .option-text")) == ["Box it in"]
+  })
+}
+
+test "a designer whose answer is overtaken sees the go-ahead, and then decides again"
+    with test_tabs {
+  play(() => {
+    team = high_street()
+    (id, dana, frank) = open_overdue(team)
+    dana.click("Notch the panel")
+    dana.set_network(:late_request(2s))
+    dana.click("Send answer")
+    frank.click("Go ahead with the fallback")
+    frank.click("Record as built")
+    wait(6s)
+    dana.set_network(:ok)
+    expect team.card(id).answer is none and not dana.is_visible("Send answer")
+    expect dana.is_visible("frank went ahead while you were deciding")
+    expect dana.texts(css(".option .badge"))
+      == ["6.5 h of rework", "Fallback, built", "6.5 h of rework"]
+
+    dana.click("I've read this")
+    wait(1s)
+    dana.click("Send answer")
+    wait(3s)
+    expect outcome(frank) == [
+      "Take out the fallback, and build this: Notch the panel",
+      "dana answered after the crew had built “Shift the bay”. That's 6.5 h of rework.",
+    ]
+  })
+}
+
+test "a go-ahead that arrives unnoticed can't be answered past, even by the keyboard"
+    with test_tabs {
+  play(() => {
+    team = high_street()
+    (id, dana, frank) = open_overdue(team)
+    dana.click("Notch the panel")
+    team.frank.send(team.going_ahead(id))
+    wait(3s)
+    dana.press_in("Notch the panel", "enter")
+    expect team.card(id).answer is none
+
+    wait(1s)
+    dana.click("I've read this")
+    dana.click("Shift the bay")
+    dana.click("Send answer")
+    wait(3s)
+    expect outcome(frank)
+      == ["It stays as built: Shift the bay", "dana answered, and there's no rework."]
+  })
+}
+
+test "a foreman who is about to confirm is told of the answer that came first" with test_tabs {
+  play(() => {
+    team = high_street()
+    (id, _, frank) = open_overdue(team)
+    frank.click("Go ahead with the fallback")
+    team.dana.send(team.answering(id, notch))
+    wait(each(0s, 3s))
+    frank.click("Record as built")
+    expect frank.has_text(css("dialog"), "dana answered first, and chose “Notch the panel”.")
+    frank.click("See the question")
+    expect outcome(frank)[0] == "Build this: Notch the panel" and team.card(id).built is none
   })
 }

@@ -6,6 +6,7 @@ import widgets/dialog
 import widgets/toasts
 import widgets/tooltips
 import ../../src/account
+import ./go_ahead { GoAheadDialog }
 import ./sign_in { SignInAgain }
 
 const app_name = "Answer Before We Build"
@@ -74,6 +75,7 @@ pub view Shell(children: view()) in Layout {
     </header>
     <main class="flow">children()</main>
   </div>
+  <GoAheadDialog/>
   <dialog.ConfirmDialog/>
   <toasts.ToastList/>
   <tooltips.Tooltips/>

@@ -6,6 +6,8 @@ h1 { margin-top: .4rem; max-width: 46rem }
   .question { grid-template-columns: minmax(0, 1fr) 17rem }
 }
 
+.actions:empty { display: none }
+
 .stakes { display: grid; grid-template-columns: 1fr; gap: 1rem }
 .stakes div { display: block }
 .stakes dt { color: var(--muted-foreground); font-size: .875rem }

@@ -3,8 +3,11 @@ import widgets/relative_time { RelativeTime }
 import ../../share/hours { in_hours }
 import ../../src/card { Card, Event }
 import ../../src/questions
+import ./answer_form { AnswerForm }
+import ./go_ahead { GoAheadButton }
 import ./layout { Shell }
 import ./options { OptionList }
+import ./outcome { Outcome }
 import ./parts { StatusBadge, day_and_time, reference }
 
 view QuestionScreen(id: Text) at "/questions/{id}" in Shell {
@@ -19,10 +22,16 @@ view QuestionScreen(id: Text) at "/questions/{id}" in Shell {
   </hgroup>
   <div class="question">
     <div class="stack">
+      <Outcome card={@card}/>
       if not @card.details.background.is_blank() {
         <p class="written">{@card.details.background}</p>
       }
-      <OptionList card={@card}/>
+      if @card.allowed.has(:answer) and @card.status is :waiting | :overdue | :built {
+        <AnswerForm key={id} card={@card}/>
+      } else {
+        <OptionList card={@card}/>
+      }
+      <div class="row actions"><GoAheadButton card={@card}/></div>
     </div>
     <aside class="stack">
       <Stakes card={@card}/>
