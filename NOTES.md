@@ -29,3 +29,6 @@ Each person has one role, and a manager puts them on the teams of the stores whe
 
 ## Other rules that a user would notice
 - Someone who creates their own account is a fitter on no team, so they see nothing until a manager adds them to one.
+- An edit has to leave the deadline in the future, so editing an overdue question means giving the designer more time.
+- A store that's been handed over takes no new questions, but its open ones can still be settled.
+- Times are entered and shown in the time zone of each person's device. The server's clock decides whether a deadline has passed.

@@ -1,3 +1,4 @@
+import calls { Edit }
 import server/access_test { Customer }
 import server/scenarios { TestClient, anonymous, wait }
 import server/two_worlds
@@ -9,6 +10,7 @@ import ./question { notch, pipe_details }
 import ./shops { Setup }
 import ./questions
 import ./decisions
+import ./upkeep
 
 // This fails if someone can see or change what's at another's store, or use what's only for
 // managers. It finds each export by itself.
@@ -66,8 +68,15 @@ fn work_a_shift(name: Str, shop_id: Str, foreman: TestClient, designer: TestClie
     background: name,
   }
 
-  ids = List.filled_by(2, _ => foreman.send(Server.questions.ask(shop_id, details)))
+  ids = List.filled_by(3, _ => foreman.send(Server.questions.ask(shop_id, details)))
+  _ = foreman.send(Server.upkeep.revise(ids[1], Edit.of(details, Details {
+    ..details,
+    deadline: details.deadline + 24h,
+  })))
+
+  foreman.send(Server.upkeep.withdraw(ids[2], details))
   wait(5s)
   foreman.send(Server.decisions.go_ahead(ids[0], details))
   designer.send(Server.decisions.answer(ids[0], Terms { details, is_built: true }, notch, name))
+  foreman.send(Server.upkeep.finish(ids[0]))
 }

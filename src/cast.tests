@@ -10,6 +10,7 @@ import ./people { invited }
 import ./question { pipe_details }
 import ./questions
 import ./shops { Setup }
+import ./upkeep
 
 // Fay is a fitter, Frank is the foreman and Dana is the designer.
 pub data Team {
@@ -63,6 +64,16 @@ pub fn Team.answering(self, id: Str, choice: Int) -> ExportCall<()> {
 
 pub fn Team.going_ahead(self, id: Str) -> ExportCall<()> {
   Server.decisions.go_ahead(id, @card(id).details)
+}
+
+// Has Frank go ahead, and then Dana answer.
+pub fn Team.answer_late(self, id: Str, choice: Int) {
+  @frank.send(@going_ahead(id))
+  @dana.send(@answering(id, choice))
+}
+
+pub fn Team.revise(self, id: Str, details: Details) {
+  _ = @fay.send(Server.upkeep.revise(id, Edit.of(@card(id).details, details)))
 }
 
 // The same people at a second store.

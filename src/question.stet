@@ -17,16 +17,19 @@ pub data Question {
   built: Stamp? = none,  // when the foreman went ahead with the fallback
   answer: Answer? = none,
   finished: Stamp? = none,  // when the crew had built the answer
-}
+} where withdrawn is none or (built is none and answer is none)
 
 pub type Refusal =
   | was_withdrawn
   | was_answered(Answer)
   | was_built(Stamp)
   | was_edited
+  | was_finished(Stamp)
   | not_an_option
   | not_due
   | deadline_passed
+  | deadline_brought_forward
+  | nothing_to_build
 
 pub fn Question.is_undecided(self) -> Bool { @awaits_answer() and @built is none }
 pub fn Question.awaits_answer(self) -> Bool { @answer is none and @withdrawn is none }
@@ -94,12 +97,33 @@ pub fn Question.with_go_ahead(self, seen: Details, stamp: Stamp) -> Question {
   Question { ..self, built: stamp }
 }
 
+// An edit always leaves time to answer, or the crew could swap the fallback and build it unseen.
+pub fn Question.with_details(self, details: Details, stamp: Stamp) -> Question {
+  @check_undecided()
+  if details == @details { return self }
+  if details.deadline < @details.deadline { fail Refusal.deadline_brought_forward }
+  if details.deadline <= stamp.at { fail Refusal.deadline_passed }
+  Question { ..self, details, edited: stamp }
+}
+
+pub fn Question.with_withdrawal(self, seen: Details, stamp: Stamp) -> Question {
+  @check_undecided()
+  if seen != @details { fail Refusal.was_edited }
+  Question { ..self, withdrawn: stamp }
+}
+
+pub fn Question.with_tick(self, stamp: Stamp) -> Question {
+  if @finished is some(earlier) { fail Refusal.was_finished(earlier) }
+  if not @has_work() { fail Refusal.nothing_to_build }
+  Question { ..self, finished: stamp }
+}
+
 fn Question.check_awaits_answer(self) {
   if @withdrawn is not none { fail Refusal.was_withdrawn }
   if @answer is some(given) { fail Refusal.was_answered(given) }
 }
 
-pub fn Question.check_undecided(self) {
+fn Question.check_undecided(self) {
   @check_awaits_answer()
   if @built is some(stamp) { fail Refusal.was_built(stamp) }
 }

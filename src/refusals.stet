@@ -21,9 +21,15 @@ pub fn explain(db: State, details: Details, refusal: Refusal) -> CallError {
         "{foreman} has gone ahead with “{details.fallback_text()}”, which takes {cost} to undo."
       )
     }
+    :was_finished(stamp) => overtaken("{name_of(db, stamp.by)} has already ticked this off.")
+    :nothing_to_build => calls.invalid("This question has no answer to build.")
     :not_an_option => calls.invalid("Choose one of the options.")
     :not_due => calls.invalid("The designer still has time. You can go ahead after the deadline.")
     :deadline_passed => calls.invalid("Choose a deadline that's still to come.", field: "deadline")
+    :deadline_brought_forward => calls.invalid(
+      "A deadline can't be brought forward. Withdraw this and ask again.",
+      field: "deadline",
+    )
   }
 }
 

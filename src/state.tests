@@ -89,7 +89,7 @@ test "whatever is saved first stands" (role: Role) {
   expect not may_change(each(built, answered, withdrawn), asked, by_frank, role)
   expect not may_change(finished, answered, by_frank, role)
   expect not may_change(answered, Question { ..answered, answer: other }, other.stamp, role)
-  expect not may_change(withdrawn, Question { ..withdrawn, answer: other }, other.stamp, role)
+  expect not may_change(withdrawn, answered, other.stamp, role)
   expect not may_change(built, Question { ..built, built: other.stamp }, other.stamp, role)
 }
 
@@ -103,7 +103,7 @@ test "only its asker or a foreman revises a question, while it's undecided" (rol
 
   decided = each(built, answered)
   expect not may_change(decided, Question { ..decided, details: later }, by_frank, role)
-  expect not may_change(decided, Question { ..decided, withdrawn: by_frank }, by_frank, role)
+  expect not may_change(decided, withdrawn, by_frank, role)
 }
 
 test "an edit never brings the deadline forward, or leaves it in the past" {

@@ -4,6 +4,7 @@ import ../../share/hours { in_hours }
 import ../../src/card { Card, Event }
 import ../../src/questions
 import ./answer_form { AnswerForm }
+import ./crew_actions { FinishButton, ReviseButtons }
 import ./go_ahead { GoAheadButton }
 import ./layout { Shell }
 import ./options { OptionList }
@@ -31,7 +32,11 @@ view QuestionScreen(id: Text) at "/questions/{id}" in Shell {
       } else {
         <OptionList card={@card}/>
       }
-      <div class="row actions"><GoAheadButton card={@card}/></div>
+      <div class="row actions">
+        <GoAheadButton card={@card}/>
+        <FinishButton card={@card}/>
+        <ReviseButtons card={@card}/>
+      </div>
     </div>
     <aside class="stack">
       <Stakes card={@card}/>

@@ -1,0 +1,44 @@
+// The screen where the crew corrects a question, or gives the designer more time.
+import editing { Draft }
+import router
+import ../../src/card { Card }
+import ../../src/questions
+import ../../src/upkeep
+import ./crew_actions { can_revise }
+import ./layout { Shell }
+import ./outcome { Outcome }
+import ./parts { reference }
+import ./question_fields { QuestionFields }
+
+view EditScreen(id: Text) at "/questions/{id}/edit" in Shell {
+  live card = await Server.questions.one(id)
+
+  <title>"Edit Q{@card.number}"</title>
+  <hgroup><h1>"Edit the question"</h1><p>{reference(@card)}</p></hgroup>
+  if can_revise(@card) {
+    <EditForm card={@card}/>
+  } else {
+    <Outcome card={@card}/>
+    <p>"You can't edit this question. " <a href="/questions/{id}">"Go back to it"</a></p>
+  }
+}
+
+view EditForm(card: Card) {
+  var draft = Draft.of(card.details)
+
+  <form
+    class="form-column"
+    edits={edit @draft}
+    key={card.id}
+    on.submit={
+      await Server.upkeep.revise(card.id, form)
+      router.push("/questions/{card.id}")
+    }
+  >
+    <QuestionFields draft={edit @draft}/>
+    <footer>
+      <button type="button" on.click={router.push("/questions/{card.id}")}>"Cancel"</button>
+      <button class="primary">"Save"</button>
+    </footer>
+  </form>
+}

@@ -1,0 +1,116 @@
+import test_tabs { css }
+import server/scenarios { wait }
+import ./cast { high_street, soon, tonight }
+import ./main { play }
+import ./question { notch, pipe_details, shift }
+import ./questions
+
+with scenarios
+
+test "only its asker or a foreman can edit or withdraw a question" with test_tabs {
+  play(() => {
+    (team, details) = (high_street(), pipe_details(soon))
+    id = team.frank.send(Server.questions.ask(team.shop_id, details))
+    editing = Server.upkeep.revise(id, Edit.of(details, pipe_details(tonight)))
+    for person in [team.fay, team.dana, team.manager] {
+      expect not person.open_tab("/questions/{id}").is_visible("Withdraw")
+      expect person.send(editing) fails e and e.kind is :forbidden
+      expect person.send(Server.upkeep.withdraw(id, details)) fails e and e.kind is :forbidden
+    }
+
+    team.frank.send(Server.upkeep.withdraw(team.ask(), details))
+  })
+}
+
+test "an edit can't rush the designer, or raise the hours once the fallback is built" {
+  play(() => {
+    (team, details) = (high_street(), pipe_details(soon))
+    id = team.ask()
+    expect team.revise(id, pipe_details(soon - 1m)) fails e
+      and e.message.contains("brought forward")
+    wait(5m)
+    expect team.revise(id, Details { ..details, fallback: notch }) fails e
+      and e.message.contains("still to come")
+    team.frank.send(team.going_ahead(id))
+    expect team.revise(id, Details { ..details, deadline: tonight, undo_hours: 40 }) fails e
+      and e.message.contains("frank has gone ahead")
+    expect team.fay.send(Server.upkeep.withdraw(id, details)) fails e
+      and e.message.contains("frank has gone ahead")
+  })
+}
+
+test "nobody decides on a question that was edited after they saw it" {
+  play(() => {
+    (team, details) = (high_street(), pipe_details(soon))
+    id = team.ask()
+    from_old_screens = [
+      (team.dana, team.answering(id, shift)),
+      (team.frank, team.going_ahead(id)),
+      (team.frank, Server.upkeep.withdraw(id, details)),
+    ]
+
+    team.revise(id, Details { ..details, fallback: notch })
+    wait(5m)
+    for (person, call) in from_old_screens {
+      expect person.send(call) fails e and e.message.contains("edited since you saw it")
+    }
+  })
+}
+
+test "a fitter edits a question, and a designer who has it open must read it again" with test_tabs {
+  play(() => {
+    team = high_street()
+    address = "/questions/{team.ask()}"
+    (fay, dana) = (team.fay.open_tab(address), team.dana.open_tab(address))
+    fay.click("Edit")
+    fay.click("Fallback: C")
+    fay.type("Hours to undo the fallback", "8")
+    fay.click("Mon 10:00 PM")
+    fay.click("Save")
+    wait(3s)
+    expect fay.address() == address and fay.is_visible("fay edited it")
+    expect dana.texts(css(".figure")) == ["Mon, Mar 1, 10:00 PM", "8 h"]
+    expect dana.texts(css(".fallback .option-text")) == ["Box it in"]
+    expect dana.is_visible("The crew edited this question while you were deciding")
+    expect not dana.is_visible("Send answer")
+  })
+}
+
+test "a withdrawn question can't be answered or built" with test_tabs {
+  play(() => {
+    team = high_street()
+    id = team.ask()
+    tab = team.fay.open_tab("/questions/{id}")
+    tab.click("Withdraw")
+    tab.click("Withdraw it")
+    expect tab.is_visible("Withdrawn by fay") and not tab.is_visible("Edit")
+    tab.close()
+    wait(5m)
+    expect team.dana.send(team.answering(id, notch)) fails e and e.message.contains("withdrawn")
+    expect team.frank.send(team.going_ahead(id)) fails e and e.message.contains("withdrawn")
+  })
+}
+
+test "the crew ticks off rework once, and it still counts" with test_tabs {
+  play(() => {
+    team = high_street()
+    (id, agreed) = (team.ask(), team.ask())
+    expect team.fay.send(Server.upkeep.finish(id)) fails e
+      and e.message.contains("no answer to build")
+    wait(5m)
+    team.answer_late(id, notch)
+    team.answer_late(agreed, shift)
+    expect team.fay.send(Server.upkeep.finish(agreed)) fails e
+      and e.message.contains("no answer to build")
+    expect team.dana.send(Server.upkeep.finish(id)) fails e and e.kind is :forbidden
+
+    tab = team.fay.open_tab("/questions/{id}")
+    tab.click("Tick off as built")
+    tab.click("Yes, it's built")
+    expect tab.is_visible("Rework done") and team.card(id).rework == 6.5
+    expect tab.texts(css(".history p"))
+      == ["fay asked", "frank went ahead", "dana answered", "fay ticked it off"]
+    expect team.frank.send(Server.upkeep.finish(id)) fails e
+      and e.message == "fay has already ticked this off."
+  })
+}
