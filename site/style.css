@@ -8,6 +8,8 @@
   --font-size: 15px;
   --night: #111a2e;
   --hi-vis: #fcc419;
+  --good: light-dark(#15803d, #4ade80);
+  --bad: light-dark(#c81e1e, #f87171);
   --hazard: repeating-linear-gradient(-45deg, var(--hi-vis) 0 8px, var(--night) 8px 16px);
 }
 
@@ -41,9 +43,9 @@ button.go-ahead:hover { background: color-mix(in srgb, var(--hi-vis) 88%, black)
 
 /* Banners, which say what has been decided */
 .banner { --mood: var(--muted-foreground); display: flex; gap: .85rem; padding: 1rem; border: 1px solid color-mix(in srgb, var(--mood) 35%, transparent); border-radius: var(--radius); background: color-mix(in srgb, var(--mood) 9%, var(--card)) }
-.banner.good { --mood: light-dark(#15803d, #4ade80) }
+.banner.good { --mood: var(--good) }
 .banner.caution { --mood: light-dark(#c27c04, var(--hi-vis)) }
-.banner.bad { --mood: light-dark(#dc2626, #f87171) }
+.banner.bad { --mood: var(--bad) }
 .banner > svg { flex: none; width: 1.4rem; height: 1.4rem; color: var(--mood) }
 .banner > div { display: grid; gap: .25rem; justify-items: start; min-width: 0 }
 .banner h2 { font-size: 1.0625rem }

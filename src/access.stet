@@ -5,7 +5,7 @@ import server/backend { User }
 import server/private_rows { Reader }
 import ../share/roles { Role }
 import ./question { Question }
-import ./state { Shop, State }
+import ./state { Shelf, Shop, State }
 
 pub type Action = read | ask | revise | answer | go_ahead | finish
 
@@ -77,4 +77,10 @@ pub fn question(db: State, user: User, id: Str, action: Action) -> (Viewer, Ques
   saved = copy (stored.read(viewer.reader) else fail missing)
   viewer.permit(action, is_asker: saved.asked.by == user.id)
   (viewer, saved)
+}
+
+// The questions on one of the store's shelves, each with its id, from the oldest on.
+pub fn questions(db: State, viewer: Viewer, shelf: Shelf) -> List<(Text, Question)> {
+  rows = db.questions.all_with_key(it => it.shelf, (viewer.shop_id(), shelf.name)).to_list()
+  rows.filter_map(((id, stored)) => (id, copy (try stored.read(viewer.reader))))
 }

@@ -5,7 +5,7 @@ import ../share/status { Status }
 import ./access { Action, Viewer }
 import ./account
 import ./question { Question, Stamp }
-import ./state { State }
+import ./state { Shelf, State }
 
 pub data Event { by: Text, at: Moment }
 pub data Verdict { event: Event, choice: Int, remark: Text }
@@ -46,6 +46,10 @@ pub fn Card.new(db: State, viewer: Viewer, id: Str, saved: Question, now: Moment
     finished: saved.finished.map(stamp => event(db, stamp)),
     allowed: viewer.allowed(saved),
   }
+}
+
+pub fn on_shelf(db: State, viewer: Viewer, shelf: Shelf, now: Moment) -> List<Card> {
+  access.questions(db, viewer, shelf).map(((id, saved)) => Card(db, viewer, id, saved, now))
 }
 
 pub fn event(db: State, stamp: Stamp) -> Event {

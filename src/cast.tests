@@ -2,7 +2,7 @@
 import calls { Edit, ExportCall }
 import time
 import server/scenarios { TestClient }
-import ../share/details { Details, Terms }
+import ../share/details { Details, Terms, UndoHours }
 import ./account { signed_in }
 import ./card { Card }
 import ./decisions
@@ -47,6 +47,10 @@ pub const soon = tonight - 12h - 55m
 // Has Fay ask a question, and returns its id.
 pub fn Team.ask(self, details: Details = pipe_details(soon)) -> Text {
   @fay.send(Server.questions.ask(@shop_id, details))
+}
+
+pub fn Team.ask_about(self, title: Str, undo_hours: UndoHours, deadline: Moment = soon) -> Text {
+  @ask(Details { ..pipe_details(deadline), title, undo_hours })
 }
 
 pub fn Team.card(self, id: Str) -> Card { @manager.send(Server.questions.one(id)) }

@@ -7,7 +7,7 @@ import ./access
 import ./card { Card }
 import ./question
 import ./refusals { explain }
-import ./state { State, stamp }
+import ./state { Shelf, State, stamp }
 
 export query one(user: User, db: State, now: Now, id: Text) -> Card {
   (viewer, saved) = access.question(db, user, id, :read)
@@ -27,7 +27,7 @@ export mutation ask(
     fail calls.invalid("{viewer.shop.name} has been handed over, so it takes no new questions.")
   }
 
-  number = db.questions.count_by(it => it.all, shop_id) + 1
+  number = db.questions.count_by(it => it.shelf, (shop_id, Shelf.log.name)) + 1
   asked = question.ask(number, details, stamp(tx)) catch refusal {
     fail explain(db, details, refusal)
   }

@@ -19,7 +19,7 @@ test "a manager adds a store, is told who its team lacks, and hands it over"
     with scenarios, test_tabs {
   play(() => {
     _ = invited("dana", :designer)
-    tab = signed_in("admin").open_tab("/")
+    tab = signed_in("admin").open_tab("/stores")
     tab.click("Add a store")
     tab.type("Name", "Quayside")
     tab.type("Team", "dan")
@@ -42,7 +42,7 @@ test "only a manager can add or edit a store" with scenarios, test_tabs {
     setup = team.manager.send(Server.shops.one(team.shop_id)).setup
     renaming = Server.shops.update(team.shop_id, Edit.of(setup, Setup { ..setup, name: "Mine" }))
     for person in [team.fay, team.frank, team.dana] {
-      tab = person.open_tab("/")
+      tab = person.open_tab("/stores")
       expect tab.texts(css(".team .name")) == ["dana", "frank", "fay"]
       expect not tab.is_visible("Add a store") and not tab.is_visible("Edit High Street")
       expect person.send(Server.shops.add(setup)) fails e and e.kind is :forbidden

@@ -22,11 +22,25 @@ pub data Shop {
   is_handed_over: Bool = false,
 }
 
-// Each of these finds a store's questions by its id.
-pub data QuestionIndexes { all: store.Index<Text> }
+// The lists that a store's questions are kept in, so that a screen needn't read its whole history.
+pub type Shelf = log | open
+
+fn is_on(shelf: Shelf, saved: Question) -> Bool {
+  match shelf {
+    :log => true
+    :open => saved.awaits_answer() or (saved.has_work() and saved.finished is none)
+  }
+}
+
+pub data QuestionIndexes { shelf: store.Index<(Text, Text)> }  // by store id and the shelf's name
 
 pub QuestionIndexes is store.Indexes<Text, Private<Question>> {
-  fn add_keys(edit self, _id: Text, stored: Private<Question>) { @all.add(stored.owner) }
+  fn add_keys(edit self, _id: Text, stored: Private<Question>) {
+    saved = stored.read_for_index(@shelf)
+    for shelf in Shelf.all {
+      if is_on(shelf, saved) { @shelf.add((stored.owner, shelf.name)) }
+    }
+  }
 }
 
 pub type State {

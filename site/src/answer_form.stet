@@ -17,6 +17,7 @@ pub view AnswerForm(card: Card) {
   <form
     key={card.id}
     on.submit={
+      // allow(unchecked-edit): The fields start blank, and an answer replaces nothing.
       await Server.decisions.answer(card.id, @seen, form)
       toasts.show("Your answer is with the crew.", kind: :success)
       router.push("/")

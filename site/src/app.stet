@@ -5,6 +5,7 @@ import site
 import ./layout { Entrance, Layout }
 import ./account_screen
 import ./ask_screen
+import ./desk_screen
 import ./edit_screen
 import ./people_screen
 import ./question_screen

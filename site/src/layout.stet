@@ -6,6 +6,7 @@ import widgets/dialog
 import widgets/toasts
 import widgets/tooltips
 import ../../src/account
+import ./desk_screen { desk_name }
 import ./go_ahead { GoAheadDialog }
 import ./sign_in { SignInAgain }
 
@@ -51,7 +52,10 @@ pub view Shell(children: view()) in Layout {
     <header class="dark">
       <a class="brand" href="/"><Icon name={icons.hard_hat}/>{app_name}</a>
       <nav>
-        <a href="/" aria-current={current_if("")}><Icon name={icons.store}/>"Stores"</a>
+        <a href="/" aria-current={current_if("")}>
+          <Icon name={icons.clipboard_list}/>{desk_name(@me.role)}
+        </a>
+        <a href="/stores" aria-current={current_if("stores")}><Icon name={icons.store}/>"Stores"</a>
         if @me.role is :manager {
           <a href="/people" aria-current={current_if("people")}>
             <Icon name={icons.users}/>"People"

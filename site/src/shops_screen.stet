@@ -7,7 +7,7 @@ import ../../src/shops { Shop }
 import ./layout { Shell }
 import ./shop_form { ShopDialog }
 
-view ShopsScreen() at "/" in Shell {
+view ShopsScreen() at "/stores" in Shell {
   live me = await Server.account.me()
   live all_shops = await Server.shops.list()
   live is_manager = @me.role is :manager

@@ -1,0 +1,50 @@
+// One question on the desk.
+import widgets/relative_time { RelativeTime }
+import ../../share/hours { in_hours }
+import ../../src/card { Card }
+import ./crew_actions { FinishButton }
+import ./go_ahead { GoAheadButton }
+import ./parts { day_and_time, reference }
+
+pub view DeskRow(card: Card) {
+  <li class="desk-row is-{card.status.name}">
+    <div class="subject">
+      <a href="/questions/{card.id}">{card.details.title}</a>
+      <small class="muted">{reference(card)}</small>
+      if card.answer is some(given) {
+        <p class="plan">
+          <span class="badge primary">"Answer"</span>
+          <span>{card.details.option_text(given.choice)}</span>
+        </p>
+        if not given.remark.is_blank() { <p class="muted written">"“{given.remark}”"</p> }
+      } else {
+        <p class="plan">
+          <span class="badge hi-vis">"Fallback"</span><span>{card.details.fallback_text()}</span>
+        </p>
+      }
+      <div class="buttons"><GoAheadButton card={card}/><FinishButton card={card}/></div>
+    </div>
+    <p class="when">
+      if card.answer is some(given) {
+        <When what="Answered" at={given.event.at} is_past={true}/>
+      } else if card.built is some(event) {
+        <When what="Built" at={event.at} is_past={true}/>
+      } else {
+        <When what="Due" at={card.details.deadline} is_past={card.status is :overdue}/>
+      }
+    </p>
+    if card.status is not :to_build {
+      <p class="hours">
+        <strong>{in_hours(card.details.undo_hours)}</strong>
+        <small class="muted">
+          if card.status is :to_redo { "of rework" } else { "to undo" }
+        </small>
+      </p>
+    }
+  </li>
+}
+
+view When(what: Str, at: Moment, is_past: Bool) {
+  <strong>"{what} " <RelativeTime at={at} is_past={is_past}/></strong>
+  <small class="muted">{day_and_time(at)}</small>
+}

@@ -1,0 +1,112 @@
+// The first screen, which has every open question in the order that this person should take them.
+import icons { Icon }
+import widgets/relative_time { RelativeTime }
+import ../../share/hours { in_hours }
+import ../../share/roles { Role }
+import ../../share/status { Status }
+import ../../src/account
+import ../../src/card { Card }
+import ../../src/desk
+import ../../src/shops
+import ./desk_row { DeskRow }
+import ./layout { Shell }
+import ./parts { day_and_time }
+import ./shops_screen { NoShops }
+
+const designer_piles: List<Status> = [:overdue, :waiting, :built]
+const crew_piles: List<Status> = [:overdue, :to_redo, :to_build, :waiting, :built]
+
+pub table desk_name(role: Role) -> Str {
+  :fitter or :foreman => "Tonight"
+  :designer           => "To answer"
+  :manager            => "Overview"
+}
+
+// `shop` is the id of the one store to show, or "" for them all.
+view DeskScreen(edit shop: Text = "") at "/" in Shell {
+  live me = await Server.account.me()
+  live all_shops = await Server.shops.list()
+  live all_cards = await Server.desk.open_questions()
+  live piles = if @me.role is :designer { designer_piles } else { crew_piles }
+  live cards =
+    @all_cards.filter(card => @piles.has(card.status) and (@shop == "" or card.shop_id == @shop))
+
+  <title>{desk_name(@me.role)}</title>
+  <header>
+    <hgroup>
+      <h1>{desk_name(@me.role)}</h1>
+      <p>"The earliest deadline comes first, and then the most hours at risk."</p>
+    </hgroup>
+    if @all_shops.size > 1 or @shop != "" {
+      <select aria-label="Store" value={edit @shop}>
+        <option value="">"All stores"</option>
+        for choice in @all_shops { <option value={choice.id}>{choice.setup.name}</option> }
+      </select>
+    }
+    if @me.may_ask and not @all_shops.is_empty() {
+      <a class="button primary" href="/ask?shop={@shop}">
+        <Icon name={icons.plus}/>"Ask a question"
+      </a>
+    }
+  </header>
+  if @all_shops.is_empty() {
+    <NoShops is_manager={@me.role is :manager}/>
+  } else if @cards.is_empty() {
+    <p class="empty"><Icon name={icons.circle_check}/>"All clear. No question is waiting."</p>
+  } else {
+    <Figures cards={@cards}/>
+    for status in @piles {
+      <Pile status={status} cards={@cards.filter(card => card.status == status)}/>
+    }
+  }
+}
+
+view Figures(cards: [Card]) {
+  live undecided = cards.filter(card => card.status is :waiting | :overdue)
+  live built = cards.filter(card => card.status is :built)
+
+  <dl class="stats">
+    <div>
+      <dt>"Hours at risk"</dt>
+      <dd>{hours_to_undo(@undecided)}</dd>
+      <dd>"in {@undecided.size.with_noun("open question", "open questions")}"</dd>
+    </div>
+    <div>
+      <dt>"Built with no answer"</dt>
+      <dd>{hours_to_undo(@built)}</dd>
+      <dd>"to undo {@built.size.with_noun("fallback", "fallbacks")}"</dd>
+    </div>
+    if cards.first_where(card => card.status is :waiting) is some(next) {
+      <div class="wide-only">
+        <dt>"Next deadline"</dt>
+        <dd><RelativeTime at={next.details.deadline}/></dd>
+        <dd>{day_and_time(next.details.deadline)}</dd>
+      </div>
+    }
+  </dl>
+}
+
+fn hours_to_undo(cards: [Card]) -> Text { in_hours(cards.sum(card => card.details.undo_hours)) }
+
+view Pile(status: Status, cards: [Card]) {
+  if cards.is_empty() { return }
+  <div class="pile" id={status.name}>
+    <div class="row">
+      <h2>{status.label}</h2>
+      <span class="badge {status.tone}">"{cards.size}"</span>
+      <p class="muted">{explanation(status)}</p>
+    </div>
+    <ul>
+      for card in cards { <DeskRow card={card}/> }
+    </ul>
+  </div>
+}
+
+table explanation(status: Status) -> Str {
+  :overdue  => "The foreman may go ahead. Until then, an answer costs nothing."
+  :waiting  => "The designer still has time."
+  :built    => "Still unanswered. Any other choice means rework."
+  :to_redo  => "The answer differs from the fallback that was built."
+  :to_build => "The designer has answered."
+  else      => ""
+}

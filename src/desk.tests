@@ -1,0 +1,87 @@
+import test_tabs { BrowserTab, css }
+import server/scenarios { becomes_true, wait }
+import ./cast { Team, high_street, soon, tonight }
+import ./main { play }
+import ./question { box_in, notch, shift }
+import ./upkeep
+
+with scenarios, test_tabs
+
+// These are asked in an order that's wrong by age, by hours alone and by deadline alone.
+fn busy_night() -> Team {
+  team = high_street()
+  _ = team.ask_about("Tomorrow", 40, tonight + 24h)
+  _ = team.ask_about("Small", 1.5, tonight)
+  _ = team.at_quayside().ask_about("Large", 12, tonight)
+  _ = team.ask_about("Sooner", 0.25, tonight - 1m)
+  _ = team.ask_about("Overdue", 2)
+  (built, rework, agreed) =
+    (team.ask_about("Built", 7), team.ask_about("Rework", 100), team.ask_about("Agreed", 200))
+  (answered, finished, withdrawn) = (team.ask_about("Answered", 300), team.ask(), team.ask())
+  for id in [copy answered, copy finished] { team.dana.send(team.answering(id, box_in)) }
+  team.fay.send(Server.upkeep.finish(finished))
+  team.fay.send(Server.upkeep.withdraw(withdrawn, team.card(withdrawn).details))
+  wait(5m)
+  team.frank.send(team.going_ahead(built))
+  team.answer_late(rework, notch)
+  team.answer_late(agreed, shift)
+  team
+}
+
+fn titles(tab: BrowserTab) -> List<Text> { tab.texts(css(".desk-row a")) }
+
+test "the designer's list goes by deadline and then by hours at risk, across their stores" {
+  play(() => {
+    tab = busy_night().dana.open_tab("/")
+    expect titles(tab) == ["Overdue", "Sooner", "Large", "Small", "Tomorrow", "Built"]
+    expect tab.texts(css(".hours strong")) == ["2 h", "0.25 h", "12 h", "1.5 h", "40 h", "7 h"]
+    expect tab.texts(css(".pile > .row .badge")) == ["1", "4", "1"]
+    expect tab.texts(css("#waiting .when small")) == [
+      "Mon, Mar 1, 9:59 PM",
+      "Mon, Mar 1, 10:00 PM",
+      "Mon, Mar 1, 10:00 PM",
+      "Tue, Mar 2, 10:00 PM",
+    ]
+    expect tab.texts(css(".stats dd")) == [
+      "55.75 h",
+      "in 5 open questions",
+      "7 h",
+      "to undo 1 fallback",
+      "in 12 hours",
+      "Mon, Mar 1, 9:59 PM",
+    ]
+    expect not tab.is_visible("Ask a question")
+
+    tab.type("Store", "Quayside")
+    expect titles(tab) == ["Large"] and tab.texts(css(".stats dd"))[0] == "12 h"
+  })
+}
+
+test "the crew's list says what to build, and leaves out what's settled" {
+  play(() => {
+    tab = busy_night().fay.open_tab("/")
+    expect tab.texts(css(".pile h2"))
+      == ["Deadline passed", "Rework to do", "Ready to build", "Waiting", "Fallback built"]
+    expect titles(tab)
+      == ["Overdue", "Rework", "Answered", "Sooner", "Large", "Small", "Tomorrow", "Built"]
+    expect tab.texts(css("#overdue .plan span")) == ["Fallback", "Shift the bay"]
+    expect tab.texts(css("#to_redo .plan span")) == ["Answer", "Notch the panel"]
+    expect tab.texts(css("#to_build .plan span")) == ["Answer", "Box it in"]
+    expect tab.texts(css(".desk-row button")) == ["Tick off as built", "Tick off as built"]
+  })
+}
+
+test "a question moves along the desks as it's asked and built" {
+  play(() => {
+    team = high_street()
+    wait(290s)
+    (frank, dana) = (team.frank.open_tab("/"), team.dana.open_tab("/"))
+    expect dana.is_visible("All clear. No question is waiting.")
+    _ = team.ask()
+    expect becomes_true(3s, () => dana.texts(css(".pile h2")) == ["Waiting"])
+    wait(15s)
+    frank.click("Go ahead with the fallback")
+    frank.click("Record as built")
+    expect becomes_true(3s, () => dana.texts(css(".pile h2")) == ["Fallback built"])
+  })
+}
