@@ -29,6 +29,10 @@ main { overflow-wrap: break-word }
 /* Text that someone typed, with their line breaks */
 .written { white-space: pre-wrap }
 
+/* A table's cell that has a second, smaller line */
+.two-lines { display: grid }
+.two-lines small { color: var(--muted-foreground); font-weight: normal }
+
 /* Options. The fallback is marked with hazard tape wherever it's shown. */
 .options { display: grid; grid-template-columns: minmax(0, 1fr); gap: .5rem; margin: 0; padding: 0; border: 0; list-style: none }
 .option { position: relative; display: flex; flex-wrap: wrap; gap: .5rem .75rem; align-items: center; margin: 0; padding: .85rem 1rem .85rem 1.25rem; border: 1px solid var(--border); border-radius: var(--radius); background: var(--card); overflow: hidden }

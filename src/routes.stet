@@ -8,6 +8,7 @@ import ./desk
 import ./people
 import ./questions
 import ./reset
+import ./rework
 import ./shops
 import ./state { database }
 import ./upkeep
@@ -27,6 +28,7 @@ pub fn add(edit router: backend.Router) {
   people.add_routes(edit router)
   questions.add_routes(edit router)
   reset.add_routes(edit router)
+  rework.add_routes(edit router)
   shops.add_routes(edit router)
   upkeep.add_routes(edit router)
   backend.add_sign_out(edit router, database)

@@ -23,12 +23,13 @@ pub data Shop {
 }
 
 // The lists that a store's questions are kept in, so that a screen needn't read its whole history.
-pub type Shelf = log | open
+pub type Shelf = log | open | built_then_answered
 
 fn is_on(shelf: Shelf, saved: Question) -> Bool {
   match shelf {
     :log => true
     :open => saved.awaits_answer() or (saved.has_work() and saved.finished is none)
+    :built_then_answered => saved.built is not none and saved.answer is not none
   }
 }
 

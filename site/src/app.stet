@@ -10,6 +10,7 @@ import ./edit_screen
 import ./people_screen
 import ./question_screen
 import ./reset_screens
+import ./rework_screen
 import ./shops_screen
 import ./sign_in { SignInForm }
 

@@ -55,6 +55,9 @@ pub view Shell(children: view()) in Layout {
         <a href="/" aria-current={current_if("")}>
           <Icon name={icons.clipboard_list}/>{desk_name(@me.role)}
         </a>
+        <a href="/rework" aria-current={current_if("rework")}>
+          <Icon name={icons.undo_2}/>"Rework"
+        </a>
         <a href="/stores" aria-current={current_if("stores")}><Icon name={icons.store}/>"Stores"</a>
         if @me.role is :manager {
           <a href="/people" aria-current={current_if("people")}>
