@@ -9,6 +9,7 @@ import ./people
 import ./questions
 import ./reset
 import ./rework
+import ./shop_log
 import ./shops
 import ./state { database }
 import ./upkeep
@@ -29,6 +30,7 @@ pub fn add(edit router: backend.Router) {
   questions.add_routes(edit router)
   reset.add_routes(edit router)
   rework.add_routes(edit router)
+  shop_log.add_routes(edit router)
   shops.add_routes(edit router)
   upkeep.add_routes(edit router)
   backend.add_sign_out(edit router, database)

@@ -7,6 +7,7 @@ import ./account_screen
 import ./ask_screen
 import ./desk_screen
 import ./edit_screen
+import ./log_screen
 import ./people_screen
 import ./question_screen
 import ./reset_screens

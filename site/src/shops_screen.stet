@@ -17,7 +17,7 @@ view ShopsScreen() at "/stores" in Shell {
   <header>
     <hgroup>
       <h1>"Stores"</h1>
-      <p>"A store's questions are seen only by its team and the managers."</p>
+      <p>"Each has a log of its questions, which only its team and the managers can see."</p>
     </hgroup>
     if @is_manager {
       <button class="primary" on.click={@is_adding = true}>
@@ -49,7 +49,7 @@ view ShopCard(shop: Shop, may_edit: Bool) {
   <article class="card stack">
     <div class="heading">
       <hgroup>
-        <h2>{shop.setup.name}</h2>
+        <h2><a href="/stores/{shop.id}">{shop.setup.name}</a></h2>
         <p>{shop.setup.address}</p>
       </hgroup>
       if shop.setup.is_handed_over { <span class="badge">"Handed over"</span> }

@@ -1,0 +1,30 @@
+import test_tabs { css }
+import server/scenarios { wait }
+import ./cast { high_street, tonight }
+import ./main { play }
+import ./question { box_in, notch, shift }
+import ./upkeep
+
+test "a store's log has each of its questions and how it turned out, newest first"
+    with scenarios, test_tabs {
+  play(() => {
+    team = high_street()
+    ids = ["Mirror", "Trim", "Grout", "Sign"].map(title => team.ask_about(title, 4))
+    _ = (team.ask_about("Floor", 9, tonight), team.at_quayside().ask())
+    team.dana.send(team.answering(ids[0], box_in))
+    team.fay.send(Server.upkeep.finish(ids[0]))
+    wait(5m)
+    team.answer_late(ids[1], notch)
+    team.answer_late(ids[2], shift)
+    team.frank.send(team.going_ahead(ids[3]))
+
+    tab = team.dana.open_tab("/stores")
+    tab.click("High Street")
+    expect tab.is_visible("5 questions, and 4 h of rework")
+    expect tab.texts(css("tbody a")) == ["Floor", "Sign", "Grout", "Trim", "Mirror"]
+    expect tab.texts(css("tbody .badge"))
+      == ["Waiting", "Fallback built", "Fallback confirmed", "Rework to do", "Built as answered"]
+    expect tab.texts(css(".decision, tbody strong"))
+      == ["–", "Shift the bay", "Shift the bay", "Notch the panel", "4 h", "Box it in"]
+  })
+}
