@@ -16,6 +16,8 @@ Each person has one role, and a manager puts them on the teams of the stores whe
 | Designer | Their own stores | Answers questions |
 | Manager | Every store, and people's email addresses | Sets up stores and teams, invites people and gives roles. Doesn't ask, answer or go ahead |
 
+Anyone who can see a question can comment on it. A comment is never edited or removed.
+
 1. Nobody sees or changes anything at a store unless they're on its team or are a manager.
 2. Only a manager changes a store or its team.
 3. Every question has two to five different options, one of which is the fallback, a deadline, and the hours it would take to undo the fallback.

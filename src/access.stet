@@ -2,27 +2,27 @@
 // test the user themselves.
 import calls
 import server/backend { User }
-import server/private_rows { Reader }
+import server/private_rows { Private, Reader }
 import ../share/roles { Role }
 import ./question { Question }
-import ./state { Shelf, Shop, State }
+import ./state { Comment, Shelf, Shop, State }
 
-pub type Action = read | ask | revise | answer | go_ahead | finish
+pub type Action = read | discuss | ask | revise | answer | go_ahead | finish
 
 // Why someone at a store may not do something, or none if they may. The first row that matches
 // wins.
 table refusal(action: Action, role: Role, is_asker: Bool) -> Str? {
-  :read           | _                   | _    => none
-  :ask or :finish | :fitter or :foreman | _    => none
-  :ask            | _                   | _    => "Only the crew can ask a question."
-  :finish         | _                   | _    => "Only the crew can tick off their work."
-  :revise         | :foreman            | _    => none
-  :revise         | :fitter             | true => none
-  :revise         | _                   | _    => "Only its asker or a foreman can change it."
-  :answer         | :designer           | _    => none
-  :answer         | _                   | _    => "Only a designer can answer."
-  :go_ahead       | :foreman            | _    => none
-  :go_ahead       | _                   | _    => "Only a foreman can go ahead."
+  :read or :discuss | _                   | _    => none
+  :ask or :finish   | :fitter or :foreman | _    => none
+  :ask              | _                   | _    => "Only the crew can ask a question."
+  :finish           | _                   | _    => "Only the crew can tick off their work."
+  :revise           | :foreman            | _    => none
+  :revise           | :fitter             | true => none
+  :revise           | _                   | _    => "Only its asker or a foreman can change it."
+  :answer           | :designer           | _    => none
+  :answer           | _                   | _    => "Only a designer can answer."
+  :go_ahead         | :foreman            | _    => none
+  :go_ahead         | _                   | _    => "Only a foreman can go ahead."
 }
 
 // Whether the user's role lets them do this at their own stores.
@@ -83,4 +83,14 @@ pub fn question(db: State, user: User, id: Str, action: Action) -> (Viewer, Ques
 pub fn questions(db: State, viewer: Viewer, shelf: Shelf) -> List<(Text, Question)> {
   rows = db.questions.all_with_key(it => it.shelf, (viewer.shop_id(), shelf.name)).to_list()
   rows.filter_map(((id, stored)) => (id, copy (try stored.read(viewer.reader))))
+}
+
+pub fn comments(db: State, user: User, question_id: Str) -> List<(Text, Comment)> {
+  (viewer, _) = question(db, user, question_id, :read)
+  viewer.read_all(db.comments.all().under(question_id).to_list())
+}
+
+// Opens the rows that hang off a question, and gives each with its own id.
+fn Viewer.read_all<T: Copy + Owned>(self, rows: [((Text, Text), Private<T>)]) -> List<(Text, T)> {
+  rows.filter_map((((_, id), stored)) => (id, copy (try stored.read(@reader))))
 }

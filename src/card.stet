@@ -24,6 +24,7 @@ pub data Card {
   built: Event?,
   answer: Verdict?,
   finished: Event?,
+  comment_count: Int,
   allowed: List<Action>,  // what this person's role lets them do, if the status does too
 }
 
@@ -44,6 +45,7 @@ pub fn Card.new(db: State, viewer: Viewer, id: Str, saved: Question, now: Moment
       Verdict { event: event(db, given.stamp), choice: given.choice, remark: given.remark }
     }),
     finished: saved.finished.map(stamp => event(db, stamp)),
+    comment_count: db.comments.count_under(id),
     allowed: viewer.allowed(saved),
   }
 }

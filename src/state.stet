@@ -22,6 +22,11 @@ pub data Shop {
   is_handed_over: Bool = false,
 }
 
+pub type CommentText = Text
+  where not it.is_blank() and it.char_count() <= 2_000, "Write a comment of up to 2,000 characters."
+
+pub data Comment { stamp: Stamp, text: CommentText }
+
 // The lists that a store's questions are kept in, so that a screen needn't read its whole history.
 pub type Shelf = log | open | built_then_answered
 
@@ -52,6 +57,9 @@ pub type State {
   // By id. A question's owner is its store, so only that store's team can look inside it.
   pub questions: store.Table<Text, Private<Question>, store.InMemory, QuestionIndexes> =
     store.Table(),
+
+  // By their question's id, and then their own. These belong to the question's store too.
+  pub comments: store.Table<(Text, Text), Private<Comment>> = store.Table(),
 }
 
 pub State is store.Tables
@@ -75,7 +83,7 @@ pub State is saved_state.Stored {
   // This runs after every change, whichever mutation, job or sign-up made it. If a rule is broken,
   // nothing is saved. state.tests breaks each on purpose.
   fn rules(before: State, after: State, edit tx: saved_state.Tx) {
-    State { names, shops, questions } = after
+    State { names, shops, questions, comments } = after
     is_manager = tx.role >= Role.manager.rank()
 
     only_own_name = names.all_changes(before.names, (member_id, _, _) => member_id == tx.user_id)
@@ -107,6 +115,12 @@ pub State is saved_state.Stored {
     kept_order =
       tx.keeps_rule("a question starts and changes as question_rules.stet says", in_order)
     proved require kept_order
+
+    comments_hold = comments.all_changes(before.comments, ((question_id, _), was, new) => {
+      was is none and new?.owner == questions.get(question_id)?.owner
+    })
+
+    tx.guard_rule("a comment stays as it was written, at its question's store", comments_hold)
   }
 }
 

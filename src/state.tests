@@ -17,6 +17,7 @@ fn is_allowed(
   before.shops.insert("high", high_street)
   before.shops.insert("quay", high_street)
   before.questions.insert("pipe", Private("high", saved))
+  before.comments.insert(("pipe", "1"), Private("high", Comment { stamp: by_frank, text: "50 mm" }))
   var after = copy before, tx = saved_state.fake_tx(user_id, at, role.rank())
   make_edit(edit after)
   saved_state.run_rules(before, after, edit tx)
@@ -118,4 +119,13 @@ test "only the crew ticks off an answer" (role: Role) {
   finished = Question { ..answered, finished: by_frank }
   expect may_change(answered, finished, by_frank, role) == (role is :fitter | :foreman)
   expect not may_change(asked, Question { ..asked, finished: by_frank }, by_frank, role)
+}
+
+test "a comment stays as it was written, at its question's store" {
+  reply = Comment { stamp: by_frank, text: "Noted" }
+  expect is_allowed("frank", :foreman, db => db.comments.put(("pipe", "2"), Private("high", reply)))
+  expect not is_allowed("frank", :foreman, db => db.comments.remove(("pipe", "1")))
+  for (key, owner) in [(("pipe", "1"), "high"), (("pipe", "2"), "quay"), (("none", "2"), "high")] {
+    expect not is_allowed("frank", :foreman, db => db.comments.put(key, Private(owner, reply)))
+  }
 }

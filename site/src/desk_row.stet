@@ -1,4 +1,5 @@
 // One question on the desk.
+import icons { Icon }
 import widgets/relative_time { RelativeTime }
 import ../../share/hours { in_hours }
 import ../../src/card { Card }
@@ -10,7 +11,14 @@ pub view DeskRow(card: Card) {
   <li class="desk-row is-{card.status.name}">
     <div class="subject">
       <a href="/questions/{card.id}">{card.details.title}</a>
-      <small class="muted">{reference(card)}</small>
+      <small class="muted about">
+        <span>{reference(card)}</span>
+        if card.comment_count > 0 {
+          <span class="extra">
+            <Icon name={icons.message_square}/>{card.comment_count.with_noun("comment", "comments")}
+          </span>
+        }
+      </small>
       if card.answer is some(given) {
         <p class="plan">
           <span class="badge primary">"Answer"</span>

@@ -3,7 +3,8 @@ h1 { margin-top: .4rem; max-width: 46rem }
 .question { display: grid; gap: 2rem 2.5rem; grid-template-columns: minmax(0, 1fr); align-items: start }
 .question > .stack { gap: 1.25rem }
 @media (min-width: 68rem) {
-  .question { grid-template-columns: minmax(0, 1fr) 17rem }
+  .question { grid-template-columns: minmax(0, 1fr) 17rem; grid-template-rows: auto 1fr }
+  aside { grid-row: span 2 }
 }
 
 .actions:empty { display: none }

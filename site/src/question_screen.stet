@@ -2,9 +2,11 @@
 import widgets/relative_time { RelativeTime }
 import ../../share/hours { in_hours }
 import ../../src/card { Card, Event }
+import ../../src/comments
 import ../../src/questions
 import ./answer_form { AnswerForm }
 import ./crew_actions { FinishButton, ReviseButtons }
+import ./discussion { Discussion }
 import ./go_ahead { GoAheadButton }
 import ./layout { Shell }
 import ./options { OptionList }
@@ -13,6 +15,7 @@ import ./parts { StatusBadge, day_and_time, reference }
 
 view QuestionScreen(id: Text) at "/questions/{id}" in Shell {
   live card = await Server.questions.one(id)
+  live thread = await Server.comments.list(id)
 
   <title>"Q{@card.number}: {@card.details.title}"</title>
   <hgroup>
@@ -42,6 +45,7 @@ view QuestionScreen(id: Text) at "/questions/{id}" in Shell {
       <Stakes card={@card}/>
       <History card={@card}/>
     </aside>
+    <Discussion id={id} thread={@thread}/>
   </div>
 }
 
