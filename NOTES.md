@@ -16,7 +16,7 @@ Each person has one role, and a manager puts them on the teams of the stores whe
 | Designer | Their own stores | Answers questions |
 | Manager | Every store, and people's email addresses | Sets up stores and teams, invites people and gives roles. Doesn't ask, answer or go ahead |
 
-Anyone who can see a question can comment on it. A comment is never edited or removed.
+Anyone who can see a question can comment on it and add photos. A comment is never edited or removed. A photo is removed only by whoever added it, or by a manager.
 
 1. Nobody sees or changes anything at a store unless they're on its team or are a manager.
 2. Only a manager changes a store or its team.
@@ -34,3 +34,4 @@ Anyone who can see a question can comment on it. A comment is never edited or re
 - An edit has to leave the deadline in the future, so editing an overdue question means giving the designer more time.
 - A store that's been handed over takes no new questions, but its open ones can still be settled.
 - Times are entered and shown in the time zone of each person's device. The server's clock decides whether a deadline has passed.
+- A question takes up to 8 photos of up to 15 MB each. They are shown to the team as they were sent, with any location that the camera recorded.

@@ -5,7 +5,7 @@ import server/backend { User }
 import server/private_rows { Private, Reader }
 import ../share/roles { Role }
 import ./question { Question }
-import ./state { Comment, Shelf, Shop, State }
+import ./state { Comment, Photo, Shelf, Shop, State }
 
 pub type Action = read | discuss | ask | revise | answer | go_ahead | finish
 
@@ -88,6 +88,20 @@ pub fn questions(db: State, viewer: Viewer, shelf: Shelf) -> List<(Text, Questio
 pub fn comments(db: State, user: User, question_id: Str) -> List<(Text, Comment)> {
   (viewer, _) = question(db, user, question_id, :read)
   viewer.read_all(db.comments.all().under(question_id).to_list())
+}
+
+pub fn photos(db: State, user: User, question_id: Str) -> List<(Text, Photo)> {
+  (viewer, _) = question(db, user, question_id, :read)
+  viewer.read_all(db.photos.all().under(question_id).to_list())
+}
+
+pub fn photo(db: State, user: User, question_id: Str, id: Str) -> Photo {
+  found = photos(db, user, question_id).first_where(it => it.0 == id).map(it => copy it.1)
+  found else fail calls.not_found("That photo has been removed.")
+}
+
+pub fn may_remove(user: User, saved: Photo) -> Bool {
+  saved.stamp.by == user.id or roles.with_rank(user.role) is :manager
 }
 
 // Opens the rows that hang off a question, and gives each with its own id.

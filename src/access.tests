@@ -6,6 +6,7 @@ import ../share/details { Details, Terms }
 import ./account { joined, signed_in }
 import ./main { play }
 import ./people { invited }
+import ./photos { picture }
 import ./question { notch, pipe_details }
 import ./shops { Setup }
 import ./questions
@@ -75,6 +76,7 @@ fn work_a_shift(name: Str, shop_id: Str, foreman: TestClient, designer: TestClie
   })))
 
   foreman.send(Server.upkeep.withdraw(ids[2], details))
+  foreman.send(Server.photos.add(ids[1], picture("GIF89a, by {name}")))
   wait(5s)
   foreman.send(Server.decisions.go_ahead(ids[0], details))
   designer.send(Server.decisions.answer(ids[0], Terms { details, is_built: true }, notch, name))

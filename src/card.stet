@@ -25,6 +25,7 @@ pub data Card {
   answer: Verdict?,
   finished: Event?,
   comment_count: Int,
+  photo_count: Int,
   allowed: List<Action>,  // what this person's role lets them do, if the status does too
 }
 
@@ -46,6 +47,7 @@ pub fn Card.new(db: State, viewer: Viewer, id: Str, saved: Question, now: Moment
     }),
     finished: saved.finished.map(stamp => event(db, stamp)),
     comment_count: db.comments.count_under(id),
+    photo_count: db.photos.count_under(id),
     allowed: viewer.allowed(saved),
   }
 }

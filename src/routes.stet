@@ -1,12 +1,14 @@
 // The server's routes.
 import server/backend
 import server/http
+import server/verbs { Verbs }
 import ./account
 import ./account_mail
 import ./comments
 import ./decisions
 import ./desk
 import ./people
+import ./photos
 import ./questions
 import ./reset
 import ./rework
@@ -29,12 +31,14 @@ pub fn add(edit router: backend.Router) {
   decisions.add_routes(edit router)
   desk.add_routes(edit router)
   people.add_routes(edit router)
+  photos.add_routes(edit router)
   questions.add_routes(edit router)
   reset.add_routes(edit router)
   rework.add_routes(edit router)
   shop_log.add_routes(edit router)
   shops.add_routes(edit router)
   upkeep.add_routes(edit router)
+  router.stream("GET /photos/:id/:photo_id", photos.send)
   backend.add_sign_out(edit router, database)
   router.background(() => account_mail.send_codes(database))
   router.background(() => account_mail.send_links(database))

@@ -1,5 +1,6 @@
 // What the server saves, and the rules that it follows. Rows are held in memory, and each change is
 // synced to a log on disk before the reply is sent.
+import server/backend_uploads { SavedFile }
 import server/members
 import server/private_rows { Private }
 import server/saved_state
@@ -26,6 +27,7 @@ pub type CommentText = Text
   where not it.is_blank() and it.char_count() <= 2_000, "Write a comment of up to 2,000 characters."
 
 pub data Comment { stamp: Stamp, text: CommentText }
+pub data Photo { stamp: Stamp, file: SavedFile }
 
 // The lists that a store's questions are kept in, so that a screen needn't read its whole history.
 pub type Shelf = log | open | built_then_answered
@@ -60,6 +62,7 @@ pub type State {
 
   // By their question's id, and then their own. These belong to the question's store too.
   pub comments: store.Table<(Text, Text), Private<Comment>> = store.Table(),
+  pub photos: store.Table<(Text, Text), Private<Photo>> = store.Table(),
 }
 
 pub State is store.Tables
@@ -78,12 +81,13 @@ pub const store_options: saved_state.Options = saved_state.Options {
 pub State is saved_state.Stored {
   keeps_members = true
   keeps_jobs = true
+  keeps_files = true
   staff_role = Role.manager.rank()  // The lowest rank for an export that takes `Staff`.
 
   // This runs after every change, whichever mutation, job or sign-up made it. If a rule is broken,
   // nothing is saved. state.tests breaks each on purpose.
   fn rules(before: State, after: State, edit tx: saved_state.Tx) {
-    State { names, shops, questions, comments } = after
+    State { names, shops, questions, comments, photos } = after
     is_manager = tx.role >= Role.manager.rank()
 
     only_own_name = names.all_changes(before.names, (member_id, _, _) => member_id == tx.user_id)
@@ -121,6 +125,12 @@ pub State is saved_state.Stored {
     })
 
     tx.guard_rule("a comment stays as it was written, at its question's store", comments_hold)
+
+    photos_hold = photos.all_changes(before.photos, ((question_id, _), _, new) => {
+      new is none or new?.owner == questions.get(question_id)?.owner
+    })
+
+    tx.guard_rule("a photo belongs to its question's store", photos_hold)
   }
 }
 

@@ -58,6 +58,9 @@ view AskForm(open_shops: [Shop], suggested: Str) {
       </label>
     </div>
     <QuestionFields draft={edit @draft}/>
-    <footer><button class="primary">"Send to the designer"</button></footer>
+    <footer>
+      <small class="muted">"You can add photos next."</small>
+      <button class="primary">"Send to the designer"</button>
+    </footer>
   </form>
 }

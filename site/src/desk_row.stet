@@ -13,6 +13,11 @@ pub view DeskRow(card: Card) {
       <a href="/questions/{card.id}">{card.details.title}</a>
       <small class="muted about">
         <span>{reference(card)}</span>
+        if card.photo_count > 0 {
+          <span class="extra">
+            <Icon name={icons.camera}/>{card.photo_count.with_noun("photo", "photos")}
+          </span>
+        }
         if card.comment_count > 0 {
           <span class="extra">
             <Icon name={icons.message_square}/>{card.comment_count.with_noun("comment", "comments")}

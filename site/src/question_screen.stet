@@ -3,10 +3,12 @@ import widgets/relative_time { RelativeTime }
 import ../../share/hours { in_hours }
 import ../../src/card { Card, Event }
 import ../../src/comments
+import ../../src/photos
 import ../../src/questions
 import ./answer_form { AnswerForm }
 import ./crew_actions { FinishButton, ReviseButtons }
 import ./discussion { Discussion }
+import ./gallery { Gallery }
 import ./go_ahead { GoAheadButton }
 import ./layout { Shell }
 import ./options { OptionList }
@@ -15,6 +17,7 @@ import ./parts { StatusBadge, day_and_time, reference }
 
 view QuestionScreen(id: Text) at "/questions/{id}" in Shell {
   live card = await Server.questions.one(id)
+  live pictures = await Server.photos.list(id)
   live thread = await Server.comments.list(id)
 
   <title>"Q{@card.number}: {@card.details.title}"</title>
@@ -30,6 +33,7 @@ view QuestionScreen(id: Text) at "/questions/{id}" in Shell {
       if not @card.details.background.is_blank() {
         <p class="written">{@card.details.background}</p>
       }
+      <Gallery key={id} id={id} pictures={@pictures}/>
       if @card.allowed.has(:answer) and @card.status is :waiting | :overdue | :built {
         <AnswerForm key={id} card={@card}/>
       } else {

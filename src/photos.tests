@@ -1,0 +1,62 @@
+import test_tabs { css }
+import server/scenarios { anonymous, kill, start }
+import ./account { joined }
+import ./cast { high_street }
+import ./main { play }
+
+// A file's first bytes are all that the server goes by.
+pub fn picture(contents: Str = "GIF89a, and then a pipe") -> Picture {
+  calls.Upload {
+    client_file_name: "pipe.gif",
+    client_content_type: "image/gif",
+    bytes: contents.bytes,
+  }
+}
+
+test "a fitter adds a photo, opens it and removes it" with scenarios, test_tabs {
+  play(() => {
+    team = high_street()
+    tab = team.fay.open_tab("/questions/{team.ask()}")
+    tab.add_file("pipe.gif", "image/gif", picture().bytes)
+    tab.drop_files(css(".drop-zone"), ["pipe.gif"])
+    expect team.dana.open_tab("/").texts(css(".extra")) == ["1 photo"]
+    tab.click("Open photo 1")
+    expect team.dana.get(tab.attribute(css("dialog img"), "src") else "")
+      .contains("and then a pipe")
+    tab.click("Remove")
+    tab.click("Remove it")
+    expect tab.count(css("img")) == 0
+  })
+}
+
+test "only the team sees a photo, and only its owner or a manager removes it" with scenarios {
+  play(() => {
+    (team, stranger) = (high_street(), joined("otto"))
+    id = team.ask()
+    team.fay.send(Server.photos.add(id, picture()))
+    kill()
+    start([])
+    photo = copy team.dana.send(Server.photos.list(id))[0]
+    address = "/photos/{id}/{photo.id}"
+    expect [team.dana, stranger, anonymous()].map(it => it.get(address).status()) == [200, 404, 401]
+    expect stranger.send(Server.photos.add(id, picture())) fails e and e.kind is :not_found
+
+    removing = Server.photos.remove(id, photo.id)
+    expect not photo.may_remove
+    expect team.dana.send(removing) fails e and e.kind is :forbidden
+    team.manager.send(removing)
+    expect team.fay.get(address).status() == 404
+  })
+}
+
+test "a question takes only pictures, and up to eight" with scenarios {
+  play(() => {
+    team = high_street()
+    id = team.ask()
+    expect team.fay.send(Server.photos.add(id, picture("<script>"))) fails e
+      and e.message.contains("Choose a JPEG")
+    for _ in 0..8 { team.fay.send(Server.photos.add(id, picture())) }
+    expect team.fay.send(Server.photos.add(id, picture())) fails e
+      and e.message.contains("up to 8 photos")
+  })
+}
