@@ -2,6 +2,7 @@
 // test the user themselves.
 import calls
 import server/backend { User }
+import server/members { Member }
 import server/private_rows { Private, Reader }
 import ../share/roles { Role }
 import ./question { Question }
@@ -71,11 +72,23 @@ pub fn shops(db: State, user: User) -> List<Viewer> {
 // Returns the question if the user may do `action` to it. Otherwise the page shows why they may
 // not.
 pub fn question(db: State, user: User, id: Str, action: Action) -> (Viewer, Question) {
-  missing = calls.not_found("That question doesn't exist, or you aren't on its store's team.")
-  stored = db.questions.get(id) else fail missing
-  viewer = let_in(db, user, stored.owner) else fail missing
-  saved = copy (stored.read(viewer.reader) else fail missing)
+  (viewer, saved) = find_question(db, user.id, roles.with_rank(user.role), id)
+    else fail calls.not_found("That question doesn't exist, or you aren't on its store's team.")
   viewer.permit(action, is_asker: saved.asked.by == user.id)
+  (viewer, saved)
+}
+
+// Mail tells someone only what they could see by signing in. An invitation may have a mistyped
+// address, so it has to be accepted first.
+pub fn question_to_mail(db: State, member: Member, id: Str) -> (Viewer, Question)? {
+  if member.disabled or member.invited { return none }
+  find_question(db, member.id, roles.with_rank(member.role), id)
+}
+
+fn find_question(db: State, user_id: Str, role: Role, id: Str) -> (Viewer, Question)? {
+  stored = try db.questions.get(id)
+  viewer = try viewer_for(db, user_id, role, stored.owner)
+  saved = copy (try stored.read(viewer.reader))
   (viewer, saved)
 }
 

@@ -4,6 +4,7 @@ import server/backend { Tx, User }
 import server/private_rows { Private }
 import ../share/details { Details, Remark, Terms }
 import ./access
+import ./news_mail { announce }
 import ./question { Answer }
 import ./refusals { explain }
 import ./state { State, stamp }
@@ -21,10 +22,12 @@ export mutation answer(
   given = Answer { stamp: stamp(tx), choice, remark }
   answered = saved.with_answer(seen, given) catch why { fail explain(db, saved.details, why) }
   db.questions.put(id, Private(viewer.shop_id(), answered))
+  announce(edit tx, :answered, viewer.shop, id, answered)
 }
 
 export mutation go_ahead(user: User, edit db: State, edit tx: Tx, id: Text, seen: Details) {
   (viewer, saved) = access.question(db, user, id, :go_ahead)
   built = saved.with_go_ahead(seen, stamp(tx)) catch why { fail explain(db, saved.details, why) }
   db.questions.put(id, Private(viewer.shop_id(), built))
+  announce(edit tx, :built, viewer.shop, id, built)
 }

@@ -5,6 +5,7 @@ import server/private_rows { Private }
 import ../share/details { Details }
 import ./access
 import ./card { Card }
+import ./news_mail { announce }
 import ./question
 import ./refusals { explain }
 import ./state { Shelf, State, stamp }
@@ -33,6 +34,7 @@ export mutation ask(
   }
 
   id = tx.new_id()
+  announce(edit tx, :asked, viewer.shop, id, asked)
   db.questions.insert(id, Private(shop_id, asked))
   id
 }

@@ -7,6 +7,7 @@ import ./account_mail
 import ./comments
 import ./decisions
 import ./desk
+import ./news_mail
 import ./people
 import ./photos
 import ./questions
@@ -42,6 +43,7 @@ pub fn add(edit router: backend.Router) {
   backend.add_sign_out(edit router, database)
   router.background(() => account_mail.send_codes(database))
   router.background(() => account_mail.send_links(database))
+  router.background(() => news_mail.send_all())
 }
 
 // Says who sent each request.
