@@ -10,7 +10,9 @@ import ./photos { picture }
 import ./question { notch, pipe_details }
 import ./shops { Setup }
 import ./questions
+import ./cast { high_street, tonight }
 import ./decisions
+import ./desk
 import ./upkeep
 
 // This fails if someone can see or change what's at another's store, or use what's only for
@@ -34,6 +36,33 @@ test "only a manager can tell what someone's email address is" with scenarios {
       outsiders: [bo, anonymous()],
       () => admin.post_call(Server.people.invite("Ann", "ann@example.com", :fitter)),
       () => admin.post_call(Server.people.invite("Ann", "amy@example.com", :fitter)),
+    )
+  })
+}
+
+test "another store's team can't tell what was asked" with scenarios {
+  set_time_limit(5m)
+  two_worlds.run(play, worlds => {
+    team = high_street()
+    ((flo, flo_id), (dirk, dirk_id)) = (invited("flo", :foreman), invited("dirk", :designer))
+    _ = team.manager.send(Server.shops.add(Setup { name: "Quayside", team: [flo_id, dirk_id] }))
+    pipe = pipe_details(tonight)
+    safe = Details { ..pipe, title: "Where does the safe go?", undo_hours: 30 }
+    _ = worlds.secretly_either(
+      owner: team.fay,
+      outsiders: [flo, dirk, anonymous()],
+      () => team.fay.post_call(Server.questions.ask(team.shop_id, pipe)),
+      () => team.fay.post_call(Server.questions.ask(team.shop_id, safe)),
+    )
+
+    // These guess the question, rightly in one world and wrongly in the other.
+    id = copy team.fay.send(Server.desk.open_questions())[0].id
+    _ = flo.post_call(Server.upkeep.revise(id, Edit.of(pipe, safe)))
+    _ = flo.post_call(Server.upkeep.withdraw(id, pipe))
+    _ = flo.post_call(Server.decisions.go_ahead(id, pipe))
+    _ = flo.post_call(Server.photos.add(id, picture()))
+    _ = dirk.post_call(
+      Server.decisions.answer(id, Terms { details: pipe, is_built: false }, notch, "")
     )
   })
 }

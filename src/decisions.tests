@@ -1,10 +1,13 @@
 import tasks
 import test_tabs { BrowserTab, css }
 import server/scenarios { becomes_true, power_loss, start, wait }
-import ./cast { Team, high_street }
+import ../share/hours { Hours }
+import ./cast { Team, high_street, soon }
 import ./main { play }
 import ./people { invited }
-import ./question { notch, shift }
+import ./question { notch, pipe_details, shift }
+import ./rework
+import ./upkeep
 
 with scenarios
 
@@ -87,6 +90,69 @@ test "an answer is saved once, even if the server crashes or its disk fails" {
     retrying.send(answering)
     expect team.dana.send(team.answering(id, shift)) fails e
       and e.message == "dana answered first, and chose “Notch the panel”. That answer stands."
+  })
+}
+
+// ## Against a plain model
+
+type Step = time_passes | designer_looks | picks_fallback | picks_other | goes_ahead | withdraws
+
+// The brief's rules for one question, written without the server's types.
+data Model {
+  is_due: Bool = false,
+  is_built: Bool = false,
+  designer_knows: Bool = false,
+  is_closed: Bool = false,
+  rework: Hours = 0,
+}
+
+// Returns whether the step is accepted.
+fn Model.apply(edit self, step: Step) -> Bool {
+  match step {
+    :time_passes => @is_due = true
+    :designer_looks => @designer_knows = @is_built
+    :picks_fallback | :picks_other if not @is_closed and @designer_knows == @is_built => {
+      @is_closed = true
+      if @is_built and step is :picks_other { @rework = 6.5 }
+    }
+    :goes_ahead if @is_due and not @is_built and not @is_closed => @is_built = true
+    :withdraws if not @is_built and not @is_closed => @is_closed = true
+    else => return false
+  }
+
+  true
+}
+
+test "in any order of events, the server accepts and totals what the model does" (
+  steps: [Step; 10],
+) {
+  set_time_limit(5m)
+  play(() => {
+    (team, details) = (high_street(), pipe_details(soon))
+    id = team.ask()
+    var model = Model {}, seen = Terms { details, is_built: false }
+    for step in steps {
+      choice = if step is :picks_fallback { shift } else { notch }
+      is_accepted = {
+        match step {
+          :time_passes => wait(5m)
+          :designer_looks => seen.is_built = team.card(id).built is not none
+          :picks_fallback | :picks_other =>
+            team.dana.send(Server.decisions.answer(id, seen, choice, ""))
+          :goes_ahead => team.frank.send(Server.decisions.go_ahead(id, details))
+          :withdraws => team.fay.send(Server.upkeep.withdraw(id, details))
+        }
+
+        true
+      } catch refusal {
+        expect refusal.kind is :invalid
+        false
+      }
+
+      is_expected = model.apply(step)
+      expect is_accepted == is_expected
+      expect team.manager.send(Server.rework.by_shop())[0].hours == model.rework
+    }
   })
 }
 

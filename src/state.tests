@@ -1,5 +1,6 @@
 // These tests break each rule in `State.rules` on purpose. The mutations never do, so nothing else
 // would notice if a rule were weakened or removed.
+import server/attachments
 import ../share/details { Details }
 import ./question { answer_of, due, notch, pipe_details, pipe_question, shift }
 
@@ -128,4 +129,11 @@ test "a comment stays as it was written, at its question's store" {
   for (key, owner) in [(("pipe", "1"), "high"), (("pipe", "2"), "quay"), (("none", "2"), "high")] {
     expect not is_allowed("frank", :foreman, db => db.comments.put(key, Private(owner, reply)))
   }
+}
+
+test "a photo belongs to its question's store" {
+  file = SavedFile { file: attachments.fake_file(), name: "pipe.gif", media_type: "image/gif" }
+  (photo, owner) = (Photo { stamp: by_frank, file }, each("high", "quay"))
+  expect is_allowed("frank", :foreman, db => db.photos.put(("pipe", "1"), Private(owner, photo)))
+    == (owner == "high")
 }
