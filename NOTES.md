@@ -35,4 +35,4 @@ Anyone who can see a question can comment on it and add photos. A comment is nev
 - A store that's been handed over takes no new questions, but its open ones can still be settled.
 - Times are entered and shown in the time zone of each person's device. The server's clock decides whether a deadline has passed.
 - A question takes up to 8 photos of up to 15 MB each. They are shown to the team as they were sent, with any location that the camera recorded.
-- A store's designers are mailed each new question and each go-ahead. The asker and the store's foremen are mailed the answer. A mail gives the deadline in UTC.
+- A store's designers are mailed each new question, edit and go-ahead. The asker and the store's foremen are mailed the answer. A mail gives the deadline in UTC.

@@ -13,15 +13,15 @@ import ./mail_settings { Mailer }
 import ./question { Question }
 import ./state { Shop, database }
 
-pub type Topic = asked | built | answered
+pub type Topic = asked | edited | built | answered
 
 Topic is Json
 
 table is_told(topic: Topic, role: Role, is_asker: Bool) -> Bool {
-  :asked or :built | :designer | _    => true
-  :answered        | :foreman  | _    => true
-  :answered        | _         | true => true
-  _                | _         | _    => false
+  :asked or :edited or :built | :designer | _    => true
+  :answered                   | :foreman  | _    => true
+  :answered                   | _         | true => true
+  _                           | _         | _    => false
 }
 
 // This holds only ids, so that someone who leaves the team before it's sent learns nothing.
@@ -73,10 +73,10 @@ fn send(mailer: Mailer, site_url: Href, news: News) {
 fn wording(topic: Topic, saved: Question) -> (Text, Text)? {
   (fallback, cost) = (saved.details.fallback_text(), in_hours(saved.details.undo_hours))
   match topic {
-    :asked if saved.is_undecided() => {
+    :asked | :edited if saved.is_undecided() => {
       deadline = zone.format("%a, %b %-d, %H:%M UTC", saved.details.deadline)
       (
-        "New question",
+        if topic is :asked { "New question" } else { "Edited" },
         "If there's no answer by {deadline}, the crew may build “{fallback}”, which takes {cost} to undo.",
       )
     }

@@ -1,4 +1,5 @@
 import server/scenarios { Checkpoint, checkpoint, set_peer, wait }
+import ../share/details { Details }
 import ./cast { high_street }
 import ./main { play }
 import ./people { id_of }
@@ -27,6 +28,19 @@ test "the designer is mailed a question and a go-ahead, and the crew the answer"
       expect mail_to(name, since) is [only]
         and only.contains("“Notch the panel”. The fallback has to come out: 6.5 h of rework.")
     }
+  })
+}
+
+test "a designer who was content with the fallback is mailed if it changes" with scenarios {
+  play(() => {
+    team = high_street()
+    id = team.ask()
+    wait(1m)
+    since = checkpoint()
+    swapped = Details { ..team.card(id).details, fallback: notch }
+    for _ in 0..2 { team.revise(id, swapped) }
+    wait(1m)
+    expect mail_to("dana", since) is [only] and only.contains("may build “Notch the panel”")
   })
 }
 

@@ -4,6 +4,7 @@ import server/backend { Tx, User }
 import server/private_rows { Private }
 import ../share/details { Details }
 import ./access
+import ./news_mail { announce }
 import ./refusals { explain }
 import ./state { State, stamp }
 
@@ -18,6 +19,7 @@ export mutation revise(
   details = change.over(saved.details)
   edited = saved.with_details(details, stamp(tx)) catch why { fail explain(db, saved.details, why) }
   db.questions.put(id, Private(viewer.shop_id(), edited))
+  if edited != saved { announce(edit tx, :edited, viewer.shop, id, edited) }
   details
 }
 
