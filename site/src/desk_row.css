@@ -16,7 +16,7 @@
 .plan .badge { flex: none }
 
 /* The link covers the whole row, so the buttons have to sit above it. */
-.buttons { position: relative; justify-self: start; margin-top: .5rem }
+.buttons { position: relative; grid-column: 1 / -1; justify-self: start }
 .buttons:empty { display: none }
 
 .when, .hours { display: grid }

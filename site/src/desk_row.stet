@@ -35,7 +35,6 @@ pub view DeskRow(card: Card) {
           <span class="badge hi-vis">"Fallback"</span><span>{card.details.fallback_text()}</span>
         </p>
       }
-      <div class="buttons"><GoAheadButton card={card}/><FinishButton card={card}/></div>
     </div>
     <p class="when">
       if card.answer is some(given) {
@@ -54,6 +53,7 @@ pub view DeskRow(card: Card) {
         </small>
       </p>
     }
+    <div class="buttons"><GoAheadButton card={card}/><FinishButton card={card}/></div>
   </li>
 }
 

@@ -104,7 +104,7 @@ view Pile(status: Status, cards: [Card]) {
 
 table explanation(status: Status) -> Str {
   :overdue  => "The foreman may go ahead. Until then, an answer costs nothing."
-  :waiting  => "The designer still has time."
+  :waiting  => "There's still time to answer."
   :built    => "Still unanswered. Any other choice means rework."
   :to_redo  => "The answer differs from the fallback that was built."
   :to_build => "The designer has answered."

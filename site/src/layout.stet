@@ -32,7 +32,9 @@ pub view Entrance(children: view()) {
     <header class="dark">
       <p class="brand"><Icon name={icons.hard_hat}/>{app_name}</p>
       <p class="motto">
-        "The night crew asks. The day designer answers. " <em>"Nobody stands idle."</em>
+        <span>"The night crew asks."</span>
+        <span>"The day designer answers."</span>
+        <em>"Nobody stands idle."</em>
       </p>
       <p class="muted wide-only">
         "Every question carries a fallback, which the crew will build if nobody answers by the deadline."

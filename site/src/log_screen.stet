@@ -12,7 +12,7 @@ view LogScreen(id: Text) at "/stores/{id}" in Shell {
   live entries = await Server.shop_log.entries(id)
   live statuses = Status.all.map(status => FilterOption { value: status.name, label: status.label })
   live columns = [
-    column("number", "No.", numeric: false),
+    column("number", "No."),
     column("title", "Question", cell_class: "wrap", also_shows: ["place"]),
     column("status", "Status", options: @statuses),
     column("decision", "Decision", sortable: false, cell_class: "wrap"),

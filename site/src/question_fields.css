@@ -7,3 +7,9 @@
 .suggestions { gap: .375rem }
 .option { padding-block: .5rem }
 .option-text input { width: 100% }
+
+/* On a phone, an option's text gets a line to itself. */
+@media (width < 44rem) {
+  .option-text { flex-basis: calc(100% - 2.75rem) }
+  .option > label { margin-inline: 2.5rem auto }
+}

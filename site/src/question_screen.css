@@ -1,9 +1,17 @@
 h1 { margin-top: .4rem; max-width: 46rem }
 
-.question { display: grid; gap: 2rem 2.5rem; grid-template-columns: minmax(0, 1fr); align-items: start }
+.question { display: grid; gap: 1.5rem 2.5rem; grid-template-columns: minmax(0, 1fr); align-items: start; margin-top: 1.25rem }
 .question > .stack { gap: 1.25rem }
-@media (min-width: 68rem) {
-  .question { grid-template-columns: minmax(0, 1fr) 17rem; grid-template-rows: auto 1fr }
+
+/* On a narrow screen the stakes come first, and the history last. */
+@media (width < 68rem) {
+  aside { display: contents }
+  aside .stakes { order: -1; grid-template-columns: auto auto; padding: .85rem 1rem }
+  .history { order: 1 }
+}
+
+@media (width >= 68rem) {
+  .question { grid-template: auto 1fr / minmax(0, 1fr) 17rem }
   aside { grid-row: span 2 }
 }
 

@@ -63,7 +63,7 @@ view Stakes(card: Card) {
       }
     </div>
     <div>
-      <dt>"To undo the fallback"</dt>
+      <dt>"Hours to undo"</dt>
       <dd class="figure">{in_hours(card.details.undo_hours)}</dd>
     </div>
   </dl>

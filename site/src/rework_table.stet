@@ -40,7 +40,7 @@ view Cell(case: Case, field: Str) {
       "answered_at" => {
         <span>{locale.moment_date(case.answered_at)}</span> <small>{case.designer}</small>
       }
-      "minutes_late" => <span>{locale.duration(1m * case.minutes_late)}</span>
+      "minutes_late" => <span>{locale.duration(1m * max(1, case.minutes_late))}</span>
       else => {
         <strong>{in_hours(case.hours)}</strong>
         <small>

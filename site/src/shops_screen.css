@@ -5,3 +5,4 @@
 .team { display: grid; gap: .4rem; padding: 0; list-style: none }
 .team li { display: flex; gap: .6rem; align-items: center; margin: 0 }
 .team .name { flex: 1; min-width: 0 }
+.alert { margin: 0 }
