@@ -1,0 +1,147 @@
+#!/usr/bin/env python3
+"""Runs the built server with many questions of the largest size, and races real requests at each."""
+import json, os, re, subprocess, tempfile, time, uuid
+from concurrent.futures import ThreadPoolExecutor
+from datetime import datetime, timezone
+from urllib.error import HTTPError
+from urllib.request import HTTPCookieProcessor, ProxyHandler, Request, build_opener
+
+URL = os.environ["URL"]
+QUESTIONS = 300
+PASSWORD = "a-long-test-password"
+
+
+class Person:
+    def __init__(self):
+        self.browser = build_opener(ProxyHandler({}), HTTPCookieProcessor())
+
+    def post(self, export, body, content_type):
+        headers = {"content-type": content_type, "idempotency-key": str(uuid.uuid4()), "origin": URL}
+        try:
+            reply = self.browser.open(Request(f"{URL}/_calls/{export}", body, headers), timeout=60)
+        except HTTPError as refusal:
+            reply = refusal
+        return reply.status, json.loads(reply.read() or "null")
+
+    def attempt(self, export, **arguments):
+        return self.post(export, json.dumps(arguments, ensure_ascii=False).encode(), "application/json")
+
+    def call(self, export, **arguments):
+        status, result = self.attempt(export, **arguments)
+        assert status == 200, (export, status, result)
+        return result
+
+    def get(self, path):
+        return self.browser.open(URL + path, timeout=60).read()
+
+
+def wait_for(find):
+    for _ in range(600):
+        try:
+            if found := find():
+                return found
+        except OSError:
+            pass  # The server isn't listening yet.
+        time.sleep(0.1)
+    raise TimeoutError
+
+
+def sign_in(name):
+    person = Person()
+    person.call("account/sign_in", email=f"{name}@example.com", password=PASSWORD)
+    return person
+
+
+def invite(manager, role, log_path):
+    """With SMTP=log, the server prints each invitation in its log."""
+    def codes():
+        with open(log_path, encoding="utf-8") as log:
+            return re.findall(r"/reset#([\w.-]+)", log.read())
+
+    earlier = len(codes())
+    manager.call("people/invite", name=role, email=f"{role}@example.com", role=role)
+    code = wait_for(lambda: codes()[earlier:])[0]
+    Person().call("reset/set_password", code=code, password=PASSWORD)
+    return sign_in(role)
+
+
+def ask_largest(foreman, shop_id):
+    details = {
+        "title": "🔨" * 160,
+        "place": "🔨" * 80,
+        "background": "🔨" * 2000,
+        "options": [{"id": id, "text": f"{id}" + "🔨" * 199} for id in range(5)],
+        "fallback": 0,
+        "deadline": datetime.fromtimestamp(int(time.time()) + 10, timezone.utc).isoformat(),
+        "undo_hours": 999,
+    }
+    return foreman.call("questions/ask", shop_id=shop_id, details=details), details
+
+
+def answer(designer, id, details, is_built):
+    seen = {"details": details, "is_built": is_built}
+    return designer.attempt("decisions/answer", id=id, seen=seen, choice=1, remark="🔨" * 2000)
+
+
+def race(pool, foreman, designer, id, details):
+    """Returns whether the foreman won."""
+    answering = pool.submit(answer, designer, id, details, False)
+    going_ahead = pool.submit(foreman.attempt, "decisions/go_ahead", id=id, seen=details)
+    refusals = [result for status, result in (answering.result(), going_ahead.result()) if status != 200]
+    assert [refusal.get("code") for refusal in refusals] == ["overtaken"], refusals
+    return going_ahead.result()[0] == 200
+
+
+def check_largest_photo(person, id):
+    photo = b"GIF89a".ljust(15_000_000, b"x")
+    arguments = json.dumps({"id": id, "photo": 1})  # An upload is given as its number of files.
+    body = (
+        f'--cut\r\nContent-Disposition: form-data; name="arguments"\r\n\r\n{arguments}\r\n'
+        '--cut\r\nContent-Disposition: form-data; name="photo"; filename="a.gif"\r\n\r\n'
+    ).encode() + photo + b"\r\n--cut--\r\n"
+    status, result = person.post("photos/add", body, "multipart/form-data; boundary=cut")
+    assert status == 200, result
+    assert person.get(f"/photos/{id}/{person.call('photos/list', id=id)[0]['id']}") == photo
+
+
+def play(log_path):
+    manager = sign_in("admin")
+    foreman, designer = (invite(manager, role, log_path) for role in ("foreman", "designer"))
+    team = [person["id"] for person in manager.call("people/list")]
+    shop_id = manager.call("shops/add", setup={"name": "Flagship", "team": team})
+
+    asked = [ask_largest(foreman, shop_id) for _ in range(QUESTIONS)]
+    assert len(designer.call("desk/open_questions")) == QUESTIONS
+    wait_for(lambda: manager.call("questions/one", id=asked[-1][0])["status"] == "overdue")
+
+    with ThreadPoolExecutor(2) as pool:
+        built = [question for question in asked if race(pool, foreman, designer, *question)]
+    assert manager.call("rework/by_shop")[0]["hours"] == 0
+
+    for question in built:
+        assert answer(designer, *question, is_built=True)[0] == 200
+    assert manager.call("rework/by_shop")[0]["hours"] == 999 * len(built)
+    assert len(manager.call("shop_log/entries", shop_id=shop_id)) == QUESTIONS
+    print(f"The foreman won {len(built)} of {QUESTIONS} races.")
+    check_largest_photo(foreman, asked[0][0])
+
+
+def with_server(scene):
+    with tempfile.TemporaryDirectory() as folder, open(f"{folder}/log", "w") as log:
+        settings = {
+            "DATA": f"{folder}/data",
+            "SMTP": "log",
+            "ADMIN_EMAIL": "admin@example.com",
+            "ADMIN_PASSWORD": PASSWORD,
+        }
+        server = subprocess.Popen([os.environ["PROGRAM"]], env=os.environ | settings, stdout=log, stderr=log)
+        try:
+            wait_for(lambda: Person().get("/"))
+            scene(log.name)
+        finally:
+            server.kill()
+            server.wait()
+
+
+if __name__ == "__main__":
+    with_server(play)
