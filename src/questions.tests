@@ -73,11 +73,11 @@ fn status_of_asking(team: Team, options: Str, fallback: Int, hours: Int) -> Int 
 
 // ## Through the page
 
-fn fill_in_question(tab: BrowserTab) {
+fn fill_in_question(tab: BrowserTab, marks_fallback: Bool = true) {
   tab.type("Question", "Which trim?")
   tab.type("Option A", "Oak")
   tab.type("Option B", "Ash")
-  tab.click("Fallback: B")
+  if marks_fallback { tab.click("Fallback: B") }
   tab.type("Deadline", "2027-03-01T22:00")
   tab.type("Hours to undo the fallback", "2.5")
 }
@@ -127,6 +127,21 @@ test "a question can't be sent once its fallback has been removed" with scenario
     tab.click("Remove option B")
     tab.click("Send to the designer")
     expect tab.is_visible("Mark one of the options as the fallback.")
+  })
+}
+
+test "a fitter at two stores has to choose the store and the fallback" with scenarios, test_tabs {
+  play(() => {
+    tab = high_street().at_quayside().fay.open_tab("/")
+    tab.click("Ask a question")
+    fill_in_question(tab, marks_fallback: false)
+    expect tab.value("Store") == ""
+    tab.type("Store", "Quayside")
+    tab.click("Send to the designer")
+    expect tab.is_visible("Mark one of the options as the fallback.")
+    tab.click("Fallback: A")
+    tab.click("Send to the designer")
+    expect tab.is_visible("Quayside · Q1") and tab.texts(css(".fallback .option-text")) == ["Oak"]
   })
 }
 

@@ -32,6 +32,9 @@ view AskScreen(shop: Text = "") at "/ask" in Shell {
 view AskForm(open_shops: [Shop], suggested: Str) {
   var draft = Draft<Details>.blank().preset((edit new) => {
     for id in 0..min_options { new.options.add().id.set(id) }
+
+    // No option has this id, so whoever forgets the fallback gets the message that explains it.
+    new.fallback.set(-1)
   })
 
   <form
