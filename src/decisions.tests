@@ -233,7 +233,15 @@ test "a go-ahead that arrives unnoticed can't be answered past, even by the keyb
     dana.click("Notch the panel")
     team.frank.send(team.going_ahead(id))
     wait(3s)
+    expect outcome(dana) == [
+      "Built: Shift the bay",
+      "frank went ahead with the fallback. Any other answer causes 6.5 h of rework.",
+    ]
+
+    // Enter doesn't send a form that has no button in every browser, so this sends it as well.
     dana.press_in("Notch the panel", "enter")
+    dana.fire_event(css(".question > :first-child form"), "submit")
+    expect dana.has_text(css("body"), "frank has gone ahead with “Shift the bay”")
     expect team.card(id).answer is none
 
     wait(1s)
@@ -251,6 +259,8 @@ test "a foreman who is about to confirm is told of the answer that came first" w
     team = high_street()
     (id, _, frank) = open_overdue(team)
     frank.click("Go ahead with the fallback")
+    expect frank.texts(css("dialog .option-text")) == ["Shift the bay"]
+    expect frank.has_text(css("dialog"), "counts as 6.5 h of rework")
     team.dana.send(team.answering(id, notch))
     wait(each(0s, 3s))
     frank.click("Record as built")

@@ -21,8 +21,9 @@ fn busy_night() -> Team {
   for id in [copy answered, copy finished] { team.dana.send(team.answering(id, box_in)) }
   team.fay.send(Server.upkeep.finish(finished))
   team.fay.send(Server.upkeep.withdraw(withdrawn, team.card(withdrawn).details))
-  wait(5m)
+  wait(15m)
   team.frank.send(team.going_ahead(built))
+  wait(10m)
   team.answer_late(rework, notch)
   team.answer_late(agreed, shift)
   team
@@ -64,6 +65,8 @@ test "the crew's list says what to build, and leaves out what's settled" {
       == ["Deadline passed", "Rework to do", "Ready to build", "Waiting", "Fallback built"]
     expect titles(tab)
       == ["Overdue", "Rework", "Answered", "Sooner", "Large", "Small", "Tomorrow", "Built"]
+    expect tab.texts(css("#overdue .when small, #to_redo .when small, #built .when small"))
+      == ["Mon, Mar 1, 9:05 AM", "Mon, Mar 1, 9:25 AM", "Mon, Mar 1, 9:15 AM"]
     expect tab.texts(css("#overdue .plan span")) == ["Fallback", "Shift the bay"]
     expect tab.texts(css("#to_redo .plan span")) == ["Answer", "Notch the panel"]
     expect tab.texts(css("#to_build .plan span")) == ["Answer", "Box it in"]

@@ -61,3 +61,17 @@ test "mail that was held up goes out later, unless its reader has left" with sce
     expect mail_to("dana", since) is [only] and only.contains("Still open")
   })
 }
+
+test "nothing is mailed to an address whose invitation hasn't been accepted" with scenarios {
+  play(() => {
+    team = high_street()
+    team.manager.send(Server.people.invite("Ivy", "typo@example.com", :designer))
+    ivy_id = id_of(team.manager, "typo")
+    team.change_shop(setup => setup.team.push(ivy_id))
+    wait(1m)
+    since = checkpoint()
+    _ = team.ask()
+    wait(1m)
+    expect mail_to("typo", since).is_empty() and mail_to("dana", since).size == 1
+  })
+}
