@@ -36,3 +36,5 @@ Anyone who can see a question can comment on it and add photos. A comment is nev
 - Times are entered and shown in the time zone of each person's device. The server's clock decides whether a deadline has passed.
 - A question takes up to 8 photos of up to 15 MB each. They are shown to the team as they were sent, with any location that the camera recorded.
 - A store's designers are mailed each new question, edit and go-ahead. The asker and the store's foremen are mailed the answer. A mail gives the deadline in UTC.
+- "Hours at risk" adds up the hours to undo of the questions that are neither answered nor built. A fallback that's built but unanswered is listed after those and totaled apart, since its deadline no longer matters.
+- Rework still counts once the crew has ticked it off. Each person's totals cover only the stores that they can see.
