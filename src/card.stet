@@ -61,6 +61,21 @@ pub fn event(db: State, stamp: Stamp) -> Event {
 }
 
 fn status_of(saved: Question, now: Moment) -> Status {
+  claim every status: Status { (result == status) == describes(status, saved, now) }
+
+  // The crew is never sent to take out what the designer chose, or to build the same answer twice.
+  claim if result is :to_redo { saved.answer?.choice != saved.details.fallback }
+  claim if saved.finished is not none { result is not :to_build | :to_redo }
+
+  // Whatever they're told that they can do, the server lets them record.
+  claim every stamp: Stamp {
+    (result is :to_build | :to_redo) == (saved.with_tick(stamp) returns _)
+  }
+
+  claim every by: Text {
+    (result is :overdue) == (saved.with_go_ahead(saved.details, Stamp { by, at: now }) returns _)
+  }
+
   if saved.withdrawn is not none { return :withdrawn }
   if saved.is_undecided() {
     return if now < saved.details.deadline { :waiting } else { :overdue }
@@ -69,6 +84,25 @@ fn status_of(saved: Question, now: Moment) -> Status {
   if saved.answer is none { return :built }
   if not saved.has_work() { return :confirmed }
   work_status(is_rework: saved.has_rework(), is_finished: saved.finished is not none)
+}
+
+// What each status means. This only reads fields, so a slip in `has_work` can't change it too.
+spec fn describes(status: Status, saved: Question, now: Moment) -> Bool {
+  (is_built, is_answered) = (saved.built is not none, saved.answer is not none)
+  is_open = saved.withdrawn is none and not is_built and not is_answered
+  picks_fallback = saved.answer?.choice == saved.details.fallback
+  is_ticked = saved.finished is not none
+  match status {
+    :waiting => is_open and now < saved.details.deadline
+    :overdue => is_open and now >= saved.details.deadline
+    :built => is_built and not is_answered
+    :to_build => is_answered and not is_built and not is_ticked
+    :finished => is_answered and not is_built and is_ticked
+    :confirmed => is_answered and is_built and picks_fallback
+    :to_redo => is_answered and is_built and not picks_fallback and not is_ticked
+    :redone => is_answered and is_built and not picks_fallback and is_ticked
+    :withdrawn => saved.withdrawn is not none
+  }
 }
 
 table work_status(is_rework: Bool, is_finished: Bool) -> Status {

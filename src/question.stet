@@ -53,6 +53,7 @@ pub fn Question.rework(self) -> Hours {
 
 pub fn ask(number: Int, details: Details, stamp: Stamp) -> Question {
   claim succeeds == (stamp.at < details.deadline)
+  claim if succeeds { result == Question { number, details, asked: stamp } }
 
   if details.deadline <= stamp.at { fail Refusal.deadline_passed }
   Question { number, details, asked: stamp }
@@ -65,7 +66,7 @@ pub fn Question.with_answer(self, seen: Terms, given: Answer) -> Question {
       and seen.details == @details
       and seen.is_built == (@built is not none)
       and any option in @details.options { option.id == given.choice })
-  claim if succeeds { result.answer == given }
+  claim if succeeds { result == Question { ..self, answer: given } }
 
   // A designer who was shown that nothing was built never causes rework, and any other causes no
   // more than they were shown.
@@ -86,7 +87,7 @@ pub fn Question.with_go_ahead(self, seen: Details, stamp: Stamp) -> Question {
       and @built is none
       and seen == @details
       and stamp.at >= @details.deadline)
-  claim if succeeds { result.built == stamp }
+  claim if succeeds { result == Question { ..self, built: stamp } }
 
   // Going ahead never turns an answer that came in time into rework.
   claim if succeeds { result.rework() == 0 }
@@ -99,6 +100,19 @@ pub fn Question.with_go_ahead(self, seen: Details, stamp: Stamp) -> Question {
 
 // An edit always leaves time to answer, or the crew could swap the fallback and build it unseen.
 pub fn Question.with_details(self, details: Details, stamp: Stamp) -> Question {
+  claim succeeds
+    == (@answer is none
+      and @withdrawn is none
+      and @built is none
+      and (details == @details
+        or (details.deadline >= @details.deadline and details.deadline > stamp.at)))
+  claim if succeeds and details != @details {
+    result == Question { ..self, details, edited: stamp }
+  }
+
+  // Saving a form that wasn't changed doesn't count as an edit.
+  claim if succeeds and details == @details { result == self }
+
   @check_undecided()
   if details == @details { return self }
   if details.deadline < @details.deadline { fail Refusal.deadline_brought_forward }
@@ -107,15 +121,41 @@ pub fn Question.with_details(self, details: Details, stamp: Stamp) -> Question {
 }
 
 pub fn Question.with_withdrawal(self, seen: Details, stamp: Stamp) -> Question {
+  claim succeeds == (@answer is none and @withdrawn is none and @built is none and seen == @details)
+  claim if succeeds { result == Question { ..self, withdrawn: stamp } }
+
   @check_undecided()
   if seen != @details { fail Refusal.was_edited }
   Question { ..self, withdrawn: stamp }
 }
 
 pub fn Question.with_tick(self, stamp: Stamp) -> Question {
+  claim succeeds
+    == (@finished is none
+      and @answer is some(given)
+      and (@built is none or given.choice != @details.fallback))
+  claim if succeeds { result == Question { ..self, finished: stamp } }
+
+  // Doing the rework doesn't take it out of the total.
+  claim if succeeds { result.rework() == @rework() }
+
   if @finished is some(earlier) { fail Refusal.was_finished(earlier) }
   if not @has_work() { fail Refusal.nothing_to_build }
   Question { ..self, finished: stamp }
+}
+
+// Nobody can build a new fallback in the moment that they write it, or act on what it replaced.
+pub proof fn an_edit_is_never_decided_unseen(
+  was: Question,
+  details: Details,
+  stamp: Stamp,
+  later: Answer,
+) {
+  claim if details != was.details and was.with_details(details, stamp) returns edited {
+    not (edited.with_go_ahead(details, stamp) returns _)
+      and not (edited.with_go_ahead(was.details, later.stamp) returns _)
+      and not (edited.with_answer(was.terms(), later) returns _)
+  }
 }
 
 fn Question.check_awaits_answer(self) {
