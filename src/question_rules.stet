@@ -17,7 +17,8 @@ pub fn changes_properly(was: Question, new: Question, actor: Actor) -> Bool {
   keeps_the_record(was, new)
     and is_answered_properly(was, new, actor)
     and goes_ahead_properly(was, new, actor)
-    and is_revised_properly(was, new, actor)
+    and is_edited_properly(was, new, actor)
+    and is_withdrawn_properly(was, new, actor)
     and is_finished_properly(was, new, actor)
 }
 
@@ -31,6 +32,27 @@ pub proof fn only_a_late_answer_causes_rework(was: Question, new: Question, acto
       and new.answer?.choice != was.details.fallback
       and new.rework() == was.details.undo_hours
   }
+}
+
+// Within these rules, a question's history never blames the wrong person or gives the wrong time,
+// and no change is left out of it.
+pub proof fn the_history_is_true(was: Question, new: Question, actor: Actor) {
+  claim if changes_properly(was, new, actor) {
+    every stamp: Stamp {
+      if has_stamp(new, stamp) { has_stamp(was, stamp) or stamp == actor.stamp }
+    }
+  }
+
+  claim if changes_properly(was, new, actor) and new != was { has_stamp(new, actor.stamp) }
+}
+
+spec fn has_stamp(saved: Question, stamp: Stamp) -> Bool {
+  saved.asked == stamp
+    or saved.edited == stamp
+    or saved.withdrawn == stamp
+    or saved.built == stamp
+    or saved.answer?.stamp == stamp
+    or saved.finished == stamp
 }
 
 fn keeps_the_record(was: Question, new: Question) -> Bool {
@@ -58,18 +80,30 @@ fn goes_ahead_properly(was: Question, new: Question, actor: Actor) -> Bool {
     and new.answer is none
 }
 
-fn is_revised_properly(was: Question, new: Question, actor: Actor) -> Bool {
-  is_edited = new.details != was.details
-  if not is_edited and new.withdrawn == was.withdrawn { return true }
-  leaves_time =
-    new.details.deadline >= was.details.deadline and new.details.deadline > actor.stamp.at
-  (actor.role is :foreman or (actor.role is :fitter and was.asked.by == actor.stamp.by))
-    and new.answer is none
-    and new.built is none
-    and (leaves_time or not is_edited)
+fn is_edited_properly(was: Question, new: Question, actor: Actor) -> Bool {
+  if new.details == was.details { return new.edited == was.edited }
+  may_revise(new, actor)
+    and new.edited == actor.stamp
+    and new.details.deadline >= was.details.deadline
+    and new.details.deadline > actor.stamp.at
 }
 
+fn is_withdrawn_properly(was: Question, new: Question, actor: Actor) -> Bool {
+  if new.withdrawn == was.withdrawn { return true }
+  may_revise(new, actor) and new.withdrawn == actor.stamp
+}
+
+fn may_revise(new: Question, actor: Actor) -> Bool {
+  (actor.role is :foreman or (actor.role is :fitter and new.asked.by == actor.stamp.by))
+    and new.answer is none
+    and new.built is none
+}
+
+// An answer that confirms a fallback which is already built leaves nothing to tick off.
 fn is_finished_properly(was: Question, new: Question, actor: Actor) -> Bool {
   if new.finished == was.finished { return true }
-  actor.role is :fitter | :foreman and new.finished == actor.stamp and was.answer is not none
+  actor.role is :fitter | :foreman
+    and new.finished == actor.stamp
+    and was.answer is some(given)
+    and (was.built is none or given.choice != was.details.fallback)
 }

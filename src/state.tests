@@ -2,7 +2,7 @@
 // would notice if a rule were weakened or removed.
 import server/attachments
 import ../share/details { Details }
-import ./question { answer_of, due, notch, pipe_details, pipe_question, shift }
+import ./question { Answer, answer_of, due, notch, pipe_details, pipe_question, shift }
 
 const high_street = Shop { name: "High Street", address: "", team: ["fay", "frank", "dana"] }
 
@@ -48,6 +48,7 @@ fn may_change(was: Question, new: Question, by: Stamp, role: Role) -> Bool {
 }
 
 const by_frank = Stamp { by: "frank", at: due }
+const by_fay = Stamp { by: "fay", at: due }
 const early = Stamp { by: "frank", at: due - 1ms }
 const asked = pipe_question()
 const built = Question { ..asked, built: by_frank }
@@ -95,31 +96,82 @@ test "whatever is saved first stands" (role: Role) {
   expect not may_change(built, Question { ..built, built: other.stamp }, other.stamp, role)
 }
 
+const later = pipe_details(due + 1h)
+
+fn edited_by(stamp: Stamp, details: Details = later, was: Question = asked) -> Question {
+  Question { ..was, details, edited: stamp }
+}
+
 test "only its asker or a foreman revises a question, while it's undecided" (role: Role) {
-  later = pipe_details(due + 1h)
-  for revised in [Question { ..asked, details: later }, withdrawn] {
+  for revised in [edited_by(by_frank), withdrawn] {
     expect may_change(asked, revised, by_frank, role) == (role is :foreman)
-    expect may_change(asked, revised, Stamp { by: "fay", at: due }, role)
-      == (role is :fitter | :foreman)
+  }
+
+  for revised in [edited_by(by_fay), Question { ..asked, withdrawn: by_fay }] {
+    expect may_change(asked, revised, by_fay, role) == (role is :fitter | :foreman)
   }
 
   decided = each(built, answered)
-  expect not may_change(decided, Question { ..decided, details: later }, by_frank, role)
+  expect not may_change(decided, edited_by(by_frank, was: decided), by_frank, role)
   expect not may_change(decided, withdrawn, by_frank, role)
 }
 
 test "an edit never brings the deadline forward, or leaves it in the past" {
-  sooner = Question { ..asked, details: pipe_details(due - 1h) }
-  expect not may_change(asked, sooner, asked.asked, :fitter)
-  swapped = Question { ..asked, details: Details { ..asked.details, fallback: notch } }
-  expect may_change(asked, swapped, early, :foreman)
-    and not may_change(asked, swapped, by_frank, :foreman)
+  expect not may_change(asked, edited_by(asked.asked, pipe_details(due - 1h)), asked.asked, :fitter)
+  swapped = Details { ..asked.details, fallback: notch }
+  expect may_change(asked, edited_by(early, swapped), early, :foreman)
+  expect not may_change(asked, edited_by(by_frank, swapped), by_frank, :foreman)
 }
 
-test "only the crew ticks off an answer" (role: Role) {
-  finished = Question { ..answered, finished: by_frank }
-  expect may_change(answered, finished, by_frank, role) == (role is :fitter | :foreman)
-  expect not may_change(asked, Question { ..asked, finished: by_frank }, by_frank, role)
+test "a question is marked as edited when its details change, and only then" (role: Role) {
+  expect not may_change(asked, Question { ..asked, details: later }, by_frank, role)
+  for was in [asked, built, answered] {
+    expect not may_change(was, Question { ..was, edited: by_frank }, by_frank, role)
+  }
+
+  // A second edit can't hide behind the first one's stamp, and that stamp can't be wiped.
+  (once, latest) = (edited_by(by_fay), pipe_details(due + 2h))
+  expect may_change(once, edited_by(by_frank, latest), by_frank, :foreman)
+  expect not may_change(once, Question { ..once, details: latest }, by_frank, role)
+  expect not may_change(once, Question { ..once, edited: none }, by_frank, role)
+}
+
+test "only the crew ticks off an answer, and only if it left something to build" (role: Role) {
+  for was in [
+    answered,
+    Question { ..built, answer: answer_of(notch) },
+    Question { ..asked, answer: answer_of(shift) },
+  ] {
+    expect may_change(was, Question { ..was, finished: by_frank }, by_frank, role)
+      == (role is :fitter | :foreman)
+  }
+
+  confirmed = Question { ..built, answer: answer_of(shift) }
+  for was in [asked, built, withdrawn, confirmed] {
+    expect not may_change(was, Question { ..was, finished: by_frank }, by_frank, role)
+  }
+}
+
+test "each stamp has the person who made the change, and its time" {
+  stamp = Stamp { by: each("frank", "fay"), at: each(due, due - 1ms, due + 1ms) }
+  is_true = stamp == by_frank
+  for new in [
+    edited_by(stamp),
+    Question { ..asked, withdrawn: stamp },
+    Question { ..asked, built: stamp },
+  ] {
+    expect may_change(asked, new, by_frank, :foreman) == is_true
+  }
+
+  given = Answer { stamp, choice: notch }
+  expect may_change(asked, Question { ..asked, answer: given }, by_frank, :designer) == is_true
+  expect may_change(answered, Question { ..answered, finished: stamp }, by_frank, :foreman)
+    == is_true
+}
+
+test "a question keeps its number and its asker" (role: Role) {
+  expect not may_change(asked, Question { ..asked, number: 2 }, by_frank, role)
+  expect not may_change(asked, Question { ..asked, asked: by_frank }, by_frank, role)
 }
 
 test "a comment stays as it was written, at its question's store" {
