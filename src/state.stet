@@ -91,7 +91,9 @@ pub State is saved_state.Stored {
     is_manager = tx.role >= Role.manager.rank()
 
     only_own_name = names.all_changes(before.names, (member_id, _, _) => member_id == tx.user_id)
-    tx.guard_rule("only a manager sets someone else's name", only_own_name or is_manager)
+    kept_names =
+      tx.keeps_rule("only a manager sets someone else's name", only_own_name or is_manager)
+    proved require kept_names
 
     shops_hold = shops.all_changes(before.shops, (_, _, shop) => is_manager and shop is not none)
     kept_shops = tx.keeps_rule("only a manager changes a store, and nobody deletes one", shops_hold)
@@ -120,22 +122,61 @@ pub State is saved_state.Stored {
       tx.keeps_rule("a question starts and changes as question_rules.stet says", in_order)
     proved require kept_order
 
+    still_fitting = questions.all_changes(before.questions, (_, was, new) => {
+      was is not none or (new is some(row) and shops.get(row.owner)?.is_handed_over == false)
+    })
+
+    kept_handover =
+      tx.keeps_rule("a store that's handed over takes no new questions", still_fitting)
+    proved require kept_handover
+
     comments_hold = comments.all_changes(before.comments, ((question_id, _), was, new) => {
-      was is none and new?.owner == questions.get(question_id)?.owner
+      was is none
+        and new is some(row)
+        and row.owner == questions.get(question_id)?.owner
+        and before.lets_in(actor, row.owner)
+        and row.read(private_rows.read_as(row.owner))?.stamp == actor.stamp
     })
 
-    tx.guard_rule("a comment stays as it was written, at its question's store", comments_hold)
+    kept_comments = tx.keeps_rule(
+      "only its team or a manager comments on a question, in their own name and for good",
+      comments_hold,
+    )
+    proved require kept_comments
 
-    photos_hold = photos.all_changes(before.photos, ((question_id, _), _, new) => {
-      new is none or new?.owner == questions.get(question_id)?.owner
+    added_properly = photos.all_changes(before.photos, ((question_id, _), was, new) => {
+      row = new else return true
+      was is none
+        and row.owner == questions.get(question_id)?.owner
+        and before.lets_in(actor, row.owner)
+        and row.read(private_rows.read_as(row.owner))?.stamp == actor.stamp
     })
 
-    tx.guard_rule("a photo belongs to its question's store", photos_hold)
+    kept_additions = tx.keeps_rule(
+      "only its team or a manager adds a photo to a question, in their own name",
+      added_properly,
+    )
+    proved require kept_additions
+
+    removed_properly = photos.all_old_rows(before.photos, row => {
+      added_by = row.read(private_rows.read_as(row.owner))?.stamp.by
+      before.lets_in(actor, row.owner) and (is_manager or added_by == tx.user_id)
+    })
+
+    kept_removals = tx.keeps_rule(
+      "only a manager, or the teammate who added a photo, removes it",
+      removed_properly,
+    )
+    proved require kept_removals
   }
 }
 
 fn State.is_on_team(self, user_id: Str, shop_id: Str) -> Bool {
   @shops.get(shop_id) is some(shop) and shop.team.has(user_id)
+}
+
+fn State.lets_in(self, actor: Actor, shop_id: Str) -> Bool {
+  actor.role is :manager or @is_on_team(actor.stamp.by, shop_id)
 }
 
 // Who is making this change, and when.

@@ -13,12 +13,15 @@ fn is_allowed(
   make_edit: fn(edit State),
   at: Moment = due,
   saved: Question = pipe_question(),
+  shop: Shop = high_street,
 ) -> Bool {
   var before = State {}
-  before.shops.insert("high", high_street)
+  before.shops.insert("high", shop)
   before.shops.insert("quay", high_street)
   before.questions.insert("pipe", Private("high", saved))
   before.comments.insert(("pipe", "1"), Private("high", Comment { stamp: by_frank, text: "50 mm" }))
+  before.photos.insert(("pipe", "0"), photo_by(Stamp { by: "lee", at: due }))  // who has since left
+  before.photos.insert(("pipe", "1"), photo_by(early))
   var after = copy before, tx = saved_state.fake_tx(user_id, at, role.rank())
   make_edit(edit after)
   saved_state.run_rules(before, after, edit tx)
@@ -71,6 +74,24 @@ test "only the crew asks, in their own name, with time left and nothing decided"
   expect not may_ask(asked, "frank", role)
   expect not may_ask(Question { ..asked, asked: by_frank }, "frank", role)
   expect not may_ask(each(built, answered), "fay", role)
+}
+
+test "a store that's been handed over takes no new questions, but settles its old ones" {
+  (shop, at) = (Shop { ..high_street, is_handed_over: true }, asked.asked.at)
+  owner = each("high", "quay")
+  expect is_allowed(
+    "fay",
+    :fitter,
+    db => db.questions.put("new", Private(owner, asked)),
+    at: at,
+    shop: shop,
+  ) == (owner == "quay")
+  expect is_allowed(
+    "frank",
+    :foreman,
+    db => db.questions.put("pipe", Private("high", built)),
+    shop: shop,
+  )
 }
 
 test "only a designer answers, in their own name, and with one of the options" (role: Role) {
@@ -183,9 +204,38 @@ test "a comment stays as it was written, at its question's store" {
   }
 }
 
-test "a photo belongs to its question's store" {
+test "only its team or a manager comments, in their own name" (role: Role) {
+  (user_id, stamp) = (each("frank", "otto"), any_stamp())
+  comment = Private("high", Comment { stamp, text: "Noted" })
+  expect is_allowed(user_id, role, db => db.comments.put(("pipe", "2"), comment))
+    == (stamp == Stamp { by: user_id, at: due } and (user_id == "frank" or role is :manager))
+}
+
+// Frank is on the team and Otto isn't. The changes are made at `due`.
+fn any_stamp() -> Stamp {
+  Stamp { by: each("frank", "otto"), at: each(due, due - 1ms) }
+}
+
+fn photo_by(stamp: Stamp, owner: Str = "high") -> Private<Photo> {
   file = SavedFile { file: attachments.fake_file(), name: "pipe.gif", media_type: "image/gif" }
-  (photo, owner) = (Photo { stamp: by_frank, file }, each("high", "quay"))
-  expect is_allowed("frank", :foreman, db => db.photos.put(("pipe", "1"), Private(owner, photo)))
-    == (owner == "high")
+  Private(owner, Photo { stamp, file })
+}
+
+test "a photo belongs to its question's store, and is never swapped for another" (role: Role) {
+  expect is_allowed("frank", role, db => db.photos.put(("pipe", "2"), photo_by(by_frank)))
+  for (key, owner) in [(("pipe", "1"), "high"), (("pipe", "2"), "quay"), (("none", "2"), "high")] {
+    expect not is_allowed("frank", role, db => db.photos.put(key, photo_by(by_frank, owner)))
+  }
+}
+
+test "only its team or a manager adds a photo, in their own name" (role: Role) {
+  (user_id, stamp) = (each("frank", "otto"), any_stamp())
+  expect is_allowed(user_id, role, db => db.photos.put(("pipe", "2"), photo_by(stamp)))
+    == (stamp == Stamp { by: user_id, at: due } and (user_id == "frank" or role is :manager))
+}
+
+test "only a manager, or whoever added a photo and is still on the team, removes it" (role: Role) {
+  expect is_allowed("frank", role, db => db.photos.remove(("pipe", "1")))
+  expect is_allowed("fay", role, db => db.photos.remove(("pipe", "1"))) == (role is :manager)
+  expect is_allowed("lee", role, db => db.photos.remove(("pipe", "0"))) == (role is :manager)
 }
