@@ -6,6 +6,7 @@ import server/members { Member }
 import server/private_rows { Private, Reader }
 import ../share/roles { Role }
 import ./question { Question }
+import ./shelf_proofs { belongs_on, questions_at, is_shelved }
 import ./state { Comment, Photo, Shelf, Shop, State }
 
 pub type Action = read | discuss | ask | revise | answer | go_ahead | finish
@@ -94,7 +95,24 @@ fn find_question(db: State, user_id: Str, role: Role, id: Str) -> (Viewer, Quest
 
 // The questions on one of the store's shelves, each with its id, from the oldest on.
 pub fn questions(db: State, viewer: Viewer, shelf: Shelf) -> List<(Text, Question)> {
+  claim identical(
+    result,
+    questions_at(db, viewer.shop_id()).filter(row => belongs_on(shelf, row.1)),
+  )
+
   rows = db.questions.all_with_key(it => it.shelf, (viewer.shop_id(), shelf.name)).to_list()
+  prove every (id, stored) in db.questions.entries() {
+    if is_shelved(stored, viewer.shop_id(), shelf) {
+      any row in rows { row.0 == id }
+    }
+  }
+
+  proof shelf_proofs.walk_is_a_filter(
+    rows,
+    db.questions.entries(),
+    row => is_shelved(row.1, viewer.shop_id(), shelf),
+  )
+  proof shelf_proofs.opening_keeps_the_shelf(db.questions.entries(), viewer.shop_id(), shelf)
   rows.filter_map(((id, stored)) => (id, copy (try stored.read(viewer.reader))))
 }
 

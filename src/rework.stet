@@ -5,6 +5,7 @@ import ../share/hours { Hours }
 import ./access { Viewer }
 import ./account
 import ./question { Question }
+import ./shelf_proofs { questions_at }
 import ./state { State }
 
 // An answer that differed from what was built.
@@ -33,6 +34,22 @@ export query by_shop(user: User, db: State) -> List<ShopRework> {
 }
 
 fn at_shop(db: State, viewer: Viewer) -> ShopRework {
+  spec all = questions_at(db, viewer.shop_id())
+  claim result.id == viewer.shop_id()
+  claim result.hours.units == all.sum(row => row.1.rework().units)
+
+  // The page adds up the cases, so those have to come to the same.
+  claim result.cases.sum(case => case.hours.units) == result.hours.units
+  claim result.cases.size == all.count(row => is_overruled(row.1))
+  claim every (id, saved) in all {
+    if is_overruled(saved) {
+      any case in result.cases { case.id == id and case.hours == saved.rework() }
+    }
+  }
+
+  claim result.agreed
+    == all.count(row => row.1.built is not none and row.1.answer?.choice == row.1.details.fallback)
+
   late = access.questions(db, viewer, :built_then_answered)
   cases = late.filter_map(((id, saved)) => case_of(db, viewer, id, saved))
   ShopRework {
@@ -46,6 +63,8 @@ fn at_shop(db: State, viewer: Viewer) -> ShopRework {
 
 fn case_of(db: State, viewer: Viewer, id: Str, saved: Question) -> Case? {
   claim (result?.hours else 0) == saved.rework()
+  claim (result is not none) == is_overruled(saved)
+  claim if result is some(case) { case.id == id }
 
   given = try saved.answer
   if not saved.has_rework() { return none }
@@ -62,4 +81,9 @@ fn case_of(db: State, viewer: Viewer, id: Str, saved: Question) -> Case? {
     hours: saved.rework(),
     is_done: saved.finished is not none,
   }
+}
+
+// The brief's words for rework: an answer that differs from a fallback already recorded as built.
+spec fn is_overruled(saved: Question) -> Bool {
+  saved.built is not none and saved.answer is some(given) and given.choice != saved.details.fallback
 }

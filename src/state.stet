@@ -8,6 +8,7 @@ import server/store
 import ../share/roles { Role }
 import ./question { Question, Stamp }
 import ./question_rules { Actor }
+import ./shelf_proofs
 
 // A form shows the message that follows each `where`.
 pub type Name = Text
@@ -33,6 +34,8 @@ pub data Photo { stamp: Stamp, file: SavedFile }
 pub type Shelf = log | open | built_then_answered
 
 fn is_on(shelf: Shelf, saved: Question) -> Bool {
+  claim result == shelf_proofs.belongs_on(shelf, saved)
+
   match shelf {
     :log => true
     :open => saved.awaits_answer() or (saved.has_work() and saved.finished is none)
@@ -44,6 +47,12 @@ pub data QuestionIndexes { shelf: store.Index<(Text, Text)> }  // by store id an
 
 pub QuestionIndexes is store.Indexes<Text, Private<Question>> {
   fn add_keys(edit self, _id: Text, stored: Private<Question>) {
+    claim every shop_id: Text, shelf: Shelf {
+      @shelf.has((shop_id, shelf.name))
+        == (old @shelf.has((shop_id, shelf.name))
+          or shelf_proofs.is_shelved(stored, shop_id, shelf))
+    }
+
     saved = stored.read_for_index(@shelf)
     for shelf in Shelf.all {
       if is_on(shelf, saved) { @shelf.add((stored.owner, shelf.name)) }

@@ -1,0 +1,73 @@
+// The screens read shelves, which are an index, but their claims are about all of a store's
+// questions. This file says what those are, and has the lemmas that join the two.
+import server/private_rows { Private }
+import ./question { Question }
+import ./state { Shelf, State }
+
+// Every question at a store, with its id, found by reading the whole table.
+pub spec fn questions_at(db: State, shop_id: Str) -> List<(Text, Question)> {
+  opened(db.questions.entries(), shop_id)
+}
+
+spec fn opened(rows: [(Text, Private<Question>)], shop_id: Str) -> List<(Text, Question)> {
+  rows.filter_map(((id, stored)) => (id, copy (try stored.read(private_rows.read_as(shop_id)))))
+}
+
+// What each shelf has to hold. This only reads fields, so a slip in `has_work` can't change it too.
+pub spec fn belongs_on(shelf: Shelf, saved: Question) -> Bool {
+  opaque
+  is_confirmed = saved.built is not none and saved.answer?.choice == saved.details.fallback
+  is_settled = saved.answer is not none and (is_confirmed or saved.finished is not none)
+  match shelf {
+    :log => true
+    :open => saved.withdrawn is none and not is_settled
+    :built_then_answered => saved.built is not none and saved.answer is not none
+  }
+}
+
+pub spec fn is_shelved(stored: Private<Question>, shop_id: Str, shelf: Shelf) -> Bool {
+  opaque
+  stored.read(private_rows.read_as(shop_id)) is some(saved) and belongs_on(shelf, saved)
+}
+
+// Picking out a shelf's rows and then opening them gives the same as opening them all first.
+pub proof fn opening_keeps_the_shelf(
+  rows: [(Text, Private<Question>)],
+  shop_id: Str,
+  shelf: Shelf,
+) {
+  claim identical(
+    opened(rows.filter(row => is_shelved(row.1, shop_id, shelf)), shop_id),
+    opened(rows, shop_id).filter(row => belongs_on(shelf, row.1)),
+  )
+
+  if rows.size > 0 {
+    opening_keeps_the_shelf(rows[..rows.size - 1], shop_id, shelf)
+  }
+}
+
+// A walk that finds just the right rows, in the order of their ids, has each of them once.
+pub proof fn walk_is_a_filter<V: Exact>(
+  rows: [(Text, V)],
+  all: [(Text, V)],
+  keeps: fn((Text, V)) -> Bool,
+) {
+  require is_in_id_order(rows), is_in_id_order(all)
+  require every row in rows {
+    keeps(row) and any other in all { identical(other, row) }
+  }
+
+  require every row in all {
+    not keeps(row) or any other in rows { identical(other, row) }
+  }
+
+  claim identical(rows, all.filter(keeps))
+
+  same_members_sorted(rows, all.filter(keeps), (a, b) => a.0 < b.0)
+}
+
+spec fn is_in_id_order<V: Exact>(rows: [(Text, V)]) -> Bool {
+  every i in 0..rows.size {
+    every j in 0..i { rows[j].0 < rows[i].0 }
+  }
+}
