@@ -6,7 +6,7 @@ import server/members { Member }
 import server/private_rows { Private, Reader }
 import ../share/roles { Role }
 import ./question { Question }
-import ./shelf_proofs { belongs_on, questions_at, is_shelved }
+import ./shelf_proofs { is_shelved, shelved }
 import ./state { Comment, Photo, Shelf, Shop, State }
 
 pub type Action = read | discuss | ask | revise | answer | go_ahead | finish
@@ -67,7 +67,19 @@ pub fn shop(db: State, user: User, id: Str) -> Viewer {
 }
 
 pub fn shops(db: State, user: User) -> List<Viewer> {
+  claim result.map(viewer => viewer.reader.owner) == shop_ids(db, user)
+
   db.shops.all().keys().filter_map(id => let_in(db, user, id))
+}
+
+// The stores that someone may see, each once.
+pub spec fn shop_ids(db: State, user: User) -> List<Text> {
+  db.shops.entries().map(row => row.0).filter(id => works_at(db, user, id))
+}
+
+pub spec fn works_at(db: State, user: User, shop_id: Str) -> Bool {
+  db.shops.row(shop_id) is some(saved)
+    and (roles.with_rank(user.role) is :manager or saved.team.has(user.id))
 }
 
 // Returns the question if the user may do `action` to it. Otherwise the page shows why they may
@@ -95,10 +107,7 @@ fn find_question(db: State, user_id: Str, role: Role, id: Str) -> (Viewer, Quest
 
 // The questions on one of the store's shelves, each with its id, from the oldest on.
 pub fn questions(db: State, viewer: Viewer, shelf: Shelf) -> List<(Text, Question)> {
-  claim identical(
-    result,
-    questions_at(db, viewer.shop_id()).filter(row => belongs_on(shelf, row.1)),
-  )
+  claim identical(result, shelved(db, viewer.shop_id(), shelf))
 
   rows = db.questions.all_with_key(it => it.shelf, (viewer.shop_id(), shelf.name)).to_list()
   prove every (id, stored) in db.questions.entries() {

@@ -5,6 +5,7 @@ import ../share/status { Status }
 import ./access { Action, Viewer }
 import ./account
 import ./question { Question, Stamp }
+import ./shelf_proofs { shelved }
 import ./state { Shelf, State }
 
 pub data Event { by: Text, at: Moment }
@@ -30,6 +31,8 @@ pub data Card {
 }
 
 pub fn Card.new(db: State, viewer: Viewer, id: Str, saved: Question, now: Moment) -> Card {
+  claim result.shows(id, saved, now)
+
   Card {
     id,
     shop_id: viewer.shop_id(),
@@ -52,7 +55,22 @@ pub fn Card.new(db: State, viewer: Viewer, id: Str, saved: Question, now: Moment
   }
 }
 
+// Whether a card is right about all that the desk, the log and a decision depend on.
+pub spec fn Card.shows(self, id: Str, saved: Question, now: Moment) -> Bool {
+  opaque
+  @id == id
+    and @details == saved.details
+    and describes(@status, saved, now)
+    and @rework == saved.rework()
+    and (@built is none) == (saved.built is none)
+    and @answer?.choice == saved.answer?.choice
+}
+
 pub fn on_shelf(db: State, viewer: Viewer, shelf: Shelf, now: Moment) -> List<Card> {
+  spec rows = shelved(db, viewer.shop_id(), shelf)
+  claim result.size == rows.size
+  claim every i in 0..rows.size { result[i].shows(rows[i].0, rows[i].1, now) }
+
   access.questions(db, viewer, shelf).map(((id, saved)) => Card(db, viewer, id, saved, now))
 }
 

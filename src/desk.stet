@@ -2,9 +2,20 @@
 import server/backend { Now, User }
 import ./access
 import ./card { Card }
+import ./shelf_proofs { shelved }
 import ./state { State }
 
 export query open_questions(user: User, db: State, now: Now) -> List<Card> {
+  spec shop_ids = access.shop_ids(db, user)
+  claim succeeds and result.size == shop_ids.sum(shop_id => shelved(db, shop_id, :open).size)
+  claim succeeds and every shop_id in shop_ids {
+    every (id, saved) in shelved(db, shop_id, :open) {
+      any listed in result { listed.shows(id, saved, now) }
+    }
+  }
+
+  claim succeeds and every i in 1..result.size { not is_more_urgent(result[i], result[i - 1]) }
+
   by_urgency(access.shops(db, user).flat_map(viewer => card.on_shelf(db, viewer, :open, now)))
 }
 

@@ -5,7 +5,7 @@ import ../share/hours { Hours }
 import ./access { Viewer }
 import ./account
 import ./question { Question }
-import ./shelf_proofs { questions_at }
+import ./shelf_proofs { belongs_on, questions_at }
 import ./state { State }
 
 // An answer that differed from what was built.
@@ -30,13 +30,32 @@ pub data ShopRework { key id: Text, name: Text, cases: List<Case>, hours: Hours,
 
 // The store with the most rework comes first.
 export query by_shop(user: User, db: State) -> List<ShopRework> {
-  access.shops(db, user).map(viewer => at_shop(db, viewer)).sorted_by(shop => -shop.hours.units)
+  spec shop_ids = access.shop_ids(db, user)
+  claim succeeds and is_permutation(result.map(shop => shop.id), shop_ids)
+  claim succeeds and every shop in result { shop.hours.units == total_at(db, shop.id) }
+
+  // The page gets its grand total by adding up the cases.
+  claim succeeds
+    and result.sum(shop => shop.cases.sum(case => case.hours.units))
+      == shop_ids.sum(id => total_at(db, id))
+
+  shops = access.shops(db, user).map(viewer => at_shop(db, viewer))
+  prove shops.map(shop => shop.id) == shop_ids
+  proof sum_same(
+    shops,
+    shop => shop.cases.sum(case => case.hours.units),
+    shop => total_at(db, shop.id),
+  )
+  spec unsorted = shops
+  sorted = shops.sorted_by(shop => -shop.hours.units)
+  proof permutation_map(sorted, unsorted, shop => shop.id)
+  sorted
 }
 
 fn at_shop(db: State, viewer: Viewer) -> ShopRework {
   spec all = questions_at(db, viewer.shop_id())
   claim result.id == viewer.shop_id()
-  claim result.hours.units == all.sum(row => row.1.rework().units)
+  claim result.hours.units == total_at(db, viewer.shop_id())
 
   // The page adds up the cases, so those have to come to the same.
   claim result.cases.sum(case => case.hours.units) == result.hours.units
@@ -47,11 +66,19 @@ fn at_shop(db: State, viewer: Viewer) -> ShopRework {
     }
   }
 
-  claim result.agreed
-    == all.count(row => row.1.built is not none and row.1.answer?.choice == row.1.details.fallback)
+  claim result.agreed == all.count(row => is_confirmed(row.1))
 
   late = access.questions(db, viewer, :built_then_answered)
   cases = late.filter_map(((id, saved)) => case_of(db, viewer, id, saved))
+  proof other_questions_add_nothing(all)
+  prove every (id, saved) in late {
+    (case_of(db, viewer, id, saved) is some(case)
+        and case.id == id
+        and case.hours == saved.rework())
+      == is_overruled(saved)
+  }
+
+  prove cases.size == late.count(row => is_overruled(row.1))
   ShopRework {
     id: viewer.shop_id(),
     name: viewer.shop.name,
@@ -85,5 +112,27 @@ fn case_of(db: State, viewer: Viewer, id: Str, saved: Question) -> Case? {
 
 // The brief's words for rework: an answer that differs from a fallback already recorded as built.
 spec fn is_overruled(saved: Question) -> Bool {
+  opaque
   saved.built is not none and saved.answer is some(given) and given.choice != saved.details.fallback
+}
+
+// A store's rework, in hundredths of an hour, from every question that was ever asked there.
+spec fn total_at(db: State, shop_id: Str) -> Int {
+  opaque
+  questions_at(db, shop_id).sum(row => row.1.rework().units)
+}
+
+spec fn is_confirmed(saved: Question) -> Bool {
+  opaque
+  saved.built is not none and saved.answer?.choice == saved.details.fallback
+}
+
+// This is why a store's figures only need the one shelf.
+proof fn other_questions_add_nothing(all: [(Text, Question)]) {
+  spec late = all.filter(row => belongs_on(:built_then_answered, row.1))
+  claim late.sum(row => row.1.rework().units) == all.sum(row => row.1.rework().units)
+  claim late.count(row => is_overruled(row.1)) == all.count(row => is_overruled(row.1))
+  claim late.size == all.count(row => is_overruled(row.1)) + all.count(row => is_confirmed(row.1))
+
+  if all.size > 0 { other_questions_add_nothing(all[..all.size - 1]) }
 }

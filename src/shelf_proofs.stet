@@ -6,7 +6,13 @@ import ./state { Shelf, State }
 
 // Every question at a store, with its id, found by reading the whole table.
 pub spec fn questions_at(db: State, shop_id: Str) -> List<(Text, Question)> {
+  opaque
   opened(db.questions.entries(), shop_id)
+}
+
+// Those of them that belong on a shelf.
+pub spec fn shelved(db: State, shop_id: Str, shelf: Shelf) -> List<(Text, Question)> {
+  questions_at(db, shop_id).filter(row => belongs_on(shelf, row.1))
 }
 
 spec fn opened(rows: [(Text, Private<Question>)], shop_id: Str) -> List<(Text, Question)> {

@@ -5,6 +5,7 @@ import ../share/hours { Hours }
 import ../share/status { Status }
 import ./access
 import ./card { Card, on_shelf }
+import ./shelf_proofs { questions_at }
 import ./state { State }
 
 pub data Entry {
@@ -20,6 +21,15 @@ pub data Entry {
 pub Entry is fields.Fields
 
 export query entries(user: User, db: State, now: Now, shop_id: Text) -> List<Entry> {
+  spec all = questions_at(db, shop_id)
+  claim succeeds == access.works_at(db, user, shop_id)
+  claim if succeeds { result.size == all.size }
+  claim if succeeds {
+    every i in 0..all.size {
+      result[i].id == all[i].0 and result[i].rework == all[i].1.rework()
+    }
+  }
+
   on_shelf(db, access.shop(db, user, shop_id), :log, now).map(entry_for)
 }
 
