@@ -91,6 +91,25 @@ pub fn question(db: State, user: User, id: Str, action: Action) -> (Viewer, Ques
   (viewer, saved)
 }
 
+// The saved question with this id, if it's at one of the user's stores and they may do this to it.
+pub spec fn open_to(db: State, user: User, id: Str, action: Action) -> Question? {
+  opaque
+  stored = try db.questions.row(id)
+  saved = try stored.read(private_rows.read_as(stored.owner))
+  if works_at(db, user, stored.owner) and role_allows(action, user, saved) { saved } else { none }
+}
+
+// The table of roles in NOTES.md, written apart from `refusal` so that one slip can't alter both.
+spec fn role_allows(action: Action, user: User, saved: Question) -> Bool {
+  match roles.with_rank(user.role) {
+    :fitter => action is :read | :discuss | :ask | :finish
+      or (action is :revise and saved.asked.by == user.id)
+    :foreman => action is :read | :discuss | :ask | :finish | :revise | :go_ahead
+    :designer => action is :read | :discuss | :answer
+    :manager => action is :read | :discuss
+  }
+}
+
 // Mail tells someone only what they could see by signing in. An invitation may have a mistyped
 // address, so it has to be accepted first.
 pub fn question_to_mail(db: State, member: Member, id: Str) -> (Viewer, Question)? {

@@ -11,6 +11,10 @@ import ./refusals { explain }
 import ./state { Shelf, State, stamp }
 
 export query one(user: User, db: State, now: Now, id: Text) -> Card {
+  spec found = access.open_to(db, user, id, :read)
+  claim succeeds == (found is not none)
+  claim if succeeds and found is some(row) { result.shows(id, row, now) }
+
   (viewer, saved) = access.question(db, user, id, :read)
   Card(db, viewer, id, saved, now)
 }
