@@ -7,10 +7,11 @@ import ./account { joined, signed_in }
 import ./main { play }
 import ./people { invited }
 import ./photos { picture }
-import ./question { notch, pipe_details }
+import ./question { notch, pipe_details, shift }
 import ./shops { Setup }
 import ./questions
 import ./cast { high_street, tonight }
+import ./comments
 import ./decisions
 import ./desk
 import ./upkeep
@@ -64,6 +65,32 @@ test "another store's team can't tell what was asked" with scenarios {
     _ = dirk.post_call(
       Server.decisions.answer(id, Terms { details: pipe, is_built: false }, notch, "")
     )
+  })
+}
+
+test "another store's team can't tell what was answered, said or photographed" with scenarios {
+  set_time_limit(5m)
+  two_worlds.run(play, worlds => {
+    (team, (flo, flo_id)) = (high_street(), invited("flo", :foreman))
+    _ = team.manager.send(Server.shops.add(Setup { name: "Quayside", team: [flo_id] }))
+    id = team.ask()
+    wait(5m)
+    team.frank.send(team.going_ahead(id))
+
+    // Only the first world has any rework.
+    for (one, other) in [
+      (team.answering(id, notch), team.answering(id, shift)),
+      (Server.comments.add(id, "It's gas"), Server.comments.add(id, "It's water")),
+      (Server.photos.add(id, picture()), Server.photos.add(id, picture("GIF89a, and a safe"))),
+    ] {
+      reply = worlds.secretly_either(
+        owner: team.dana,
+        outsiders: [flo, anonymous()],
+        () => team.dana.post_call(one),
+        () => team.dana.post_call(other),
+      )
+      expect reply.status() == 200
+    }
   })
 }
 

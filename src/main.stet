@@ -13,8 +13,8 @@ import server/http
 import server/private_rows
 import server/saved_state
 import ./access
-import ./mutation_proofs  // so that its claims are proved
 import ./people
+import ./privacy_proofs  // so that its claims, and those in mutation_proofs.stet, are proved
 import ./routes
 import ./state { database }
 
