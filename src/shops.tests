@@ -1,9 +1,15 @@
 import test_tabs { css, open_tab }
-import server/scenarios
+import server/scenarios { wait }
 import ./account { join_by_form, signed_in }
 import ./main { play }
 import ./people { id_of, invited }
-import ./cast { high_street }
+import ./cast { high_street, tonight }
+import ./comments
+import ./desk
+import ./photos { picture }
+import ./question { notch, pipe_details }
+import ./rework
+import ./upkeep
 
 test "a newcomer is on no team, and a sign-out clears every tab" with scenarios, test_tabs {
   play(() => {
@@ -33,6 +39,43 @@ test "a manager adds a store, is told who its team lacks, and hands it over"
     tab.click("Handed over, so it takes no new questions")
     tab.click("Save")
     expect tab.is_visible("Handed over") and tab.texts(css(".team .name")) == ["dana"]
+  })
+}
+
+test "a store that's been handed over settles its open questions, and keeps their rework"
+    with scenarios, test_tabs {
+  play(() => {
+    team = high_street()
+    (mirror, trim, sign) =
+      (team.ask_about("Mirror", 4), team.ask_about("Trim", 2), team.ask_about("Sign", 1))
+    team.change_shop(setup => { setup.is_handed_over = true })
+    expect team.ask() fails e and e.message.contains("takes no new questions")
+    wait(5m)
+
+    frank = team.frank.open_tab("/")
+    expect frank.texts(css(".desk-row a")) == ["Mirror", "Trim", "Sign"]
+    frank.click("Mirror")
+    frank.click("Go ahead with the fallback")
+    frank.click("Record as built")
+    dana = team.dana.open_tab("/")
+    dana.click("Mirror")
+    dana.click("Notch the panel")
+    dana.click("Send answer")
+
+    team.fay.send(Server.comments.add(trim, "The store opens on Friday."))
+    team.fay.send(Server.photos.add(trim, picture()))
+    team.dana.send(team.answering(trim, notch))
+    for id in [copy mirror, copy trim] { team.fay.send(Server.upkeep.finish(id)) }
+    team.revise(sign, pipe_details(tonight))
+    team.fay.send(Server.upkeep.withdraw(sign, pipe_details(tonight)))
+
+    expect [mirror, trim, sign].map(id => team.card(id).status) == [:redone, :finished, :withdrawn]
+    expect team.fay.send(Server.desk.open_questions()).is_empty()
+    expect team.manager.open_tab("/rework").texts(css(".bars .name, .bars strong"))
+      == ["High Street", "4 h"]
+
+    team.change_shop(setup => { setup.is_handed_over = false })
+    expect team.card(team.ask(pipe_details(tonight))).number == 4
   })
 }
 
