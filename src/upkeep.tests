@@ -1,5 +1,7 @@
+import tasks
 import test_tabs { css }
 import server/scenarios { wait }
+import ../share/details { Option }
 import ./cast { high_street, soon, tonight }
 import ./main { play }
 import ./question { notch, pipe_details, shift }
@@ -112,5 +114,81 @@ test "the crew ticks off rework once, and it still counts" with test_tabs {
       == ["fay asked", "frank went ahead", "dana answered", "fay ticked it off"]
     expect team.frank.send(Server.upkeep.finish(id)) fails e
       and e.message == "fay has already ticked this off."
+  })
+}
+
+// ## Two people at once
+
+test "of two edits at the same time, one is saved whole and the other is refused" {
+  play(() => {
+    (team, details) = (high_street(), pipe_details(soon))
+    id = team.ask()
+    typed = [Details { ..details, undo_hours: 8 }, Details { ..details, fallback: notch }]
+    racing = [
+      team.fay.new_call(Server.upkeep.revise(id, Edit.of(details, typed[0]))),
+      team.frank.new_call(Server.upkeep.revise(id, Edit.of(details, typed[1]))),
+    ]
+    simulate(only: [], () => {
+      replies = tasks.map_index(2, i => racing[i].send())
+      (winner, loser) = if replies[0].status() == 200 { (0, 1) } else { (1, 0) }
+      expect replies[winner].status() == 200 and replies[loser].status() == 400
+      expect replies[loser].contains("changed since you saw it")
+      card = team.card(id)
+      expect card.details == typed[winner] and card.edited?.by == ["fay", "frank"][winner]
+    })
+  })
+}
+
+test "an answer that races an edit is never saved against options that the designer didn't see" {
+  play(() => {
+    (team, details) = (high_street(), pipe_details(soon))
+    id = team.ask()
+    options = details.options.map(option => Option { id: option.id, text: "Don't: {option.text}" })
+    reworded = Details { ..details, options }
+    racing = [
+      team.dana.new_call(team.answering(id, notch)),
+      team.fay.new_call(Server.upkeep.revise(id, Edit.of(details, reworded))),
+    ]
+    simulate(only: [], () => {
+      replies = tasks.map_index(2, i => racing[i].send())
+      card = team.card(id)
+      expect replies.count(reply => reply.status() == 200) == 1
+      if replies[0].status() == 200 {
+        expect card.status is :to_build and card.details == details
+        expect replies[1].contains("dana answered first")
+      } else {
+        expect card.status is :waiting and card.details == reworded
+        expect replies[0].contains("edited since you saw it")
+      }
+    })
+  })
+}
+
+test "whoever's edit is second is shown the first, and chooses where they clash" with test_tabs {
+  play(() => {
+    team = high_street()
+    id = team.ask()
+    address = "/questions/{id}/edit"
+    (fay, frank) = (team.fay.open_tab(address), team.frank.open_tab(address))
+    fay.type("Where (optional)", "Bay 2")
+    fay.type("Hours to undo the fallback", "8")
+    frank.click("Fallback: A")
+    frank.type("Hours to undo the fallback", "3")
+    frank.set_network(:late_request(2s))
+    frank.click("Save")
+    fay.click("Save")
+    wait(6s)
+    frank.set_network(:ok)
+    wait(3s)
+    fays = Details { ..pipe_details(soon), place: "Bay 2", undo_hours: 8 }
+    expect team.card(id).details == fays
+    expect frank.has_text(css("form"), "This changed to “8.00” while you were editing.")
+
+    keeps_his = each(true, false)
+    frank.click(if keeps_his { "Keep mine" } else { "Use theirs" })
+    frank.click("Save")
+    expect frank.is_visible("frank edited it")
+    expect team.card(id).details
+      == Details { ..fays, fallback: notch, undo_hours: if keeps_his { 3 } else { 8 } }
   })
 }
