@@ -74,6 +74,48 @@ test "the crew's list says what to build, and leaves out what's settled" {
   })
 }
 
+// Asks five questions, in an order that's wrong forward or backward, and so is that of their
+// stores, their hours or their titles. The older and the newer tie on both deadline and hours.
+fn ask_five(team: Team, quayside: Team, group: Str) -> List<Text> {
+  [
+    team.ask_about("{group} last", 40, soon),
+    quayside.ask_about("{group} older", 1.5, soon - 1m),
+    team.ask_about("{group} newer", 1.5, soon - 1m),
+    team.ask_about("{group} first", 0.25, soon - 2m),
+    quayside.ask_about("{group} large", 12, soon - 1m),
+  ]
+}
+
+test "within every group, the list goes by deadline, then by hours, and then by age" {
+  play(() => {
+    team = high_street()
+    quayside = team.at_quayside()
+    (built, to_redo) = (ask_five(team, quayside, "built"), ask_five(team, quayside, "to_redo"))
+    _ = ask_five(team, quayside, "overdue")
+    for id in ask_five(team, quayside, "to_build") { team.dana.send(team.answering(id, box_in)) }
+    wait(5m)
+    for id in built { team.frank.send(team.going_ahead(id)) }
+    for id in to_redo { team.answer_late(id, notch) }
+
+    all_groups: List<Text> = ["overdue", "built", "to_redo", "to_build"]
+    for (person, groups) in [
+      (team.dana, all_groups[..2]),
+      (team.frank, all_groups[..]),
+      (team.manager, all_groups[..]),
+    ] {
+      tab = person.open_tab("/")
+      expect titles(tab).size == 5 * groups.size
+      for group in groups {
+        expect tab.texts(css("#{group} .desk-row a"))
+          == ["first", "large", "older", "newer", "last"].map(title => "{group} {title}")
+      }
+
+      expect tab.texts(css(".stats dd"))
+        == ["55.25 h", "in 5 open questions", "55.25 h", "to undo 5 fallbacks"]
+    }
+  })
+}
+
 test "a question moves along the desks as it's asked and built" {
   play(() => {
     team = high_street()
