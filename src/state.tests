@@ -115,6 +115,9 @@ test "whatever is saved first stands" (role: Role) {
   expect not may_change(answered, Question { ..answered, answer: other }, other.stamp, role)
   expect not may_change(withdrawn, answered, other.stamp, role)
   expect not may_change(built, Question { ..built, built: other.stamp }, other.stamp, role)
+  expect not may_change(finished, Question { ..finished, finished: by_fay }, by_fay, role)
+  expect not may_change(withdrawn, Question { ..withdrawn, withdrawn: by_fay }, by_fay, role)
+  expect not may_change(withdrawn, edited_by(by_fay, was: withdrawn), by_fay, role)
 }
 
 const later = pipe_details(due + 1h)
