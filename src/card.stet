@@ -55,7 +55,7 @@ pub fn Card.new(db: State, viewer: Viewer, id: Str, saved: Question, now: Moment
   }
 }
 
-// Whether a card is right about all that the desk, the log and a decision depend on.
+// Whether a card has a question's details, status and rework, and says what was built and chosen.
 pub spec fn Card.shows(self, id: Str, saved: Question, now: Moment) -> Bool {
   opaque
   @id == id

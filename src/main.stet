@@ -21,6 +21,9 @@ import ./state { database }
 // Only a Viewer of its store, and the rules, can look inside a private row.
 claim never uses private_rows.read_as except [access.viewer_for, state.State.rules]
 
+// An index needs no Reader, so nothing else may read a row in the way that it does.
+claim never uses private_rows.Private.read_for_index except [state.QuestionIndexes.add_keys]
+
 fn main() {
   system.private_file_modes()  // so that this machine's other users can't read what it saves
   host = settings.host("HOST") else "127.0.0.1"

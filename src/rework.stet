@@ -33,6 +33,7 @@ export query by_shop(user: User, db: State) -> List<ShopRework> {
   spec shop_ids = access.shop_ids(db, user)
   claim succeeds and is_permutation(result.map(shop => shop.id), shop_ids)
   claim succeeds and every shop in result { shop.hours.units == total_at(db, shop.id) }
+  claim succeeds and every shop in result { lists_each_case(shop.cases, questions_at(db, shop.id)) }
 
   // The page gets its grand total by adding up the cases.
   claim succeeds
@@ -46,9 +47,7 @@ export query by_shop(user: User, db: State) -> List<ShopRework> {
     shop => shop.cases.sum(case => case.hours.units),
     shop => total_at(db, shop.id),
   )
-  spec unsorted = shops
   sorted = shops.sorted_by(shop => -shop.hours.units)
-  proof permutation_map(sorted, unsorted, shop => shop.id)
   sorted
 }
 
@@ -59,18 +58,12 @@ fn at_shop(db: State, viewer: Viewer) -> ShopRework {
 
   // The page adds up the cases, so those have to come to the same.
   claim result.cases.sum(case => case.hours.units) == result.hours.units
-  claim result.cases.size == all.count(row => is_overruled(row.1))
-  claim every (id, saved) in all {
-    if is_overruled(saved) {
-      any case in result.cases { case.id == id and case.hours == saved.rework() }
-    }
-  }
-
+  claim lists_each_case(result.cases, all)
   claim result.agreed == all.count(row => is_confirmed(row.1))
 
   late = access.questions(db, viewer, :built_then_answered)
   cases = late.filter_map(((id, saved)) => case_of(db, viewer, id, saved))
-  proof other_questions_add_nothing(all)
+  proof other_questions_add_nothing(all, cases)
   prove every (id, saved) in late {
     (case_of(db, viewer, id, saved) is some(case)
         and case.id == id
@@ -79,6 +72,7 @@ fn at_shop(db: State, viewer: Viewer) -> ShopRework {
   }
 
   prove cases.size == late.count(row => is_overruled(row.1))
+  prove lists_each_case(cases, late)
   ShopRework {
     id: viewer.shop_id(),
     name: viewer.shop.name,
@@ -127,12 +121,21 @@ spec fn is_confirmed(saved: Question) -> Bool {
   saved.built is not none and saved.answer?.choice == saved.details.fallback
 }
 
+// Whether there's one case for each question that has rework, with its hours, and no other.
+spec fn lists_each_case(cases: [Case], all: [(Text, Question)]) -> Bool {
+  opaque
+  cases.size == all.count(row => is_overruled(row.1)) and every (id, saved) in all {
+    not is_overruled(saved) or any case in cases { case.id == id and case.hours == saved.rework() }
+  }
+}
+
 // This is why a store's figures only need the one shelf.
-proof fn other_questions_add_nothing(all: [(Text, Question)]) {
+proof fn other_questions_add_nothing(all: [(Text, Question)], cases: [Case]) {
   spec late = all.filter(row => belongs_on(:built_then_answered, row.1))
   claim late.sum(row => row.1.rework().units) == all.sum(row => row.1.rework().units)
   claim late.count(row => is_overruled(row.1)) == all.count(row => is_overruled(row.1))
   claim late.size == all.count(row => is_overruled(row.1)) + all.count(row => is_confirmed(row.1))
+  claim if lists_each_case(cases, late) { lists_each_case(cases, all) }
 
-  if all.size > 0 { other_questions_add_nothing(all[..all.size - 1]) }
+  if all.size > 0 { other_questions_add_nothing(all[..all.size - 1], cases) }
 }

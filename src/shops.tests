@@ -8,7 +8,6 @@ import ./comments
 import ./desk
 import ./photos { picture }
 import ./question { notch, pipe_details }
-import ./rework
 import ./upkeep
 
 test "a newcomer is on no team, and a sign-out clears every tab" with scenarios, test_tabs {
