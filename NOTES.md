@@ -21,18 +21,22 @@ Anyone who can see a question can comment on it and add photos. A comment is nev
 1. Nobody sees or changes anything at a store unless they're on its team or are a manager.
 2. Only a manager changes a store or its team.
 3. Every question has two to five different options, one of which is the fallback, a deadline, and the hours it would take to undo the fallback.
-4. Only the crew asks, in their own name, and with a deadline that's still to come.
+4. Only the crew asks, with a deadline that's still to come, and never at a store that's been handed over.
 5. Only a designer answers, and with one of the question's options.
 6. Only a foreman goes ahead, never before the deadline, and never once there's an answer.
 7. Whatever is saved first stands. An answer, a go-ahead, a withdrawal or a tick is never changed or taken back, and no question is deleted.
 8. Nobody answers or goes ahead without being shown what the other did first. A designer who was shown that nothing was built never causes rework.
 9. Rework is counted only when an answer differs from a fallback that was already recorded as built. A late answer costs nothing if the crew hasn't gone ahead.
 10. A question is edited or withdrawn only by its asker or a foreman, and only while nothing has been decided. Its deadline is never brought forward.
+11. Only the crew ticks off an answer, and only if it left something to build. One that confirms a built fallback doesn't.
+12. Every question, edit, withdrawal, go-ahead, answer, tick, comment and photo is stamped with who really made it, and when. A question is marked as edited exactly when its details change.
+13. A store's rework total is the sum over all of its questions. No question leaves the desk while it awaits an answer, or the crew's desk while it has something left to build.
 
 ## Other rules that a user would notice
 - Someone who creates their own account is a fitter on no team, so they see nothing until a manager adds them to one.
 - An edit has to leave the deadline in the future, so editing an overdue question means giving the designer more time.
-- A store that's been handed over takes no new questions, but its open ones can still be settled.
+- If two people edit a question at once, the second is shown the first one's changes, and chooses wherever they clash.
+- The open questions at a store that's been handed over can still be settled, and its rework still counts.
 - Times are entered and shown in the time zone of each person's device. The server's clock decides whether a deadline has passed.
 - A question takes up to 8 photos of up to 15 MB each. They are shown to the team as they were sent, with any location that the camera recorded.
 - A store's designers are mailed each new question, edit and go-ahead. The asker and the store's foremen are mailed the answer. A mail gives the deadline in UTC.

@@ -12,33 +12,57 @@ Open http://127.0.0.1:8081 and sign in with those, which makes you a manager. In
 `stet prove` checks the proofs, and `stet test --scripts` runs the tests, which need Node 22.15 or later, Chromium and Python 3. Run `stet accept` after changing a saved type.
 
 ## What's proved
-For every change that the server can make, which it also checks as it runs (src/state.stet and src/question_rules.stet):
+### What can be saved
+These hold for every change that the server can make, and it also checks them as it runs (src/state.stet and src/question_rules.stet):
 - Only a manager changes a store, and only a store's team changes its questions. Neither is ever deleted.
-- Only the crew asks, in their own name, and with a deadline that's still to come.
+- Only the crew asks, with a deadline that's still to come, and never at a store that's been handed over.
 - Only a designer answers, and with one of the options.
 - Only a foreman goes ahead, never before the deadline, and never once there's an answer.
-- An answer, a go-ahead, a withdrawal or a tick is never changed or taken back.
 - Only its asker or a foreman edits or withdraws a question, and only while nothing is decided. Its deadline is never brought forward.
+- Only the crew ticks off an answer, and only if it left something to build.
+- Each of those steps is stamped with who really took it, and when. A question is marked as edited exactly when its details change.
+- An answer, a go-ahead, a withdrawal or a tick is never changed or taken back.
 - A question's rework changes only when a designer picks something other than a fallback that was already recorded as built.
+- Only a store's team or a manager adds a comment or a photo there, and in their own name. Neither is ever changed, and no comment is removed. A photo is removed only by a manager, or by whoever added it while they're on the team.
+- Only a manager sets someone else's name.
 
-For the functions that decide. That the server gives them the right caller and rows, and saves or sends what they return, is only tested:
-- An answer is accepted exactly when it picks an option of a question that's neither answered nor withdrawn, and the question and whether it's built are as the designer's page says that they saw them. If the page says that nothing was built, there's no rework.
-- A go-ahead is accepted exactly when the question is undecided, due, and as the foreman's page says that they saw it.
+### What's accepted
+A request is accepted exactly when its sender is at that store, their role allows it, and it's one of these. The question is then saved with that change, and nothing else in it changes (src/mutation_proofs.stet and src/question.stet):
+- A new question whose deadline is still to come, at a store that hasn't been handed over.
+- An answer that picks an option of a question that's neither answered nor withdrawn, if the question and whether it's built are as the designer's page says that they saw them. If the page says that nothing was built, there's no rework.
+- A go-ahead on a question that's undecided, due, and as the foreman's page says that they saw it.
+- An edit of an undecided question that hasn't changed since its form began. Unless it changes nothing, its deadline has to be still to come, and no earlier than before.
+- A withdrawal of an undecided question that's as its sender's page says that they saw it.
+- The first tick on an answer that left something to build.
+- Any comment. That it's then saved is only tested.
+
+### What the page is sent
 - A question's rework is its hours to undo if the answer differs from a fallback that was built, and otherwise zero.
-- The desk's sort drops no question, and goes by the earliest deadline and then the most hours.
+- A store's total is the sum of the rework of all its questions, ticked off or not, and each question that has rework is listed with its hours. The report has each store that the person may see, once, and the hours that it lists add up to those stores' totals (src/rework.stet).
+- The desk has every question at a person's stores that awaits an answer or has something left to build, and no others. It goes by the earliest deadline and then the most hours.
+- A store's log has every one of its questions, with its rework.
+- A question's status on the desk and on its own screen is right (`describes` in src/card.stet). It says to build or redo exactly when the crew could tick it off, and that the deadline has passed exactly when the foreman could go ahead.
 - Someone is let in to a store exactly when they're on its team or are a manager. The compiler checks that no query has another way to look inside its questions, comments or photos.
+- Anyone else who tries to read, change or comment on one of its questions, list its comments or photos, or remove a photo is refused just as if the question didn't exist (src/privacy_proofs.stet).
+
+### Where the proofs stop
+- They take it on trust that sign-in found the right person, that the clock is right, and that Stet's libraries work as documented, such as the store, its indexes and the check for a stale edit.
+- They say nothing about a call that panics, a disk that fails, or how long a reply takes.
+- The rules are about this build's changes. Rows that an earlier release saved aren't checked against them.
+- A new mutation has to keep the rules. But its acceptance and its refusals are only proved once it's added to mutation_proofs.stet or privacy_proofs.stet.
 
 ## What's only tested
-- Everything on the page, including that whoever loses a race is shown what came first before they can go on.
-- Which questions are on each list, the totals of rework and of hours at risk, and the spreadsheet.
-- That no reply or mail gives one store's questions away to another team.
-- Comments, photos, mail and accounts.
+- Everything on the page. That includes adding up the total rework and the hours at risk, the desk's groups and the order that they're drawn in, the spreadsheet, and that whoever loses a race is shown what came first before they can go on.
+- The names and times that are shown, the questions' numbers, the desk's last tie-break by age, and the rest of each row of the log and the rework table.
+- That no other reply, and no mail, gives one store's questions, answers, comments or photos away to another team.
+- That a photo can be uploaded, fetched and removed, that only the team or a manager can fetch it, and the limits on photos.
+- Setting up stores, mail and accounts, apart from the rules above.
 - Lost replies, crashes, restarts and people acting at once. test/busy_season.py races real requests against the built server.
 
 A question's two to five different options, its fallback and its hours are checked by their types on every call.
 
 ## Reading the code
-Start with src/question.stet, which has each thing that can happen to a question, and src/access.stet, which says who may see and do what. The other files in src/ export what the screens in site/src/ call, and share/ has what both sides need. src/decisions.tests plays out the race between a designer and a foreman.
+Start with src/question.stet, which has each thing that can happen to a question, and src/access.stet, which says who may see and do what. The other files in src/ export what the screens in site/src/ call, and share/ has what both sides need. The files that end in _proofs.stet are only for the prover. src/decisions.tests plays out the race between a designer and a foreman.
 
 The page uses Stet's look, data tables, zoomable pictures, uploads, icons, dialogs, toasts, menus, tooltips and MultiSelect. It leaves out these parts:
 - The desk isn't a data table or a sortable list, since its order is a rule and not a preference.
