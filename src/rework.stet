@@ -47,8 +47,7 @@ export query by_shop(user: User, db: State) -> List<ShopRework> {
     shop => shop.cases.sum(case => case.hours.units),
     shop => total_at(db, shop.id),
   )
-  sorted = shops.sorted_by(shop => -shop.hours.units)
-  sorted
+  shops.sorted_by(shop => -shop.hours.units)
 }
 
 fn at_shop(db: State, viewer: Viewer) -> ShopRework {
