@@ -1,6 +1,7 @@
 import test_tabs { BrowserTab, css, open_blank_tab }
-import server/scenarios { anonymous, kill, start }
+import server/scenarios { anonymous, kill, start, wait }
 import ./account { joined, sign_in_by_form }
+import ./desk
 import ./main { play }
 import ./question { pipe_details }
 import ./cast { Team, high_street, tonight }
@@ -142,6 +143,25 @@ test "a fitter at two stores has to choose the store and the fallback" with scen
     tab.click("Fallback: A")
     tab.click("Send to the designer")
     expect tab.is_visible("Quayside · Q1") and tab.texts(css(".fallback .option-text")) == ["Oak"]
+  })
+}
+
+test "a question isn't sent to the fitter's next store if theirs is handed over as they type"
+    with scenarios, test_tabs {
+  play(() => {
+    team = high_street()
+    tab = team.fay.open_tab("/ask")
+    fill_in_question(tab)
+    _ = team.at_quayside()
+    team.change_shop(setup => { setup.is_handed_over = true })
+    wait(3s)
+    tab.click("Send to the designer")
+    expect team.manager.send(Server.desk.open_questions()).map(card => copy card.shop_name) == []
+    expect tab.value("Question") == "Which trim?"
+
+    tab.type("Store", "Quayside")
+    tab.click("Send to the designer")
+    expect tab.is_visible("Quayside · Q1")
   })
 }
 
