@@ -6,7 +6,7 @@ import ../share/details { Details, Terms, UndoHours }
 import ./account { signed_in }
 import ./card { Card }
 import ./decisions
-import ./people { invited }
+import ./people { id_of, invited }
 import ./question { pipe_details }
 import ./questions
 import ./shops { Setup }
@@ -36,6 +36,17 @@ pub fn Team.change_shop(self, make_edit: fn(edit Setup)) {
   var changed = copy was
   make_edit(edit changed)
   _ = @manager.send(Server.shops.update(@shop_id, Edit.of(was, changed)))
+}
+
+// What a manager can make of a store, as its team sees it.
+pub type Standing = open | handed_over | given_to_others
+
+pub fn Team.set_standing(self, standing: Standing) {
+  ids = ["fay", "frank", "dana"].map(name => id_of(@manager, name))
+  @change_shop(setup => {
+    setup.is_handed_over = standing is :handed_over
+    setup.team = if standing is :given_to_others { [] } else { copy ids }
+  })
 }
 
 // A scene starts just after 09:00 UTC on this day, and its tabs are in UTC.

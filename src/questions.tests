@@ -4,7 +4,7 @@ import ./account { joined, sign_in_by_form }
 import ./desk
 import ./main { play }
 import ./question { pipe_details }
-import ./cast { Team, high_street, tonight }
+import ./cast { Standing, Team, high_street, tonight }
 
 test "each store numbers its own questions" with scenarios {
   play(() => {
@@ -162,6 +162,70 @@ test "a question isn't sent to the fitter's next store if theirs is handed over 
     tab.type("Store", "Quayside")
     tab.click("Send to the designer")
     expect tab.is_visible("Quayside · Q1")
+  })
+}
+
+type WayToChoose = only_store | desk_filter | by_hand
+
+test "a question goes to the store that it was begun for, or nowhere, whatever a manager changes"
+    with scenarios, test_tabs {
+  set_time_limit(5m)
+  play(() => {
+    team = high_street()
+    quayside = team.at_quayside()
+    way = each(WayToChoose.all)
+    if way is :only_store { quayside.set_standing(:given_to_others) }
+    tab = team.fay.open_tab(if way is :desk_filter { "/?shop={team.shop_id}" } else { "/" })
+    tab.click("Ask a question")
+    if way is :by_hand { tab.type("Store", "High Street") }
+    fill_in_question(tab)
+
+    standing = each(Standing.all)
+    quayside.set_standing(each(Standing.all))
+    team.set_standing(standing)
+    wait(3s)
+    if tab.is_visible("Send to the designer") { tab.click("Send to the designer") }
+    asked_at = team.manager.send(Server.desk.open_questions()).map(card => copy card.shop_name)
+    expect asked_at.join(", ") == if standing is :open { "High Street" } else { "" }
+  })
+}
+
+test "typing that the page has kept only comes back under its own store" with scenarios, test_tabs {
+  play(() => {
+    team = high_street()
+    tab = team.fay.open_tab("/ask")
+    fill_in_question(tab)
+    is_moved = each(false, true)
+    if is_moved {
+      _ = team.at_quayside()
+      team.set_standing(:handed_over)
+    }
+
+    if each(true, false) {
+      tab.reload()
+    } else {
+      tab.click("Rework")
+      tab.back()
+    }
+
+    wait(3s)
+    if is_moved {
+      expect tab.value("Question") == "" and tab.screen().contains("You had typed: “Which trim?")
+    } else {
+      expect tab.value("Question") == "Which trim?" and tab.value("Store") == team.shop_id
+    }
+  })
+}
+
+test "the form never puts another store in place of the one that its link names"
+    with scenarios, test_tabs {
+  play(() => {
+    team = high_street()
+    _ = team.at_quayside()
+    standing = each(Standing.all)
+    team.set_standing(standing)
+    tab = team.fay.open_tab("/ask?shop={team.shop_id}")
+    expect tab.value("Store") == if standing is :open { team.shop_id[..] } else { "" }
   })
 }
 
