@@ -30,6 +30,10 @@ view AskScreen(shop: Text = "") at "/ask" in Shell {
 }
 
 view AskForm(open_shops: [Shop], suggested: Str) {
+  // If this followed the list, a manager's change could move a half-written question to another
+  // store. It's also the form's key, so that kept typing doesn't come back under another either.
+  var first_choice =
+    if suggested == "" and open_shops is [only] { only.id } else { Text(suggested) }
   var draft = Draft<Details>.blank().preset((edit new) => {
     for id in 0..min_options { new.options.add().id.set(id) }
 
@@ -40,7 +44,7 @@ view AskForm(open_shops: [Shop], suggested: Str) {
   <form
     class="form-column"
     edits={edit @draft}
-    key={1}
+    key={@first_choice}
     on.submit={
       id = await Server.questions.ask(form)
       form.reset()
@@ -50,12 +54,8 @@ view AskForm(open_shops: [Shop], suggested: Str) {
     <div>
       <label>
         "Store"
-        <select
-          name="shop_id"
-          required
-          value={if open_shops is [only] { only.id } else { Text(suggested) }}
-        >
-          if open_shops.size > 1 { <option value="">"Choose a store"</option> }
+        <select name="shop_id" required value={@first_choice}>
+          <option value="">"Choose a store"</option>
           for shop in open_shops { <option value={shop.id}>{shop.setup.name}</option> }
         </select>
       </label>
