@@ -58,6 +58,18 @@ test "the designer's list goes by deadline and then by hours at risk, across the
   })
 }
 
+test "a designer who is moved off the store that they'd picked isn't told that all is clear" {
+  play(() => {
+    team = high_street()
+    _ = team.at_quayside().ask_about("Grout", 20)
+    tab = team.dana.open_tab("/")
+    tab.type("Store", "High Street")
+    team.set_standing(:given_to_others)
+    wait(3s)
+    expect not tab.is_visible("All clear. No question is waiting.") and titles(tab) == ["Grout"]
+  })
+}
+
 test "the crew's list says what to build, and leaves out what's settled" {
   play(() => {
     tab = busy_night().fay.open_tab("/")
