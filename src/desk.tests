@@ -1,6 +1,6 @@
 import test_tabs { BrowserTab, css }
 import server/scenarios { becomes_true, wait }
-import ./cast { Team, high_street, soon, tonight }
+import ./cast { Standing, Team, high_street, soon, tonight }
 import ./main { play }
 import ./question { box_in, notch, shift }
 import ./upkeep
@@ -67,6 +67,28 @@ test "a designer who is moved off the store that they'd picked isn't told that a
     team.set_standing(:given_to_others)
     wait(3s)
     expect not tab.is_visible("All clear. No question is waiting.") and titles(tab) == ["Grout"]
+  })
+}
+
+test "the desk only hides a question if its picker names another of the person's stores" {
+  play(() => {
+    team = high_street()
+    quayside = team.at_quayside()
+    _ = (team.ask_about("Mirror", 2), quayside.ask_about("Grout", 1))
+    picked = each(["", team.shop_id[..], "no-such-store"])
+    tab = team.dana.open_tab("/?shop={picked}")
+    standing = each(Standing.all)
+    team.set_standing(standing)
+    wait(3s)
+    if each(false, true) { tab.reload() }
+
+    if standing is :given_to_others {
+      expect titles(tab) == ["Grout"] and tab.count(css("select")) == 0
+    } else if picked == team.shop_id {
+      expect titles(tab) == ["Mirror"] and tab.value("Store") == team.shop_id
+    } else {
+      expect titles(tab) == ["Mirror", "Grout"] and tab.value("Store") == ""
+    }
   })
 }
 
