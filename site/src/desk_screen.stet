@@ -28,8 +28,11 @@ view DeskScreen(edit shop: Text = "") at "/" in Shell {
   live all_shops = await Server.shops.list()
   live all_cards = await Server.desk.open_questions()
   live piles = if @me.role is :designer { designer_piles } else { crew_piles }
+
+  // The address may name a store that's no longer theirs, which mustn't hide their others.
+  live picked = if @all_shops.any(it => it.id == @shop) { @shop } else { "" }
   live cards =
-    @all_cards.filter(card => @piles.has(card.status) and (@shop == "" or card.shop_id == @shop))
+    @all_cards.filter(card => @piles.has(card.status) and (@picked == "" or card.shop_id == @picked))
 
   <title>{desk_name(@me.role)}</title>
   <header>
@@ -37,14 +40,14 @@ view DeskScreen(edit shop: Text = "") at "/" in Shell {
       <h1>{desk_name(@me.role)}</h1>
       <p>"The earliest deadline comes first, and then the most hours at risk."</p>
     </hgroup>
-    if @all_shops.size > 1 or @shop != "" {
-      <select aria-label="Store" value={edit @shop}>
+    if @all_shops.size > 1 {
+      <select aria-label="Store" value={@picked} on.change={@shop = value}>
         <option value="">"All stores"</option>
         for choice in @all_shops { <option value={choice.id}>{choice.setup.name}</option> }
       </select>
     }
     if @me.may_ask and not @all_shops.is_empty() {
-      <a class="button primary" href="/ask?shop={@shop}">
+      <a class="button primary" href="/ask?shop={@picked}">
         <Icon name={icons.plus}/>"Ask a question"
       </a>
     }
