@@ -119,6 +119,17 @@ test "a mistake is explained, and what was typed stays" with scenarios, test_tab
   })
 }
 
+test "two options that differ only by a second space are refused" with scenarios, test_tabs {
+  play(() => {
+    tab = high_street().fay.open_tab("/ask")
+    fill_in_question(tab)
+    tab.type("Option A", "Oak trim")
+    tab.type("Option B", "Oak  trim")
+    tab.click("Send to the designer")
+    expect tab.address() == "/ask" and tab.has_text(css("form"), "Two of the options are the same.")
+  })
+}
+
 test "a question can't be sent once its fallback has been removed" with scenarios, test_tabs {
   play(() => {
     tab = high_street().fay.open_tab("/ask")
