@@ -1,4 +1,5 @@
 // A saved question, and each thing that can happen to it. access.stet says who may do them.
+import unicode
 import ../share/details { Details, Remark, Terms }
 import ../share/hours { Hours }
 
@@ -49,6 +50,23 @@ pub fn Question.rework(self) -> Hours {
   }
 
   if @has_rework() { @details.undo_hours } else { 0 }
+}
+
+// Whether two of the options read the same, so that picking one over the other would count as
+// rework for nothing. This isn't part of Details' type, which has to go on reading saved questions.
+pub fn has_lookalikes(details: Details) -> Bool {
+  Set.of(details.options.map(option => as_read(option.text))).size < details.options.size
+}
+
+// Leaves out capitals, and what a page doesn't show: extra spaces, invisible characters and how an
+// accent was typed.
+fn as_read(text: Str) -> Text {
+  var visible = ""
+  for character in text.chars {
+    if not unicode.is_default_ignorable(character) { visible.push_char(character) }
+  }
+
+  unicode.name_key(unicode.words(visible).join(" "))
 }
 
 pub fn ask(number: Int, details: Details, stamp: Stamp) -> Question {

@@ -20,6 +20,16 @@ pub fn pipe_details(deadline: Moment) -> Details {
   }
 }
 
+// The pipe question, with its first and last options reworded.
+pub fn offering(first: Str, last: Str, deadline: Moment) -> Details {
+  options: List<Option> = [
+    Option { id: notch, text: first },
+    Option { id: shift, text: "Shift the bay" },
+    Option { id: box_in, text: last },
+  ]
+  Details { ..pipe_details(deadline), options }
+}
+
 pub const due = Moment.epoch() + 10h
 
 pub fn pipe_question() -> Question {
@@ -73,4 +83,27 @@ test "a designer who hasn't seen the go-ahead is stopped, even if they agree wit
 test "there's one answer, which is one of the options" {
   expect answer(pipe_question(), 0) fails Refusal.not_an_option
   expect answer(answer(pipe_question(), notch), shift) fails Refusal.was_answered(_)
+}
+
+type Gap = space | two_spaces | no_break_space | tab | line_break | space_and_zero_width
+
+table Gap.typed(self) -> Str {
+  :space                => " "
+  :two_spaces           => "  "
+  :no_break_space       => "\u{a0}"
+  :tab                  => "\t"
+  :line_break           => "\r\n"
+  :space_and_zero_width => " \u{200b} "
+}
+
+test "options that read the same are lookalikes, however they were typed" {
+  cafe = each("caf\u{e9}", "CAFE\u{301}", "ca\u{ad}f\u{e9}", "\u{200e}Caf\u{e9}")
+  typed = "{cafe}{each(Gap.all).typed()}oak\u{200b}"
+  expect has_lookalikes(offering("Caf\u{e9} oak", typed, due))
+}
+
+test "options that a reader could tell apart aren't lookalikes" {
+  for (first, last) in [("1 1/2 in", "11/2 in"), ("2 m\u{b2}", "2 m2"), ("Ros\u{e9}", "Rose")] {
+    expect not has_lookalikes(offering(first, last, due))
+  }
 }

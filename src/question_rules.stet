@@ -2,7 +2,7 @@
 // compare fields, and don't call the functions that make the changes, so that one slip can't alter
 // both.
 import ../share/roles { Role }
-import ./question { Question, Stamp }
+import ./question { Question, Stamp, has_lookalikes }
 
 // Who is making a change, and when.
 pub data Actor { stamp: Stamp, role: Role }
@@ -10,6 +10,7 @@ pub data Actor { stamp: Stamp, role: Role }
 pub fn starts_properly(new: Question, actor: Actor) -> Bool {
   actor.role is :fitter | :foreman
     and actor.stamp.at < new.details.deadline
+    and not has_lookalikes(new.details)
     and new == Question { number: new.number, details: new.details, asked: actor.stamp }
 }
 
@@ -86,6 +87,7 @@ fn is_edited_properly(was: Question, new: Question, actor: Actor) -> Bool {
     and new.edited == actor.stamp
     and new.details.deadline >= was.details.deadline
     and new.details.deadline > actor.stamp.at
+    and not has_lookalikes(new.details)
 }
 
 fn is_withdrawn_properly(was: Question, new: Question, actor: Actor) -> Bool {

@@ -2,7 +2,7 @@
 // would notice if a rule were weakened or removed.
 import server/attachments
 import ../share/details { Details }
-import ./question { Answer, answer_of, due, notch, pipe_details, pipe_question, shift }
+import ./question { Answer, answer_of, due, notch, offering, pipe_details, pipe_question, shift }
 
 const high_street = Shop { name: "High Street", address: "", team: ["fay", "frank", "dana"] }
 
@@ -124,6 +124,15 @@ const later = pipe_details(due + 1h)
 
 fn edited_by(stamp: Stamp, details: Details = later, was: Question = asked) -> Question {
   Question { ..was, details, edited: stamp }
+}
+
+test "no question is asked or edited into having lookalikes, but an old one can be settled" {
+  details = offering("Oak trim", "Oak  trim", due)
+  earlier = Question { ..asked, details }
+  expect not may_ask(earlier, "fay", :fitter)
+  expect not may_change(asked, edited_by(early, details), early, :foreman)
+  expect may_change(earlier, edited_by(early, pipe_details(due)), early, :foreman)
+  expect may_change(earlier, Question { ..earlier, built: by_frank }, by_frank, :foreman)
 }
 
 test "only its asker or a foreman revises a question, while it's undecided" (role: Role) {
