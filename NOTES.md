@@ -35,6 +35,7 @@ Anyone who can see a question can comment on it and add photos. A comment is nev
 ## Other rules that a user would notice
 - Someone who creates their own account is a fitter on no team, so they see nothing until a manager adds them to one.
 - A new question keeps the store that it was begun for. If that store stops taking the fitter's questions, they have to choose another.
+- Two options count as the same if they differ only in capitals, extra spaces, invisible characters or how an accent was typed.
 - An edit has to leave the deadline in the future, so editing an overdue question means giving the designer more time.
 - If two people edit a question at once, the second is shown the first one's changes, and chooses wherever they clash.
 - The open questions at a store that's been handed over can still be settled, and its rework still counts.

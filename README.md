@@ -16,6 +16,7 @@ Open http://127.0.0.1:8081 and sign in with those, which makes you a manager. In
 These hold for every change that the server can make, and it also checks them as it runs (src/state.stet and src/question_rules.stet):
 - Only a manager changes a store, and only a store's team changes its questions. Neither is ever deleted.
 - Only the crew asks, with a deadline that's still to come, and never at a store that's been handed over.
+- No question is asked with two options that read the same, or edited to have them. What counts as reading the same is only tested.
 - Only a designer answers, and with one of the options.
 - Only a foreman goes ahead, never before the deadline, and never once there's an answer.
 - Only its asker or a foreman edits or withdraws a question, and only while nothing is decided. Its deadline is never brought forward.
@@ -28,10 +29,10 @@ These hold for every change that the server can make, and it also checks them as
 
 ### What's accepted
 A request is accepted exactly when its sender is at that store, their role allows it, and it's one of these. The question is then saved with that change, and nothing else in it changes (src/mutation_proofs.stet and src/question.stet):
-- A new question whose deadline is still to come, at a store that hasn't been handed over.
+- A new question whose deadline is still to come and whose options read differently, at a store that hasn't been handed over.
 - An answer that picks an option of a question that's neither answered nor withdrawn, if the question and whether it's built are as the designer's page says that they saw them. If the page says that nothing was built, there's no rework.
 - A go-ahead on a question that's undecided, due, and as the foreman's page says that they saw it.
-- An edit of an undecided question that hasn't changed since its form began. Unless it changes nothing, its deadline has to be still to come, and no earlier than before.
+- An edit of an undecided question that hasn't changed since its form began. Unless it changes nothing, its options have to read differently, and its deadline has to be still to come and no earlier than before.
 - A withdrawal of an undecided question that's as its sender's page says that they saw it.
 - The first tick on an answer that left something to build.
 - Any comment. That it's then saved is only tested.

@@ -71,7 +71,8 @@ pub fn asking(user: User, edit db: State, edit tx: Tx, shop_id: Text, details: D
     == (access.works_at(old db, user, shop_id)
       and roles.with_rank(user.role) is :fitter | :foreman
       and (old db).shops.row(shop_id)?.is_handed_over == false
-      and (old tx).now < details.deadline)
+      and (old tx).now < details.deadline
+      and not question.has_lookalikes(details))
   claim if succeeds { db.questions.row(result)?.owner == shop_id }
   claim if succeeds { access.open_to(db, user, result, :read)?.details == details }
 

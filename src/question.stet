@@ -27,6 +27,7 @@ pub type Refusal =
   | was_edited
   | was_finished(Stamp)
   | not_an_option
+  | lookalike_options
   | not_due
   | deadline_passed
   | deadline_brought_forward
@@ -70,10 +71,11 @@ fn as_read(text: Str) -> Text {
 }
 
 pub fn ask(number: Int, details: Details, stamp: Stamp) -> Question {
-  claim succeeds == (stamp.at < details.deadline)
+  claim succeeds == (stamp.at < details.deadline and not has_lookalikes(details))
   claim if succeeds { result == Question { number, details, asked: stamp } }
 
   if details.deadline <= stamp.at { fail Refusal.deadline_passed }
+  if has_lookalikes(details) { fail Refusal.lookalike_options }
   Question { number, details, asked: stamp }
 }
 
@@ -123,7 +125,9 @@ pub fn Question.with_details(self, details: Details, stamp: Stamp) -> Question {
       and @withdrawn is none
       and @built is none
       and (details == @details
-        or (details.deadline >= @details.deadline and details.deadline > stamp.at)))
+        or (details.deadline >= @details.deadline
+          and details.deadline > stamp.at
+          and not has_lookalikes(details))))
   claim if succeeds and details != @details {
     result == Question { ..self, details, edited: stamp }
   }
@@ -135,6 +139,7 @@ pub fn Question.with_details(self, details: Details, stamp: Stamp) -> Question {
   if details == @details { return self }
   if details.deadline < @details.deadline { fail Refusal.deadline_brought_forward }
   if details.deadline <= stamp.at { fail Refusal.deadline_passed }
+  if has_lookalikes(details) { fail Refusal.lookalike_options }
   Question { ..self, details, edited: stamp }
 }
 

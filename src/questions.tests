@@ -127,6 +127,10 @@ test "two options that differ only by a second space are refused" with scenarios
     tab.type("Option B", "Oak  trim")
     tab.click("Send to the designer")
     expect tab.address() == "/ask" and tab.has_text(css("form"), "Two of the options are the same.")
+
+    tab.type("Option B", "Ash trim")
+    tab.click("Send to the designer")
+    expect tab.texts(css(".option-text")) == ["Oak trim", "Ash trim"]
   })
 }
 

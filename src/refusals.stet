@@ -24,6 +24,7 @@ pub fn explain(db: State, details: Details, refusal: Refusal) -> CallError {
     :was_finished(stamp) => overtaken("{name_of(db, stamp.by)} has already ticked this off.")
     :nothing_to_build => calls.invalid("This question has no answer to build.")
     :not_an_option => calls.invalid("Choose one of the options.")
+    :lookalike_options => calls.invalid("Two of the options are the same.", field: "options")
     :not_due => calls.invalid("The designer still has time. You can go ahead after the deadline.")
     :deadline_passed => calls.invalid("Choose a deadline that's still to come.", field: "deadline")
     :deadline_brought_forward => calls.invalid(

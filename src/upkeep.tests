@@ -4,7 +4,7 @@ import server/scenarios { wait }
 import ../share/details { Option }
 import ./cast { high_street, soon, tonight }
 import ./main { play }
-import ./question { notch, pipe_details, shift }
+import ./question { notch, offering, pipe_details, shift }
 import ./questions
 
 with scenarios
@@ -38,6 +38,14 @@ test "an edit can't rush the designer, or raise the hours once the fallback is b
       and e.message.contains("frank has gone ahead")
     expect team.fay.send(Server.upkeep.withdraw(id, details)) fails e
       and e.message.contains("frank has gone ahead")
+  })
+}
+
+test "an edit can't make two options read the same" {
+  play(() => {
+    team = high_street()
+    expect team.revise(team.ask(), offering("Oak trim", "Oak  trim", soon)) fails e
+      and e.message == "Two of the options are the same."
   })
 }
 
