@@ -28,3 +28,14 @@ test "a store's log has each of its questions and how it turned out, newest firs
       == ["–", "Shift the bay", "Shift the bay", "Notch the panel", "4 h", "Box it in"]
   })
 }
+
+test "searching the log for Q2 finds that question" with scenarios, test_tabs {
+  play(() => {
+    team = high_street()
+    _ = ["Mirror", "Trim", "Grout"].map(title => team.ask_about(title, 4))
+    tab = team.dana.open_tab("/stores/{team.shop_id}")
+    tab.type(css("input[type=search]"), "Q2")
+    wait(1s)
+    expect tab.texts(css("tbody a")) == ["Trim"]
+  })
+}
