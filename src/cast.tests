@@ -1,7 +1,8 @@
 // The people and the store that the scenes share.
 import calls { Edit, ExportCall }
 import time
-import server/scenarios { TestClient }
+import test_tabs { BrowserTab, css }
+import server/scenarios { TestClient, wait }
 import ../share/details { Details, Terms, UndoHours }
 import ./account { signed_in }
 import ./card { Card }
@@ -95,4 +96,25 @@ pub fn Team.revise(self, id: Str, details: Details) {
 pub fn Team.at_quayside(self) -> Team {
   setup = Setup { ..@manager.send(Server.shops.one(@shop_id)).setup, name: "Quayside" }
   Team { ..self, shop_id: @manager.send(Server.shops.add(setup)) }
+}
+
+// Searches a table for each label that its rows show, and returns those that don't find their row.
+// `labels` is a selector for them within a row.
+pub fn unfindable_labels(tab: BrowserTab, labels: Str) -> List<Text> {
+  var searches = List<(Text, Text)>()
+  for position, title in tab.texts(css("tbody a")) {
+    for text in tab.texts(css("tbody tr:nth-child({position + 1}) :is({labels})")) {
+      for label in text.split_text(" · ") { searches.push((Text(label), copy title)) }
+    }
+  }
+
+  expect not searches.is_empty()
+  var missed = List<Text>()
+  for (label, title) in searches {
+    tab.type(css("input[type=search]"), label)
+    wait(1s)
+    if not tab.texts(css("tbody a")).has(title) { missed.push(label) }
+  }
+
+  missed
 }

@@ -1,7 +1,7 @@
 import test_tabs { css }
 import server/scenarios { kill, start, wait }
 import ./account { joined }
-import ./cast { Team, high_street }
+import ./cast { Team, high_street, unfindable_labels }
 import ./main { play }
 import ./question { box_in, notch, shift }
 import ./upkeep
@@ -53,6 +53,13 @@ test "the totals count only answers that differ from what was built, and outlast
       "Mirror", "High Street · Q1", "Shift the bay", "Notch the panel", "Mar 1, 2027", "dana", "1h",
       "1.5 h", "Done",
     ]
+  })
+}
+
+test "each label in the table finds its row" {
+  play(() => {
+    tab = costly_week().manager.open_tab("/rework")
+    expect unfindable_labels(tab, "a, small, del, del + span") == []
   })
 }
 

@@ -1,8 +1,9 @@
 import test_tabs { css }
 import server/scenarios { wait }
-import ./cast { high_street, tonight }
+import ../share/details { Details }
+import ./cast { high_street, soon, tonight, unfindable_labels }
 import ./main { play }
-import ./question { box_in, notch, shift }
+import ./question { box_in, notch, pipe_details, shift }
 import ./upkeep
 
 test "a store's log has each of its questions and how it turned out, newest first"
@@ -37,5 +38,20 @@ test "searching the log for Q2 finds that question" with scenarios, test_tabs {
     tab.type(css("input[type=search]"), "Q2")
     wait(1s)
     expect tab.texts(css("tbody a")) == ["Trim"]
+  })
+}
+
+test "each label in the log finds its row" with scenarios, test_tabs {
+  play(() => {
+    team = high_street()
+    ids = ["Mirror", "Trim"].map(title => {
+      team.ask(Details { ..pipe_details(soon), title, place: "Tills" })
+    })
+
+    team.dana.send(team.answering(ids[0], box_in))
+    wait(5m)
+    team.answer_late(ids[1], notch)
+    tab = team.dana.open_tab("/stores/{team.shop_id}")
+    expect unfindable_labels(tab, "td:first-child, th, a, small, .badge, .decision") == []
   })
 }
