@@ -21,6 +21,10 @@ pub data Case {
   minutes_late: Int,
   hours: Hours,
   is_done: Bool,
+
+  // The table can only search what's in a field, so these have its words for two of the above.
+  label: Text,  // such as "Q4"
+  progress: Text,
 }
 
 pub Case is fields.Fields
@@ -100,6 +104,8 @@ fn case_of(db: State, viewer: Viewer, id: Str, saved: Question) -> Case? {
     minutes_late: (given.stamp.at - saved.details.deadline).ms() / 60_000,
     hours: saved.rework(),
     is_done: saved.finished is not none,
+    label: "Q{saved.number}",
+    progress: if saved.finished is none { "To do" } else { "Done" },
   }
 }
 

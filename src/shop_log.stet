@@ -11,6 +11,7 @@ import ./state { State }
 pub data Entry {
   id: Text,
   number: Int,
+  label: Text,  // such as "Q4", since the table can only search what's in a field
   title: Text,
   place: Text,
   status: Status,
@@ -40,5 +41,14 @@ fn entry_for(card: Card) -> Entry {
     none => if card.built is none { "" } else { details.fallback_text() }
   }
 
-  Entry { id, number, title: details.title, place: details.place, status, decision, rework }
+  Entry {
+    id,
+    number,
+    label: "Q{number}",
+    title: details.title,
+    place: details.place,
+    status,
+    decision,
+    rework,
+  }
 }

@@ -12,7 +12,7 @@ view LogScreen(id: Text) at "/stores/{id}" in Shell {
   live entries = await Server.shop_log.entries(id)
   live statuses = Status.all.map(status => FilterOption { value: status.name, label: status.label })
   live columns = [
-    column("number", "No."),
+    column("number", "No.", also_shows: ["label"]),
     column("title", "Question", cell_class: "wrap", also_shows: ["place"]),
     column("status", "Status", options: @statuses),
     column("decision", "Decision", sortable: false, cell_class: "wrap"),
@@ -34,7 +34,7 @@ view LogScreen(id: Text) at "/stores/{id}" in Shell {
 
 view Cell(entry: Entry, field: Str) {
   match field {
-    "number" => "Q{entry.number}"
+    "number" => "{entry.label}"
     "title" => {
       <div class="two-lines">
         <a class="row-link" href="/questions/{entry.id}">{entry.title}</a>

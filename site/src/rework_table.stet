@@ -9,11 +9,11 @@ import ../../src/rework { Case }
 
 pub view ReworkTable(cases: List<Case>) {
   live columns = [
-    column("title", "Question", cell_class: "wrap", also_shows: ["shop"]),
+    column("title", "Question", cell_class: "wrap", also_shows: ["shop", "label"]),
     column("answer", "What changed", sortable: false, cell_class: "wrap", also_shows: ["built"]),
     column("answered_at", "Answered", also_shows: ["designer"]),
     column("minutes_late", "Late by"),
-    column("hours", "Rework"),
+    column("hours", "Rework", also_shows: ["progress"]),
   ]
   live table = data_table.table(cases, case => case.id, @columns, default_sort: "-answered_at")
 
@@ -32,7 +32,7 @@ view Cell(case: Case, field: Str) {
     match field {
       "title" => {
         <a class="row-link" href="/questions/{case.id}">{case.title}</a>
-        <small>"{case.shop} · Q{case.number}"</small>
+        <small>"{case.shop} · {case.label}"</small>
       }
       "answer" => {
         <del class="muted">{case.built}</del> <span>{case.answer}</span>
@@ -43,9 +43,7 @@ view Cell(case: Case, field: Str) {
       "minutes_late" => <span>{locale.duration(1m * max(1, case.minutes_late))}</span>
       else => {
         <strong>{in_hours(case.hours)}</strong>
-        <small>
-          if case.is_done { "Done" } else { "To do" }
-        </small>
+        <small>{case.progress}</small>
       }
     }
   </div>
