@@ -13,6 +13,7 @@ import server/http
 import server/private_rows
 import server/saved_state
 import ./access
+import ./news_mail
 import ./people
 import ./privacy_proofs  // so that its claims, and those in mutation_proofs.stet, are proved
 import ./routes
@@ -20,6 +21,17 @@ import ./state { database }
 
 // Only a Viewer of its store, and the rules, can look inside a private row.
 claim never uses private_rows.read_as except [access.viewer_for, state.State.rules]
+
+// `viewer_for` believes whatever name and role it's given, so only these may ask it. They pass the
+// caller's own, or for a mail its reader's, and no query may borrow that way in.
+claim never uses access.viewer_for except [
+  access.shop,
+  access.shops,
+  access.question,
+  access.question_to_mail,
+]
+
+claim never uses access.question_to_mail except [news_mail.send_all]
 
 // An index needs no Reader, so nothing else may read a row in the way that it does.
 claim never uses private_rows.Private.read_for_index except [state.QuestionIndexes.add_keys]
