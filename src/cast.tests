@@ -1,7 +1,7 @@
 // The people and the store that the scenes share.
 import calls { Edit, ExportCall }
-import time
 import test_tabs { BrowserTab, css }
+import time
 import server/scenarios { TestClient, wait }
 import ../share/details { Details, Terms, UndoHours }
 import ./account { signed_in }

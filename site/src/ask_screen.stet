@@ -32,8 +32,12 @@ view AskScreen(shop: Text = "") at "/ask" in Shell {
 view AskForm(open_shops: [Shop], suggested: Str) {
   // If this followed the list, a manager's change could move a half-written question to another
   // store. It's also the form's key, so that kept typing doesn't come back under another either.
-  var first_choice =
-    if suggested == "" and open_shops is [only] { only.id } else { Text(suggested) }
+  var first_choice = if suggested == "" and open_shops is [only] {
+    only.id
+  } else {
+    Text(suggested)
+  }
+
   var draft = Draft<Details>.blank().preset((edit new) => {
     for id in 0..min_options { new.options.add().id.set(id) }
 

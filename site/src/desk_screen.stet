@@ -31,8 +31,9 @@ view DeskScreen(edit shop: Text = "") at "/" in Shell {
 
   // The address may name a store that's no longer theirs, which mustn't hide their others.
   live picked = if @all_shops.any(it => it.id == @shop) { @shop } else { "" }
-  live cards =
-    @all_cards.filter(card => @piles.has(card.status) and (@picked == "" or card.shop_id == @picked))
+  live cards = @all_cards.filter(
+    card => @piles.has(card.status) and (@picked == "" or card.shop_id == @picked)
+  )
 
   <title>{desk_name(@me.role)}</title>
   <header>
