@@ -49,6 +49,25 @@ test "only the team sees a photo, and only its owner or a manager removes it" wi
   })
 }
 
+// privacy_proofs.stet doesn't reach these two routes.
+test "a stranger's upload or download is refused just as if the question didn't exist"
+    with scenarios {
+  play(() => {
+    (team, stranger) = (high_street(), joined("otto"))
+    id = team.ask()
+    for _ in 0..each(1, 8) { team.fay.send(Server.photos.add(id, picture())) }
+    photo_id = copy team.fay.send(Server.photos.list(id))[0].id
+    upload = each(picture(), picture("<script>"))
+    refusals = [id[..], "no-such-question"].map(guess => {
+      adding = stranger.post_call(Server.photos.add(guess, upload))
+      fetching = stranger.get("/photos/{guess}/{photo_id}")
+      (adding.status(), copy adding.body, fetching.status(), copy fetching.body)
+    })
+
+    expect refusals[0] == refusals[1] and refusals[0].0 == 404
+  })
+}
+
 test "a question takes only pictures, and up to eight" with scenarios {
   play(() => {
     team = high_street()
