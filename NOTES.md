@@ -1,8 +1,13 @@
 # Notes
 
 ## Open questions about the spec
+- **How much notice does a designer get?** There's no least amount. A foreman can swap the fallback and raise the hours to 999 a second before the deadline, and then go ahead. A designer who wants the old fallback then causes 999 hours of rework. The alternative is a shortest notice, such as an hour, for each question and edit.
+- **Should the history keep every edit?** It keeps only who made the last one, and none of the earlier wording. If the foreman swaps the fallback and the fitter then mends a typo, only the fitter is shown to have edited it.
+- **May a designer change an answer?** No, since the crew may be building it. A change of mind takes a new question, and isn't counted as rework. But only the crew can ask one, so the designer can only comment. Comments aren't mailed, and the crew's desk goes on saying "Ready to build". The alternative is to mail comments, or to let an answer be withdrawn until it's ticked off.
+- **May two stores have the same name?** Yes, as a chain's branches might. But the question form, the desk, the mail and the rework report show only the name, so they look alike there. The alternative is to refuse a repeated name, or to show the address.
+- **Should a half-written question be kept whole?** Once an option has been added or a deadline's shortcut pressed, a reload empties the form, and only quotes what was typed. Keeping all of it would leave drafts on a shared phone after sign-out.
+- **Should photos lose their location, or have a quota?** They keep any location that the camera recorded, and a team member can add them until the disk is full.
 - **How do the deadline and the hours at risk combine in the designer's list?** The earliest deadline comes first, and hours break a tie. Crews mostly set deadlines at the start of a shift, so ties are common.
-- **May a designer change an answer?** No, since the crew may be building it. A change of mind takes a new question, and isn't counted as rework.
 - **Is rework the estimate or the time really spent?** It's the hours to undo that the question gave when the foreman went ahead, since that's the figure the designer was shown.
 - **May the foreman go ahead at the very moment of the deadline?** Yes.
 
@@ -29,7 +34,7 @@ Anyone who can see a question can comment on it and add photos. A comment is nev
 9. Rework is counted only when an answer differs from a fallback that was already recorded as built. A late answer costs nothing if the crew hasn't gone ahead.
 10. A question is edited or withdrawn only by its asker or a foreman, and only while nothing has been decided. Its deadline is never brought forward.
 11. Only the crew ticks off an answer, and only if it left something to build. One that confirms a built fallback doesn't.
-12. Every question, edit, withdrawal, go-ahead, answer, tick, comment and photo is stamped with who really made it, and when. A question is marked as edited exactly when its details change.
+12. Every question, edit, withdrawal, go-ahead, answer, tick, comment and photo is stamped with who really made it, and when. A question is marked as edited exactly when its details change, and keeps the stamp of its latest edit.
 13. A store's rework total is the sum over all of its questions. No question leaves the desk while it awaits an answer, or the crew's desk while it has something left to build.
 
 ## Other rules that a user would notice

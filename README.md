@@ -19,9 +19,9 @@ These hold for every change that the server can make, and it also checks them as
 - No question is asked with two options that read the same, or edited to have them. What counts as reading the same is only tested.
 - Only a designer answers, and with one of the options.
 - Only a foreman goes ahead, never before the deadline, and never once there's an answer.
-- Only its asker or a foreman edits or withdraws a question, and only while nothing is decided. Its deadline is never brought forward.
+- Only its asker or a foreman edits or withdraws a question, and only while nothing is decided. Its deadline is never brought forward. An edit has to leave it in the future, but a second is enough.
 - Only the crew ticks off an answer, and only if it left something to build.
-- Each of those steps is stamped with who really took it, and when. A question is marked as edited exactly when its details change.
+- Each of those steps is stamped with who really took it, and when. A question is marked as edited exactly when its details change. Only its latest edit is kept.
 - An answer, a go-ahead, a withdrawal or a tick is never changed or taken back.
 - A question's rework changes only when a designer picks something other than a fallback that was already recorded as built.
 - Only a store's team or a manager adds a comment or a photo there, and in their own name. Neither is ever changed, and no comment is removed. A photo is removed only by a manager, or by whoever added it while they're on the team.
@@ -43,7 +43,7 @@ A request is accepted exactly when its sender is at that store, their role allow
 - The desk has every question at a person's stores that awaits an answer or has something left to build, and no others. It goes by the earliest deadline and then the most hours.
 - A store's log has every one of its questions, with its rework.
 - A question's status on the desk and on its own screen is right (`describes` in src/card.stet). It says to build or redo exactly when the crew could tick it off, and that the deadline has passed exactly when the foreman could go ahead.
-- Someone is let in to a store exactly when they're on its team or are a manager. The compiler checks that no query has another way to look inside its questions, comments or photos.
+- Someone is let in to a store exactly when they're on its team or are a manager. The compiler checks that a query can only look inside its questions, comments or photos through that check, and can't run the check in someone else's name.
 - Anyone else who tries to read, change or comment on one of its questions, list its comments or photos, or remove a photo is refused just as if the question didn't exist (src/privacy_proofs.stet).
 
 ### Where the proofs stop
@@ -53,14 +53,14 @@ A request is accepted exactly when its sender is at that store, their role allow
 - A new mutation has to keep the rules. But its acceptance and its refusals are only proved once it's added to mutation_proofs.stet or privacy_proofs.stet.
 
 ## What's only tested
-- Everything on the page. That includes adding up the total rework and the hours at risk, the desk's groups and the order that they're drawn in, the spreadsheet, and that whoever loses a race is shown what came first before they can go on.
-- The names and times that are shown, the questions' numbers, the desk's last tie-break by age, and the rest of each row of the log and the rework table.
+- Everything on the page. That includes which store a new question is sent to, the desk's store picker, searching the tables, adding up the total rework and the hours at risk, the desk's groups and the order that they're drawn in, the spreadsheet, and that whoever loses a race is shown what came first before they can go on.
+- The names and times that are shown, the store that the desk puts a question under, which buttons a person is offered, the questions' numbers, the desk's last tie-break by age, and the rest of each row of the log and the rework table.
 - That no other reply, and no mail, gives one store's questions, answers, comments or photos away to another team.
 - That a photo can be uploaded, fetched and removed, that only the team or a manager can fetch it, and the limits on photos.
 - Setting up stores, mail and accounts, apart from the rules above.
 - Lost replies, crashes, restarts and people acting at once. test/busy_season.py races real requests against the built server.
 
-A question's two to five different options, its fallback and its hours are checked by their types on every call.
+That a question has two to five options, a fallback among them and from 0 to 999 hours is checked by their types on every call.
 
 ## Reading the code
 Start with src/question.stet, which has each thing that can happen to a question, and src/access.stet, which says who may see and do what. The other files in src/ export what the screens in site/src/ call, and share/ has what both sides need. The files that end in _proofs.stet are only for the prover. src/decisions.tests plays out the race between a designer and a foreman.

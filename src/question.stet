@@ -118,7 +118,8 @@ pub fn Question.with_go_ahead(self, seen: Details, stamp: Stamp) -> Question {
   Question { ..self, built: stamp }
 }
 
-// An edit always leaves time to answer, or the crew could swap the fallback and build it unseen.
+// An edit has to leave the deadline in the future, or the crew could swap an overdue question's
+// fallback and build it at once. There's no shortest notice.
 pub fn Question.with_details(self, details: Details, stamp: Stamp) -> Question {
   claim succeeds
     == (@answer is none

@@ -36,7 +36,7 @@ pub proof fn only_a_late_answer_causes_rework(was: Question, new: Question, acto
 }
 
 // Within these rules, a question's history never blames the wrong person or gives the wrong time,
-// and no change is left out of it.
+// and every change is stamped. An edit's stamp replaces that of the edit before.
 pub proof fn the_history_is_true(was: Question, new: Question, actor: Actor) {
   claim if changes_properly(was, new, actor) {
     every stamp: Stamp {
