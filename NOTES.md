@@ -5,7 +5,6 @@
 - **Should the history keep every edit?** It keeps only who made the last one, and none of the earlier wording. If the foreman swaps the fallback and the fitter then mends a typo, only the fitter is shown to have edited it.
 - **May a designer change an answer?** No, since the crew may be building it. A change of mind takes a new question, and isn't counted as rework. But only the crew can ask one, so the designer can only comment. Comments aren't mailed, and the crew's desk goes on saying "Ready to build". The alternative is to mail comments, or to let an answer be withdrawn until it's ticked off.
 - **May two stores have the same name?** Yes, as a chain's branches might. But the question form, the desk, the mail and the rework report show only the name, so they look alike there. The alternative is to refuse a repeated name, or to show the address.
-- **Should a half-written question be kept whole?** Once an option has been added or a deadline's shortcut pressed, a reload empties the form, and only quotes what was typed. Keeping all of it would leave drafts on a shared phone after sign-out.
 - **Should photos lose their location, or have a quota?** They keep any location that the camera recorded, and a team member can add them until the disk is full.
 - **How do the deadline and the hours at risk combine in the designer's list?** The earliest deadline comes first, and hours break a tie. Crews mostly set deadlines at the start of a shift, so ties are common.
 - **Is rework the estimate or the time really spent?** It's the hours to undo that the question gave when the foreman went ahead, since that's the figure the designer was shown.
@@ -36,10 +35,13 @@ Anyone who can see a question can comment on it and add photos. A comment is nev
 11. Only the crew ticks off an answer, and only if it left something to build. One that confirms a built fallback doesn't.
 12. Every question, edit, withdrawal, go-ahead, answer, tick, comment and photo is stamped with who really made it, and when. A question is marked as edited exactly when its details change, and keeps the stamp of its latest edit.
 13. A store's rework total is the sum over all of its questions. No question leaves the desk while it awaits an answer, or the crew's desk while it has something left to build.
+14. A half-written question is never shown to another account, or sent to a store that its fitter didn't choose.
 
 ## Other rules that a user would notice
 - Someone who creates their own account is a fitter on no team, so they see nothing until a manager adds them to one.
 - A new question keeps the store that it was begun for. If that store stops taking the fitter's questions, they have to choose another.
+- A half-written question or edit stays on the device, whole and with its store, until it's sent or discarded. Signing out erases it, and so does another account's signing in. It may also go once the session has expired.
+- If the form would now begin at another store, as from another link or after a manager's change, the half-written question is shown above it, and "Continue here" brings it back.
 - Two options count as the same if they differ only in capitals, extra spaces, invisible characters or how an accent was typed.
 - An edit has to leave the deadline in the future, so editing an overdue question means giving the designer more time.
 - If two people edit a question at once, the second is shown the first one's changes, and chooses wherever they clash.

@@ -9,7 +9,7 @@ import ./people { invited }
 import ./photos { picture }
 import ./question { notch, pipe_details, shift }
 import ./shops { Setup }
-import ./questions
+import ./questions { NewQuestion }
 import ./cast { high_street, tonight }
 import ./comments
 import ./decisions
@@ -52,8 +52,8 @@ test "another store's team can't tell what was asked" with scenarios {
     _ = worlds.secretly_either(
       owner: team.fay,
       outsiders: [flo, dirk, anonymous()],
-      () => team.fay.post_call(Server.questions.ask(team.shop_id, pipe)),
-      () => team.fay.post_call(Server.questions.ask(team.shop_id, safe)),
+      () => team.fay.post_call(team.asking(pipe)),
+      () => team.fay.post_call(team.asking(safe)),
     )
 
     // These guess the question, rightly in one world and wrongly in the other.
@@ -125,7 +125,7 @@ fn work_a_shift(name: Str, shop_id: Str, foreman: TestClient, designer: TestClie
     background: name,
   }
 
-  ids = List.filled_by(3, _ => foreman.send(Server.questions.ask(shop_id, details)))
+  ids = List.filled_by(3, _ => foreman.send(Server.questions.ask(NewQuestion { shop_id, details })))
   _ = foreman.send(Server.upkeep.revise(ids[1], Edit.of(details, Details {
     ..details,
     deadline: details.deadline + 24h,

@@ -9,7 +9,7 @@ import ./card { Card }
 import ./decisions
 import ./people { id_of, invited }
 import ./question { pipe_details }
-import ./questions
+import ./questions { NewQuestion }
 import ./shops { Setup }
 import ./upkeep
 
@@ -57,8 +57,10 @@ pub const tonight = time.parse("2027-03-01T22:00:00Z") else panic("that's a time
 pub const soon = tonight - 12h - 55m
 
 // Has Fay ask a question, and returns its id.
-pub fn Team.ask(self, details: Details = pipe_details(soon)) -> Text {
-  @fay.send(Server.questions.ask(@shop_id, details))
+pub fn Team.ask(self, details: Details = pipe_details(soon)) -> Text { @fay.send(@asking(details)) }
+
+pub fn Team.asking(self, details: Details) -> ExportCall<Text> {
+  Server.questions.ask(NewQuestion { shop_id: @shop_id, details })
 }
 
 pub fn Team.ask_about(self, title: Str, undo_hours: UndoHours, deadline: Moment = soon) -> Text {

@@ -1,10 +1,13 @@
 // What becomes of a question that has been typed, but not yet sent.
-import test_tabs { BrowserTab, css }
-import server/scenarios
+import test_tabs { BrowserTab, css, open_tab }
+import server/scenarios { wait }
 import ../share/details { max_options, min_options }
+import ./account { sign_in_by_form }
 import ./cast { high_street }
 import ./desk
 import ./main { play }
+import ./people { id_of }
+import ./question { notch }
 
 with scenarios, test_tabs
 
@@ -61,6 +64,91 @@ test "a half-written question is back after a reload, and goes once it's sent" {
     expect contents(tab) == blank and not tab.screen().contains("Oak")
   })
 }
+
+test "a half-written question keeps the store that was chosen, and not the one in its link" {
+  play(() => {
+    team = high_street()
+    quayside = team.at_quayside()
+    tab = team.fay.open_tab("/ask?shop={team.shop_id}")
+    write_oak_or_ash(tab)
+    interrupt(tab, each(Interruption.all))
+    expect contents(tab) == oak_or_ash and tab.value("Store") == quayside.shop_id
+  })
+}
+
+test "a question isn't offered again if its reply was lost, and the page reloaded" {
+  play(() => {
+    team = high_street().at_quayside()
+    tab = team.fay.open_tab("/ask")
+    write_oak_or_ash(tab)
+    tab.set_network(:lost_reply(100))
+    tab.click("Send to the designer")
+    tab.reload()
+    tab.set_network(:ok)
+    wait(1m)
+    expect contents(tab) == blank and not tab.screen().contains("Oak")
+    expect team.dana.send(Server.desk.open_questions()).size == 1
+  })
+}
+
+test "a canceled edit doesn't come back, and one that was overtaken can still be read" {
+  play(() => {
+    team = high_street()
+    id = team.ask()
+    tab = team.fay.open_tab("/questions/{id}/edit")
+    as_saved = contents(tab)
+    tab.click("Add an option")
+    tab.click("Cancel")
+    tab.click("Edit")
+    expect contents(tab) == as_saved
+
+    tab.type("Where (optional)", "Bay 2")
+    team.dana.send(team.answering(id, notch))
+    tab.reload()
+    expect tab.is_visible("Bay 2") and not tab.is_visible("Save")
+  })
+}
+
+// ## On a phone that the crew shares
+
+fn signed_in_at_form(name: Str) -> BrowserTab {
+  tab = open_tab("/ask")
+  sign_in_by_form(tab, name, "a-password")
+  tab
+}
+
+test "signing out erases a half-written question, in whichever tab it is" {
+  play(() => {
+    _ = high_street().at_quayside()
+    tab = signed_in_at_form("fay")
+    write_oak_or_ash(tab)
+    expect not tab.stored_keys(:unsent).is_empty()
+    (if each(true, false) { tab } else { open_tab("/") }).click("Sign out")
+
+    for name in ["frank", "fay"] {
+      next = signed_in_at_form(name)
+      expect contents(next) == blank and not next.screen().contains("Oak")
+      expect not tab.screen().contains("Oak")
+      next.click("Sign out")
+    }
+  })
+}
+
+test "whoever signs in over a session that has ended isn't shown its half-written question" {
+  play(() => {
+    team = high_street().at_quayside()
+    tab = signed_in_at_form("fay")
+    write_oak_or_ash(tab)
+    team.manager.send(Server.people.set_disabled(id_of(team.manager, "fay"), true))
+    wait(1m)
+    if each(true, false) { tab.reload() }
+    expect not tab.screen().contains("Oak")
+    sign_in_by_form(tab, "frank", "a-password")
+    expect contents(tab) == blank and not tab.screen().contains("Oak")
+  })
+}
+
+// ## Whatever was done in the form
 
 // Each thing that can be done in a question's fields. A number picks one of the rows or buttons.
 type Step =

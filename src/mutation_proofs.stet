@@ -9,7 +9,7 @@ import ./access { Action }
 import ./comments
 import ./decisions
 import ./question { Answer, Question, Stamp }
-import ./questions
+import ./questions { NewQuestion }
 import ./state { CommentText, State }
 import ./upkeep
 
@@ -76,7 +76,7 @@ pub fn asking(user: User, edit db: State, edit tx: Tx, shop_id: Text, details: D
   claim if succeeds { db.questions.row(result)?.owner == shop_id }
   claim if succeeds { access.open_to(db, user, result, :read)?.details == details }
 
-  questions.ask(user, edit db, edit tx, shop_id, details)
+  questions.ask(user, edit db, edit tx, NewQuestion { shop_id, details })
 }
 
 pub fn commenting(user: User, edit db: State, edit tx: Tx, id: Text, text: CommentText) {

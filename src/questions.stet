@@ -19,13 +19,10 @@ export query one(user: User, db: State, now: Now, id: Text) -> Card {
   Card(db, viewer, id, saved, now)
 }
 
-export mutation ask(
-  user: User,
-  edit db: State,
-  edit tx: Tx,
-  shop_id: Text,
-  details: Details,
-) -> Text {
+pub data NewQuestion { shop_id: Text, details: Details }
+
+export mutation ask(user: User, edit db: State, edit tx: Tx, new: NewQuestion) -> Text {
+  NewQuestion { shop_id, details } = new
   viewer = access.shop(db, user, shop_id)
   viewer.permit(:ask)
   if viewer.shop.is_handed_over {

@@ -28,7 +28,7 @@ test "a question is asked once, even if it's sent again after a restart" with sc
 test "only a store's crew can ask there, and only its team can read the question" with scenarios {
   play(() => {
     (team, stranger) = (high_street(), joined("otto"))
-    asking = Server.questions.ask(team.shop_id, pipe_details(tonight))
+    asking = team.asking(pipe_details(tonight))
     reading = Server.questions.one(team.frank.send(asking))
     for person in [team.dana, team.manager] {
       expect person.send(asking) fails e and e.message == "Only the crew can ask a question."
@@ -66,8 +66,8 @@ test "the server refuses options, a fallback or hours that make no sense" with s
 
 fn status_of_asking(team: Team, options: Str, fallback: Int, hours: Int) -> Int {
   body = """
-    \{"shop_id": "{team.shop_id}", "details": \{"title": "Which?", "options": [{options}],
-    "fallback": {fallback}, "deadline": "{tonight}", "undo_hours": {hours}}}
+    \{"new": \{"shop_id": "{team.shop_id}", "details": \{"title": "Which?", "options": [{options}],
+    "fallback": {fallback}, "deadline": "{tonight}", "undo_hours": {hours}}}}
     """
   team.fay.post("/_calls/questions/ask", body).status()
 }
@@ -107,7 +107,7 @@ test "a mistake is explained, and what was typed stays" with scenarios, test_tab
   play(() => {
     tab = high_street().fay.open_tab("/ask")
     for (field, typed, message) in [
-      ("Option B", "oak", "Options: Two of the options are the same."),
+      ("Option B", "oak", "Two of the options are the same."),
       ("Hours to undo the fallback", "-1", "Enter from 0 to 999 hours."),
       ("Deadline", "2027-03-01T08:00", "Choose a deadline that's still to come."),
     ] {
@@ -225,7 +225,11 @@ test "typing that the page has kept only comes back under its own store" with sc
 
     wait(3s)
     if is_moved {
-      expect tab.value("Question") == "" and tab.screen().contains("You had typed: “Which trim?")
+      expect tab.value("Question") == ""
+      tab.click("Continue here")
+      expect tab.value("Question") == "Which trim?" and tab.value("Store") == ""
+      tab.click("Send to the designer")
+      expect team.manager.send(Server.desk.open_questions()).is_empty()
     } else {
       expect tab.value("Question") == "Which trim?" and tab.value("Store") == team.shop_id
     }

@@ -5,14 +5,13 @@ import ../share/details { Option }
 import ./cast { high_street, soon, tonight }
 import ./main { play }
 import ./question { notch, offering, pipe_details, shift }
-import ./questions
 
 with scenarios
 
 test "only its asker or a foreman can edit or withdraw a question" with test_tabs {
   play(() => {
     (team, details) = (high_street(), pipe_details(soon))
-    id = team.frank.send(Server.questions.ask(team.shop_id, details))
+    id = team.frank.send(team.asking(details))
     editing = Server.upkeep.revise(id, Edit.of(details, pipe_details(tonight)))
     for person in [team.fay, team.dana, team.manager] {
       expect not person.open_tab("/questions/{id}").is_visible("Withdraw")

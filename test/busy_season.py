@@ -75,7 +75,7 @@ def ask_largest(foreman, shop_id):
         "deadline": datetime.fromtimestamp(int(time.time()) + 10, timezone.utc).isoformat(),
         "undo_hours": 999,
     }
-    return foreman.call("questions/ask", shop_id=shop_id, details=details), details
+    return foreman.call("questions/ask", new={"shop_id": shop_id, "details": details}), details
 
 
 def answer(designer, id, details, is_built):

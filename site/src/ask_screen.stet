@@ -1,9 +1,10 @@
 // The screen where the crew asks a question.
+import drafts
 import editing { Draft }
 import router
-import ../../share/details { Details, min_options }
+import ../../share/details { min_options }
 import ../../src/account
-import ../../src/questions
+import ../../src/questions { NewQuestion }
 import ../../src/shops { Shop }
 import ./layout { Shell }
 import ./question_fields { QuestionFields }
@@ -31,40 +32,43 @@ view AskScreen(shop: Text = "") at "/ask" in Shell {
 
 view AskForm(open_shops: [Shop], suggested: Str) {
   // If this followed the list, a manager's change could move a half-written question to another
-  // store. It's also the form's key, so that kept typing doesn't come back under another either.
+  // store.
   var first_choice = if suggested == "" and open_shops is [only] {
     only.id
   } else {
     Text(suggested)
   }
 
-  var draft = Draft<Details>.blank().preset((edit new) => {
-    for id in 0..min_options { new.options.add().id.set(id) }
+  // The store is part of the draft, so what's kept of a question can't come back under another.
+  var draft = Draft<NewQuestion>.blank().preset((edit new) => {
+    new.shop_id.set(@first_choice)
+    for id in 0..min_options { new.details.options.add().id.set(id) }
 
     // No option has this id, so whoever forgets the fallback gets the message that explains it.
-    new.fallback.set(-1)
+    new.details.fallback.set(-1)
   })
 
   <form
     class="form-column"
     edits={edit @draft}
-    key={@first_choice}
+    key={1}
     on.submit={
       id = await Server.questions.ask(form)
       form.reset()
       router.push("/questions/{id}")
     }
   >
+    <drafts.Autosave name="question"/>
     <div>
       <label>
         "Store"
-        <select name="shop_id" required value={@first_choice}>
+        <select required value={edit @draft.shop_id}>
           <option value="">"Choose a store"</option>
           for shop in open_shops { <option value={shop.id}>{shop.setup.name}</option> }
         </select>
       </label>
     </div>
-    <QuestionFields draft={edit @draft}/>
+    <QuestionFields draft={edit @draft.details}/>
     <footer>
       <small class="muted">"You can add photos next."</small>
       <button class="primary">"Send to the designer"</button>

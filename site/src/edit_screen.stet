@@ -1,4 +1,5 @@
 // The screen where the crew corrects a question, or gives the designer more time.
+import drafts
 import editing { Draft }
 import router
 import ../../src/card { Card }
@@ -35,9 +36,18 @@ view EditForm(card: Card) {
       router.push("/questions/{card.id}")
     }
   >
+    <drafts.Autosave name="edit"/>
     <QuestionFields draft={edit @draft}/>
     <footer>
-      <button type="button" on.click={router.push("/questions/{card.id}")}>"Cancel"</button>
+      <button
+        type="button"
+        on.click={
+          form.reset()
+          router.push("/questions/{card.id}")
+        }
+      >
+        "Cancel"
+      </button>
       <button class="primary">"Save"</button>
     </footer>
   </form>

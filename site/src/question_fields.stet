@@ -35,7 +35,7 @@ pub view QuestionFields(edit draft: Draft<Details>) {
 }
 
 view OptionFields(edit draft: Draft<Details>) {
-  <fieldset class="options">
+  <fieldset class="options" form-part={edit @draft.options}>
     <legend>"Options"</legend>
     for position, option in @draft.options {
       name = letter(position)
