@@ -65,6 +65,23 @@ test "a half-written question is back after a reload, and goes once it's sent" {
   })
 }
 
+test "a discarded question is gone for good, but only once the fitter has confirmed that" {
+  play(() => {
+    tab = high_street().at_quayside().fay.open_tab("/ask")
+    write_oak_or_ash(tab)
+    if each(false, true) { tab.reload() }
+    tab.click("Discard question")
+    tab.click("Cancel")
+    expect contents(tab) == oak_or_ash
+
+    tab.click("Discard question")
+    tab.click("Discard it")
+    expect contents(tab) == blank and tab.value("Store") == ""
+    tab.reload()
+    expect contents(tab) == blank and not tab.screen().contains("Oak")
+  })
+}
+
 test "a half-written question keeps the store that was chosen, and not the one in its link" {
   play(() => {
     team = high_street()

@@ -2,6 +2,7 @@
 import drafts
 import editing { Draft }
 import router
+import widgets/dialog
 import ../../share/details { min_options }
 import ../../src/account
 import ../../src/questions { NewQuestion }
@@ -69,8 +70,22 @@ view AskForm(open_shops: [Shop], suggested: Str) {
       </label>
     </div>
     <QuestionFields draft={edit @draft.details}/>
+    <small class="muted">"You can add photos next."</small>
     <footer>
-      <small class="muted">"You can add photos next."</small>
+      <button
+        type="button"
+        on.click={
+          if await dialog.confirm(
+            "Discard this question?",
+            accept: "Discard it",
+            is_destructive: true,
+          ) {
+            form.reset()
+          }
+        }
+      >
+        "Discard question"
+      </button>
       <button class="primary">"Send to the designer"</button>
     </footer>
   </form>
