@@ -1,10 +1,17 @@
 // Whatever someone has typed has to be readable on a phone.
 import test_tabs { BrowserTab, css }
-import server/scenarios { TestClient }
-import ../share/details { Details }
-import ./cast { high_street, tonight }
+import server/scenarios { TestClient, wait }
+import ../share/details { Details, Option, Terms }
+import ./account { signed_in }
+import ./cast { Team, high_street, soon, tonight }
+import ./comments
+import ./decisions
 import ./main { play }
-import ./question { pipe_details }
+import ./people { invited }
+import ./photos { picture }
+import ./question { notch, pipe_details }
+import ./shops { Setup }
+import ./upkeep
 
 with scenarios, test_tabs
 
@@ -27,5 +34,131 @@ test "a place with no spaces can be read on the question's screen and on the des
     box = tab.bounding_box(reference)
     expect box.x >= 0.0 and box.x + box.width <= F64(phone_width)
     expect not tab.overflows_horizontally(reference) and not tab.overflows_horizontally(css("html"))
+  })
+}
+
+// ## Every screen, with no space in anything that was typed
+
+fn unbroken(size: Size, start: Str = "") -> Text { start.pad_end(size, fill: 'w') }
+
+fn unbroken_team() -> Team {
+  // These are their addresses too, which can't be any longer.
+  (fay, fay_id) = invited(unbroken(64, "fay"), :fitter)
+  (frank, frank_id) = invited(unbroken(64, "frank"), :foreman)
+  (dana, dana_id) = invited(unbroken(64, "dana"), :designer)
+  manager = signed_in("admin")
+  setup = Setup { name: unbroken(100), address: unbroken(200), team: [fay_id, frank_id, dana_id] }
+  Team { shop_id: manager.send(Server.shops.add(setup)), manager, fay, frank, dana }
+}
+
+fn unbroken_details(deadline: Moment, start: Str = "") -> Details {
+  usual = pipe_details(deadline)
+  Details {
+    ..usual,
+    title: unbroken(160, start),
+    place: unbroken(80, start),
+    background: unbroken(2_000, start),
+    options: usual.options.map(it => Option { id: it.id, text: unbroken(200, "{start}{it.id}") }),
+  }
+}
+
+// Gives the store a question at each stage, and returns their ids.
+fn ask_unbroken(team: Team) -> (Text, Text, Text, Text, Text) {
+  details = unbroken_details(soon)
+  [edited, overdue, built, redone, withdrawn] =
+    List.filled_by(5, _ => team.ask(details)) else panic("there are five")
+  team.revise(edited, unbroken_details(tonight, "new"))
+  team.fay.send(Server.comments.add(edited, unbroken(2_000)))
+  team.fay.send(Server.photos.add(edited, picture()))
+  team.fay.send(Server.upkeep.withdraw(withdrawn, details))
+  wait(5m)
+  for id in [copy built, copy redone] { team.frank.send(team.going_ahead(id)) }
+  seen = Terms { details, is_built: true }
+  team.dana.send(Server.decisions.answer(redone, seen, notch, unbroken(2_000)))
+  (edited, overdue, built, redone, withdrawn)
+}
+
+// Whether everything is inside the window, and inside the box that it's drawn in. A field scrolls
+// its own text, and a table may scroll in its frame.
+fn fits(tab: BrowserTab) -> Bool {
+  blocks = "html, main, dialog, form, article, ul, ol, li, dl, dd, [role=listbox], [role=option]"
+  texts = "h1, h2, p, label, a, button, span, small, strong, del, ins"
+  windows = tab.bounding_boxes(css("main, dialog, [role=listbox]"))
+  not tab.overflows_horizontally(css(":is({blocks}, {texts}):not(.sr-only, table *)"))
+    and windows.all(box => box.x >= 0.0 and box.x + box.width <= F64(phone_width))
+}
+
+test "whatever was typed wraps, on every screen and in every dialog" {
+  set_time_limit(5m)
+  play(() => {
+    team = unbroken_team()
+    _ = team.at_quayside()
+    (edited, overdue, built, redone, withdrawn) = ask_unbroken(team)
+    var too_wide = List<Text>()
+
+    // Each has a person, an address, and what they then press.
+    for (name, person, address, button) in [
+      ("the crew's desk", team.frank, "/", ""),
+      ("the designer's desk", team.dana, "/", ""),
+      ("a new question", team.fay, "/ask", ""),
+      ("an edited question", team.fay, "/questions/{edited}", ""),
+      ("a photo", team.fay, "/questions/{edited}", "Open photo 1"),
+      ("an edit", team.fay, "/questions/{edited}/edit", ""),
+      ("going ahead", team.frank, "/questions/{overdue}", "Go ahead with the fallback"),
+      ("answering", team.dana, "/questions/{built}", ""),
+      ("ticking off", team.fay, "/questions/{redone}", "Tick off as built"),
+      ("a withdrawn question", team.fay, "/questions/{withdrawn}", ""),
+      ("the log", team.fay, "/stores/{team.shop_id}", ""),
+      ("the rework", team.fay, "/rework", ""),
+      ("the account", team.fay, "/account", ""),
+      ("the stores", team.manager, "/stores", ""),
+      ("a store's form", team.manager, "/stores", "Edit {unbroken(100)}"),
+      ("the people", team.manager, "/people", ""),
+    ] {
+      tab = on_phone(person, address)
+      if button != "" { tab.click(button) }
+      if not fits(tab) { too_wide.push(name) }
+      tab.close()
+    }
+
+    expect too_wide == []
+  })
+}
+
+test "whatever was typed wraps when the page quotes it" {
+  set_time_limit(5m)
+  play(() => {
+    team = unbroken_team()
+    id = team.ask(unbroken_details(soon))
+    var too_wide = List<Text>()
+
+    fay = on_phone(team.fay, "/questions/{id}/edit")
+    fay.type("Question", unbroken(160, "mine"))
+    team.revise(id, unbroken_details(soon, "theirs"))
+    wait(3s)
+    fay.click("Save")
+    expect fay.is_visible("Keep mine")
+    if not fits(fay) { too_wide.push("a clash between edits") }
+    fay.close()
+
+    wait(5m)
+    frank = on_phone(team.frank, "/questions/{id}")
+    frank.click("Go ahead with the fallback")
+    team.dana.send(team.answering(id, notch))
+    frank.click("Record as built")
+    expect frank.is_visible("Stop: your go-ahead wasn't recorded")
+    if not fits(frank) { too_wide.push("a go-ahead that was overtaken") }
+
+    later = on_phone(team.fay, "/questions/{id}/edit")
+    expect later.is_visible(unbroken(160, "mine"))
+    if not fits(later) { too_wide.push("an edit that can't be saved") }
+
+    manager = on_phone(team.manager, "/stores")
+    manager.click("Add a store")
+    manager.type("Team", "w")
+    expect manager.count(css("[role=option]")) == 3
+    if not fits(manager) { too_wide.push("the people to add to a team") }
+
+    expect too_wide == []
   })
 }
