@@ -26,9 +26,15 @@
 .form-column { max-width: 42rem }
 .refused { max-width: 36rem; margin: 4rem auto; padding: 1rem; justify-items: center; text-align: center }
 .refused .button { margin-inline: auto }
-main, dialog { overflow-wrap: break-word }
 .list > li { gap: .75rem; align-items: center }
 [role=option] { padding-block: .3rem }
+
+/* What someone typed may have no spaces. Only `anywhere` lets a flex or grid item shrink to wrap it. */
+body { overflow-wrap: anywhere }
+.list small, [role=option] { white-space: normal }
+
+/* A table scrolls in its own frame, and doesn't squeeze its columns. */
+table { overflow-wrap: break-word }
 
 /* Text that someone typed, with their line breaks */
 .written { white-space: pre-wrap }
@@ -56,7 +62,7 @@ button.go-ahead:hover { background: color-mix(in srgb, var(--hi-vis) 88%, black)
 .banner.caution { --mood: light-dark(#c27c04, var(--hi-vis)) }
 .banner.bad { --mood: var(--bad) }
 .banner > svg { flex: none; width: 1.4rem; height: 1.4rem; color: var(--mood) }
-.banner > div { display: grid; gap: .25rem; justify-items: start; overflow-wrap: anywhere }
+.banner > div { display: grid; gap: .25rem; justify-items: start }
 .banner :is(h2, p) { margin: 0 }
 .banner h2 { font-size: 1.0625rem }
 .banner button { margin-top: .5rem; background: var(--foreground); color: var(--background) }
