@@ -1,15 +1,5 @@
 # Notes
 
-## Open questions about the spec
-- **How much notice does a designer get?** There's no least amount. A foreman can swap the fallback and raise the hours to 999 a second before the deadline, and then go ahead. A designer who wants the old fallback then causes 999 hours of rework. The alternative is a shortest notice, such as an hour, for each question and edit.
-- **Should the history keep every edit?** It keeps only who made the last one, and none of the earlier wording. If the foreman swaps the fallback and the fitter then mends a typo, only the fitter is shown to have edited it.
-- **May a designer change an answer?** No, since the crew may be building it. A change of mind takes a new question, and isn't counted as rework. But only the crew can ask one, so the designer can only comment. Comments aren't mailed, and the crew's desk goes on saying "Ready to build". The alternative is to mail comments, or to let an answer be withdrawn until it's ticked off.
-- **May two stores have the same name?** Yes, as a chain's branches might. But the question form, the desk, the mail and the rework report show only the name, so they look alike there. The alternative is to refuse a repeated name, or to show the address.
-- **Should photos lose their location, or have a quota?** They keep any location that the camera recorded, and a team member can add them until the disk is full.
-- **How do the deadline and the hours at risk combine in the designer's list?** The earliest deadline comes first, and hours break a tie. Crews mostly set deadlines at the start of a shift, so ties are common.
-- **Is rework the estimate or the time really spent?** It's the hours to undo that the question gave when the foreman went ahead, since that's the figure the designer was shown.
-- **May the foreman go ahead at the very moment of the deadline?** Yes.
-
 ## Rules that must always hold
 Each person has one role, and a manager puts them on the teams of the stores where they work.
 
@@ -33,21 +23,33 @@ Anyone who can see a question can comment on it and add photos. A comment is nev
 9. Rework is counted only when an answer differs from a fallback that was already recorded as built. A late answer costs nothing if the crew hasn't gone ahead.
 10. A question is edited or withdrawn only by its asker or a foreman, and only while nothing has been decided. Its deadline is never brought forward.
 11. Only the crew ticks off an answer, and only if it left something to build. One that confirms a built fallback doesn't.
-12. Every question, edit, withdrawal, go-ahead, answer, tick, comment and photo is stamped with who really made it, and when. A question is marked as edited exactly when its details change, and keeps the stamp of its latest edit.
+12. Every question, edit, withdrawal, go-ahead, answer, tick, comment and photo is stamped with who really made it, and when.
 13. A store's rework total is the sum over all of its questions. No question leaves the desk while it awaits an answer, or the crew's desk while it has something left to build.
 14. A half-written question is never shown to another account, or sent to a store that its fitter didn't choose.
+15. Every edit that changed a question is in its history, with who really made it, when, and what it changed. Nothing there is ever altered or removed.
+16. No save gives a store a new name that reads the same as another store's.
 
 ## Other rules that a user would notice
 - Someone who creates their own account is a fitter on no team, so they see nothing until a manager adds them to one.
 - A new question keeps the store that it was begun for. If that store stops taking the fitter's questions, they have to choose another.
 - A half-written question or edit stays on the device, whole and with its store, until it's sent or discarded. Signing out erases it, and so does another account's signing in. It may also go once the session has expired.
 - If the form would now begin at another store, as from another link or after a manager's change, the half-written question is shown above it, and "Continue here" brings it back.
-- Two options count as the same if they differ only in capitals, extra spaces, invisible characters or how an accent was typed.
+- Two options, or two stores' names, read the same if they differ only in capitals, extra spaces, invisible characters or how an accent was typed.
+- A store that's been handed over keeps its name from the others. Stores that already share a name still work, and can be saved with the name left exactly as it is.
+- There's no shortest notice for a question or an edit. An hour at night buys the designer nothing, and the history shows a late swap.
 - An edit has to leave the deadline in the future, so editing an overdue question means giving the designer more time.
 - If two people edit a question at once, the second is shown the first one's changes, and chooses wherever they clash.
+- Whoever can see a question sees its history. It lists the edits oldest first, each with the parts that changed, as they were and as they became. Rewording the option that is the fallback also shows as a change of fallback.
+- An edit that's refused, or changes nothing, adds nothing to the history. Removing an option and typing it back in the same place changes nothing.
+- A question that was edited before the history kept details has that one stamp, with no detail, and later edits follow it.
+- An answer is final. A change of mind takes a new question, which only the crew can ask, and isn't counted as rework.
+- The foreman may go ahead at the deadline itself.
+- Rework is the estimate of the hours to undo that stood at the go-ahead, and not the time really spent.
+- On the desk, the earliest deadline comes first, and the hours at risk break a tie.
 - The open questions at a store that's been handed over can still be settled, and its rework still counts.
 - Times are entered and shown in the time zone of each person's device. The server's clock decides whether a deadline has passed.
-- A question takes up to 8 photos of up to 15 MB each. They are shown to the team as they were sent, with any location that the camera recorded.
+- A question takes up to 8 photos of up to 15 MB each, and there's no other quota. They are shown to the team as they were sent, with any location that the camera recorded.
 - A store's designers are mailed each new question, edit and go-ahead. The asker and the store's foremen are mailed the answer. A mail gives the deadline in UTC.
 - "Hours at risk" adds up the hours to undo of the questions that are neither answered nor built. A fallback that's built but unanswered is listed after those and totaled apart, since its deadline no longer matters.
 - Rework still counts once the crew has ticked it off. Each person's totals cover only the stores that they can see.
+- Whatever a person typed wraps, on every screen at 390 pixels wide. A table may scroll in its own frame.
