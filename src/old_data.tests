@@ -1,0 +1,44 @@
+// These scenes start on a data folder that the program wrote before it kept each edit or compared
+// stores' names. It was saved from a scene, and can't be made again by this build, so keep it.
+//
+// It has the usual cast at High Street, and a second High Street in Leeds with no team. Fay asked
+// the pipe question with 6 hours to undo, due in a week, and Frank edited it at 9:02.
+import test_tabs { css }
+import server/scenarios { wait }
+import ./account { signed_in }
+import ./cast { Team }
+import ./desk
+import ./main { play_on }
+
+with scenarios, test_tabs
+
+const journal: [u8] = embed "old_data/state.0"
+const spare_journal: [u8] = embed "old_data/state.1"
+const journal_end: [u8] = embed "old_data/state.end"
+
+// The scene is given the team and the question's id.
+fn play_on_old_data(scene: fn(Team, Str)) {
+  files: [(Str, [u8])] = [
+    ("data/state.0", journal),
+    ("data/state.1", spare_journal),
+    ("data/state.end", journal_end),
+  ]
+
+  play_on(files, () => {
+    wait(48h)  // Every scene numbers its calls alike, so let the server forget the old scene's.
+    (manager, fay) = (signed_in("admin"), signed_in("fay"))
+    card = copy fay.send(Server.desk.open_questions())[0]
+    (frank, dana) = (signed_in("frank"), signed_in("dana"))
+    scene(Team { shop_id: card.shop_id, manager, fay, frank, dana }, card.id)
+  })
+}
+
+test "what the old program saved still opens" {
+  play_on_old_data((team, id) => {
+    expect team.manager.open_tab("/stores").texts(css("article h2"))
+      == ["High Street", "High Street"]
+    tab = team.dana.open_tab("/questions/{id}")
+    expect tab.texts(css(".history > li"))
+      == ["fay asked Mon, Mar 1, 9:00 AM", "frank edited it Mon, Mar 1, 9:02 AM"]
+  })
+}

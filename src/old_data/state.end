@@ -1,0 +1,2 @@
+
+1967047289 12553 7 3 10850
