@@ -9,6 +9,8 @@ import ./account { signed_in }
 import ./cast { Team }
 import ./desk
 import ./main { play_on }
+import ./people { id_of }
+import ./shops
 
 with scenarios, test_tabs
 
@@ -40,5 +42,24 @@ test "what the old program saved still opens" {
     tab = team.dana.open_tab("/questions/{id}")
     expect tab.texts(css(".history > li"))
       == ["fay asked Mon, Mar 1, 9:00 AM", "frank edited it Mon, Mar 1, 9:02 AM"]
+  })
+}
+
+test "two stores that already share a name can be changed, but neither can take it again" {
+  play_on_old_data((team, _) => {
+    both = team.manager.send(Server.shops.list()).map(shop => Team { ..team, shop_id: shop.id })
+    dana_id = id_of(team.manager, "dana")
+    for shop in both {
+      shop.change_shop(setup => { setup.team = [dana_id] })
+      shop.change_shop(setup => { setup.is_handed_over = true })
+    }
+
+    renamed = both[each(0, 1)]
+    renamed.change_shop(setup => { setup.name = "High Street East" })
+    expect renamed.change_shop(setup => { setup.name = "High Street" }) fails e
+      and e.message == "Another store has that name."
+    expect team.dana.send(Server.shops.list())
+        .map(it => (copy it.setup.name, it.setup.is_handed_over))
+      == [("High Street", true), ("High Street East", true)]
   })
 }

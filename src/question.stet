@@ -1,7 +1,7 @@
 // A saved question, and each thing that can happen to it. access.stet says who may do them.
-import unicode
 import ../share/details { Details, Remark, Terms }
 import ../share/hours { Hours }
+import ./reading { as_read }
 
 // Who did something, by their user id, and when.
 pub data Stamp { by: Text, at: Moment }
@@ -57,17 +57,6 @@ pub fn Question.rework(self) -> Hours {
 // rework for nothing. This isn't part of Details' type, which has to go on reading saved questions.
 pub fn has_lookalikes(details: Details) -> Bool {
   Set.of(details.options.map(option => as_read(option.text))).size < details.options.size
-}
-
-// Leaves out capitals, and what a page doesn't show: extra spaces, invisible characters and how an
-// accent was typed.
-fn as_read(text: Str) -> Text {
-  var visible = ""
-  for character in text.chars {
-    if not unicode.is_default_ignorable(character) { visible.push_char(character) }
-  }
-
-  unicode.name_key(unicode.words(visible).join(" "))
 }
 
 pub fn ask(number: Int, details: Details, stamp: Stamp) -> Question {

@@ -31,24 +31,28 @@ export query one(user: User, id: Text) -> Shop { shown(access.shop(database.stat
 
 export mutation add(_: Staff, edit db: State, edit tx: Tx, setup: Setup) -> Text {
   id = tx.new_id()
-  db.shops.insert(id, to_save(db, setup))
+  db.shops.insert(id, to_save(db, id, setup))
   id
 }
 
 export mutation update(_: Staff, edit db: State, id: Text, change: Edit<Setup>) -> Setup {
   saved = db.shops.get(id) else fail calls.not_found()
   setup = change.over(setup_of(saved))
-  db.shops.put(id, to_save(db, setup))
+  db.shops.put(id, to_save(db, id, setup))
   setup
 }
 
-fn to_save(db: State, setup: Setup) -> state.Shop {
+fn to_save(db: State, id: Str, setup: Setup) -> state.Shop {
   Setup { name, address, team, is_handed_over } = setup
-  if not team.all(id => db.names.has(id)) {
+  if not team.all(user_id => db.names.has(user_id)) {
     fail calls.invalid("Someone on that team no longer has an account.")
   }
 
   if Set.of(team).size != team.size { fail calls.invalid("Someone is on that team twice.") }
+  if name != db.shops.get(id)?.name and db.is_name_taken(name, by_other_than: id) {
+    fail calls.invalid("Another store has that name.", field: "name")
+  }
+
   state.Shop { name, address, team, is_handed_over }
 }
 

@@ -1,3 +1,4 @@
+import tasks
 import test_tabs { css, open_tab }
 import server/scenarios { wait }
 import ./account { join_by_form, signed_in }
@@ -116,5 +117,53 @@ test "a team has only people with accounts, once each" with scenarios {
     manager.send(Server.people.withdraw(ivy))
     expect manager.send(Server.shops.one(id)).setup.team.is_empty()
     expect manager.send(adding) fails e and e.message.contains("no longer has an account")
+  })
+}
+
+// ## Names
+
+const name_is_taken = "Another store has that name."
+
+test "a store can't be added or renamed to read like another, even one that's handed over"
+    with scenarios, test_tabs {
+  play(() => {
+    team = high_street()
+    _ = team.at_quayside()
+    team.set_standing(:handed_over)
+    tab = team.manager.open_tab("/stores")
+    for (button, refused, accepted) in [
+      ("Add a store", "high  street", "High Street 2028"),
+      ("Edit Quayside", "High Street", "QUAYSIDE"),
+    ] {
+      tab.click(button)
+      tab.type("Name", refused)
+      tab.click("Save")
+      expect tab.texts(css("label:has([aria-invalid=true]) + .field-error")) == [name_is_taken]
+      expect tab.is_focused("Name")
+      tab.type("Name", accepted)
+      tab.click("Save")
+    }
+
+    expect tab.texts(css("article h2")) == ["High Street 2028", "QUAYSIDE", "High Street"]
+  })
+}
+
+test "of two managers who give a store the same name at once, one is refused" with scenarios {
+  play(() => {
+    (team, (other, _)) = (high_street(), invited("mo", :manager))
+    was = team.manager.send(Server.shops.one(team.shop_id)).setup
+    adding = Server.shops.add(Setup { name: "Market Square" })
+    renaming =
+      Server.shops.update(team.shop_id, Edit.of(was, Setup { ..was, name: "Market Square" }))
+    racing = [
+      team.manager.new_call(adding),
+      if each(true, false) { other.new_call(adding) } else { other.new_call(renaming) },
+    ]
+    simulate(only: [], () => {
+      replies = tasks.map_index(2, i => racing[i].send())
+      expect replies.count(reply => reply.status() == 200) == 1
+      expect replies.count(reply => reply.contains(name_is_taken)) == 1
+      expect other.send(Server.shops.list()).count(shop => shop.setup.name == "Market Square") == 1
+    })
   })
 }

@@ -8,6 +8,7 @@ import server/store
 import ../share/roles { Role }
 import ./question { Question, Stamp }
 import ./question_rules { Actor }
+import ./reading { as_read }
 import ./shelf_proofs
 
 // A form shows the message that follows each `where`.
@@ -108,6 +109,15 @@ pub State is saved_state.Stored {
     kept_shops = tx.keeps_rule("only a manager changes a store, and nobody deletes one", shops_hold)
     proved require kept_shops
 
+    // This isn't a unique index, since stores that were saved before it may share a name.
+    told_apart = shops.all_changes(before.shops, (id, was, new) => {
+      shop = new else return true
+      shop.name == was?.name or not after.is_name_taken(shop.name, by_other_than: id)
+    })
+
+    kept_apart = tx.keeps_rule("no store gets a name that reads like another's", told_apart)
+    proved require kept_apart
+
     by_the_team = questions.all_changes(before.questions, (_, was, new) => {
       new is some(row)
         and before.is_on_team(tx.user_id, row.owner)
@@ -178,6 +188,15 @@ pub State is saved_state.Stored {
     )
     proved require kept_removals
   }
+}
+
+pub fn State.is_name_taken(self, name: Str, by_other_than: Str) -> Bool {
+  claim result == any id: Text {
+    id != by_other_than and @shops.row(id) is some(shop) and as_read(shop.name) == as_read(name)
+  }
+
+  wanted = as_read(name)
+  @shops.all().to_list().any(((id, shop)) => id != by_other_than and as_read(shop.name) == wanted)
 }
 
 fn State.is_on_team(self, user_id: Str, shop_id: Str) -> Bool {

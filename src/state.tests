@@ -34,9 +34,34 @@ test "only a manager sets someone else's name" (role: Role) {
 }
 
 test "only a manager changes a store, and nobody deletes one" (role: Role) {
-  (id, changed) = (each("high", "new"), Shop { ..high_street, team: ["fay"] })
+  (id, changed) = (each("high", "new"), Shop { ..high_street, name: "Market", team: ["fay"] })
   expect is_allowed("fay", role, db => db.shops.put(id, changed)) == (role is :manager)
   expect not is_allowed("fay", role, db => db.shops.remove("high"))
+}
+
+// The store "quay" is called High Street too, as one that an earlier release saved may be.
+test "no store gets a name that reads like another's, but it can keep the one that it has" {
+  shop = Shop { ..high_street, name: "Market", is_handed_over: each(false, true) }
+  for (id, name, is_fine) in [
+    ("new", "market", false),
+    ("new", "Market 2", true),
+    ("high", "MARKET", true),
+    ("high", "High  Street", false),
+    ("quay", " Market", false),
+  ] {
+    renamed = Shop { ..high_street, name }
+    expect is_allowed("amy", :manager, db => db.shops.put(id, renamed), shop: shop) == is_fine
+  }
+
+  expect is_allowed("amy", :manager, db => db.shops.put("high", Shop { ..high_street, team: [] }))
+  expect not is_allowed("amy", :manager, db => db.shops.put("high", Shop {
+    ..high_street,
+    name: "HIGH STREET",
+  }))
+
+  expect not is_allowed("amy", :manager, db => {
+    for id in ["one", "two"] { db.shops.put(id, shop) }
+  })
 }
 
 // Returns whether the rules let whoever made the stamp turn one question into the other.
