@@ -1,6 +1,7 @@
 // A saved question, and each thing that can happen to it. access.stet says who may do them.
 import ../share/details { Details, Remark, Terms }
 import ../share/hours { Hours }
+import ./changes
 import ./reading { as_read }
 
 // Who did something, by their user id, and when.
@@ -110,23 +111,24 @@ pub fn Question.with_go_ahead(self, seen: Details, stamp: Stamp) -> Question {
 // An edit has to leave the deadline in the future, or the crew could swap an overdue question's
 // fallback and build it at once. There's no shortest notice.
 pub fn Question.with_details(self, details: Details, stamp: Stamp) -> Question {
+  spec changes_nothing = changes.between(@details, details).is_empty()
   claim succeeds
     == (@answer is none
       and @withdrawn is none
       and @built is none
-      and (details == @details
+      and (changes_nothing
         or (details.deadline >= @details.deadline
           and details.deadline > stamp.at
           and not has_lookalikes(details))))
-  claim if succeeds and details != @details {
+  claim if succeeds and not changes_nothing {
     result == Question { ..self, details, edited: stamp }
   }
 
   // Saving a form that wasn't changed doesn't count as an edit.
-  claim if succeeds and details == @details { result == self }
+  claim if succeeds and (details == @details or changes_nothing) { result == self }
 
   @check_undecided()
-  if details == @details { return self }
+  if changes.between(@details, details).is_empty() { return self }
   if details.deadline < @details.deadline { fail Refusal.deadline_brought_forward }
   if details.deadline <= stamp.at { fail Refusal.deadline_passed }
   if has_lookalikes(details) { fail Refusal.lookalike_options }
@@ -164,7 +166,7 @@ pub proof fn an_edit_is_never_decided_unseen(
   stamp: Stamp,
   later: Answer,
 ) {
-  claim if details != was.details and was.with_details(details, stamp) returns edited {
+  claim if was.with_details(details, stamp) returns edited and edited != was {
     not (edited.with_go_ahead(details, stamp) returns _)
       and not (edited.with_go_ahead(was.details, later.stamp) returns _)
       and not (edited.with_answer(was.terms(), later) returns _)

@@ -20,7 +20,7 @@ export mutation revise(
   edited = saved.with_details(details, stamp(tx)) catch why { fail explain(db, saved.details, why) }
   db.questions.put(id, Private(viewer.shop_id(), edited))
   if edited != saved { announce(edit tx, :edited, viewer.shop, id, edited) }
-  details
+  edited.details
 }
 
 export mutation withdraw(user: User, edit db: State, edit tx: Tx, id: Text, seen: Details) {

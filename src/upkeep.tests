@@ -48,6 +48,20 @@ test "an edit can't make two options read the same" {
   })
 }
 
+test "removing an option and typing it back isn't an edit" with test_tabs {
+  play(() => {
+    team = high_street()
+    id = team.ask()
+    tab = team.fay.open_tab("/questions/{id}/edit")
+    tab.click("Remove option C")
+    tab.click("Add an option")
+    tab.type("Option C", "Box it in")
+    tab.click("Save")
+    expect tab.texts(css(".history p")) == ["fay asked"]
+    expect team.card(id).details == pipe_details(soon)
+  })
+}
+
 test "nobody decides on a question that was edited after they saw it" {
   play(() => {
     (team, details) = (high_street(), pipe_details(soon))
