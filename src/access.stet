@@ -5,9 +5,10 @@ import server/backend { User }
 import server/members { Member }
 import server/private_rows { Private, Reader }
 import ../share/roles { Role }
+import ./changes { Changes }
 import ./question { Question }
 import ./shelf_proofs { is_shelved, shelved }
-import ./state { Comment, Photo, Shelf, Shop, State }
+import ./state { Comment, Photo, Revision, Shelf, Shop, State }
 
 pub type Action = read | discuss | ask | revise | answer | go_ahead | finish
 
@@ -149,6 +150,14 @@ pub fn comments(db: State, user: User, question_id: Str) -> List<(Text, Comment)
   viewer.read_all(db.comments.all().under(question_id).to_list())
 }
 
+// A question's edits, from the oldest on.
+pub fn revisions(db: State, user: User, question_id: Str) -> List<Revision> {
+  (viewer, saved) = question(db, user, question_id, :read)
+  kept = viewer.read_all(db.revisions.all().under(question_id).to_list()).map(row => copy row.1)
+  stamp = saved.undetailed_edit else return kept
+  [Revision { stamp, changes: Changes {} }] + kept
+}
+
 pub fn photos(db: State, user: User, question_id: Str) -> List<(Text, Photo)> {
   (viewer, _) = question(db, user, question_id, :read)
   viewer.read_all(db.photos.all().under(question_id).to_list())
@@ -164,6 +173,9 @@ pub fn may_remove(user: User, saved: Photo) -> Bool {
 }
 
 // Opens the rows that hang off a question, and gives each with its own id.
-fn Viewer.read_all<T: Copy + Owned>(self, rows: [((Text, Text), Private<T>)]) -> List<(Text, T)> {
+fn Viewer.read_all<Id: Copy + Owned, T: Copy + Owned>(
+  self,
+  rows: [((Text, Id), Private<T>)],
+) -> List<(Id, T)> {
   rows.filter_map((((_, id), stored)) => (id, copy (try stored.read(@reader))))
 }

@@ -20,7 +20,6 @@ pub data Card {
   status: Status,
   rework: Hours,
   asked: Event,
-  edited: Event?,
   withdrawn: Event?,
   built: Event?,
   answer: Verdict?,
@@ -42,7 +41,6 @@ pub fn Card.new(db: State, viewer: Viewer, id: Str, saved: Question, now: Moment
     status: status_of(saved, now),
     rework: saved.rework(),
     asked: event(db, saved.asked),
-    edited: saved.edited.map(stamp => event(db, stamp)),
     withdrawn: saved.withdrawn.map(stamp => event(db, stamp)),
     built: saved.built.map(stamp => event(db, stamp)),
     answer: saved.answer.map(given => {

@@ -7,6 +7,7 @@ import ../share/details { Details, Terms, UndoHours }
 import ./account { signed_in }
 import ./card { Card }
 import ./decisions
+import ./history { Entry }
 import ./people { id_of, invited }
 import ./question { pipe_details }
 import ./questions { NewQuestion }
@@ -68,6 +69,8 @@ pub fn Team.ask_about(self, title: Str, undo_hours: UndoHours, deadline: Moment 
 }
 
 pub fn Team.card(self, id: Str) -> Card { @manager.send(Server.questions.one(id)) }
+
+pub fn Team.edits(self, id: Str) -> List<Entry> { @dana.send(Server.history.edits(id)) }
 
 // These make the calls that a page would, if it showed the question as it is now.
 pub fn Team.answering(self, id: Str, choice: Int) -> ExportCall<()> {

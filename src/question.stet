@@ -1,4 +1,5 @@
 // A saved question, and each thing that can happen to it. access.stet says who may do them.
+import server/store
 import ../share/details { Details, Remark, Terms }
 import ../share/hours { Hours }
 import ./changes
@@ -14,12 +15,15 @@ pub data Question {
   number: Int,  // from 1 at each store
   details: Details,
   asked: Stamp,
-  edited: Stamp? = none,
+  // from before `State.revisions` kept each edit, and never set now
+  undetailed_edit: Stamp? = none,
   withdrawn: Stamp? = none,
   built: Stamp? = none,  // when the foreman went ahead with the fallback
   answer: Answer? = none,
   finished: Stamp? = none,  // when the crew had built the answer
 } where withdrawn is none or (built is none and answer is none)
+
+pub Question is store.Row { undetailed_edit as "edited" }
 
 pub type Refusal =
   | was_withdrawn
@@ -120,9 +124,7 @@ pub fn Question.with_details(self, details: Details, stamp: Stamp) -> Question {
         or (details.deadline >= @details.deadline
           and details.deadline > stamp.at
           and not has_lookalikes(details))))
-  claim if succeeds and not changes_nothing {
-    result == Question { ..self, details, edited: stamp }
-  }
+  claim if succeeds and not changes_nothing { result == Question { ..self, details } }
 
   // Saving a form that wasn't changed doesn't count as an edit.
   claim if succeeds and (details == @details or changes_nothing) { result == self }
@@ -132,7 +134,7 @@ pub fn Question.with_details(self, details: Details, stamp: Stamp) -> Question {
   if details.deadline < @details.deadline { fail Refusal.deadline_brought_forward }
   if details.deadline <= stamp.at { fail Refusal.deadline_passed }
   if has_lookalikes(details) { fail Refusal.lookalike_options }
-  Question { ..self, details, edited: stamp }
+  Question { ..self, details }
 }
 
 pub fn Question.with_withdrawal(self, seen: Details, stamp: Stamp) -> Question {

@@ -2,6 +2,7 @@
 // compare fields, and don't call the functions that make the changes, so that one slip can't alter
 // both.
 import ../share/roles { Role }
+import ./changes
 import ./question { Question, Stamp, has_lookalikes }
 
 // Who is making a change, and when.
@@ -36,7 +37,7 @@ pub proof fn only_a_late_answer_causes_rework(was: Question, new: Question, acto
 }
 
 // Within these rules, a question's history never blames the wrong person or gives the wrong time,
-// and every change is stamped. An edit's stamp replaces that of the edit before.
+// and every step is stamped. An edit's stamp is in `State.revisions`, which has rules of its own.
 pub proof fn the_history_is_true(was: Question, new: Question, actor: Actor) {
   claim if changes_properly(was, new, actor) {
     every stamp: Stamp {
@@ -44,12 +45,14 @@ pub proof fn the_history_is_true(was: Question, new: Question, actor: Actor) {
     }
   }
 
-  claim if changes_properly(was, new, actor) and new != was { has_stamp(new, actor.stamp) }
+  claim if changes_properly(was, new, actor) and new != Question { ..was, details: new.details } {
+    has_stamp(new, actor.stamp)
+  }
 }
 
 spec fn has_stamp(saved: Question, stamp: Stamp) -> Bool {
   saved.asked == stamp
-    or saved.edited == stamp
+    or saved.undetailed_edit == stamp
     or saved.withdrawn == stamp
     or saved.built == stamp
     or saved.answer?.stamp == stamp
@@ -59,6 +62,7 @@ spec fn has_stamp(saved: Question, stamp: Stamp) -> Bool {
 fn keeps_the_record(was: Question, new: Question) -> Bool {
   new.number == was.number
     and new.asked == was.asked
+    and new.undetailed_edit == was.undetailed_edit
     and (was.withdrawn is none or new == was)
     and (was.built is none or new.built == was.built)
     and (was.answer is none or new.answer == was.answer)
@@ -82,9 +86,9 @@ fn goes_ahead_properly(was: Question, new: Question, actor: Actor) -> Bool {
 }
 
 fn is_edited_properly(was: Question, new: Question, actor: Actor) -> Bool {
-  if new.details == was.details { return new.edited == was.edited }
+  if new.details == was.details { return true }
   may_revise(new, actor)
-    and new.edited == actor.stamp
+    and not changes.between(was.details, new.details).is_empty()
     and new.details.deadline >= was.details.deadline
     and new.details.deadline > actor.stamp.at
     and not has_lookalikes(new.details)

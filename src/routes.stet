@@ -7,6 +7,7 @@ import ./account_mail
 import ./comments
 import ./decisions
 import ./desk
+import ./history
 import ./news_mail
 import ./people
 import ./photos
@@ -31,6 +32,7 @@ pub fn add(edit router: backend.Router) {
   comments.add_routes(edit router)
   decisions.add_routes(edit router)
   desk.add_routes(edit router)
+  history.add_routes(edit router)
   people.add_routes(edit router)
   photos.add_routes(edit router)
   questions.add_routes(edit router)

@@ -6,6 +6,7 @@ import server/private_rows { Private }
 import server/saved_state
 import server/store
 import ../share/roles { Role }
+import ./changes { Changes }
 import ./question { Question, Stamp }
 import ./question_rules { Actor }
 import ./reading { as_read }
@@ -29,6 +30,7 @@ pub type CommentText = Text
   where not it.is_blank() and it.char_count() <= 2_000, "Write a comment of up to 2,000 characters."
 
 pub data Comment { stamp: Stamp, text: CommentText }
+pub data Revision { stamp: Stamp, changes: Changes }  // one edit of a question
 pub data Photo { stamp: Stamp, file: SavedFile }
 
 // The lists that a store's questions are kept in, so that a screen needn't read its whole history.
@@ -73,6 +75,10 @@ pub type State {
   // By their question's id, and then their own. These belong to the question's store too.
   pub comments: store.Table<(Text, Text), Private<Comment>> = store.Table(),
   pub photos: store.Table<(Text, Text), Private<Photo>> = store.Table(),
+
+  // By their question's id, and then how many it had before. They're kept apart from the question,
+  // so that no number of edits slows the desk or a decision.
+  pub revisions: store.Table<(Text, Int), Private<Revision>> = store.Table(),
 }
 
 pub State is store.Tables
@@ -97,7 +103,7 @@ pub State is saved_state.Stored {
   // This runs after every change, whichever mutation, job or sign-up made it. If a rule is broken,
   // nothing is saved. state.tests breaks each on purpose.
   fn rules(before: State, after: State, edit tx: saved_state.Tx) {
-    State { names, shops, questions, comments, photos } = after
+    State { names, shops, questions, comments, photos, revisions } = after
     is_manager = tx.role >= Role.manager.rank()
 
     only_own_name = names.all_changes(before.names, (member_id, _, _) => member_id == tx.user_id)
@@ -149,6 +155,23 @@ pub State is saved_state.Stored {
       tx.keeps_rule("a store that's handed over takes no new questions", still_fitting)
     proved require kept_handover
 
+    all_recorded = questions.all_changes(before.questions, (id, was, new) => {
+      due = revision_between(was, new, actor) else return true
+      revisions.get(before.next_revision(id)) == due
+    })
+
+    kept_recorded = tx.keeps_rule("each edit is added to its question's history", all_recorded)
+    proved require kept_recorded
+
+    all_true = revisions.all_changes(before.revisions, (key, was, new) => {
+      was is none
+        and key == before.next_revision(key.0)
+        and new == revision_between(before.questions.get(key.0), questions.get(key.0), actor)
+    })
+
+    kept_true = tx.keeps_rule("a history has only real edits, in order and for good", all_true)
+    proved require kept_true
+
     comments_hold = comments.all_changes(before.comments, ((question_id, _), was, new) => {
       was is none
         and new is some(row)
@@ -188,6 +211,26 @@ pub State is saved_state.Stored {
     )
     proved require kept_removals
   }
+}
+
+// What a change to a question has to add to its history, or none if it isn't an edit.
+fn revision_between(
+  old_row: Private<Question>?,
+  new_row: Private<Question>?,
+  actor: Actor,
+) -> Private<Revision>? {
+  (earlier, row) = (try old_row, try new_row)
+  was = try earlier.read(private_rows.read_as(earlier.owner))
+  new = try row.read(private_rows.read_as(row.owner))
+  if new.details == was.details { return none }
+  Private(row.owner, Revision {
+    stamp: actor.stamp,
+    changes: changes.between(was.details, new.details),
+  })
+}
+
+pub fn State.next_revision(self, question_id: Str) -> (Text, Int) {
+  (Text(question_id), @revisions.count_under(question_id))
 }
 
 pub fn State.is_name_taken(self, name: Str, by_other_than: Str) -> Bool {

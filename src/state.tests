@@ -1,7 +1,8 @@
 // These tests break each rule in `State.rules` on purpose. The mutations never do, so nothing else
 // would notice if a rule were weakened or removed.
 import server/attachments
-import ../share/details { Details }
+import ../share/details { Details, Option }
+import ./changes { Change }
 import ./question { Answer, answer_of, due, notch, offering, pipe_details, pipe_question, shift }
 
 const high_street = Shop { name: "High Street", address: "", team: ["fay", "frank", "dana"] }
@@ -19,6 +20,7 @@ fn is_allowed(
   before.shops.insert("high", shop)
   before.shops.insert("quay", high_street)
   before.questions.insert("pipe", Private("high", saved))
+  before.revisions.insert(("pipe", 0), Private("high", typo_fix))
   before.comments.insert(("pipe", "1"), Private("high", Comment { stamp: by_frank, text: "50 mm" }))
   before.photos.insert(("pipe", "0"), photo_by(Stamp { by: "lee", at: due }))  // who has since left
   before.photos.insert(("pipe", "1"), photo_by(early))
@@ -64,15 +66,14 @@ test "no store gets a name that reads like another's, but it can keep the one th
   })
 }
 
-// Returns whether the rules let whoever made the stamp turn one question into the other.
+// Returns whether the rules let whoever made the stamp turn one question into the other. If that's
+// an edit, it's truly recorded.
 fn may_change(was: Question, new: Question, by: Stamp, role: Role) -> Bool {
-  is_allowed(
-    by.by,
-    role,
-    db => db.questions.put("pipe", Private("high", new)),
-    at: by.at,
-    saved: was,
-  )
+  revision = Revision { stamp: by, changes: changes.between(was.details, new.details) }
+  is_allowed(by.by, role, db => {
+    db.questions.put("pipe", Private("high", new))
+    if new.details != was.details { db.revisions.put(("pipe", 1), Private("high", revision)) }
+  }, at: by.at, saved: was)
 }
 
 const by_frank = Stamp { by: "frank", at: due }
@@ -142,56 +143,120 @@ test "whatever is saved first stands" (role: Role) {
   expect not may_change(built, Question { ..built, built: other.stamp }, other.stamp, role)
   expect not may_change(finished, Question { ..finished, finished: by_fay }, by_fay, role)
   expect not may_change(withdrawn, Question { ..withdrawn, withdrawn: by_fay }, by_fay, role)
-  expect not may_change(withdrawn, edited_by(by_fay, was: withdrawn), by_fay, role)
+  expect not may_change(withdrawn, edited(was: withdrawn), by_fay, role)
 }
 
 const later = pipe_details(due + 1h)
 
-fn edited_by(stamp: Stamp, details: Details = later, was: Question = asked) -> Question {
-  Question { ..was, details, edited: stamp }
+fn edited(details: Details = later, was: Question = asked) -> Question {
+  Question { ..was, details }
 }
 
 test "no question is asked or edited into having lookalikes, but an old one can be settled" {
   details = offering("Oak trim", "Oak  trim", due)
   earlier = Question { ..asked, details }
   expect not may_ask(earlier, "fay", :fitter)
-  expect not may_change(asked, edited_by(early, details), early, :foreman)
-  expect may_change(earlier, edited_by(early, pipe_details(due)), early, :foreman)
+  expect not may_change(asked, edited(details), early, :foreman)
+  expect may_change(earlier, edited(pipe_details(due)), early, :foreman)
   expect may_change(earlier, Question { ..earlier, built: by_frank }, by_frank, :foreman)
 }
 
 test "only its asker or a foreman revises a question, while it's undecided" (role: Role) {
-  for revised in [edited_by(by_frank), withdrawn] {
+  for revised in [edited(), withdrawn] {
     expect may_change(asked, revised, by_frank, role) == (role is :foreman)
   }
 
-  for revised in [edited_by(by_fay), Question { ..asked, withdrawn: by_fay }] {
+  for revised in [edited(), Question { ..asked, withdrawn: by_fay }] {
     expect may_change(asked, revised, by_fay, role) == (role is :fitter | :foreman)
   }
 
   decided = each(built, answered)
-  expect not may_change(decided, edited_by(by_frank, was: decided), by_frank, role)
+  expect not may_change(decided, edited(was: decided), by_frank, role)
   expect not may_change(decided, withdrawn, by_frank, role)
 }
 
 test "an edit never brings the deadline forward, or leaves it in the past" {
-  expect not may_change(asked, edited_by(asked.asked, pipe_details(due - 1h)), asked.asked, :fitter)
+  expect not may_change(asked, edited(pipe_details(due - 1h)), asked.asked, :fitter)
   swapped = Details { ..asked.details, fallback: notch }
-  expect may_change(asked, edited_by(early, swapped), early, :foreman)
-  expect not may_change(asked, edited_by(by_frank, swapped), by_frank, :foreman)
+  expect may_change(asked, edited(swapped), early, :foreman)
+  expect not may_change(asked, edited(swapped), by_frank, :foreman)
 }
 
-test "a question is marked as edited when its details change, and only then" (role: Role) {
-  expect not may_change(asked, Question { ..asked, details: later }, by_frank, role)
-  for was in [asked, built, answered] {
-    expect not may_change(was, Question { ..was, edited: by_frank }, by_frank, role)
+const typo_fix = Revision {
+  stamp: early,
+  changes: Changes { title: Change { was: "A pip", became: "A pipe is in the way" } },
+}
+
+const postponement = Revision {
+  stamp: by_frank,
+  changes: Changes { deadline: Change { was: due, became: due + 1h } },
+}
+
+// Returns whether Frank may put the deadline back an hour, and do this to the history.
+fn may_postpone(record: fn(edit State)) -> Bool {
+  is_allowed("frank", :foreman, db => {
+    db.questions.put("pipe", Private("high", edited()))
+    record(edit db)
+  })
+}
+
+fn State.record(edit self, position: Int, revision: Revision, owner: Str = "high") {
+  @revisions.put(("pipe", position), Private(owner, revision))
+}
+
+test "each edit is added to the end of its question's history, once" {
+  expect may_postpone(db => db.record(1, postponement))
+  expect not may_postpone(_ => {})
+  expect not may_postpone(db => db.record(each(-1, 0, 2), postponement))
+  expect not may_postpone(db => db.record(1, postponement, owner: "quay"))
+  expect not may_postpone(db => {
+    db.record(1, postponement)
+    db.record(2, postponement)
+  })
+}
+
+test "an edit is recorded with who really made it, when, and all that it changed" {
+  for stamp in [by_fay, early, Stamp { by: "frank", at: due + 1ms }] {
+    expect not may_postpone(db => db.record(1, Revision { ..postponement, stamp }))
   }
 
-  // A second edit can't hide behind the first one's stamp, and that stamp can't be wiped.
-  (once, latest) = (edited_by(by_fay), pipe_details(due + 2h))
-  expect may_change(once, edited_by(by_frank, latest), by_frank, :foreman)
-  expect not may_change(once, Question { ..once, details: latest }, by_frank, role)
-  expect not may_change(once, Question { ..once, edited: none }, by_frank, role)
+  for untrue in [
+    Changes {},
+    Changes { deadline: Change { was: due + 1h, became: due } },
+    Changes { ..postponement.changes, title: typo_fix.changes.title },
+  ] {
+    expect not may_postpone(db => db.record(1, Revision { stamp: by_frank, changes: untrue }))
+  }
+}
+
+test "nothing gets into a history without an edit that a person could see" (role: Role) {
+  for was in [asked, built, answered] {
+    for revision in [postponement, Revision { stamp: by_frank, changes: Changes {} }] {
+      expect not is_allowed("frank", role, db => db.record(1, revision), saved: was)
+    }
+  }
+
+  options = asked.details.options.map(option => Option { ..option, id: option.id + 1 })
+  renumbered = Details { ..asked.details, options, fallback: shift + 1 }
+  expect not may_change(asked, edited(renumbered), early, role)
+}
+
+test "nothing in a history is altered or removed" (role: Role) {
+  expect not is_allowed("frank", role, db => db.revisions.remove(("pipe", 0)))
+  expect not is_allowed("frank", role, db => db.record(0, Revision { ..typo_fix, stamp: by_frank }))
+  expect not may_postpone(db => {
+    db.record(1, postponement)
+    db.revisions.remove(("pipe", 0))
+  })
+
+  // Nor is the stamp that an earlier release left, and no other question gets one.
+  once = Question { ..asked, undetailed_edit: by_fay }
+  expect may_change(once, edited(was: once), by_frank, :foreman)
+  restamped = Question { ..asked, undetailed_edit: by_frank }
+  for (was, new) in [(once, asked), (once, restamped), (asked, restamped)] {
+    expect not may_change(was, new, by_frank, role)
+    expect not may_change(was, edited(was: new), by_frank, role)
+  }
 }
 
 test "only the crew ticks off an answer, and only if it left something to build" (role: Role) {
@@ -213,11 +278,7 @@ test "only the crew ticks off an answer, and only if it left something to build"
 test "each stamp has the person who made the change, and its time" {
   stamp = Stamp { by: each("frank", "fay"), at: each(due, due - 1ms, due + 1ms) }
   is_true = stamp == by_frank
-  for new in [
-    edited_by(stamp),
-    Question { ..asked, withdrawn: stamp },
-    Question { ..asked, built: stamp },
-  ] {
+  for new in [Question { ..asked, withdrawn: stamp }, Question { ..asked, built: stamp }] {
     expect may_change(asked, new, by_frank, :foreman) == is_true
   }
 

@@ -4,9 +4,10 @@ import server/backend { Tx, User }
 import server/private_rows { Private }
 import ../share/details { Details }
 import ./access
+import ./changes
 import ./news_mail { announce }
 import ./refusals { explain }
-import ./state { State, stamp }
+import ./state { Revision, State, stamp }
 
 export mutation revise(
   user: User,
@@ -18,8 +19,12 @@ export mutation revise(
   (viewer, saved) = access.question(db, user, id, :revise)
   details = change.over(saved.details)
   edited = saved.with_details(details, stamp(tx)) catch why { fail explain(db, saved.details, why) }
+  if edited == saved { return saved.details }
+
+  revision = Revision { stamp: stamp(tx), changes: changes.between(saved.details, edited.details) }
   db.questions.put(id, Private(viewer.shop_id(), edited))
-  if edited != saved { announce(edit tx, :edited, viewer.shop, id, edited) }
+  db.revisions.insert(db.next_revision(id), Private(viewer.shop_id(), revision))
+  announce(edit tx, :edited, viewer.shop, id, edited)
   edited.details
 }
 

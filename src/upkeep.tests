@@ -154,8 +154,10 @@ test "of two edits at the same time, one is saved whole and the other is refused
       (winner, loser) = if replies[0].status() == 200 { (0, 1) } else { (1, 0) }
       expect replies[winner].status() == 200 and replies[loser].status() == 400
       expect replies[loser].contains("changed since you saw it")
-      card = team.card(id)
-      expect card.details == typed[winner] and card.edited?.by == ["fay", "frank"][winner]
+      expect team.card(id).details == typed[winner]
+      expect team.edits(id) is [only]
+        and only.event.by == ["fay", "frank"][winner]
+        and only.changes == changes.between(details, typed[winner])
     })
   })
 }

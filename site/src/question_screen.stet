@@ -3,6 +3,7 @@ import widgets/relative_time { RelativeTime }
 import ../../share/hours { in_hours }
 import ../../src/card { Card, Event }
 import ../../src/comments
+import ../../src/history { Entry }
 import ../../src/photos
 import ../../src/questions
 import ./answer_form { AnswerForm }
@@ -17,6 +18,7 @@ import ./parts { StatusBadge, day_and_time, reference }
 
 view QuestionScreen(id: Text) at "/questions/{id}" in Shell {
   live card = await Server.questions.one(id)
+  live edits = await Server.history.edits(id)
   live pictures = await Server.photos.list(id)
   live thread = await Server.comments.list(id)
 
@@ -47,7 +49,7 @@ view QuestionScreen(id: Text) at "/questions/{id}" in Shell {
     </div>
     <aside class="stack">
       <Stakes card={@card}/>
-      <History card={@card}/>
+      <History card={@card} edits={@edits}/>
     </aside>
     <Discussion id={id} thread={@thread}/>
   </div>
@@ -69,10 +71,10 @@ view Stakes(card: Card) {
   </dl>
 }
 
-view History(card: Card) {
+view History(card: Card, edits: [Entry]) {
   <ol class="history" aria-label="History">
     <Step event={card.asked} what="asked"/>
-    if card.edited is some(event) { <Step event={event} what="edited it"/> }
+    for position, entry in edits key position { <Step event={entry.event} what="edited it"/> }
     if card.withdrawn is some(event) { <Step event={event} what="withdrew it"/> }
     if card.built is some(event) { <Step event={event} what="went ahead"/> }
     if card.answer is some(given) { <Step event={given.event} what="answered"/> }
