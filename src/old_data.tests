@@ -4,10 +4,12 @@
 // It has the usual cast at High Street, and a second High Street in Leeds with no team. Fay asked
 // the pipe question with 6 hours to undo, due in a week, and Frank edited it at 9:02.
 import test_tabs { css }
-import server/scenarios { wait }
+import server/scenarios { kill, start, wait }
+import ../share/details { Details }
 import ./account { signed_in }
 import ./cast { Team }
 import ./desk
+import ./history { history_in }
 import ./main { play_on }
 import ./people { id_of }
 import ./shops
@@ -39,9 +41,21 @@ test "what the old program saved still opens" {
   play_on_old_data((team, id) => {
     expect team.manager.open_tab("/stores").texts(css("article h2"))
       == ["High Street", "High Street"]
-    tab = team.dana.open_tab("/questions/{id}")
-    expect tab.texts(css(".history > li"))
+    expect history_in(team.dana.open_tab("/questions/{id}"))
       == ["fay asked Mon, Mar 1, 9:00 AM", "frank edited it Mon, Mar 1, 9:02 AM"]
+  })
+}
+
+test "an edit that the old program saved keeps its stamp, and later edits follow it" {
+  play_on_old_data((team, id) => {
+    team.revise(id, Details { ..team.card(id).details, undo_hours: 8 })
+    kill()
+    start([])
+    expect history_in(team.dana.open_tab("/questions/{id}")) == [
+      "fay asked Mon, Mar 1, 9:00 AM",
+      "frank edited it Mon, Mar 1, 9:02 AM",
+      "fay edited it Wed, Mar 3, 9:00 AM Hours to undo From 6 h To 8 h",
+    ]
   })
 }
 

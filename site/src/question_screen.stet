@@ -2,11 +2,13 @@
 import widgets/relative_time { RelativeTime }
 import ../../share/hours { in_hours }
 import ../../src/card { Card, Event }
+import ../../src/changes { Changes }
 import ../../src/comments
 import ../../src/history { Entry }
 import ../../src/photos
 import ../../src/questions
 import ./answer_form { AnswerForm }
+import ./change_list { ChangeList }
 import ./crew_actions { FinishButton, ReviseButtons }
 import ./discussion { Discussion }
 import ./gallery { Gallery }
@@ -74,7 +76,9 @@ view Stakes(card: Card) {
 view History(card: Card, edits: [Entry]) {
   <ol class="history" aria-label="History">
     <Step event={card.asked} what="asked"/>
-    for position, entry in edits key position { <Step event={entry.event} what="edited it"/> }
+    for position, entry in edits key position {
+      <Step event={entry.event} what="edited it" changes={entry.changes}/>
+    }
     if card.withdrawn is some(event) { <Step event={event} what="withdrew it"/> }
     if card.built is some(event) { <Step event={event} what="went ahead"/> }
     if card.answer is some(given) { <Step event={given.event} what="answered"/> }
@@ -82,8 +86,9 @@ view History(card: Card, edits: [Entry]) {
   </ol>
 }
 
-view Step(event: Event, what: Str) {
+view Step(event: Event, what: Str, changes: Changes = Changes {}) {
   <li>
     <p><strong>{event.by}</strong>" {what}"</p><small class="muted">{day_and_time(event.at)}</small>
+    <ChangeList changes={changes}/>
   </li>
 }
