@@ -8,6 +8,8 @@ from urllib.request import HTTPCookieProcessor, ProxyHandler, Request, build_ope
 
 URL = os.environ["URL"]
 QUESTIONS = 300
+EDITS = 300
+STORES = 300
 PASSWORD = "a-long-test-password"
 
 
@@ -65,16 +67,20 @@ def invite(manager, role, log_path):
     return sign_in(role)
 
 
-def ask_largest(foreman, shop_id):
-    details = {
-        "title": "🔨" * 160,
-        "place": "🔨" * 80,
-        "background": "🔨" * 2000,
-        "options": [{"id": id, "text": f"{id}" + "🔨" * 199} for id in range(5)],
+def largest_details(deadline, symbol="🔨", undo_hours=999):
+    return {
+        "title": symbol * 160,
+        "place": symbol * 80,
+        "background": symbol * 2000,
+        "options": [{"id": id, "text": f"{id}" + symbol * 199} for id in range(5)],
         "fallback": 0,
-        "deadline": datetime.fromtimestamp(int(time.time()) + 10, timezone.utc).isoformat(),
-        "undo_hours": 999,
+        "deadline": datetime.fromtimestamp(deadline, timezone.utc).isoformat(),
+        "undo_hours": undo_hours,
     }
+
+
+def ask_largest(foreman, shop_id, seconds_left=10):
+    details = largest_details(int(time.time()) + seconds_left)
     return foreman.call("questions/ask", new={"shop_id": shop_id, "details": details}), details
 
 
@@ -104,6 +110,30 @@ def check_largest_photo(person, id):
     assert person.get(f"/photos/{id}/{person.call('photos/list', id=id)[0]['id']}") == photo
 
 
+def check_long_history(foreman, designer, shop_id):
+    """Each edit changes every part of the question."""
+    id, details = ask_largest(foreman, shop_id, seconds_left=3600)
+    for number in range(EDITS):
+        edited = largest_details(int(time.time()) + 7200 + number, "🔧🔩"[number % 2], number % 1000)
+        details = foreman.call("upkeep/revise", id=id, change={"was": details, "now": edited})
+    edits = [entry["changes"] for entry in designer.call("history/edits", id=id)]
+    assert [changes["undo_hours"]["became"] for changes in edits] == [n % 1000 for n in range(EDITS)]
+    assert all(len(changes) == 7 and all(changes.values()) for changes in edits)
+    assert answer(designer, id, details, is_built=False)[0] == 200
+
+
+def check_store_names(manager):
+    """Each of the longest names is sent twice at once, in capitals and not."""
+    def add(name):
+        return manager.attempt("shops/add", setup={"name": name})
+
+    with ThreadPoolExecutor(2) as pool:
+        for number in range(STORES):
+            name = f"{number}".ljust(100, "é")
+            refusals = [result for status, result in pool.map(add, [name, name.upper()]) if status != 200]
+            assert [refusal["message"] for refusal in refusals] == ["Another store has that name."]
+
+
 def play(log_path):
     manager = sign_in("admin")
     foreman, designer = (invite(manager, role, log_path) for role in ("foreman", "designer"))
@@ -124,6 +154,8 @@ def play(log_path):
     assert len(manager.call("shop_log/entries", shop_id=shop_id)) == QUESTIONS
     print(f"The foreman won {len(built)} of {QUESTIONS} races.")
     check_largest_photo(foreman, asked[0][0])
+    check_long_history(foreman, designer, shop_id)
+    check_store_names(manager)
 
 
 def with_server(scene):
