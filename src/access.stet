@@ -152,10 +152,27 @@ pub fn comments(db: State, user: User, question_id: Str) -> List<(Text, Comment)
 
 // A question's edits, from the oldest on.
 pub fn revisions(db: State, user: User, question_id: Str) -> List<Revision> {
+  claim succeeds == (open_to(db, user, question_id, :read) is not none)
+  claim if succeeds {
+    every position: Int {
+      if revision_at(db, question_id, position) is some(it) {
+        any listed in result { identical(listed, it) }
+      }
+    }
+  }
+
   (viewer, saved) = question(db, user, question_id, :read)
-  kept = viewer.read_all(db.revisions.all().under(question_id).to_list()).map(row => copy row.1)
+  rows = db.revisions.all().under(question_id).to_list()
+  kept = rows.filter_map(row => copy (try row.1.read(viewer.reader)))
   stamp = saved.undetailed_edit else return kept
   [Revision { stamp, changes: Changes {} }] + kept
+}
+
+// One of a question's saved edits, whoever is asking.
+pub spec fn revision_at(db: State, id: Str, position: Int) -> Revision? {
+  reader = private_rows.read_as((try db.questions.row(id)).owner)
+  stored = try db.revisions.row((id, position))
+  copy (try stored.read(reader))
 }
 
 pub fn photos(db: State, user: User, question_id: Str) -> List<(Text, Photo)> {
@@ -173,9 +190,6 @@ pub fn may_remove(user: User, saved: Photo) -> Bool {
 }
 
 // Opens the rows that hang off a question, and gives each with its own id.
-fn Viewer.read_all<Id: Copy + Owned, T: Copy + Owned>(
-  self,
-  rows: [((Text, Id), Private<T>)],
-) -> List<(Id, T)> {
+fn Viewer.read_all<T: Copy + Owned>(self, rows: [((Text, Text), Private<T>)]) -> List<(Text, T)> {
   rows.filter_map((((_, id), stored)) => (id, copy (try stored.read(@reader))))
 }

@@ -11,6 +11,15 @@ pub data Entry { event: Event, changes: Changes }
 // The oldest comes first.
 export query edits(user: User, db: State, id: Text) -> List<Entry> {
   claim succeeds == (access.open_to(db, user, id, :read) is not none)
+  claim if succeeds {
+    every position: Int {
+      if access.revision_at(db, id, position) is some(saved) {
+        any entry in result {
+          entry.event.at == saved.stamp.at and entry.changes == saved.changes
+        }
+      }
+    }
+  }
 
   access.revisions(db, user, id)
     .map(it => Entry { event: event(db, it.stamp), changes: it.changes })
