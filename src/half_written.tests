@@ -1,13 +1,15 @@
 // What becomes of a question that has been typed, but not yet sent.
+import calls { Edit }
 import test_tabs { BrowserTab, css, open_tab }
 import server/scenarios { wait }
-import ../share/details { max_options, min_options }
+import ../share/details { Details, max_options, min_options }
 import ./account { sign_in_by_form }
-import ./cast { high_street }
+import ./cast { high_street, soon, tonight }
 import ./desk
 import ./main { play }
 import ./people { id_of }
-import ./question { notch }
+import ./question { notch, pipe_details }
+import ./upkeep
 
 with scenarios, test_tabs
 
@@ -123,6 +125,23 @@ test "a canceled edit doesn't come back, and one that was overtaken can still be
     team.dana.send(team.answering(id, notch))
     tab.reload()
     expect tab.is_visible("Bay 2") and not tab.is_visible("Save")
+  })
+}
+
+test "an edit that comes back doesn't undo what someone else has saved since" {
+  play(() => {
+    team = high_street()
+    id = team.ask()
+    tab = team.fay.open_tab("/questions/{id}/edit")
+    tab.click("Mon 10:00 PM")
+    tab.click("Rework")
+    franks = Details { ..pipe_details(soon), fallback: notch }
+    _ = team.frank.send(Server.upkeep.revise(id, Edit.of(pipe_details(soon), franks)))
+
+    tab.visit("/questions/{id}/edit")
+    expect tab.is_checked("Fallback: A") and tab.value("Deadline") == "2027-03-01T22:00"
+    tab.click("Save")
+    expect team.card(id).details == Details { ..franks, deadline: tonight }
   })
 }
 
