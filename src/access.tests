@@ -128,6 +128,7 @@ fn work_a_shift(name: Str, shop_id: Str, foreman: TestClient, designer: TestClie
   ids = List.filled_by(3, _ => foreman.send(Server.questions.ask(NewQuestion { shop_id, details })))
   _ = foreman.send(Server.upkeep.revise(ids[1], Edit.of(details, Details {
     ..details,
+    title: "{name}'s duct",
     deadline: details.deadline + 24h,
   })))
 
