@@ -35,7 +35,7 @@ Anyone who can see a question can comment on it and add photos. A comment is nev
 - A half-written question or edit stays on the device, whole and with its store, until it's sent or discarded. Signing out erases it, and so does another account's signing in. It may also go once the session has expired.
 - If the form would now begin at another store, as from another link or after a manager's change, the half-written question is shown above it, and "Continue here" brings it back.
 - Two options, or two stores' names, read the same if they differ only in capitals, extra spaces, invisible characters or how an accent was typed.
-- A store that's been handed over keeps its name from the others. Stores that already share a name still work, and can be saved with the name left exactly as it is.
+- A handed-over store's name still counts as taken. Stores that already share a name still work, and can be saved with the name left exactly as it is.
 - There's no shortest notice for a question or an edit. An hour at night buys the designer nothing, and the history shows a late swap.
 - An edit has to leave the deadline in the future, so editing an overdue question means giving the designer more time.
 - If two people edit a question at once, the second is shown the first one's changes, and chooses wherever they clash.
