@@ -1,0 +1,2 @@
+
+2003638443 15458 10 3 11833
