@@ -265,6 +265,9 @@ test "a foreman who is about to confirm is told of the answer that came first" w
     wait(each(0s, 3s))
     frank.click("Record as built")
     expect frank.has_text(css("dialog"), "dana answered first, and chose “Notch the panel”.")
+    wait(1s)
+    expect frank.screen().split_text("dana answered first").list().size == 2
+    expect not frank.is_visible("Dismiss")
     frank.click("See the question")
     expect outcome(frank)[0] == "Build this: Notch the panel" and team.card(id).built is none
   })

@@ -42,10 +42,11 @@ view Confirmation(card: Card) {
     @proposed = none
   }
 
-  if @what_came_first is some(news) {
-    <Stopped id={card.id} news={news}/>
-  } else {
-    <form on.submit={await record()}>
+  // The form stays when it's stopped. If it went, the page would repeat the refusal in a notice.
+  <form on.submit={await record()}>
+    if @what_came_first is some(news) {
+      <Stopped id={card.id} news={news}/>
+    } else {
       <h2>"Go ahead with the fallback?"</h2>
       <p class="muted">{card.details.title}</p>
       <p class="option fallback">
@@ -58,8 +59,8 @@ view Confirmation(card: Card) {
         <button type="button" on.click={@proposed = none}>"Keep waiting"</button>
         <button class="go-ahead">"Record as built"</button>
       </footer>
-    </form>
-  }
+    }
+  </form>
 }
 
 view Stopped(id: Str, news: Str) {
@@ -69,6 +70,7 @@ view Stopped(id: Str, news: Str) {
       <h2>"Stop: your go-ahead wasn't recorded"</h2>
       <p>{news}</p>
       <button
+        type="button"
         autofocus
         on.click={
           router.push("/questions/{id}")
