@@ -60,7 +60,7 @@ test "another store's team can't tell what was asked" with scenarios {
     id = copy team.fay.send(Server.desk.open_questions())[0].id
     _ = flo.post_call(Server.upkeep.revise(id, Edit.of(pipe, safe)))
     _ = flo.post_call(Server.upkeep.withdraw(id, pipe))
-    _ = flo.post_call(Server.decisions.go_ahead(id, pipe))
+    _ = flo.post_call(Server.decisions.go_ahead(id, Terms { details: pipe, is_built: false }))
     _ = flo.post_call(Server.photos.add(id, picture()))
     _ = dirk.post_call(
       Server.decisions.answer(id, Terms { details: pipe, is_built: false }, notch, "")
@@ -135,7 +135,7 @@ fn work_a_shift(name: Str, shop_id: Str, foreman: TestClient, designer: TestClie
   foreman.send(Server.upkeep.withdraw(ids[2], details))
   foreman.send(Server.photos.add(ids[1], picture("GIF89a, by {name}")))
   wait(5s)
-  foreman.send(Server.decisions.go_ahead(ids[0], details))
+  foreman.send(Server.decisions.go_ahead(ids[0], Terms { details, is_built: false }))
   designer.send(Server.decisions.answer(ids[0], Terms { details, is_built: true }, notch, name))
   foreman.send(Server.upkeep.finish(ids[0]))
 }

@@ -24,6 +24,7 @@ pub data Card {
   built: Event?,
   answer: Verdict?,
   finished: Event?,
+  edit_count: Int,
   comment_count: Int,
   photo_count: Int,
   allowed: List<Action>,  // what this person's role lets them do, if the status does too
@@ -47,6 +48,7 @@ pub fn Card.new(db: State, viewer: Viewer, id: Str, saved: Question, now: Moment
       Verdict { event: event(db, given.stamp), choice: given.choice, remark: given.remark }
     }),
     finished: saved.finished.map(stamp => event(db, stamp)),
+    edit_count: saved.edit_count,
     comment_count: db.comments.count_under(id),
     photo_count: db.photos.count_under(id),
     allowed: viewer.allowed(saved),
@@ -62,6 +64,7 @@ pub spec fn Card.shows(self, id: Str, saved: Question, now: Moment) -> Bool {
     and @rework == saved.rework()
     and (@built is none) == (saved.built is none)
     and @answer?.choice == saved.answer?.choice
+    and @edit_count == saved.edit_count
 }
 
 pub fn on_shelf(db: State, viewer: Viewer, shelf: Shelf, now: Moment) -> List<Card> {
@@ -89,7 +92,7 @@ fn status_of(saved: Question, now: Moment) -> Status {
   }
 
   claim every by: Text {
-    (result is :overdue) == (saved.with_go_ahead(saved.details, Stamp { by, at: now }) returns _)
+    (result is :overdue) == (saved.with_go_ahead(saved.terms(), Stamp { by, at: now }) returns _)
   }
 
   if saved.withdrawn is not none { return :withdrawn }

@@ -72,19 +72,18 @@ pub fn Team.card(self, id: Str) -> Card { @manager.send(Server.questions.one(id)
 
 pub fn Team.edits(self, id: Str) -> List<Entry> { @dana.send(Server.history.edits(id)) }
 
+pub fn Team.terms(self, id: Str) -> Terms {
+  Card { details, built, edit_count, .. } = @card(id)
+  Terms { details, is_built: built is not none, edit_count }
+}
+
 // These make the calls that a page would, if it showed the question as it is now.
 pub fn Team.answering(self, id: Str, choice: Int) -> ExportCall<()> {
-  card = @card(id)
-  Server.decisions.answer(
-    id,
-    Terms { details: card.details, is_built: card.built is not none },
-    choice,
-    "",
-  )
+  Server.decisions.answer(id, @terms(id), choice, "")
 }
 
 pub fn Team.going_ahead(self, id: Str) -> ExportCall<()> {
-  Server.decisions.go_ahead(id, @card(id).details)
+  Server.decisions.go_ahead(id, @terms(id))
 }
 
 // Has Frank go ahead, and then Dana answer.

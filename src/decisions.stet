@@ -2,7 +2,7 @@
 // these checks the saved question against what its sender saw, so only the first of two can win.
 import server/backend { Tx, User }
 import server/private_rows { Private }
-import ../share/details { Details, Remark, Terms }
+import ../share/details { Remark, Terms }
 import ./access
 import ./news_mail { announce }
 import ./question { Answer }
@@ -25,7 +25,7 @@ export mutation answer(
   announce(edit tx, :answered, viewer.shop, id, answered)
 }
 
-export mutation go_ahead(user: User, edit db: State, edit tx: Tx, id: Text, seen: Details) {
+export mutation go_ahead(user: User, edit db: State, edit tx: Tx, id: Text, seen: Terms) {
   (viewer, saved) = access.question(db, user, id, :go_ahead)
   built = saved.with_go_ahead(seen, stamp(tx)) catch why { fail explain(db, saved.details, why) }
   db.questions.put(id, Private(viewer.shop_id(), built))

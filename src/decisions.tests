@@ -139,7 +139,8 @@ test "in any order of events, the server accepts and totals what the model does"
           :designer_looks => seen.is_built = team.card(id).built is not none
           :picks_fallback | :picks_other =>
             team.dana.send(Server.decisions.answer(id, seen, choice, ""))
-          :goes_ahead => team.frank.send(Server.decisions.go_ahead(id, details))
+          :goes_ahead =>
+            team.frank.send(Server.decisions.go_ahead(id, Terms { details, is_built: false }))
           :withdraws => team.fay.send(Server.upkeep.withdraw(id, details))
         }
 

@@ -16,7 +16,7 @@ import ./upkeep
 // Each call that changes a saved question, with its arguments. Add a case for a new one.
 pub type Request =
   | answer(seen: Terms, choice: Int, remark: Remark)
-  | go_ahead(seen: Details)
+  | go_ahead(seen: Terms)
   | revise(change: Edit<Details>)
   | withdraw(seen: Details)
   | finish

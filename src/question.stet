@@ -21,6 +21,10 @@ pub data Question {
   built: Stamp? = none,  // when the foreman went ahead with the fallback
   answer: Answer? = none,
   finished: Stamp? = none,  // when the crew had built the answer
+
+  // This tells that there's been an edit, even if another has undone it. It leaves out any that an
+  // earlier release saved.
+  edit_count: Int = 0,
 } where withdrawn is none or (built is none and answer is none)
 
 pub Question is store.Row { undetailed_edit as "edited" }
@@ -40,7 +44,19 @@ pub type Refusal =
 
 pub fn Question.is_undecided(self) -> Bool { @awaits_answer() and @built is none }
 pub fn Question.awaits_answer(self) -> Bool { @answer is none and @withdrawn is none }
-pub fn Question.terms(self) -> Terms { Terms { details: @details, is_built: @built is not none } }
+
+pub fn Question.terms(self) -> Terms {
+  Terms { details: @details, is_built: @built is not none, edit_count: @edit_count }
+}
+
+// Whether the question awaits an answer, and nothing has happened to it since someone saw it.
+pub spec fn Question.stands_as(self, seen: Terms) -> Bool {
+  @answer is none
+    and @withdrawn is none
+    and seen.details == @details
+    and seen.is_built == (@built is not none)
+    and seen.edit_count == @edit_count
+}
 
 pub fn Question.has_rework(self) -> Bool {
   @built is not none and @answer is some(given) and given.choice != @details.fallback
@@ -75,11 +91,7 @@ pub fn ask(number: Int, details: Details, stamp: Stamp) -> Question {
 
 pub fn Question.with_answer(self, seen: Terms, given: Answer) -> Question {
   claim succeeds
-    == (@answer is none
-      and @withdrawn is none
-      and seen.details == @details
-      and seen.is_built == (@built is not none)
-      and any option in @details.options { option.id == given.choice })
+    == (@stands_as(seen) and any option in @details.options { option.id == given.choice })
   claim if succeeds { result == Question { ..self, answer: given } }
 
   // A designer who was shown that nothing was built never causes rework, and any other causes no
@@ -87,27 +99,20 @@ pub fn Question.with_answer(self, seen: Terms, given: Answer) -> Question {
   claim if succeeds and not seen.is_built { result.rework() == 0 }
   claim if succeeds { result.rework() <= seen.details.undo_hours }
 
-  @check_awaits_answer()
-  if @built is some(stamp) and not seen.is_built { fail Refusal.was_built(stamp) }
-  if seen != @terms() { fail Refusal.was_edited }
+  @check_stands_as(seen)
   if not @details.has_option(given.choice) { fail Refusal.not_an_option }
   Question { ..self, answer: given }
 }
 
-pub fn Question.with_go_ahead(self, seen: Details, stamp: Stamp) -> Question {
-  claim succeeds
-    == (@answer is none
-      and @withdrawn is none
-      and @built is none
-      and seen == @details
-      and stamp.at >= @details.deadline)
+pub fn Question.with_go_ahead(self, seen: Terms, stamp: Stamp) -> Question {
+  claim succeeds == (@stands_as(seen) and @built is none and stamp.at >= @details.deadline)
   claim if succeeds { result == Question { ..self, built: stamp } }
 
   // Going ahead never turns an answer that came in time into rework.
   claim if succeeds { result.rework() == 0 }
 
   @check_undecided()
-  if seen != @details { fail Refusal.was_edited }
+  @check_stands_as(seen)
   if stamp.at < @details.deadline { fail Refusal.not_due }
   Question { ..self, built: stamp }
 }
@@ -124,7 +129,9 @@ pub fn Question.with_details(self, details: Details, stamp: Stamp) -> Question {
         or (details.deadline >= @details.deadline
           and details.deadline > stamp.at
           and not has_lookalikes(details))))
-  claim if succeeds and not changes_nothing { result == Question { ..self, details } }
+  claim if succeeds and not changes_nothing {
+    result == Question { ..self, details, edit_count: @edit_count + 1 }
+  }
 
   // Saving a form that wasn't changed doesn't count as an edit.
   claim if succeeds and (details == @details or changes_nothing) { result == self }
@@ -134,7 +141,7 @@ pub fn Question.with_details(self, details: Details, stamp: Stamp) -> Question {
   if details.deadline < @details.deadline { fail Refusal.deadline_brought_forward }
   if details.deadline <= stamp.at { fail Refusal.deadline_passed }
   if has_lookalikes(details) { fail Refusal.lookalike_options }
-  Question { ..self, details }
+  Question { ..self, details, edit_count: @edit_count + 1 }
 }
 
 pub fn Question.with_withdrawal(self, seen: Details, stamp: Stamp) -> Question {
@@ -169,8 +176,8 @@ pub proof fn an_edit_is_never_decided_unseen(
   later: Answer,
 ) {
   claim if was.with_details(details, stamp) returns edited and edited != was {
-    not (edited.with_go_ahead(details, stamp) returns _)
-      and not (edited.with_go_ahead(was.details, later.stamp) returns _)
+    not (edited.with_go_ahead(edited.terms(), stamp) returns _)
+      and not (edited.with_go_ahead(was.terms(), later.stamp) returns _)
       and not (edited.with_answer(was.terms(), later) returns _)
   }
 }
@@ -178,6 +185,12 @@ pub proof fn an_edit_is_never_decided_unseen(
 fn Question.check_awaits_answer(self) {
   if @withdrawn is not none { fail Refusal.was_withdrawn }
   if @answer is some(given) { fail Refusal.was_answered(given) }
+}
+
+fn Question.check_stands_as(self, seen: Terms) {
+  @check_awaits_answer()
+  if @built is some(stamp) and not seen.is_built { fail Refusal.was_built(stamp) }
+  if seen != @terms() { fail Refusal.was_edited }
 }
 
 fn Question.check_undecided(self) {

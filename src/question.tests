@@ -41,7 +41,7 @@ pub fn answer_of(choice: Int) -> Answer {
 }
 
 fn go_ahead(question: Question, at: Moment = due) -> Question {
-  question.with_go_ahead(question.details, Stamp { by: "frank", at })
+  question.with_go_ahead(question.terms(), Stamp { by: "frank", at })
 }
 
 fn answer(question: Question, choice: Int) -> Question {

@@ -45,9 +45,8 @@ pub proof fn the_history_is_true(was: Question, new: Question, actor: Actor) {
     }
   }
 
-  claim if changes_properly(was, new, actor) and new != Question { ..was, details: new.details } {
-    has_stamp(new, actor.stamp)
-  }
+  spec only_edited = Question { ..was, details: new.details, edit_count: new.edit_count }
+  claim if changes_properly(was, new, actor) and new != only_edited { has_stamp(new, actor.stamp) }
 }
 
 spec fn has_stamp(saved: Question, stamp: Stamp) -> Bool {
@@ -86,8 +85,9 @@ fn goes_ahead_properly(was: Question, new: Question, actor: Actor) -> Bool {
 }
 
 fn is_edited_properly(was: Question, new: Question, actor: Actor) -> Bool {
-  if new.details == was.details { return true }
+  if new.details == was.details { return new.edit_count == was.edit_count }
   may_revise(new, actor)
+    and new.edit_count == was.edit_count + 1
     and not changes.between(was.details, new.details).is_empty()
     and new.details.deadline >= was.details.deadline
     and new.details.deadline > actor.stamp.at

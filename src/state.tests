@@ -149,7 +149,15 @@ test "whatever is saved first stands" (role: Role) {
 const later = pipe_details(due + 1h)
 
 fn edited(details: Details = later, was: Question = asked) -> Question {
-  Question { ..was, details }
+  Question { ..was, details, edit_count: was.edit_count + 1 }
+}
+
+test "each edit is counted, and nothing else is" {
+  edit_count = each(-1, 0, 1, 2)
+  expect may_change(asked, Question { ..edited(), edit_count }, by_frank, :foreman)
+    == (edit_count == 1)
+  expect may_change(asked, Question { ..built, edit_count }, by_frank, :foreman)
+    == (edit_count == 0)
 }
 
 test "no question is asked or edited into having lookalikes, but an old one can be settled" {

@@ -80,6 +80,22 @@ test "nobody decides on a question that was edited after they saw it" {
   })
 }
 
+test "an edit stops an answer or a go-ahead from before it, even once it's been undone" {
+  play(() => {
+    (team, details) = (high_street(), pipe_details(soon))
+    id = team.ask()
+    from_old_screens = [(team.dana, team.answering(id, shift)), (team.frank, team.going_ahead(id))]
+    team.revise(id, Details { ..details, fallback: notch })
+    team.revise(id, details)
+    wait(5m)
+    for (person, call) in from_old_screens {
+      expect person.send(call) fails e and e.message.contains("edited since you saw it")
+    }
+
+    team.answer_late(id, shift)
+  })
+}
+
 test "a fitter edits a question, and a designer who has it open must read it again" with test_tabs {
   play(() => {
     team = high_street()

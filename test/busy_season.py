@@ -84,15 +84,19 @@ def ask_largest(foreman, shop_id, seconds_left=10):
     return foreman.call("questions/ask", new={"shop_id": shop_id, "details": details}), details
 
 
-def answer(designer, id, details, is_built):
-    seen = {"details": details, "is_built": is_built}
+def terms(details, is_built=False, edit_count=0):
+    return {"details": details, "is_built": is_built, "edit_count": edit_count}
+
+
+def answer(designer, id, details, is_built, edit_count=0):
+    seen = terms(details, is_built, edit_count)
     return designer.attempt("decisions/answer", id=id, seen=seen, choice=1, remark="🔨" * 2000)
 
 
 def race(pool, foreman, designer, id, details):
     """Returns whether the foreman won."""
     answering = pool.submit(answer, designer, id, details, False)
-    going_ahead = pool.submit(foreman.attempt, "decisions/go_ahead", id=id, seen=details)
+    going_ahead = pool.submit(foreman.attempt, "decisions/go_ahead", id=id, seen=terms(details))
     refusals = [result for status, result in (answering.result(), going_ahead.result()) if status != 200]
     assert [refusal.get("code") for refusal in refusals] == ["overtaken"], refusals
     return going_ahead.result()[0] == 200
@@ -119,7 +123,7 @@ def check_long_history(foreman, designer, shop_id):
     edits = [entry["changes"] for entry in designer.call("history/edits", id=id)]
     assert [changes["undo_hours"]["became"] for changes in edits] == [n % 1000 for n in range(EDITS)]
     assert all(len(changes) == 7 and all(changes.values()) for changes in edits)
-    assert answer(designer, id, details, is_built=False)[0] == 200
+    assert answer(designer, id, details, is_built=False, edit_count=EDITS)[0] == 200
 
 
 def check_store_names(manager):

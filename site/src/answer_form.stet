@@ -7,6 +7,7 @@ import ../../share/hours { in_hours }
 import ../../src/card { Card }
 import ../../src/decisions
 import ./options { OptionText }
+import ./parts { terms_of }
 
 pub view AnswerForm(card: Card) {
   // The screen follows the crew's changes, but the designer may not notice one. So an answer is
@@ -50,10 +51,6 @@ pub view AnswerForm(card: Card) {
   </form>
 }
 
-fn terms_of(card: Card) -> Terms {
-  Terms { details: card.details, is_built: card.built is not none }
-}
-
 // Takes the place of Send until the designer has read what changed.
 view Overtaken(card: Card, seen: Terms, on.acknowledge) {
   <div class="banner caution" role="alert">
@@ -65,7 +62,7 @@ view Overtaken(card: Card, seen: Terms, on.acknowledge) {
           "The crew has built “{card.details.fallback_text()}”. Any other answer now causes {in_hours(card.details.undo_hours)} of rework."
         </p>
       }
-      if card.details != seen.details {
+      if card.edit_count != seen.edit_count {
         <h2>"The crew edited this question while you were deciding"</h2>
         <p>"Read it again before you answer."</p>
       }

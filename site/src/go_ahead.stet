@@ -6,6 +6,7 @@ import widgets/toasts
 import ../../share/hours { in_hours }
 import ../../src/card { Card }
 import ../../src/decisions
+import ./parts { terms_of }
 
 // The question as it was when the button was pressed, since that's what the foreman agrees to.
 var proposed: Card? = none
@@ -32,7 +33,7 @@ view Confirmation(card: Card) {
   var what_came_first: Text? = none
 
   fn record() {
-    await Server.decisions.go_ahead(card.id, card.details) catch refusal {
+    await Server.decisions.go_ahead(card.id, terms_of(card)) catch refusal {
       if refusal.code != "overtaken" { fail refusal }
       @what_came_first = refusal.message
       return

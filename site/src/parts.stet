@@ -1,5 +1,6 @@
 // Small pieces that several screens show.
 import locale
+import ../../share/details { Terms }
 import ../../share/status { Status }
 import ../../src/card { Card }
 
@@ -13,6 +14,11 @@ pub fn day_and_time(at: Moment) -> Text {
 pub fn reference(card: Card) -> Text {
   place = if card.details.place.is_blank() { "" } else { " · {card.details.place}" }
   "{card.shop_name} · Q{card.number}{place}"
+}
+
+// What a decision about this card is sent with.
+pub fn terms_of(card: Card) -> Terms {
+  Terms { details: card.details, is_built: card.built is not none, edit_count: card.edit_count }
 }
 
 // Options are lettered, so that people can name one over the phone.
