@@ -34,7 +34,7 @@ pub data Details {
 
 // What someone was shown when they decided. It's sent with their decision, which is refused if any
 // of this has changed.
-pub data Terms { details: Details, is_built: Bool, edit_count: Int = 0 }
+pub data Terms { details: Details, is_built: Bool, edit_count: Int = 0, message_count: Int = 0 }
 
 fn are_different(options: [Option]) -> Bool {
   ids = Set.of(options.map(option => option.id))

@@ -10,7 +10,7 @@ import ./question { Question }
 import ./shelf_proofs { is_shelved, shelved }
 import ./state { Comment, Photo, Revision, Shelf, Shop, State }
 
-pub type Action = read | discuss | ask | revise | answer | go_ahead | finish
+pub type Action = read | discuss | ask | revise | answer | send_back | go_ahead | finish
 
 // Why someone at a store may not do something, or none if they may. The first row that matches
 // wins.
@@ -24,6 +24,8 @@ table refusal(action: Action, role: Role, is_asker: Bool) -> Str? {
   :revise           | _                   | _    => "Only its asker or a foreman can change it."
   :answer           | :designer           | _    => none
   :answer           | _                   | _    => "Only a designer can answer."
+  :send_back        | :designer           | _    => none
+  :send_back        | _                   | _    => "Only a designer can send it back."
   :go_ahead         | :foreman            | _    => none
   :go_ahead         | _                   | _    => "Only a foreman can go ahead."
 }
@@ -106,7 +108,7 @@ spec fn role_allows(action: Action, user: User, saved: Question) -> Bool {
     :fitter => action is :read | :discuss | :ask | :finish
       or (action is :revise and saved.asked.by == user.id)
     :foreman => action is :read | :discuss | :ask | :finish | :revise | :go_ahead
-    :designer => action is :read | :discuss | :answer
+    :designer => action is :read | :discuss | :answer | :send_back
     :manager => action is :read | :discuss
   }
 }
@@ -150,7 +152,7 @@ pub fn comments(db: State, user: User, question_id: Str) -> List<(Text, Comment)
   viewer.read_all(db.comments.all().under(question_id).to_list())
 }
 
-// A question's edits, from the oldest on.
+// A question's edits and messages, from the oldest on.
 pub fn revisions(db: State, user: User, question_id: Str) -> List<Revision> {
   claim succeeds == (open_to(db, user, question_id, :read) is not none)
   claim if succeeds {
@@ -168,7 +170,7 @@ pub fn revisions(db: State, user: User, question_id: Str) -> List<Revision> {
   [Revision { stamp, changes: Changes {} }] + kept
 }
 
-// One of a question's saved edits, whoever is asking.
+// One of a question's saved edits or messages, whoever is asking.
 pub spec fn revision_at(db: State, id: Str, position: Int) -> Revision? {
   reader = private_rows.read_as((try db.questions.row(id)).owner)
   stored = try db.revisions.row((id, position))

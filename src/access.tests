@@ -3,6 +3,7 @@ import server/access_test { Customer }
 import server/scenarios { TestClient, anonymous, wait }
 import server/two_worlds
 import ../share/details { Details, Terms }
+import ../share/objection { Objection }
 import ./account { joined, signed_in }
 import ./main { play }
 import ./people { invited }
@@ -14,6 +15,7 @@ import ./cast { high_street, tonight }
 import ./comments
 import ./decisions
 import ./desk
+import ./send_backs
 import ./upkeep
 
 // This fails if someone can see or change what's at another's store, or use what's only for
@@ -58,13 +60,13 @@ test "another store's team can't tell what was asked" with scenarios {
 
     // These guess the question, rightly in one world and wrongly in the other.
     id = copy team.fay.send(Server.desk.open_questions())[0].id
+    seen = Terms { details: pipe, is_built: false }
     _ = flo.post_call(Server.upkeep.revise(id, Edit.of(pipe, safe)))
     _ = flo.post_call(Server.upkeep.withdraw(id, pipe))
-    _ = flo.post_call(Server.decisions.go_ahead(id, Terms { details: pipe, is_built: false }))
+    _ = flo.post_call(Server.decisions.go_ahead(id, seen, none))
     _ = flo.post_call(Server.photos.add(id, picture()))
-    _ = dirk.post_call(
-      Server.decisions.answer(id, Terms { details: pipe, is_built: false }, notch, "")
-    )
+    _ = dirk.post_call(Server.decisions.answer(id, seen, notch, ""))
+    _ = dirk.post_call(Server.send_backs.send(id, seen, Objection { note: "Why?" }))
   })
 }
 
@@ -134,8 +136,13 @@ fn work_a_shift(name: Str, shop_id: Str, foreman: TestClient, designer: TestClie
 
   foreman.send(Server.upkeep.withdraw(ids[2], details))
   foreman.send(Server.photos.add(ids[1], picture("GIF89a, by {name}")))
+  seen = Terms { details, is_built: false }
+  designer.send(Server.send_backs.send(ids[0], seen, Objection { note: "{name}'s note" }))
   wait(5s)
-  foreman.send(Server.decisions.go_ahead(ids[0], Terms { details, is_built: false }))
-  designer.send(Server.decisions.answer(ids[0], Terms { details, is_built: true }, notch, name))
+  foreman.send(
+    Server.decisions.go_ahead(ids[0], Terms { ..seen, message_count: 1 }, "{name}'s reason")
+  )
+  built = Terms { details, is_built: true, message_count: 1 }
+  designer.send(Server.decisions.answer(ids[0], built, notch, name))
   foreman.send(Server.upkeep.finish(ids[0]))
 }

@@ -1,15 +1,18 @@
 // A question as the page gets it, with names in place of user ids.
 import ../share/details { Details }
 import ../share/hours { Hours }
+import ../share/objection { Note, Objection }
 import ../share/status { Status }
 import ./access { Action, Viewer }
 import ./account
 import ./question { Question, Stamp }
+import ./question_rules { is_with_the_crew }
 import ./shelf_proofs { shelved }
 import ./state { Shelf, State }
 
 pub data Event { by: Text, at: Moment }
 pub data Verdict { event: Event, choice: Int, remark: Text }
+pub data SentBack { event: Event, objection: Objection, is_open: Bool }
 
 pub data Card {
   key id: Text,
@@ -22,9 +25,12 @@ pub data Card {
   asked: Event,
   withdrawn: Event?,
   built: Event?,
+  reason: Text?,  // for going ahead
   answer: Verdict?,
   finished: Event?,
+  send_back: SentBack?,  // the latest
   edit_count: Int,
+  message_count: Int,
   comment_count: Int,
   photo_count: Int,
   allowed: List<Action>,  // what this person's role lets them do, if the status does too
@@ -44,11 +50,18 @@ pub fn Card.new(db: State, viewer: Viewer, id: Str, saved: Question, now: Moment
     asked: event(db, saved.asked),
     withdrawn: saved.withdrawn.map(stamp => event(db, stamp)),
     built: saved.built.map(stamp => event(db, stamp)),
+    reason: saved.reason,
     answer: saved.answer.map(given => {
       Verdict { event: event(db, given.stamp), choice: given.choice, remark: given.remark }
     }),
     finished: saved.finished.map(stamp => event(db, stamp)),
+    send_back: saved.send_back.map(sent => SentBack {
+      event: event(db, sent.stamp),
+      objection: sent.objection,
+      is_open: saved.open_send_back() is not none,
+    }),
     edit_count: saved.edit_count,
+    message_count: saved.message_count,
     comment_count: db.comments.count_under(id),
     photo_count: db.photos.count_under(id),
     allowed: viewer.allowed(saved),
@@ -56,6 +69,7 @@ pub fn Card.new(db: State, viewer: Viewer, id: Str, saved: Question, now: Moment
 }
 
 // Whether a card has a question's details, status and rework, and says what was built and chosen.
+// It has the latest send-back whole, beside the counts that a decision is sent with.
 pub spec fn Card.shows(self, id: Str, saved: Question, now: Moment) -> Bool {
   opaque
   @id == id
@@ -64,7 +78,11 @@ pub spec fn Card.shows(self, id: Str, saved: Question, now: Moment) -> Bool {
     and @rework == saved.rework()
     and (@built is none) == (saved.built is none)
     and @answer?.choice == saved.answer?.choice
+    and @reason == saved.reason
+    and @send_back?.objection == saved.send_back?.objection
+    and (@send_back?.is_open == true) == is_with_the_crew(saved)
     and @edit_count == saved.edit_count
+    and @message_count == saved.message_count
 }
 
 pub fn on_shelf(db: State, viewer: Viewer, shelf: Shelf, now: Moment) -> List<Card> {
@@ -91,8 +109,9 @@ fn status_of(saved: Question, now: Moment) -> Status {
     (result is :to_build | :to_redo) == (saved.with_tick(stamp) returns _)
   }
 
-  claim every by: Text {
-    (result is :overdue) == (saved.with_go_ahead(saved.terms(), Stamp { by, at: now }) returns _)
+  claim every by: Text, reason: Note {
+    (result is :overdue)
+      == (saved.with_go_ahead(saved.terms(), reason, Stamp { by, at: now }) returns _)
   }
 
   if saved.withdrawn is not none { return :withdrawn }

@@ -4,6 +4,7 @@ import test_tabs { BrowserTab, css }
 import time
 import server/scenarios { TestClient, wait }
 import ../share/details { Details, Terms, UndoHours }
+import ../share/objection { Note, Objection }
 import ./account { signed_in }
 import ./card { Card }
 import ./decisions
@@ -11,6 +12,7 @@ import ./history { Entry }
 import ./people { id_of, invited }
 import ./question { pipe_details }
 import ./questions { NewQuestion }
+import ./send_backs
 import ./shops { Setup }
 import ./upkeep
 
@@ -70,11 +72,11 @@ pub fn Team.ask_about(self, title: Str, undo_hours: UndoHours, deadline: Moment 
 
 pub fn Team.card(self, id: Str) -> Card { @manager.send(Server.questions.one(id)) }
 
-pub fn Team.edits(self, id: Str) -> List<Entry> { @dana.send(Server.history.edits(id)) }
+pub fn Team.edits(self, id: Str) -> List<Entry> { @dana.send(Server.history.entries(id)) }
 
 pub fn Team.terms(self, id: Str) -> Terms {
-  Card { details, built, edit_count, .. } = @card(id)
-  Terms { details, is_built: built is not none, edit_count }
+  Card { details, built, edit_count, message_count, .. } = @card(id)
+  Terms { details, is_built: built is not none, edit_count, message_count }
 }
 
 // These make the calls that a page would, if it showed the question as it is now.
@@ -82,8 +84,12 @@ pub fn Team.answering(self, id: Str, choice: Int) -> ExportCall<()> {
   Server.decisions.answer(id, @terms(id), choice, "")
 }
 
-pub fn Team.going_ahead(self, id: Str) -> ExportCall<()> {
-  Server.decisions.go_ahead(id, @terms(id))
+pub fn Team.going_ahead(self, id: Str, reason: Note? = none) -> ExportCall<()> {
+  Server.decisions.go_ahead(id, @terms(id), reason)
+}
+
+pub fn Team.sending_back(self, id: Str, objection: Objection) -> ExportCall<()> {
+  Server.send_backs.send(id, @terms(id), objection)
 }
 
 // Has Frank go ahead, and then Dana answer.

@@ -3,6 +3,7 @@
 import server/backend { Tx, User }
 import server/private_rows { Private }
 import ../share/details { Remark, Terms }
+import ../share/objection { Note }
 import ./access
 import ./news_mail { announce }
 import ./question { Answer }
@@ -25,9 +26,19 @@ export mutation answer(
   announce(edit tx, :answered, viewer.shop, id, answered)
 }
 
-export mutation go_ahead(user: User, edit db: State, edit tx: Tx, id: Text, seen: Terms) {
+export mutation go_ahead(
+  user: User,
+  edit db: State,
+  edit tx: Tx,
+  id: Text,
+  seen: Terms,
+  reason: Note?,
+) {
   (viewer, saved) = access.question(db, user, id, :go_ahead)
-  built = saved.with_go_ahead(seen, stamp(tx)) catch why { fail explain(db, saved.details, why) }
+  built = saved.with_go_ahead(seen, reason, stamp(tx)) catch why {
+    fail explain(db, saved.details, why)
+  }
+
   db.questions.put(id, Private(viewer.shop_id(), built))
   announce(edit tx, :built, viewer.shop, id, built)
 }

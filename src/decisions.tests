@@ -140,7 +140,7 @@ test "in any order of events, the server accepts and totals what the model does"
           :picks_fallback | :picks_other =>
             team.dana.send(Server.decisions.answer(id, seen, choice, ""))
           :goes_ahead =>
-            team.frank.send(Server.decisions.go_ahead(id, Terms { details, is_built: false }))
+            team.frank.send(Server.decisions.go_ahead(id, Terms { details, is_built: false }, none))
           :withdraws => team.fay.send(Server.upkeep.withdraw(id, details))
         }
 

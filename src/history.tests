@@ -107,7 +107,7 @@ test "many edits stay in order and with their own question, and only its team ca
     })
 
     expect team.edits(other).is_empty()
-    expect joined("otto").send(Server.history.edits(id)) fails e and e.kind is :not_found
+    expect joined("otto").send(Server.history.entries(id)) fails e and e.kind is :not_found
   })
 }
 

@@ -4,19 +4,22 @@ import calls { Edit }
 import server/backend { Tx, User }
 import server/private_rows { Private }
 import ../share/details { Details, Remark, Terms }
+import ../share/objection { Note, Objection }
 import ../share/roles
 import ./access { Action }
 import ./comments
 import ./decisions
 import ./question { Answer, Question, Stamp }
 import ./questions { NewQuestion }
+import ./send_backs
 import ./state { CommentText, State }
 import ./upkeep
 
 // Each call that changes a saved question, with its arguments. Add a case for a new one.
 pub type Request =
   | answer(seen: Terms, choice: Int, remark: Remark)
-  | go_ahead(seen: Terms)
+  | go_ahead(seen: Terms, reason: Note?)
+  | send_back(seen: Terms, objection: Objection)
   | revise(change: Edit<Details>)
   | withdraw(seen: Details)
   | finish
@@ -33,7 +36,8 @@ pub fn changing(user: User, edit db: State, edit tx: Tx, id: Text, request: Requ
   match request {
     :answer(seen, choice, remark) =>
       decisions.answer(user, edit db, edit tx, id, seen, choice, remark)
-    :go_ahead(seen) => decisions.go_ahead(user, edit db, edit tx, id, seen)
+    :go_ahead(seen, reason) => decisions.go_ahead(user, edit db, edit tx, id, seen, reason)
+    :send_back(seen, objection) => send_backs.send(user, edit db, edit tx, id, seen, objection)
     :revise(change) => _ = upkeep.revise(user, edit db, edit tx, id, change)
     :withdraw(seen) => upkeep.withdraw(user, edit db, edit tx, id, seen)
     :finish => upkeep.finish(user, edit db, edit tx, id)
@@ -47,7 +51,8 @@ spec fn outcome(db: State, user: User, id: Str, request: Request, stamp: Stamp) 
   {
     match request {
       :answer(seen, choice, remark) => was.with_answer(seen, Answer { stamp, choice, remark })
-      :go_ahead(seen) => was.with_go_ahead(seen, stamp)
+      :go_ahead(seen, reason) => was.with_go_ahead(seen, reason, stamp)
+      :send_back(seen, objection) => was.with_send_back(seen, objection, stamp)
       :revise(change) => was.with_details(change.over(was.details), stamp)
       :withdraw(seen) => was.with_withdrawal(seen, stamp)
       :finish => was.with_tick(stamp)
@@ -60,7 +65,8 @@ spec fn outcome(db: State, user: User, id: Str, request: Request, stamp: Stamp) 
 spec fn action_of(request: Request) -> Action {
   match request {
     :answer(_, _, _) => :answer
-    :go_ahead(_) => :go_ahead
+    :go_ahead(_, _) => :go_ahead
+    :send_back(_, _) => :send_back
     :revise(_) | :withdraw(_) => :revise
     :finish => :finish
   }

@@ -14,7 +14,7 @@ import ./state { CommentText, State }
 // new one.
 pub type Probe =
   | read_question
-  | list_edits
+  | list_history
   | list_comments
   | list_photos
   | change(Request)
@@ -48,7 +48,7 @@ fn refusal(user: User, edit db: State, edit tx: Tx, id: Text, probe: Probe) -> C
   {
     match probe {
       :read_question => _ = questions.one(user, db, tx.now, id)
-      :list_edits => _ = history.edits(user, db, id)
+      :list_history => _ = history.entries(user, db, id)
       :list_comments => _ = comments.list(user, db, id)
       :list_photos => _ = photos.list(user, db, id)
       :change(request) => mutation_proofs.changing(user, edit db, edit tx, id, request)

@@ -2,6 +2,7 @@
 import server/store
 import ../share/details { Details, Remark, Terms }
 import ../share/hours { Hours }
+import ../share/objection { Note, Objection }
 import ./changes
 import ./reading { as_read }
 
@@ -9,6 +10,8 @@ import ./reading { as_read }
 pub data Stamp { by: Text, at: Moment }
 
 pub data Answer { stamp: Stamp, choice: Int, remark: Remark = "" }
+
+pub data SendBack { stamp: Stamp, objection: Objection, is_after_go_ahead: Bool }
 
 // Nobody can go ahead once there's an answer, so if a question has both, the go-ahead came first.
 pub data Question {
@@ -19,12 +22,14 @@ pub data Question {
   undetailed_edit: Stamp? = none,
   withdrawn: Stamp? = none,
   built: Stamp? = none,  // when the foreman went ahead with the fallback
+  reason: Note? = none,  // and why, which they have to give if it was sent back
   answer: Answer? = none,
-  finished: Stamp? = none,  // when the crew had built the answer
+  finished: Stamp? = none,      // when the crew had built the answer
+  send_back: SendBack? = none,  // only the latest, since `State.revisions` keeps them all
 
-  // This tells that there's been an edit, even if another has undone it. It leaves out any that an
-  // earlier release saved.
-  edit_count: Int = 0,
+  // These tell whether anything has happened since someone saw it, even an edit that was undone.
+  edit_count: Int = 0,     // leaves out any that an earlier release saved
+  message_count: Int = 0,  // send-backs and replies
 } where withdrawn is none or (built is none and answer is none)
 
 pub Question is store.Row { undetailed_edit as "edited" }
@@ -35,18 +40,39 @@ pub type Refusal =
   | was_built(Stamp)
   | was_edited
   | was_finished(Stamp)
+  | was_sent_back(Stamp)
   | not_an_option
   | lookalike_options
   | not_due
   | deadline_passed
   | deadline_brought_forward
   | nothing_to_build
+  | awaits_reply
+  | option_offered
+  | deadline_not_later
+  | deadline_too_far
+  | deadline_after_go_ahead
+  | needs_reason
+
+const longest_wait = 336h  // A designer may ask for up to 14 days from now.
 
 pub fn Question.is_undecided(self) -> Bool { @awaits_answer() and @built is none }
 pub fn Question.awaits_answer(self) -> Bool { @answer is none and @withdrawn is none }
 
 pub fn Question.terms(self) -> Terms {
-  Terms { details: @details, is_built: @built is not none, edit_count: @edit_count }
+  Terms {
+    details: @details,
+    is_built: @built is not none,
+    edit_count: @edit_count,
+    message_count: @message_count,
+  }
+}
+
+// The send-back that the crew has yet to deal with. Any decision since it was sent closes it.
+pub fn Question.open_send_back(self) -> SendBack? {
+  latest = try @send_back
+  is_open = @awaits_answer() and latest.is_after_go_ahead == (@built is not none)
+  if is_open { latest } else { none }
 }
 
 // Whether the question awaits an answer, and nothing has happened to it since someone saw it.
@@ -56,6 +82,7 @@ pub spec fn Question.stands_as(self, seen: Terms) -> Bool {
     and seen.details == @details
     and seen.is_built == (@built is not none)
     and seen.edit_count == @edit_count
+    and seen.message_count == @message_count
 }
 
 pub fn Question.has_rework(self) -> Bool {
@@ -78,6 +105,10 @@ pub fn Question.rework(self) -> Hours {
 // rework for nothing. This isn't part of Details' type, which has to go on reading saved questions.
 pub fn has_lookalikes(details: Details) -> Bool {
   Set.of(details.options.map(option => as_read(option.text))).size < details.options.size
+}
+
+pub fn reads_like_an_option(details: Details, text: Str) -> Bool {
+  details.options.any(option => as_read(option.text) == as_read(text))
 }
 
 pub fn ask(number: Int, details: Details, stamp: Stamp) -> Question {
@@ -104,9 +135,13 @@ pub fn Question.with_answer(self, seen: Terms, given: Answer) -> Question {
   Question { ..self, answer: given }
 }
 
-pub fn Question.with_go_ahead(self, seen: Terms, stamp: Stamp) -> Question {
-  claim succeeds == (@stands_as(seen) and @built is none and stamp.at >= @details.deadline)
-  claim if succeeds { result == Question { ..self, built: stamp } }
+pub fn Question.with_go_ahead(self, seen: Terms, reason: Note?, stamp: Stamp) -> Question {
+  claim succeeds
+    == (@stands_as(seen)
+      and @built is none
+      and stamp.at >= @details.deadline
+      and (reason is not none or @open_send_back() is none))
+  claim if succeeds { result == Question { ..self, built: stamp, reason } }
 
   // Going ahead never turns an answer that came in time into rework.
   claim if succeeds { result.rework() == 0 }
@@ -114,7 +149,42 @@ pub fn Question.with_go_ahead(self, seen: Terms, stamp: Stamp) -> Question {
   @check_undecided()
   @check_stands_as(seen)
   if stamp.at < @details.deadline { fail Refusal.not_due }
-  Question { ..self, built: stamp }
+  if reason is none and @open_send_back() is not none { fail Refusal.needs_reason }
+  Question { ..self, built: stamp, reason }
+}
+
+pub fn Question.with_send_back(self, seen: Terms, objection: Objection, stamp: Stamp) -> Question {
+  claim succeeds
+    == (@stands_as(seen)
+      and @open_send_back() is none
+      and not (objection.option is some(own) and reads_like_an_option(@details, own))
+      and if objection.deadline is some(wanted) {
+        @built is none and wanted > @details.deadline and stamp.at < wanted <= stamp.at + 14 * 24h
+      })
+
+  claim if succeeds {
+    result == Question {
+      ..self,
+      send_back: SendBack { stamp, objection, is_after_go_ahead: seen.is_built },
+      message_count: @message_count + 1,
+    }
+  }
+
+  @check_stands_as(seen)
+  if @open_send_back() is not none { fail Refusal.awaits_reply }
+  if objection.option is some(own) and reads_like_an_option(@details, own) {
+    fail Refusal.option_offered
+  }
+
+  if objection.deadline is some(wanted) {
+    if @built is not none { fail Refusal.deadline_after_go_ahead }
+    if wanted <= @details.deadline { fail Refusal.deadline_not_later }
+    if wanted <= stamp.at { fail Refusal.deadline_passed }
+    if wanted > stamp.at + longest_wait { fail Refusal.deadline_too_far }
+  }
+
+  send_back = SendBack { stamp, objection, is_after_go_ahead: @built is not none }
+  Question { ..self, send_back, message_count: @message_count + 1 }
 }
 
 // An edit has to leave the deadline in the future, or the crew could swap an overdue question's
@@ -125,6 +195,7 @@ pub fn Question.with_details(self, details: Details, stamp: Stamp) -> Question {
     == (@answer is none
       and @withdrawn is none
       and @built is none
+      and @open_send_back() is none
       and (changes_nothing
         or (details.deadline >= @details.deadline
           and details.deadline > stamp.at
@@ -137,6 +208,7 @@ pub fn Question.with_details(self, details: Details, stamp: Stamp) -> Question {
   claim if succeeds and (details == @details or changes_nothing) { result == self }
 
   @check_undecided()
+  if @open_send_back() is not none { fail Refusal.awaits_reply }
   if changes.between(@details, details).is_empty() { return self }
   if details.deadline < @details.deadline { fail Refusal.deadline_brought_forward }
   if details.deadline <= stamp.at { fail Refusal.deadline_passed }
@@ -174,10 +246,11 @@ pub proof fn an_edit_is_never_decided_unseen(
   details: Details,
   stamp: Stamp,
   later: Answer,
+  reason: Note?,
 ) {
   claim if was.with_details(details, stamp) returns edited and edited != was {
-    not (edited.with_go_ahead(edited.terms(), stamp) returns _)
-      and not (edited.with_go_ahead(was.terms(), later.stamp) returns _)
+    not (edited.with_go_ahead(edited.terms(), reason, stamp) returns _)
+      and not (edited.with_go_ahead(was.terms(), reason, later.stamp) returns _)
       and not (edited.with_answer(was.terms(), later) returns _)
   }
 }
@@ -190,6 +263,10 @@ fn Question.check_awaits_answer(self) {
 fn Question.check_stands_as(self, seen: Terms) {
   @check_awaits_answer()
   if @built is some(stamp) and not seen.is_built { fail Refusal.was_built(stamp) }
+  if seen.message_count != @message_count and @send_back is some(latest) {
+    fail Refusal.was_sent_back(latest.stamp)
+  }
+
   if seen != @terms() { fail Refusal.was_edited }
 }
 

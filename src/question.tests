@@ -41,7 +41,7 @@ pub fn answer_of(choice: Int) -> Answer {
 }
 
 fn go_ahead(question: Question, at: Moment = due) -> Question {
-  question.with_go_ahead(question.terms(), Stamp { by: "frank", at })
+  question.with_go_ahead(question.terms(), none, Stamp { by: "frank", at })
 }
 
 fn answer(question: Question, choice: Int) -> Question {
@@ -106,4 +106,32 @@ test "options that a reader could tell apart aren't lookalikes" {
   for (first, last) in [("1 1/2 in", "11/2 in"), ("2 m\u{b2}", "2 m2"), ("Ros\u{e9}", "Rose")] {
     expect not has_lookalikes(offering(first, last, due))
   }
+}
+
+const at_five = Stamp { by: "dana", at: due - 5h }
+
+pub fn sent_back(question: Question, objection: Objection, stamp: Stamp = at_five) -> Question {
+  question.with_send_back(question.terms(), objection, stamp)
+}
+
+test "a designer asks for a later deadline, and for at most 14 days" {
+  asking_for = Objection { note: "How wide?" }
+  for deadline in [due + 1ms, at_five.at + 336h] {
+    expect sent_back(pipe_question(), Objection { ..asking_for, deadline }).details.deadline == due
+  }
+
+  expect sent_back(pipe_question(), Objection {
+    ..asking_for,
+    deadline: due,
+  }) fails Refusal.deadline_not_later
+
+  expect sent_back(pipe_question(), Objection {
+    ..asking_for,
+    deadline: at_five.at + 336h + 1ms,
+  }) fails Refusal.deadline_too_far
+}
+
+test "a designer's own option can't read like any of the question's" {
+  option = each(" SHIFT  the bay", "Box it\u{a0}in", "Notch the pa\u{ad}nel")
+  expect sent_back(pipe_question(), Objection { note: "No", option }) fails Refusal.option_offered
 }

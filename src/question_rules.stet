@@ -3,7 +3,7 @@
 // both.
 import ../share/roles { Role }
 import ./changes
-import ./question { Question, Stamp, has_lookalikes }
+import ./question { Question, SendBack, Stamp, has_lookalikes, reads_like_an_option }
 
 // Who is making a change, and when.
 pub data Actor { stamp: Stamp, role: Role }
@@ -22,6 +22,7 @@ pub fn changes_properly(was: Question, new: Question, actor: Actor) -> Bool {
     and is_edited_properly(was, new, actor)
     and is_withdrawn_properly(was, new, actor)
     and is_finished_properly(was, new, actor)
+    and is_discussed_properly(was, new, actor)
 }
 
 // Whatever a mutation does within these rules, only a designer's answer can change a question's
@@ -56,6 +57,7 @@ spec fn has_stamp(saved: Question, stamp: Stamp) -> Bool {
     or saved.built == stamp
     or saved.answer?.stamp == stamp
     or saved.finished == stamp
+    or saved.send_back?.stamp == stamp
 }
 
 fn keeps_the_record(was: Question, new: Question) -> Bool {
@@ -77,16 +79,18 @@ fn is_answered_properly(was: Question, new: Question, actor: Actor) -> Bool {
 }
 
 fn goes_ahead_properly(was: Question, new: Question, actor: Actor) -> Bool {
-  if new.built == was.built { return true }
+  if new.built == was.built { return new.reason == was.reason }
   actor.role is :foreman
     and new.built == actor.stamp
     and actor.stamp.at >= was.details.deadline
+    and (new.reason is not none or not is_with_the_crew(was))
     and new.answer is none
 }
 
 fn is_edited_properly(was: Question, new: Question, actor: Actor) -> Bool {
   if new.details == was.details { return new.edit_count == was.edit_count }
   may_revise(new, actor)
+    and not is_with_the_crew(was)
     and new.edit_count == was.edit_count + 1
     and not changes.between(was.details, new.details).is_empty()
     and new.details.deadline >= was.details.deadline
@@ -112,4 +116,36 @@ fn is_finished_properly(was: Question, new: Question, actor: Actor) -> Bool {
     and new.finished == actor.stamp
     and was.answer is some(given)
     and (was.built is none or given.choice != was.details.fallback)
+}
+
+// Whether it has a send-back that's still open.
+pub fn is_with_the_crew(saved: Question) -> Bool {
+  saved.send_back is some(sent)
+    and saved.answer is none
+    and saved.withdrawn is none
+    and sent.is_after_go_ahead == (saved.built is not none)
+}
+
+fn is_discussed_properly(was: Question, new: Question, actor: Actor) -> Bool {
+  if new.send_back == was.send_back { return new.message_count == was.message_count }
+  new.message_count == was.message_count + 1
+    and not is_with_the_crew(was)
+    and is_sent_back_properly(was, new, actor)
+}
+
+fn is_sent_back_properly(was: Question, new: Question, actor: Actor) -> Bool {
+  sent = new.send_back else return false
+  actor.role is :designer
+    and sent.stamp == actor.stamp
+    and is_with_the_crew(new)
+    and new == Question { ..was, send_back: sent, message_count: new.message_count }
+    and not (sent.objection.option is some(own) and reads_like_an_option(was.details, own))
+    and (sent.objection.deadline is none or asks_for_time_properly(was, sent))
+}
+
+fn asks_for_time_properly(was: Question, sent: SendBack) -> Bool {
+  sent.objection.deadline is some(wanted)
+    and was.built is none
+    and wanted > was.details.deadline
+    and sent.stamp.at < wanted <= sent.stamp.at + 14 * 24h
 }

@@ -22,6 +22,19 @@ pub fn explain(db: State, details: Details, refusal: Refusal) -> CallError {
       )
     }
     :was_finished(stamp) => overtaken("{name_of(db, stamp.by)} has already ticked this off.")
+    :was_sent_back(stamp) => overtaken("{name_of(db, stamp.by)} has sent this question back.")
+    :awaits_reply =>
+      calls.invalid("This question has been sent back, and the crew has to reply first.")
+    :option_offered => calls.invalid("That's already one of the options.", field: "option")
+    :deadline_not_later =>
+      calls.invalid("Ask for a later time than the deadline.", field: "deadline")
+    :deadline_too_far => calls.invalid("Ask for at most 14 days from now.", field: "deadline")
+    :deadline_after_go_ahead =>
+      calls.invalid("The fallback is built, so you can't ask for more time.", field: "deadline")
+    :needs_reason => calls.invalid(
+      "This question has been sent back, so say why you're going ahead.",
+      field: "reason",
+    )
     :nothing_to_build => calls.invalid("This question has no answer to build.")
     :not_an_option => calls.invalid("Choose one of the options.")
     :lookalike_options => calls.invalid("Two of the options are the same.", field: "options")

@@ -14,6 +14,7 @@ import ./photos
 import ./questions
 import ./reset
 import ./rework
+import ./send_backs
 import ./shop_log
 import ./shops
 import ./state { database }
@@ -38,6 +39,7 @@ pub fn add(edit router: backend.Router) {
   questions.add_routes(edit router)
   reset.add_routes(edit router)
   rework.add_routes(edit router)
+  send_backs.add_routes(edit router)
   shop_log.add_routes(edit router)
   shops.add_routes(edit router)
   upkeep.add_routes(edit router)

@@ -5,6 +5,7 @@ import server/members
 import server/private_rows { Private }
 import server/saved_state
 import server/store
+import ../share/objection { Objection }
 import ../share/roles { Role }
 import ./changes { Changes }
 import ./question { Question, Stamp }
@@ -30,8 +31,17 @@ pub type CommentText = Text
   where not it.is_blank() and it.char_count() <= 2_000, "Write a comment of up to 2,000 characters."
 
 pub data Comment { stamp: Stamp, text: CommentText }
-pub data Revision { stamp: Stamp, changes: Changes }  // one edit of a question
 pub data Photo { stamp: Stamp, file: SavedFile }
+
+pub type Message = sent_back(Objection)
+
+// A step in a question's history that can happen more than once: an edit, or a message.
+pub data Revision {
+  stamp: Stamp,
+  changes: Changes,
+  message: Message? = none,
+  is_after_go_ahead: Bool = false,  // Two steps may have the same time, so that can't order them.
+}
 
 // The lists that a store's questions are kept in, so that a screen needn't read its whole history.
 pub type Shelf = log | open | built_then_answered
@@ -77,7 +87,7 @@ pub type State {
   pub photos: store.Table<(Text, Text), Private<Photo>> = store.Table(),
 
   // By their question's id, and then how many it had before. They're kept apart from the question,
-  // so that no number of edits slows the desk or a decision.
+  // so that no number of edits or messages slows the desk or a decision.
   pub revisions: store.Table<(Text, Int), Private<Revision>> = store.Table(),
 }
 
@@ -160,7 +170,8 @@ pub State is saved_state.Stored {
       revisions.get(before.next_revision(id)) == due
     })
 
-    kept_recorded = tx.keeps_rule("each edit is added to its question's history", all_recorded)
+    kept_recorded =
+      tx.keeps_rule("each edit or message is added to its question's history", all_recorded)
     proved require kept_recorded
 
     all_true = revisions.all_changes(before.revisions, (key, was, new) => {
@@ -169,7 +180,7 @@ pub State is saved_state.Stored {
         and new == revision_between(before.questions.get(key.0), questions.get(key.0), actor)
     })
 
-    kept_true = tx.keeps_rule("a history has only real edits, in order and for good", all_true)
+    kept_true = tx.keeps_rule("a history has only real steps, in order and for good", all_true)
     proved require kept_true
 
     comments_hold = comments.all_changes(before.comments, ((question_id, _), was, new) => {
@@ -213,7 +224,8 @@ pub State is saved_state.Stored {
   }
 }
 
-// What a change to a question has to add to its history, or none if it isn't an edit.
+// What a change to a question has to add to its history, or none if it's neither an edit nor a
+// message.
 fn revision_between(
   old_row: Private<Question>?,
   new_row: Private<Question>?,
@@ -222,12 +234,17 @@ fn revision_between(
   (earlier, row) = (try old_row, try new_row)
   was = try earlier.read(private_rows.read_as(earlier.owner))
   new = try row.read(private_rows.read_as(row.owner))
-  if new.details == was.details { return none }
+  message = if new.send_back == was.send_back { none } else { latest_message(new) }
+  if new.details == was.details and message is none { return none }
   Private(row.owner, Revision {
     stamp: actor.stamp,
     changes: changes.between(was.details, new.details),
+    message,
+    is_after_go_ahead: was.built is not none,
   })
 }
+
+fn latest_message(saved: Question) -> Message? { :sent_back((try saved.send_back).objection) }
 
 pub fn State.next_revision(self, question_id: Str) -> (Text, Int) {
   (Text(question_id), @revisions.count_under(question_id))

@@ -3,7 +3,9 @@
 import server/attachments
 import ../share/details { Details, Option }
 import ./changes { Change }
-import ./question { Answer, answer_of, due, notch, offering, pipe_details, pipe_question, shift }
+import ./question {
+  Answer, SendBack, answer_of, due, notch, offering, pipe_details, pipe_question, shift,
+}
 
 const high_street = Shop { name: "High Street", address: "", team: ["fay", "frank", "dana"] }
 
@@ -67,12 +69,20 @@ test "no store gets a name that reads like another's, but it can keep the one th
 }
 
 // Returns whether the rules let whoever made the stamp turn one question into the other. If that's
-// an edit, it's truly recorded.
+// an edit or a message, it's truly recorded.
 fn may_change(was: Question, new: Question, by: Stamp, role: Role) -> Bool {
-  revision = Revision { stamp: by, changes: changes.between(was.details, new.details) }
+  revision = Revision {
+    stamp: by,
+    changes: changes.between(was.details, new.details),
+    message: if new.send_back == was.send_back { none } else { latest_message(new) },
+    is_after_go_ahead: was.built is not none,
+  }
+
   is_allowed(by.by, role, db => {
     db.questions.put("pipe", Private("high", new))
-    if new.details != was.details { db.revisions.put(("pipe", 1), Private("high", revision)) }
+    if new.details != was.details or revision.message is not none {
+      db.revisions.put(("pipe", 1), Private("high", revision))
+    }
   }, at: by.at, saved: was)
 }
 
@@ -121,10 +131,10 @@ test "a store that's been handed over takes no new questions, but settles its ol
 }
 
 test "only a designer answers, in their own name, and with one of the options" (role: Role) {
-  by_dana = answer_of(notch).stamp
-  expect may_change(asked, answered, by_dana, role) == (role is :designer)
+  stamp = answer_of(notch).stamp
+  expect may_change(asked, answered, stamp, role) == (role is :designer)
   expect not may_change(asked, answered, by_frank, role)
-  expect not may_change(asked, Question { ..asked, answer: answer_of(99) }, by_dana, role)
+  expect not may_change(asked, Question { ..asked, answer: answer_of(99) }, stamp, role)
 }
 
 test "only a foreman goes ahead, never early, and never after an answer" (role: Role) {
@@ -299,6 +309,95 @@ test "each stamp has the person who made the change, and its time" {
 test "a question keeps its number and its asker" (role: Role) {
   expect not may_change(asked, Question { ..asked, number: 2 }, by_frank, role)
   expect not may_change(asked, Question { ..asked, asked: by_frank }, by_frank, role)
+}
+
+const by_dana = Stamp { by: "dana", at: due }
+const steel = Objection { note: "Not rated", option: "Steel", deadline: due + 24h }
+const sent_back = with_objection(asked, steel)
+
+fn with_objection(was: Question, objection: Objection, stamp: Stamp = by_dana) -> Question {
+  send_back = SendBack { stamp, objection, is_after_go_ahead: was.built is not none }
+  Question { ..was, send_back, message_count: was.message_count + 1 }
+}
+
+test "only a designer sends back, in their own name, and only what awaits an answer" (role: Role) {
+  plain = Objection { note: "Why?" }
+  for was in [asked, built] {
+    expect may_change(was, with_objection(was, plain), by_dana, role) == (role is :designer)
+    expect not may_change(was, with_objection(was, plain, by_frank), by_dana, role)
+  }
+
+  for was in [answered, withdrawn, sent_back] {
+    expect not may_change(was, with_objection(was, plain), by_dana, role)
+  }
+}
+
+test "a send-back is counted, changes nothing else, and is never taken back" (role: Role) {
+  answer = Answer { stamp: by_dana, choice: notch }
+  for new in [
+    edited(was: sent_back),
+    Question { ..sent_back, message_count: 0 },
+    Question { ..sent_back, answer },
+    Question { ..asked, message_count: 1 },
+    Question {
+      ..sent_back,
+      send_back: SendBack { stamp: by_dana, objection: steel, is_after_go_ahead: true },
+    },
+  ] {
+    expect not may_change(asked, new, by_dana, role)
+  }
+
+  expect not may_change(
+    sent_back,
+    Question { ..asked, message_count: each(0, 1, 2) },
+    by_frank,
+    role,
+  )
+  expect not may_change(sent_back, edited(was: sent_back), by_frank, role)
+}
+
+test "a send-back has a new option, and asks for a time that's later, to come and within 14 days" {
+  stamp = Stamp { by: "dana", at: each(due - 1h, due + 1h) }
+  earliest = max(due, stamp.at)
+  for (objection, is_fine) in [
+    (Objection { ..steel, option: "box it IN" }, false),
+    (Objection { ..steel, deadline: earliest }, false),
+    (Objection { ..steel, deadline: earliest + 1ms }, true),
+    (Objection { ..steel, deadline: stamp.at + 336h }, true),
+    (Objection { ..steel, deadline: stamp.at + 336h + 1ms }, false),
+  ] {
+    expect may_change(asked, with_objection(asked, objection, stamp), stamp, :designer) == is_fine
+  }
+
+  expect not may_change(built, with_objection(built, steel), by_dana, :designer)
+}
+
+test "going ahead over a send-back takes a reason, which then never changes" {
+  overruled = Question { ..sent_back, built: by_frank, reason: "No steel" }
+  expect may_change(sent_back, overruled, by_frank, :foreman)
+  expect not may_change(sent_back, Question { ..overruled, reason: none }, by_frank, :foreman)
+  for was in [asked, built, overruled] {
+    expect not may_change(was, Question { ..was, reason: "Other" }, by_frank, :foreman)
+  }
+}
+
+test "a send-back is added to the history as it was written" {
+  entry = Revision { stamp: by_dana, changes: Changes {}, message: :sent_back(steel) }
+  expect not is_allowed(
+    "dana",
+    :designer,
+    db => db.questions.put("pipe", Private("high", sent_back)),
+  )
+  for recorded in [
+    entry,
+    Revision { ..entry, message: :sent_back(Objection { ..steel, option: none }) },
+    Revision { ..entry, is_after_go_ahead: true },
+  ] {
+    expect is_allowed("dana", :designer, db => {
+      db.questions.put("pipe", Private("high", sent_back))
+      db.record(1, recorded)
+    }) == (recorded == entry)
+  }
 }
 
 test "a comment stays as it was written, at its question's store" {

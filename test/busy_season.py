@@ -84,8 +84,8 @@ def ask_largest(foreman, shop_id, seconds_left=10):
     return foreman.call("questions/ask", new={"shop_id": shop_id, "details": details}), details
 
 
-def terms(details, is_built=False, edit_count=0):
-    return {"details": details, "is_built": is_built, "edit_count": edit_count}
+def terms(details, is_built=False, edit_count=0, message_count=0):
+    return {"details": details, "is_built": is_built, "edit_count": edit_count, "message_count": message_count}
 
 
 def answer(designer, id, details, is_built, edit_count=0):
@@ -120,7 +120,7 @@ def check_long_history(foreman, designer, shop_id):
     for number in range(EDITS):
         edited = largest_details(int(time.time()) + 7200 + number, "🔧🔩"[number % 2], number % 1000)
         details = foreman.call("upkeep/revise", id=id, change={"was": details, "now": edited})
-    edits = [entry["changes"] for entry in designer.call("history/edits", id=id)]
+    edits = [entry["changes"] for entry in designer.call("history/entries", id=id)]
     assert [changes["undo_hours"]["became"] for changes in edits] == [n % 1000 for n in range(EDITS)]
     assert all(len(changes) == 7 and all(changes.values()) for changes in edits)
     assert answer(designer, id, details, is_built=False, edit_count=EDITS)[0] == 200

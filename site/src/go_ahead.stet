@@ -33,7 +33,7 @@ view Confirmation(card: Card) {
   var what_came_first: Text? = none
 
   fn record() {
-    await Server.decisions.go_ahead(card.id, terms_of(card)) catch refusal {
+    await Server.decisions.go_ahead(card.id, terms_of(card), none) catch refusal {
       if refusal.code != "overtaken" { fail refusal }
       @what_came_first = refusal.message
       return

@@ -18,7 +18,12 @@ pub fn reference(card: Card) -> Text {
 
 // What a decision about this card is sent with.
 pub fn terms_of(card: Card) -> Terms {
-  Terms { details: card.details, is_built: card.built is not none, edit_count: card.edit_count }
+  Terms {
+    details: card.details,
+    is_built: card.built is not none,
+    edit_count: card.edit_count,
+    message_count: card.message_count,
+  }
 }
 
 // Options are lettered, so that people can name one over the phone.

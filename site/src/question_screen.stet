@@ -20,7 +20,7 @@ import ./parts { StatusBadge, day_and_time, reference }
 
 view QuestionScreen(id: Text) at "/questions/{id}" in Shell {
   live card = await Server.questions.one(id)
-  live edits = await Server.history.edits(id)
+  live edits = await Server.history.entries(id)
   live pictures = await Server.photos.list(id)
   live thread = await Server.comments.list(id)
 

@@ -1,0 +1,34 @@
+// A designer's sending a question back, and the crew's turn after it. Like the decisions, each is
+// checked against what its sender saw.
+import server/backend { Tx, User }
+import server/private_rows { Private }
+import ../share/details { Terms }
+import ../share/objection { Objection }
+import ./access
+import ./changes { Changes }
+import ./refusals { explain }
+import ./state { Revision, State, stamp }
+
+export mutation send(
+  user: User,
+  edit db: State,
+  edit tx: Tx,
+  id: Text,
+  seen: Terms,
+  objection: Objection,
+) {
+  (viewer, saved) = access.question(db, user, id, :send_back)
+  sent = saved.with_send_back(seen, objection, stamp(tx)) catch why {
+    fail explain(db, saved.details, why)
+  }
+
+  revision = Revision {
+    stamp: stamp(tx),
+    changes: Changes {},
+    message: :sent_back(objection),
+    is_after_go_ahead: saved.built is not none,
+  }
+
+  db.questions.put(id, Private(viewer.shop_id(), sent))
+  db.revisions.insert(db.next_revision(id), Private(viewer.shop_id(), revision))
+}
