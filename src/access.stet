@@ -10,24 +10,26 @@ import ./question { Question }
 import ./shelf_proofs { is_shelved, shelved }
 import ./state { Comment, Photo, Revision, Shelf, Shop, State }
 
-pub type Action = read | discuss | ask | revise | answer | send_back | go_ahead | finish
+// To respond is to reply to a send-back, or to accept its option.
+pub type Action = read | discuss | ask | revise | answer | send_back | respond | go_ahead | finish
 
 // Why someone at a store may not do something, or none if they may. The first row that matches
 // wins.
 table refusal(action: Action, role: Role, is_asker: Bool) -> Str? {
-  :read or :discuss | _                   | _    => none
-  :ask or :finish   | :fitter or :foreman | _    => none
-  :ask              | _                   | _    => "Only the crew can ask a question."
-  :finish           | _                   | _    => "Only the crew can tick off their work."
-  :revise           | :foreman            | _    => none
-  :revise           | :fitter             | true => none
-  :revise           | _                   | _    => "Only its asker or a foreman can change it."
-  :answer           | :designer           | _    => none
-  :answer           | _                   | _    => "Only a designer can answer."
-  :send_back        | :designer           | _    => none
-  :send_back        | _                   | _    => "Only a designer can send it back."
-  :go_ahead         | :foreman            | _    => none
-  :go_ahead         | _                   | _    => "Only a foreman can go ahead."
+  :read or :discuss   | _                   | _    => none
+  :ask or :finish     | :fitter or :foreman | _    => none
+  :ask                | _                   | _    => "Only the crew can ask a question."
+  :finish             | _                   | _    => "Only the crew can tick off their work."
+  :revise or :respond | :foreman            | _    => none
+  :revise or :respond | :fitter             | true => none
+  :respond            | _                   | _    => "Only its asker or a foreman can reply or accept."
+  :revise             | _                   | _    => "Only its asker or a foreman can change it."
+  :answer             | :designer           | _    => none
+  :answer             | _                   | _    => "Only a designer can answer."
+  :send_back          | :designer           | _    => none
+  :send_back          | _                   | _    => "Only a designer can send it back."
+  :go_ahead           | :foreman            | _    => none
+  :go_ahead           | _                   | _    => "Only a foreman can go ahead."
 }
 
 // Whether the user's role lets them do this at their own stores.
@@ -106,8 +108,8 @@ pub spec fn open_to(db: State, user: User, id: Str, action: Action) -> Question?
 spec fn role_allows(action: Action, user: User, saved: Question) -> Bool {
   match roles.with_rank(user.role) {
     :fitter => action is :read | :discuss | :ask | :finish
-      or (action is :revise and saved.asked.by == user.id)
-    :foreman => action is :read | :discuss | :ask | :finish | :revise | :go_ahead
+      or (action is :revise | :respond and saved.asked.by == user.id)
+    :foreman => action is :read | :discuss | :ask | :finish | :revise | :respond | :go_ahead
     :designer => action is :read | :discuss | :answer | :send_back
     :manager => action is :read | :discuss
   }

@@ -64,6 +64,7 @@ test "another store's team can't tell what was asked" with scenarios {
     _ = flo.post_call(Server.upkeep.revise(id, Edit.of(pipe, safe)))
     _ = flo.post_call(Server.upkeep.withdraw(id, pipe))
     _ = flo.post_call(Server.decisions.go_ahead(id, seen, none))
+    _ = flo.post_call(Server.send_backs.reply(id, seen, "Because", false))
     _ = flo.post_call(Server.photos.add(id, picture()))
     _ = dirk.post_call(Server.decisions.answer(id, seen, notch, ""))
     _ = dirk.post_call(Server.send_backs.send(id, seen, Objection { note: "Why?" }))
@@ -138,6 +139,17 @@ fn work_a_shift(name: Str, shop_id: Str, foreman: TestClient, designer: TestClie
   foreman.send(Server.photos.add(ids[1], picture("GIF89a, by {name}")))
   seen = Terms { details, is_built: false }
   designer.send(Server.send_backs.send(ids[0], seen, Objection { note: "{name}'s note" }))
+  objection = Objection { note: name, option: "{name}'s way", deadline: details.deadline + 48h }
+  edited = Terms {
+    details: foreman.send(Server.questions.one(ids[1])).details,
+    is_built: false,
+    edit_count: 1,
+  }
+
+  designer.send(Server.send_backs.send(ids[1], edited, objection))
+  foreman.send(
+    Server.send_backs.reply(ids[1], Terms { ..edited, message_count: 1 }, "{name}'s reply", true)
+  )
   wait(5s)
   foreman.send(
     Server.decisions.go_ahead(ids[0], Terms { ..seen, message_count: 1 }, "{name}'s reason")

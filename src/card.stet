@@ -12,7 +12,8 @@ import ./state { Shelf, State }
 
 pub data Event { by: Text, at: Moment }
 pub data Verdict { event: Event, choice: Int, remark: Text }
-pub data SentBack { event: Event, objection: Objection, is_open: Bool }
+pub data Replied { event: Event, text: Text }
+pub data SentBack { event: Event, objection: Objection, reply: Replied?, is_open: Bool }
 
 pub data Card {
   key id: Text,
@@ -58,6 +59,7 @@ pub fn Card.new(db: State, viewer: Viewer, id: Str, saved: Question, now: Moment
     send_back: saved.send_back.map(sent => SentBack {
       event: event(db, sent.stamp),
       objection: sent.objection,
+      reply: sent.reply.map(it => Replied { event: event(db, it.stamp), text: it.text }),
       is_open: saved.open_send_back() is not none,
     }),
     edit_count: saved.edit_count,
@@ -80,6 +82,7 @@ pub spec fn Card.shows(self, id: Str, saved: Question, now: Moment) -> Bool {
     and @answer?.choice == saved.answer?.choice
     and @reason == saved.reason
     and @send_back?.objection == saved.send_back?.objection
+    and @send_back?.reply?.text == saved.send_back?.reply?.text
     and (@send_back?.is_open == true) == is_with_the_crew(saved)
     and @edit_count == saved.edit_count
     and @message_count == saved.message_count

@@ -92,6 +92,10 @@ pub fn Team.sending_back(self, id: Str, objection: Objection) -> ExportCall<()> 
   Server.send_backs.send(id, @terms(id), objection)
 }
 
+pub fn Team.replying(self, id: Str, text: Note, grants_time: Bool = false) -> ExportCall<()> {
+  Server.send_backs.reply(id, @terms(id), text, grants_time)
+}
+
 // Has Frank go ahead, and then Dana answer.
 pub fn Team.answer_late(self, id: Str, choice: Int) {
   @frank.send(@going_ahead(id))

@@ -9,7 +9,7 @@ import ../share/roles
 import ./access { Action }
 import ./comments
 import ./decisions
-import ./question { Answer, Question, Stamp }
+import ./question { Answer, Question, Reply, Stamp }
 import ./questions { NewQuestion }
 import ./send_backs
 import ./state { CommentText, State }
@@ -20,6 +20,7 @@ pub type Request =
   | answer(seen: Terms, choice: Int, remark: Remark)
   | go_ahead(seen: Terms, reason: Note?)
   | send_back(seen: Terms, objection: Objection)
+  | reply(seen: Terms, text: Note, grants_time: Bool)
   | revise(change: Edit<Details>)
   | withdraw(seen: Details)
   | finish
@@ -38,6 +39,8 @@ pub fn changing(user: User, edit db: State, edit tx: Tx, id: Text, request: Requ
       decisions.answer(user, edit db, edit tx, id, seen, choice, remark)
     :go_ahead(seen, reason) => decisions.go_ahead(user, edit db, edit tx, id, seen, reason)
     :send_back(seen, objection) => send_backs.send(user, edit db, edit tx, id, seen, objection)
+    :reply(seen, text, grants_time) =>
+      send_backs.reply(user, edit db, edit tx, id, seen, text, grants_time)
     :revise(change) => _ = upkeep.revise(user, edit db, edit tx, id, change)
     :withdraw(seen) => upkeep.withdraw(user, edit db, edit tx, id, seen)
     :finish => upkeep.finish(user, edit db, edit tx, id)
@@ -53,6 +56,7 @@ spec fn outcome(db: State, user: User, id: Str, request: Request, stamp: Stamp) 
       :answer(seen, choice, remark) => was.with_answer(seen, Answer { stamp, choice, remark })
       :go_ahead(seen, reason) => was.with_go_ahead(seen, reason, stamp)
       :send_back(seen, objection) => was.with_send_back(seen, objection, stamp)
+      :reply(seen, text, grants_time) => was.with_reply(seen, Reply { stamp, text }, grants_time)
       :revise(change) => was.with_details(change.over(was.details), stamp)
       :withdraw(seen) => was.with_withdrawal(seen, stamp)
       :finish => was.with_tick(stamp)
@@ -67,6 +71,7 @@ spec fn action_of(request: Request) -> Action {
     :answer(_, _, _) => :answer
     :go_ahead(_, _) => :go_ahead
     :send_back(_, _) => :send_back
+    :reply(_, _, _) => :respond
     :revise(_) | :withdraw(_) => :revise
     :finish => :finish
   }

@@ -11,7 +11,14 @@ pub data Stamp { by: Text, at: Moment }
 
 pub data Answer { stamp: Stamp, choice: Int, remark: Remark = "" }
 
-pub data SendBack { stamp: Stamp, objection: Objection, is_after_go_ahead: Bool }
+pub data Reply { stamp: Stamp, text: Note }
+
+pub data SendBack {
+  stamp: Stamp,
+  objection: Objection,
+  is_after_go_ahead: Bool,
+  reply: Reply? = none,
+}
 
 // Nobody can go ahead once there's an answer, so if a question has both, the go-ahead came first.
 pub data Question {
@@ -41,6 +48,7 @@ pub type Refusal =
   | was_edited
   | was_finished(Stamp)
   | was_sent_back(Stamp)
+  | was_replied_to(Stamp)
   | not_an_option
   | lookalike_options
   | not_due
@@ -53,6 +61,9 @@ pub type Refusal =
   | deadline_too_far
   | deadline_after_go_ahead
   | needs_reason
+  | not_sent_back
+  | no_time_asked
+  | too_late_to_grant
 
 const longest_wait = 336h  // A designer may ask for up to 14 days from now.
 
@@ -68,11 +79,12 @@ pub fn Question.terms(self) -> Terms {
   }
 }
 
-// The send-back that the crew has yet to deal with. Any decision since it was sent closes it.
+// The send-back that the crew has yet to deal with. A reply closes it, and so does any
+// decision since it was sent.
 pub fn Question.open_send_back(self) -> SendBack? {
   latest = try @send_back
   is_open = @awaits_answer() and latest.is_after_go_ahead == (@built is not none)
-  if is_open { latest } else { none }
+  if is_open and latest.reply is none { latest } else { none }
 }
 
 // Whether the question awaits an answer, and nothing has happened to it since someone saw it.
@@ -187,6 +199,42 @@ pub fn Question.with_send_back(self, seen: Terms, objection: Objection, stamp: S
   Question { ..self, send_back, message_count: @message_count + 1 }
 }
 
+// Granting the time is an edit of the deadline alone.
+pub fn Question.with_reply(self, seen: Terms, reply: Reply, grants_time: Bool) -> Question {
+  spec wanted = @open_send_back()?.objection.deadline
+  claim succeeds
+    == (@stands_as(seen)
+      and @open_send_back() is not none
+      and (not grants_time or (wanted is some(time) and time > reply.stamp.at)))
+  claim if succeeds and @send_back is some(sent) {
+    result == Question {
+      ..self,
+      send_back: SendBack { ..sent, reply },
+      message_count: @message_count + 1,
+      details: if grants_time and wanted is some(deadline) {
+        Details { ..@details, deadline }
+      } else {
+        @details
+      },
+      edit_count: if grants_time { @edit_count + 1 } else { @edit_count },
+    }
+  }
+
+  @check_stands_as(seen)
+  sent = @open_send_back() else fail Refusal.not_sent_back
+  replied = Question {
+    ..self,
+    send_back: SendBack { ..sent, reply },
+    message_count: @message_count + 1,
+  }
+
+  if not grants_time { return replied }
+
+  deadline = sent.objection.deadline else fail Refusal.no_time_asked
+  if deadline <= reply.stamp.at { fail Refusal.too_late_to_grant }
+  Question { ..replied, details: Details { ..@details, deadline }, edit_count: @edit_count + 1 }
+}
+
 // An edit has to leave the deadline in the future, or the crew could swap an overdue question's
 // fallback and build it at once. There's no shortest notice.
 pub fn Question.with_details(self, details: Details, stamp: Stamp) -> Question {
@@ -264,6 +312,7 @@ fn Question.check_stands_as(self, seen: Terms) {
   @check_awaits_answer()
   if @built is some(stamp) and not seen.is_built { fail Refusal.was_built(stamp) }
   if seen.message_count != @message_count and @send_back is some(latest) {
+    if latest.reply is some(reply) { fail Refusal.was_replied_to(reply.stamp) }
     fail Refusal.was_sent_back(latest.stamp)
   }
 

@@ -135,3 +135,10 @@ test "a designer's own option can't read like any of the question's" {
   option = each(" SHIFT  the bay", "Box it\u{a0}in", "Notch the pa\u{ad}nel")
   expect sent_back(pipe_question(), Objection { note: "No", option }) fails Refusal.option_offered
 }
+
+test "the time can be granted on an old question whose options read the same" {
+  earlier = Question { ..pipe_question(), details: offering("Oak trim", "Oak  trim", due) }
+  sent = sent_back(earlier, Objection { note: "How wide?", deadline: due + 1h })
+  reply = Reply { stamp: Stamp { by: "fay", at: due }, text: "42 mm" }
+  expect sent.with_reply(sent.terms(), reply, true).details.deadline == due + 1h
+}

@@ -1,6 +1,7 @@
 // How a saved question may change, which `State.rules` asks after every mutation. These only
 // compare fields, and don't call the functions that make the changes, so that one slip can't alter
 // both.
+import ../share/details { Details }
 import ../share/roles { Role }
 import ./changes
 import ./question { Question, SendBack, Stamp, has_lookalikes, reads_like_an_option }
@@ -58,6 +59,7 @@ spec fn has_stamp(saved: Question, stamp: Stamp) -> Bool {
     or saved.answer?.stamp == stamp
     or saved.finished == stamp
     or saved.send_back?.stamp == stamp
+    or saved.send_back?.reply?.stamp == stamp
 }
 
 fn keeps_the_record(was: Question, new: Question) -> Bool {
@@ -90,12 +92,21 @@ fn goes_ahead_properly(was: Question, new: Question, actor: Actor) -> Bool {
 fn is_edited_properly(was: Question, new: Question, actor: Actor) -> Bool {
   if new.details == was.details { return new.edit_count == was.edit_count }
   may_revise(new, actor)
-    and not is_with_the_crew(was)
     and new.edit_count == was.edit_count + 1
     and not changes.between(was.details, new.details).is_empty()
     and new.details.deadline >= was.details.deadline
     and new.details.deadline > actor.stamp.at
-    and not has_lookalikes(new.details)
+    and if is_with_the_crew(was) {
+      grants_the_time(was, new)
+    } else {
+      not has_lookalikes(new.details)
+    }
+}
+
+fn grants_the_time(was: Question, new: Question) -> Bool {
+  new.send_back?.reply is not none
+    and was.send_back?.objection.deadline is some(deadline)
+    and new.details == Details { ..was.details, deadline }
 }
 
 fn is_withdrawn_properly(was: Question, new: Question, actor: Actor) -> Bool {
@@ -104,9 +115,11 @@ fn is_withdrawn_properly(was: Question, new: Question, actor: Actor) -> Bool {
 }
 
 fn may_revise(new: Question, actor: Actor) -> Bool {
-  (actor.role is :foreman or (actor.role is :fitter and new.asked.by == actor.stamp.by))
-    and new.answer is none
-    and new.built is none
+  is_asker_or_foreman(new, actor) and new.answer is none and new.built is none
+}
+
+fn is_asker_or_foreman(saved: Question, actor: Actor) -> Bool {
+  actor.role is :foreman or (actor.role is :fitter and saved.asked.by == actor.stamp.by)
 }
 
 // An answer that confirms a fallback which is already built leaves nothing to tick off.
@@ -121,6 +134,7 @@ fn is_finished_properly(was: Question, new: Question, actor: Actor) -> Bool {
 // Whether it has a send-back that's still open.
 pub fn is_with_the_crew(saved: Question) -> Bool {
   saved.send_back is some(sent)
+    and sent.reply is none
     and saved.answer is none
     and saved.withdrawn is none
     and sent.is_after_go_ahead == (saved.built is not none)
@@ -129,8 +143,22 @@ pub fn is_with_the_crew(saved: Question) -> Bool {
 fn is_discussed_properly(was: Question, new: Question, actor: Actor) -> Bool {
   if new.send_back == was.send_back { return new.message_count == was.message_count }
   new.message_count == was.message_count + 1
-    and not is_with_the_crew(was)
-    and is_sent_back_properly(was, new, actor)
+    and if is_with_the_crew(was) {
+      is_replied_to_properly(was, new, actor)
+    } else {
+      is_sent_back_properly(was, new, actor)
+    }
+}
+
+fn is_replied_to_properly(was: Question, new: Question, actor: Actor) -> Bool {
+  sent = was.send_back else return false
+  reply = new.send_back?.reply else return false
+  is_asker_or_foreman(was, actor)
+    and reply.stamp == actor.stamp
+    and new.send_back == SendBack { ..sent, reply }
+    and new.answer is none
+    and new.withdrawn is none
+    and new.built == was.built
 }
 
 fn is_sent_back_properly(was: Question, new: Question, actor: Actor) -> Bool {

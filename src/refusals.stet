@@ -23,6 +23,12 @@ pub fn explain(db: State, details: Details, refusal: Refusal) -> CallError {
     }
     :was_finished(stamp) => overtaken("{name_of(db, stamp.by)} has already ticked this off.")
     :was_sent_back(stamp) => overtaken("{name_of(db, stamp.by)} has sent this question back.")
+    :was_replied_to(stamp) => overtaken("{name_of(db, stamp.by)} has replied to a send-back.")
+    :not_sent_back => calls.invalid("This question has no open send-back.")
+    :no_time_asked => calls.invalid("The designer didn't ask for more time.")
+    :too_late_to_grant => calls.invalid(
+      "The time that was asked for has come, so it can't be granted. You can still reply."
+    )
     :awaits_reply =>
       calls.invalid("This question has been sent back, and the crew has to reply first.")
     :option_offered => calls.invalid("That's already one of the options.", field: "option")

@@ -3,9 +3,10 @@
 import server/backend { Tx, User }
 import server/private_rows { Private }
 import ../share/details { Terms }
-import ../share/objection { Objection }
+import ../share/objection { Note, Objection }
 import ./access
 import ./changes { Changes }
+import ./question { Reply }
 import ./refusals { explain }
 import ./state { Revision, State, stamp }
 
@@ -30,5 +31,30 @@ export mutation send(
   }
 
   db.questions.put(id, Private(viewer.shop_id(), sent))
+  db.revisions.insert(db.next_revision(id), Private(viewer.shop_id(), revision))
+}
+
+export mutation reply(
+  user: User,
+  edit db: State,
+  edit tx: Tx,
+  id: Text,
+  seen: Terms,
+  text: Note,
+  grants_time: Bool,
+) {
+  (viewer, saved) = access.question(db, user, id, :respond)
+  replied = saved.with_reply(seen, Reply { stamp: stamp(tx), text }, grants_time) catch why {
+    fail explain(db, saved.details, why)
+  }
+
+  revision = Revision {
+    stamp: stamp(tx),
+    changes: changes.between(saved.details, replied.details),
+    message: :replied(text),
+    is_after_go_ahead: saved.built is not none,
+  }
+
+  db.questions.put(id, Private(viewer.shop_id(), replied))
   db.revisions.insert(db.next_revision(id), Private(viewer.shop_id(), revision))
 }

@@ -1,4 +1,5 @@
 import server/scenarios { wait }
+import ../share/details { Details }
 import ./card { Card }
 import ./cast { tonight }
 import ./people { invited }
@@ -93,5 +94,57 @@ test "a designer can't ask for a time that has gone, or for any once the fallbac
       and e.message.contains("can't ask for more time")
     team.dana.send(team.sending_back(id, steel))
     expect team.card(id).send_back?.is_open == true and team.edits(id)[0].is_after_go_ahead
+  })
+}
+
+test "a reply hands the question back, to be edited or sent back again" {
+  play_trim(trim => {
+    Trim { team, dirk, id, .. } = trim
+    expect team.fay.send(team.replying(id, "42 mm")) fails e
+      and e.message.contains("no open send-back")
+    team.dana.send(team.sending_back(id, steel))
+    from_old_screens = [
+      (team.fay, team.replying(id, "None here")),
+      (dirk, team.answering(id, oak)),
+      (team.frank, team.going_ahead(id, "It's due")),
+    ]
+
+    expect team.frank.send(team.replying(id, "No steel", grants_time: true)) fails e
+      and e.message == "The designer didn't ask for more time."
+    team.frank.send(team.replying(id, "No steel"))
+    for (person, call) in from_old_screens {
+      expect person.send(call) fails e and e.message == "frank has replied to a send-back."
+    }
+
+    expect team.fay.send(team.replying(id, "None here")) fails e
+      and e.message.contains("no open send-back")
+    team.revise(id, which_trim(["Oak", "Elm"]))
+    dirk.send(team.sending_back(id, gap))
+    expect team.edits(id).map(it => (copy it.event.by, copy it.message)) == [
+      ("dana", some(:sent_back(steel))),
+      ("frank", some(:replied("No steel"))),
+      ("fay", none),
+      ("dirk", some(:sent_back(gap))),
+    ]
+  })
+}
+
+test "a reply grants the time only if it says so, and only until that time has come" {
+  play_trim(trim => {
+    Trim { team, id, .. } = trim
+    team.dana.send(team.sending_back(id, gap))
+    (is_in_time, grants_time) = (each(true, false), each(true, false))
+    wait_until(if is_in_time { tuesday_night - 1s } else { tuesday_night })
+    replying = team.replying(id, "42 mm", grants_time: grants_time)
+    if grants_time and not is_in_time {
+      before = team.card(id)
+      expect team.fay.send(replying) fails e and e.message.contains("can't be granted")
+      expect team.card(id) == before and team.edits(id).size == 1
+    } else {
+      team.fay.send(replying)
+      deadline = if grants_time { tuesday_night } else { tonight }
+      expect team.card(id).details == Details { ..which_trim(), deadline }
+      expect team.edits(id)[1].changes.is_empty() != grants_time
+    }
   })
 }

@@ -5,7 +5,7 @@ import server/members
 import server/private_rows { Private }
 import server/saved_state
 import server/store
-import ../share/objection { Objection }
+import ../share/objection { Note, Objection }
 import ../share/roles { Role }
 import ./changes { Changes }
 import ./question { Question, Stamp }
@@ -33,9 +33,10 @@ pub type CommentText = Text
 pub data Comment { stamp: Stamp, text: CommentText }
 pub data Photo { stamp: Stamp, file: SavedFile }
 
-pub type Message = sent_back(Objection)
+pub type Message = sent_back(Objection) | replied(Note)
 
-// A step in a question's history that can happen more than once: an edit, or a message.
+// A step in a question's history that can happen more than once: an edit, or a message. A reply
+// that grants the time is both.
 pub data Revision {
   stamp: Stamp,
   changes: Changes,
@@ -244,7 +245,10 @@ fn revision_between(
   })
 }
 
-fn latest_message(saved: Question) -> Message? { :sent_back((try saved.send_back).objection) }
+fn latest_message(saved: Question) -> Message? {
+  sent = try saved.send_back
+  if sent.reply is some(reply) { :replied(reply.text) } else { :sent_back(sent.objection) }
+}
 
 pub fn State.next_revision(self, question_id: Str) -> (Text, Int) {
   (Text(question_id), @revisions.count_under(question_id))

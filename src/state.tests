@@ -4,7 +4,7 @@ import server/attachments
 import ../share/details { Details, Option }
 import ./changes { Change }
 import ./question {
-  Answer, SendBack, answer_of, due, notch, offering, pipe_details, pipe_question, shift,
+  Answer, Reply, SendBack, answer_of, due, notch, offering, pipe_details, pipe_question, shift,
 }
 
 const high_street = Shop { name: "High Street", address: "", team: ["fay", "frank", "dana"] }
@@ -398,6 +398,56 @@ test "a send-back is added to the history as it was written" {
       db.record(1, recorded)
     }) == (recorded == entry)
   }
+}
+
+fn with_reply(was: Question, stamp: Stamp = by_frank) -> Question {
+  send_back = was.send_back.map(sent => SendBack { ..sent, reply: Reply { stamp, text: "42 mm" } })
+  Question { ..was, send_back, message_count: was.message_count + 1 }
+}
+
+test "only its asker or a foreman replies, in their own name, to a send-back that's open" (
+  role: Role,
+) {
+  expect may_change(sent_back, with_reply(sent_back), by_frank, role) == (role is :foreman)
+  expect may_change(sent_back, with_reply(sent_back, by_fay), by_fay, role)
+    == (role is :fitter | :foreman)
+  expect not may_change(sent_back, with_reply(sent_back, by_fay), by_frank, role)
+  expect not may_change(
+    sent_back,
+    with_reply(with_objection(asked, Objection { note: "Fine" })),
+    by_frank,
+    role,
+  )
+  for closed in [
+    with_reply(sent_back, by_fay),
+    Question { ..sent_back, built: by_frank, reason: "No steel" },
+    Question { ..sent_back, answer: answer_of(notch) },
+  ] {
+    expect not may_change(closed, with_reply(closed), by_frank, role)
+  }
+}
+
+test "a reply changes nothing but the deadline, to the one that was asked for and is still to come" {
+  granted = pipe_details(due + 24h)
+  for details in [granted, pipe_details(due + 23h), Details { ..granted, undo_hours: 1 }] {
+    expect may_change(sent_back, edited(details, was: with_reply(sent_back)), by_frank, :foreman)
+      == (details == granted)
+  }
+
+  late = Stamp { by: "frank", at: due + 24h }
+  expect not may_change(
+    sent_back,
+    edited(granted, was: with_reply(sent_back, late)),
+    late,
+    :foreman,
+  )
+  expect not may_change(sent_back, edited(granted, was: sent_back), by_frank, :foreman)
+  expect not may_change(
+    sent_back,
+    Question { ..with_reply(sent_back), built: by_frank, reason: "Due" },
+    by_frank,
+    :foreman,
+  )
 }
 
 test "a comment stays as it was written, at its question's store" {
