@@ -65,6 +65,7 @@ test "another store's team can't tell what was asked" with scenarios {
     _ = flo.post_call(Server.upkeep.withdraw(id, pipe))
     _ = flo.post_call(Server.decisions.go_ahead(id, seen, none))
     _ = flo.post_call(Server.send_backs.reply(id, seen, "Because", false))
+    _ = flo.post_call(Server.send_backs.accept(id, seen))
     _ = flo.post_call(Server.photos.add(id, picture()))
     _ = dirk.post_call(Server.decisions.answer(id, seen, notch, ""))
     _ = dirk.post_call(Server.send_backs.send(id, seen, Objection { note: "Why?" }))
@@ -128,7 +129,7 @@ fn work_a_shift(name: Str, shop_id: Str, foreman: TestClient, designer: TestClie
     background: name,
   }
 
-  ids = List.filled_by(3, _ => foreman.send(Server.questions.ask(NewQuestion { shop_id, details })))
+  ids = List.filled_by(4, _ => foreman.send(Server.questions.ask(NewQuestion { shop_id, details })))
   _ = foreman.send(Server.upkeep.revise(ids[1], Edit.of(details, Details {
     ..details,
     title: "{name}'s duct",
@@ -150,6 +151,8 @@ fn work_a_shift(name: Str, shop_id: Str, foreman: TestClient, designer: TestClie
   foreman.send(
     Server.send_backs.reply(ids[1], Terms { ..edited, message_count: 1 }, "{name}'s reply", true)
   )
+  designer.send(Server.send_backs.send(ids[3], seen, objection))
+  foreman.send(Server.send_backs.accept(ids[3], Terms { ..seen, message_count: 1 }))
   wait(5s)
   foreman.send(
     Server.decisions.go_ahead(ids[0], Terms { ..seen, message_count: 1 }, "{name}'s reason")

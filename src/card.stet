@@ -11,7 +11,10 @@ import ./shelf_proofs { shelved }
 import ./state { Shelf, State }
 
 pub data Event { by: Text, at: Moment }
-pub data Verdict { event: Event, choice: Int, remark: Text }
+
+// If it's the designer's own option, it has no `choice`, and `accepted` says who accepted it.
+pub data Verdict { event: Event, choice: Int?, text: Text, remark: Text, accepted: Event? }
+
 pub data Replied { event: Event, text: Text }
 pub data SentBack { event: Event, objection: Objection, reply: Replied?, is_open: Bool }
 
@@ -53,7 +56,13 @@ pub fn Card.new(db: State, viewer: Viewer, id: Str, saved: Question, now: Moment
     built: saved.built.map(stamp => event(db, stamp)),
     reason: saved.reason,
     answer: saved.answer.map(given => {
-      Verdict { event: event(db, given.stamp), choice: given.choice, remark: given.remark }
+      Verdict {
+        event: event(db, given.stamp),
+        choice: given.choice,
+        text: given.text(saved.details),
+        remark: given.remark,
+        accepted: given.accepted.map(it => event(db, it.stamp)),
+      }
     }),
     finished: saved.finished.map(stamp => event(db, stamp)),
     send_back: saved.send_back.map(sent => SentBack {
@@ -80,6 +89,7 @@ pub spec fn Card.shows(self, id: Str, saved: Question, now: Moment) -> Bool {
     and @rework == saved.rework()
     and (@built is none) == (saved.built is none)
     and @answer?.choice == saved.answer?.choice
+    and (if saved.answer?.accepted is some(own) { @answer?.text == own.option })
     and @reason == saved.reason
     and @send_back?.objection == saved.send_back?.objection
     and @send_back?.reply?.text == saved.send_back?.reply?.text

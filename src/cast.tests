@@ -96,6 +96,8 @@ pub fn Team.replying(self, id: Str, text: Note, grants_time: Bool = false) -> Ex
   Server.send_backs.reply(id, @terms(id), text, grants_time)
 }
 
+pub fn Team.accepting(self, id: Str) -> ExportCall<()> { Server.send_backs.accept(id, @terms(id)) }
+
 // Has Frank go ahead, and then Dana answer.
 pub fn Team.answer_late(self, id: Str, choice: Int) {
   @frank.send(@going_ahead(id))

@@ -21,6 +21,7 @@ pub type Request =
   | go_ahead(seen: Terms, reason: Note?)
   | send_back(seen: Terms, objection: Objection)
   | reply(seen: Terms, text: Note, grants_time: Bool)
+  | accept(seen: Terms)
   | revise(change: Edit<Details>)
   | withdraw(seen: Details)
   | finish
@@ -41,6 +42,7 @@ pub fn changing(user: User, edit db: State, edit tx: Tx, id: Text, request: Requ
     :send_back(seen, objection) => send_backs.send(user, edit db, edit tx, id, seen, objection)
     :reply(seen, text, grants_time) =>
       send_backs.reply(user, edit db, edit tx, id, seen, text, grants_time)
+    :accept(seen) => send_backs.accept(user, edit db, edit tx, id, seen)
     :revise(change) => _ = upkeep.revise(user, edit db, edit tx, id, change)
     :withdraw(seen) => upkeep.withdraw(user, edit db, edit tx, id, seen)
     :finish => upkeep.finish(user, edit db, edit tx, id)
@@ -57,6 +59,7 @@ spec fn outcome(db: State, user: User, id: Str, request: Request, stamp: Stamp) 
       :go_ahead(seen, reason) => was.with_go_ahead(seen, reason, stamp)
       :send_back(seen, objection) => was.with_send_back(seen, objection, stamp)
       :reply(seen, text, grants_time) => was.with_reply(seen, Reply { stamp, text }, grants_time)
+      :accept(seen) => was.with_acceptance(seen, stamp)
       :revise(change) => was.with_details(change.over(was.details), stamp)
       :withdraw(seen) => was.with_withdrawal(seen, stamp)
       :finish => was.with_tick(stamp)
@@ -71,7 +74,7 @@ spec fn action_of(request: Request) -> Action {
     :answer(_, _, _) => :answer
     :go_ahead(_, _) => :go_ahead
     :send_back(_, _) => :send_back
-    :reply(_, _, _) => :respond
+    :reply(_, _, _) | :accept(_) => :respond
     :revise(_) | :withdraw(_) => :revise
     :finish => :finish
   }

@@ -92,10 +92,7 @@ fn wording(topic: Topic, saved: Question) -> (Text, Text)? {
         "There's no rework."
       }
 
-      (
-        "Answered",
-        "The answer is “{saved.details.option_text(given.choice)}”. {rework}\n{given.remark}",
-      )
+      ("Answered", "The answer is “{given.text(saved.details)}”. {rework}\n{given.remark}")
     }
     else => none
   }

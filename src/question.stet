@@ -1,6 +1,6 @@
 // A saved question, and each thing that can happen to it. access.stet says who may do them.
 import server/store
-import ../share/details { Details, Remark, Terms }
+import ../share/details { Details, OptionText, Remark, Terms }
 import ../share/hours { Hours }
 import ../share/objection { Note, Objection }
 import ./changes
@@ -9,7 +9,12 @@ import ./reading { as_read }
 // Who did something, by their user id, and when.
 pub data Stamp { by: Text, at: Moment }
 
-pub data Answer { stamp: Stamp, choice: Int, remark: Remark = "" }
+// A designer's own option, and who accepted it.
+pub data Acceptance { option: OptionText, stamp: Stamp }
+
+// It's either one of the question's options, by its id, or else the designer's own.
+pub data Answer { stamp: Stamp, choice: Int?, remark: Remark = "", accepted: Acceptance? = none }
+  where (choice is none) == (accepted is not none)
 
 pub data Reply { stamp: Stamp, text: Note }
 
@@ -62,10 +67,16 @@ pub type Refusal =
   | deadline_after_go_ahead
   | needs_reason
   | not_sent_back
+  | no_own_option
   | no_time_asked
   | too_late_to_grant
 
 const longest_wait = 336h  // A designer may ask for up to 14 days from now.
+
+pub fn Answer.text(self, details: Details) -> Text {
+  if @choice is some(id) { return details.option_text(id) }
+  @accepted?.option else panic("an answer has one or the other")
+}
 
 pub fn Question.is_undecided(self) -> Bool { @awaits_answer() and @built is none }
 pub fn Question.awaits_answer(self) -> Bool { @answer is none and @withdrawn is none }
@@ -143,7 +154,7 @@ pub fn Question.with_answer(self, seen: Terms, given: Answer) -> Question {
   claim if succeeds { result.rework() <= seen.details.undo_hours }
 
   @check_stands_as(seen)
-  if not @details.has_option(given.choice) { fail Refusal.not_an_option }
+  if not (given.choice is some(id) and @details.has_option(id)) { fail Refusal.not_an_option }
   Question { ..self, answer: given }
 }
 
@@ -197,6 +208,37 @@ pub fn Question.with_send_back(self, seen: Terms, objection: Objection, stamp: S
 
   send_back = SendBack { stamp, objection, is_after_go_ahead: @built is not none }
   Question { ..self, send_back, message_count: @message_count + 1 }
+}
+
+// The answer is the designer's, as of when they sent it back, with their note as its remark.
+pub fn Question.with_acceptance(self, seen: Terms, stamp: Stamp) -> Question {
+  claim succeeds == (@stands_as(seen) and @open_send_back()?.objection.option is not none)
+  claim if succeeds and @send_back is some(sent) and sent.objection.option is some(option) {
+    result == Question {
+      ..self,
+      answer: Answer {
+        stamp: sent.stamp,
+        choice: none,
+        remark: sent.objection.note,
+        accepted: Acceptance { option, stamp },
+      },
+    }
+  }
+
+  // It causes rework only if the designer and whoever accepts both knew that the fallback was
+  // built.
+  claim if succeeds and result.rework() > 0 {
+    seen.is_built and @send_back?.is_after_go_ahead == true
+  }
+
+  @check_stands_as(seen)
+  sent = @open_send_back() else fail Refusal.not_sent_back
+  option = sent.objection.option else fail Refusal.no_own_option
+  accepted = Acceptance { option, stamp }
+  Question {
+    ..self,
+    answer: Answer { stamp: sent.stamp, choice: none, remark: sent.objection.note, accepted },
+  }
 }
 
 // Granting the time is an edit of the deadline alone.

@@ -28,9 +28,14 @@ pub fn changes_properly(was: Question, new: Question, actor: Actor) -> Bool {
 
 // Whatever a mutation does within these rules, only a designer's answer can change a question's
 // rework, and only if the fallback had been built before. It's then the hours given at that time.
+// If the answer is their own option, they had to send it after the go-ahead.
 pub proof fn only_a_late_answer_causes_rework(was: Question, new: Question, actor: Actor) {
   claim if changes_properly(was, new, actor) and new.rework() != was.rework() {
-    actor.role is :designer
+    (if new.answer?.accepted is none {
+      actor.role is :designer
+    } else {
+      was.send_back?.is_after_go_ahead == true
+    })
       and was.built is not none
       and was.answer is none
       and new.answer?.choice != was.details.fallback
@@ -57,6 +62,7 @@ spec fn has_stamp(saved: Question, stamp: Stamp) -> Bool {
     or saved.withdrawn == stamp
     or saved.built == stamp
     or saved.answer?.stamp == stamp
+    or saved.answer?.accepted?.stamp == stamp
     or saved.finished == stamp
     or saved.send_back?.stamp == stamp
     or saved.send_back?.reply?.stamp == stamp
@@ -74,10 +80,23 @@ fn keeps_the_record(was: Question, new: Question) -> Bool {
 
 fn is_answered_properly(was: Question, new: Question, actor: Actor) -> Bool {
   if new.answer == was.answer { return true }
+  given = new.answer else return false
+  if given.accepted is not none { return is_accepted_properly(was, new, actor) }
   actor.role is :designer
-    and new.answer is some(given)
     and given.stamp == actor.stamp
     and new.details.options.any(option => option.id == given.choice)
+}
+
+fn is_accepted_properly(was: Question, new: Question, actor: Actor) -> Bool {
+  is_asker_or_foreman(was, actor)
+    and is_with_the_crew(was)
+    and was.send_back is some(sent)
+    and new.answer is some(given)
+    and given.accepted?.option == sent.objection.option
+    and given.accepted?.stamp == actor.stamp
+    and given.stamp == sent.stamp
+    and given.remark == sent.objection.note
+    and new == Question { ..was, answer: given }
 }
 
 fn goes_ahead_properly(was: Question, new: Question, actor: Actor) -> Bool {

@@ -12,7 +12,14 @@ pub fn explain(db: State, details: Details, refusal: Refusal) -> CallError {
     :was_edited =>
       overtaken("This question has been edited since you saw it. Please read it again.")
     :was_answered(given) => {
-      (designer, choice) = (name_of(db, given.stamp.by), details.option_text(given.choice))
+      (designer, choice) = (name_of(db, given.stamp.by), given.text(details))
+      if given.accepted is some(accepted) {
+        crew = name_of(db, accepted.stamp.by)
+        return overtaken(
+          "{crew} accepted {designer}'s option “{choice}” first. That answer stands."
+        )
+      }
+
       overtaken("{designer} answered first, and chose “{choice}”. That answer stands.")
     }
     :was_built(stamp) => {
@@ -25,6 +32,7 @@ pub fn explain(db: State, details: Details, refusal: Refusal) -> CallError {
     :was_sent_back(stamp) => overtaken("{name_of(db, stamp.by)} has sent this question back.")
     :was_replied_to(stamp) => overtaken("{name_of(db, stamp.by)} has replied to a send-back.")
     :not_sent_back => calls.invalid("This question has no open send-back.")
+    :no_own_option => calls.invalid("The designer didn't give an option to accept.")
     :no_time_asked => calls.invalid("The designer didn't ask for more time.")
     :too_late_to_grant => calls.invalid(
       "The time that was asked for has come, so it can't be granted. You can still reply."

@@ -98,7 +98,7 @@ fn case_of(db: State, viewer: Viewer, id: Str, saved: Question) -> Case? {
     number: saved.number,
     title: saved.details.title,
     built: saved.details.fallback_text(),
-    answer: saved.details.option_text(given.choice),
+    answer: given.text(saved.details),
     designer: account.name_of(db, given.stamp.by),
     answered_at: given.stamp.at,
     minutes_late: (given.stamp.at - saved.details.deadline).ms() / 60_000,

@@ -58,3 +58,12 @@ export mutation reply(
   db.questions.put(id, Private(viewer.shop_id(), replied))
   db.revisions.insert(db.next_revision(id), Private(viewer.shop_id(), revision))
 }
+
+export mutation accept(user: User, edit db: State, edit tx: Tx, id: Text, seen: Terms) {
+  (viewer, saved) = access.question(db, user, id, :respond)
+  answered = saved.with_acceptance(seen, stamp(tx)) catch why {
+    fail explain(db, saved.details, why)
+  }
+
+  db.questions.put(id, Private(viewer.shop_id(), answered))
+}

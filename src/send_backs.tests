@@ -148,3 +148,55 @@ test "a reply grants the time only if it says so, and only until that time has c
     }
   })
 }
+
+test "only its asker or a foreman replies or accepts" {
+  play_trim(trim => {
+    Trim { team, fin, dirk, id } = trim
+    team.dana.send(team.sending_back(id, steel))
+    call = each(team.accepting(id), team.replying(id, "No steel"))
+    for person in [fin, dirk, team.dana, team.manager] {
+      expect person.send(call) fails e
+        and e.message == "Only its asker or a foreman can reply or accept."
+    }
+
+    expect invited("flo", :foreman).0.send(call) fails e and e.kind is :not_found
+    each(team.fay, team.frank).send(call)
+  })
+}
+
+test "an accepted option is the designer's answer, and is final" {
+  play_trim(trim => {
+    Trim { team, dirk, id, .. } = trim
+    team.dana.send(team.sending_back(id, steel))
+    wait_until(tonight)
+    team.fay.send(team.accepting(id))
+    card = team.card(id)
+    expect card.status is :to_build and card.details == which_trim() and card.rework == 0
+    expect card.answer is some(given)
+      and given.text == "Painted steel"
+      and given.event == card.send_back?.event
+      and given.accepted?.by == "fay"
+    for (person, call) in [
+      (dirk, team.answering(id, ash)),
+      (dirk, team.sending_back(id, gap)),
+      (team.frank, team.accepting(id)),
+      (team.frank, team.replying(id, "No steel")),
+      (team.frank, team.going_ahead(id, "It's due")),
+    ] {
+      expect person.send(call) fails e
+        and e.message == "fay accepted dana's option “Painted steel” first. That answer stands."
+    }
+  })
+}
+
+test "a closed send-back's option can never be accepted, even by someone who is up to date" {
+  play_trim(trim => {
+    Trim { team, id, .. } = trim
+    team.dana.send(team.sending_back(id, steel))
+    wait_until(tonight)
+    team.frank.send(each(team.replying(id, "No steel"), team.going_ahead(id, "No steel")))
+    expect team.fay.send(team.accepting(id)) fails e and e.message.contains("no open send-back")
+    team.dana.send(team.sending_back(id, Objection { note: "Then what have you got?" }))
+    expect team.fay.send(team.accepting(id)) fails e and e.message.contains("didn't give an option")
+  })
+}

@@ -37,7 +37,7 @@ export query entries(user: User, db: State, now: Now, shop_id: Text) -> List<Ent
 fn entry_for(card: Card) -> Entry {
   Card { id, number, details, status, rework, .. } = card
   decision = match card.answer {
-    some(given) => details.option_text(given.choice)
+    some(given) => given.text
     none => if card.built is none { "" } else { details.fallback_text() }
   }
 

@@ -1,10 +1,11 @@
 // These tests break each rule in `State.rules` on purpose. The mutations never do, so nothing else
 // would notice if a rule were weakened or removed.
 import server/attachments
-import ../share/details { Details, Option }
+import ../share/details { Details, Option, OptionText }
 import ./changes { Change }
 import ./question {
-  Answer, Reply, SendBack, answer_of, due, notch, offering, pipe_details, pipe_question, shift,
+  Acceptance, Answer, Reply, SendBack, answer_of, due, notch, offering, pipe_details, pipe_question,
+  shift,
 }
 
 const high_street = Shop { name: "High Street", address: "", team: ["fay", "frank", "dana"] }
@@ -448,6 +449,51 @@ test "a reply changes nothing but the deadline, to the one that was asked for an
     by_frank,
     :foreman,
   )
+}
+
+fn own_answer(option: OptionText = "Steel", by: Stamp = by_frank) -> Answer {
+  Answer {
+    stamp: by_dana,
+    choice: none,
+    remark: "Not rated",
+    accepted: Acceptance { option, stamp: by },
+  }
+}
+
+test "only its asker or a foreman accepts an option, from a send-back that's open" (role: Role) {
+  for stamp in [by_frank, by_fay, by_dana] {
+    expect may_change(
+      sent_back,
+      Question { ..sent_back, answer: own_answer(by: stamp) },
+      stamp,
+      role,
+    ) == (role is :foreman or (role is :fitter and stamp == by_fay))
+  }
+
+  for was in [
+    asked,
+    with_objection(asked, Objection { note: "Not rated" }),
+    with_reply(sent_back),
+    Question { ..sent_back, built: by_frank, reason: "No steel" },
+  ] {
+    expect not may_change(was, Question { ..was, answer: own_answer() }, by_frank, role)
+  }
+}
+
+test "an option is accepted word for word, as its designer's, and with nothing else changed" {
+  for answer in [
+    own_answer("steel"),
+    own_answer(by: by_fay),
+    Answer { ..own_answer(), stamp: by_frank },
+    Answer { ..own_answer(), remark: "" },
+  ] {
+    expect not may_change(sent_back, Question { ..sent_back, answer }, by_frank, :foreman)
+  }
+
+  accepted = Question { ..sent_back, answer: own_answer() }
+  for new in [edited(was: accepted), Question { ..accepted, built: by_frank, reason: "Due" }] {
+    expect not may_change(sent_back, new, by_frank, :foreman)
+  }
 }
 
 test "a comment stays as it was written, at its question's store" {

@@ -5,8 +5,7 @@ import ../../src/card { Card }
 import ../../src/upkeep
 
 pub view FinishButton(card: Card) {
-  fn finish(choice: Int) {
-    built = card.details.option_text(choice)
+  fn finish(built: Str) {
     if await dialog.confirm(
       "Is “{built}” built?",
       detail: "This takes it off the crew's list for good.",
@@ -19,7 +18,7 @@ pub view FinishButton(card: Card) {
   if card.status is :to_build | :to_redo
       and card.allowed.has(:finish)
       and card.answer is some(given) {
-    <button on.click={await finish(given.choice)}>
+    <button on.click={await finish(given.text)}>
       <Icon name={icons.check}/>"Tick off as built"
     </button>
   }

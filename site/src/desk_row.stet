@@ -27,7 +27,7 @@ pub view DeskRow(card: Card) {
       if card.answer is some(given) {
         <p class="plan">
           <span class="badge primary">"Answer"</span>
-          <span>{card.details.option_text(given.choice)}</span>
+          <span>{given.text}</span>
         </p>
         if not given.remark.is_blank() { <p class="muted written">"“{given.remark}”"</p> }
       } else {

@@ -25,7 +25,6 @@ pub view Outcome(card: Card) {
 }
 
 view Answered(card: Card, given: Verdict) {
-  choice = card.details.option_text(given.choice)
   advice = match card.status {
     :to_build => "Build this"
     :to_redo => "Take out the fallback, and build this"
@@ -33,7 +32,7 @@ view Answered(card: Card, given: Verdict) {
     else => "Built"
   }
 
-  <Banner status={card.status} title="{advice}: {choice}">
+  <Banner status={card.status} title="{advice}: {given.text}">
     <p>
       if card.status is :to_redo | :redone {
         "{given.event.by} answered after the crew had built “{card.details.fallback_text()}”. That's {in_hours(card.rework)} of rework."
