@@ -172,6 +172,11 @@ pub fn revisions(db: State, user: User, question_id: Str) -> List<Revision> {
   [Revision { stamp, changes: Changes {} }] + kept
 }
 
+pub fn Viewer.revision(self, db: State, question_id: Str, position: Int) -> Revision? {
+  stored = try db.revisions.get((question_id, position))
+  copy (try stored.read(@reader))
+}
+
 // One of a question's saved edits or messages, whoever is asking.
 pub spec fn revision_at(db: State, id: Str, position: Int) -> Revision? {
   reader = private_rows.read_as((try db.questions.row(id)).owner)

@@ -1,11 +1,12 @@
 import server/scenarios { Checkpoint, checkpoint, set_peer, wait }
 import ../share/details { Details }
-import ./cast { high_street }
+import ./cast { high_street, tonight }
 import ./main { play }
 import ./people { id_of }
 import ./question { notch }
+import ./trim { Trim, gap, oak, play_trim, steel, wait_until }
 
-fn mail_to(name: Str, since: Checkpoint) -> List<Text> {
+pub fn mail_to(name: Str, since: Checkpoint) -> List<Text> {
   since.outgoing_calls("MAIL {name}@example.com").map(call => copy call.body)
 }
 
@@ -73,5 +74,70 @@ test "nothing is mailed to an address whose invitation hasn't been accepted" wit
     _ = team.ask()
     wait(1m)
     expect mail_to("typo", since).is_empty() and mail_to("dana", since).size == 1
+  })
+}
+
+// Who has been mailed since then, once for each mail.
+pub fn mailed(since: Checkpoint) -> List<Text> {
+  wait(10s)
+  names: List<Text> = ["admin", "dana", "dirk", "fay", "fin", "frank"]
+  names.flat_map(name => mail_to(name, since).map(_ => copy name))
+}
+
+test "the asker and the foreman are mailed a send-back, and the designers a reply" with scenarios {
+  play_trim(trim => {
+    Trim { team, id, .. } = trim
+    sending = checkpoint()
+    team.dana.send(team.sending_back(id, gap))
+    expect mailed(sending) == ["fay", "frank"]
+    expect mail_to("fay", sending)[0].contains("How wide is the gap?")
+    expect mail_to("fay", sending)[0].contains("They ask for until Tue, Mar 2, 22:00 UTC.")
+    expect mail_to("fay", sending)[0].contains("no answer by Mon, Mar 1, 22:00 UTC")
+
+    (replying, grants_time) = (checkpoint(), each(true, false))
+    team.fay.send(team.replying(id, "42 mm", grants_time: grants_time))
+    expect mailed(replying) == ["dana", "dirk"]
+    body = copy mail_to("dirk", replying)[0]
+    expect body.contains("42 mm") and body.contains("granted the time") == grants_time
+    expect body.contains("no answer by Tue, Mar 2, 22:00 UTC") == grants_time
+  })
+}
+
+test "an acceptance is mailed to the designers, and to the crew as an answer" with scenarios {
+  play_trim(trim => {
+    Trim { team, id, .. } = trim
+    team.dana.send(team.sending_back(id, steel))
+    wait(1m)
+    since = checkpoint()
+    team.frank.send(team.accepting(id))
+    expect mailed(since) == ["dana", "dirk", "fay", "frank"]
+    expect mail_to("dana", since)[0].contains("has accepted “Painted steel” as the answer.")
+    expect mail_to("fay", since)[0].contains("The answer is “Painted steel”. There's no rework.")
+  })
+}
+
+test "each send-back, reply and reason that was held up goes out, in its own words" with scenarios {
+  play_trim(trim => {
+    Trim { team, id, .. } = trim
+    wait_until(tonight)
+    set_peer("smtp", :down)
+    team.dana.send(team.sending_back(id, gap))
+    team.fay.send(team.replying(id, "42 mm"))
+    team.dana.send(team.sending_back(id, steel))
+    team.frank.send(team.going_ahead(id, "No steel on site"))
+    team.dana.send(team.answering(id, oak))
+
+    since = checkpoint()
+    set_peer("smtp", :ok)
+    wait(15m)
+    for (name, words) in [
+      ("fay", "How wide is the gap?"),
+      ("fay", "Their own option is “Painted steel”."),
+      ("dirk", "42 mm"),
+      ("dirk", "No steel on site"),
+    ] {
+      expect mail_to(name, since).count(body => body.contains(words)) == 1
+      expect not mail_to(name, since).any(body => body.contains("If there's no answer"))
+    }
   })
 }

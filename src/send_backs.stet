@@ -6,6 +6,7 @@ import ../share/details { Terms }
 import ../share/objection { Note, Objection }
 import ./access
 import ./changes { Changes }
+import ./news_mail { announce }
 import ./question { Reply }
 import ./refusals { explain }
 import ./state { Revision, State, stamp }
@@ -30,8 +31,10 @@ export mutation send(
     is_after_go_ahead: saved.built is not none,
   }
 
+  key = db.next_revision(id)
   db.questions.put(id, Private(viewer.shop_id(), sent))
-  db.revisions.insert(db.next_revision(id), Private(viewer.shop_id(), revision))
+  db.revisions.insert(key, Private(viewer.shop_id(), revision))
+  announce(edit tx, :sent_back, viewer.shop, id, sent, position: key.1)
 }
 
 export mutation reply(
@@ -55,8 +58,10 @@ export mutation reply(
     is_after_go_ahead: saved.built is not none,
   }
 
+  key = db.next_revision(id)
   db.questions.put(id, Private(viewer.shop_id(), replied))
-  db.revisions.insert(db.next_revision(id), Private(viewer.shop_id(), revision))
+  db.revisions.insert(key, Private(viewer.shop_id(), revision))
+  announce(edit tx, :replied, viewer.shop, id, replied, position: key.1)
 }
 
 export mutation accept(user: User, edit db: State, edit tx: Tx, id: Text, seen: Terms) {
@@ -66,4 +71,6 @@ export mutation accept(user: User, edit db: State, edit tx: Tx, id: Text, seen: 
   }
 
   db.questions.put(id, Private(viewer.shop_id(), answered))
+  announce(edit tx, :accepted, viewer.shop, id, answered)
+  announce(edit tx, :answered, viewer.shop, id, answered)
 }
