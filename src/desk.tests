@@ -3,6 +3,7 @@ import server/scenarios { becomes_true, wait }
 import ./cast { Standing, Team, high_street, soon, tonight }
 import ./main { play }
 import ./question { box_in, notch, shift }
+import ./trim { steel }
 import ./upkeep
 
 with scenarios, test_tabs
@@ -162,5 +163,36 @@ test "a question moves along the desks as it's asked and built" {
     frank.click("Go ahead with the fallback")
     frank.click("Record as built")
     expect becomes_true(3s, () => dana.texts(css(".pile h2")) == ["Fallback built"])
+  })
+}
+
+test "what's sent back has a group of its own, in the usual order, and counts as before" {
+  play(() => {
+    team = busy_night()
+    figures = team.dana.open_tab("/").texts(css(".stats dd"))
+    for card in team.dana.send(Server.desk.open_questions()).reversed() {
+      if card.details.title is "Overdue" | "Built" | "Sooner" | "Large" | "Small" {
+        team.dana.send(team.sending_back(card.id, steel))
+      }
+    }
+
+    for (person, group, groups) in [
+      (team.fay, "sent_back", "Sent back, Rework to do, Ready to build, Waiting"),
+      (team.manager, "sent_back", "Sent back, Rework to do, Ready to build, Waiting"),
+      (team.dana, "with_the_crew", "Waiting, With the crew"),
+    ] {
+      tab = person.open_tab("/")
+      expect tab.texts(css(".pile h2")).join(", ") == groups
+      expect tab.texts(css("#{group} .desk-row a"))
+        == ["Built", "Overdue", "Sooner", "Large", "Small"]
+      expect tab.texts(css("#{group} .about .badge"))
+        == ["Fallback built", "Deadline passed", "Waiting", "Waiting", "Waiting"]
+      expect tab.texts(css("#waiting .desk-row a")) == ["Tomorrow"]
+      expect tab.texts(css(".note")) == List.filled(
+        if group == "sent_back" { 5 } else { 0 },
+        Text("dana: Neither is fire rated"),
+      )
+      expect tab.texts(css(".stats dd")) == figures
+    }
   })
 }

@@ -2,9 +2,11 @@ import calls { Edit }
 import test_tabs { BrowserTab, css }
 import server/scenarios { kill, start, wait }
 import ../share/details { Details, Option }
+import ../share/objection { Objection }
 import ./account { joined }
 import ./cast { high_street, soon, tonight }
 import ./main { play }
+import ./trim { Trim, gap, play_trim, steel, tuesday_night, wait_until }
 import ./upkeep
 
 with scenarios, test_tabs
@@ -122,5 +124,39 @@ test "an edit whose reply was lost is in the history once" {
     if each(false, true) { tab.reload() }
     wait(1m)
     expect team.edits(id).size == 1 and not tab.screen().contains("You typed this earlier")
+  })
+}
+
+test "send-backs, replies, a reason and an acceptance are in order among the other steps" {
+  play_trim(trim => {
+    Trim { team, dirk, id, .. } = trim
+    team.dana.send(team.sending_back(id, gap))
+    team.fay.send(team.replying(id, "42 mm", grants_time: true))
+    team.revise(id, Details { ..team.card(id).details, undo_hours: 8 })
+    dirk.send(team.sending_back(id, steel))
+    wait_until(tuesday_night)
+    team.frank.send(team.going_ahead(id, "No steel"))
+    team.dana.send(team.sending_back(id, Objection { note: "Is it sealed?" }))
+    team.frank.send(team.replying(id, "No"))
+    dirk.send(team.sending_back(id, steel))
+    wait(1m)
+    team.fay.send(team.accepting(id))
+    team.fay.send(Server.upkeep.finish(id))
+    kill()
+    start([])
+    expect history_in(team.manager.open_tab("/questions/{id}")) == [
+      "fay asked Mon, Mar 1, 3:00 PM",
+      "dana sent it back Mon, Mar 1, 3:00 PM How wide is the gap? More time Until Tue, Mar 2, 10:00 PM",
+      "fay replied Mon, Mar 1, 3:00 PM 42 mm Deadline From Mar 1, 2027, 10:00 PM To Mar 2, 2027, 10:00 PM",
+      "fay edited it Mon, Mar 1, 3:00 PM Hours to undo From 6 h To 8 h",
+      "dirk sent it back Mon, Mar 1, 3:00 PM Neither is fire rated Own option Painted steel",
+      "frank went ahead Tue, Mar 2, 10:00 PM No steel",
+      "dana sent it back Tue, Mar 2, 10:00 PM Is it sealed?",
+      "frank replied Tue, Mar 2, 10:00 PM No",
+      "dirk sent it back Tue, Mar 2, 10:00 PM Neither is fire rated Own option Painted steel",
+      "dirk answered Tue, Mar 2, 10:00 PM",
+      "fay accepted “Painted steel” Tue, Mar 2, 10:01 PM",
+      "fay ticked it off Tue, Mar 2, 10:01 PM",
+    ]
   })
 }

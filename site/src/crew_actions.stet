@@ -3,6 +3,7 @@ import icons { Icon }
 import widgets/dialog
 import ../../src/card { Card }
 import ../../src/upkeep
+import ./parts { is_sent_back }
 
 pub view FinishButton(card: Card) {
   fn finish(built: Str) {
@@ -37,12 +38,16 @@ pub view ReviseButtons(card: Card) {
     }
   }
 
-  if can_revise(card) {
+  if can_edit(card) {
     <a class="button" href="/questions/{card.id}/edit"><Icon name={icons.pencil}/>"Edit"</a>
+  }
+  if can_withdraw(card) {
     <button class="ghost" on.click={await withdraw()}>"Withdraw"</button>
   }
 }
 
-pub fn can_revise(card: Card) -> Bool {
+pub fn can_edit(card: Card) -> Bool { can_withdraw(card) and not is_sent_back(card) }
+
+fn can_withdraw(card: Card) -> Bool {
   card.status is :waiting | :overdue and card.allowed.has(:revise)
 }

@@ -14,6 +14,7 @@
 .extra :global(svg) { width: 1em; height: 1em }
 .desk-row .plan { display: flex; gap: .5rem; align-items: baseline; margin-top: .25rem }
 .plan .badge { flex: none }
+.desk-row .note { margin-top: .25rem }
 
 /* The link covers the whole row, so the buttons have to sit above it. */
 .buttons { position: relative; grid-column: 1 / -1; justify-self: start }

@@ -5,14 +5,15 @@ import ../../share/hours { in_hours }
 import ../../src/card { Card }
 import ./crew_actions { FinishButton }
 import ./go_ahead { GoAheadButton }
-import ./parts { day_and_time, reference }
+import ./parts { StatusBadge, day_and_time, is_sent_back, reference }
 
-pub view DeskRow(card: Card) {
+pub view DeskRow(card: Card, shows_note: Bool) {
   <li class="desk-row is-{card.status.name}">
     <div class="subject">
       <a href="/questions/{card.id}">{card.details.title}</a>
       <small class="muted about">
         <span>{reference(card)}</span>
+        if is_sent_back(card) { <StatusBadge status={card.status}/> }
         if card.photo_count > 0 {
           <span class="extra">
             <Icon name={icons.camera}/>{card.photo_count.with_noun("photo", "photos")}
@@ -34,6 +35,9 @@ pub view DeskRow(card: Card) {
         <p class="plan">
           <span class="badge hi-vis">"Fallback"</span><span>{card.details.fallback_text()}</span>
         </p>
+      }
+      if shows_note and card.send_back is some(sent) {
+        <p class="note written"><strong>"{sent.event.by}: "</strong>{sent.objection.note}</p>
       }
     </div>
     <p class="when">

@@ -10,7 +10,7 @@ import ../../src/desk
 import ../../src/shops
 import ./desk_row { DeskRow }
 import ./layout { Shell }
-import ./parts { day_and_time }
+import ./parts { day_and_time, is_sent_back }
 import ./shops_screen { NoShops }
 
 const designer_piles: List<Status> = [:overdue, :waiting, :built]
@@ -59,8 +59,34 @@ view DeskScreen(edit shop: Text = "") at "/" in Shell {
     <p class="empty"><Icon name={icons.circle_check}/>"All clear. No question is waiting."</p>
   } else {
     <Figures cards={@cards}/>
+    sent_back = @cards.filter(is_sent_back)
+    if @me.role is not :designer {
+      <Pile
+        id="sent_back"
+        title="Sent back"
+        tone="warning"
+        hint="The designer is waiting to hear from the crew."
+        cards={sent_back}
+        shows_notes={true}
+      />
+    }
     for status in @piles {
-      <Pile status={status} cards={@cards.filter(card => card.status == status)}/>
+      <Pile
+        id={status.name}
+        title={status.label}
+        tone={status.tone}
+        hint={explanation(status)}
+        cards={@cards.filter(card => card.status == status and not is_sent_back(card))}
+      />
+    }
+    if @me.role is :designer {
+      <Pile
+        id="with_the_crew"
+        title="With the crew"
+        tone="settled"
+        hint="These were sent back. You can still answer them."
+        cards={sent_back}
+      />
     }
   }
 }
@@ -92,16 +118,16 @@ view Figures(cards: [Card]) {
 
 fn hours_to_undo(cards: [Card]) -> Text { in_hours(cards.sum(card => card.details.undo_hours)) }
 
-view Pile(status: Status, cards: [Card]) {
+view Pile(title: Str, tone: Literal, hint: Str, cards: [Card], shows_notes: Bool = false, ...div) {
   if cards.is_empty() { return }
-  <div class="pile" id={status.name}>
+  <div class="pile" ...>
     <div class="row">
-      <h2>{status.label}</h2>
-      <span class="badge {status.tone}">"{cards.size}"</span>
-      <p class="muted">{explanation(status)}</p>
+      <h2>{title}</h2>
+      <span class="badge {tone}">"{cards.size}"</span>
+      <p class="muted">{hint}</p>
     </div>
     <ul>
-      for card in cards { <DeskRow card={card}/> }
+      for card in cards { <DeskRow card={card} shows_note={shows_notes}/> }
     </ul>
   </div>
 }

@@ -5,10 +5,10 @@ import router
 import ../../src/card { Card }
 import ../../src/questions
 import ../../src/upkeep
-import ./crew_actions { can_revise }
+import ./crew_actions { can_edit }
 import ./layout { Shell }
 import ./outcome { Outcome }
-import ./parts { reference }
+import ./parts { is_sent_back, reference }
 import ./question_fields { QuestionFields }
 
 view EditScreen(id: Text) at "/questions/{id}/edit" in Shell {
@@ -16,11 +16,18 @@ view EditScreen(id: Text) at "/questions/{id}/edit" in Shell {
 
   <title>"Edit Q{@card.number}"</title>
   <hgroup><h1>"Edit the question"</h1><p>{reference(@card)}</p></hgroup>
-  if can_revise(@card) {
+  if can_edit(@card) {
     <EditForm card={@card}/>
   } else {
     <Outcome card={@card}/>
-    <p>"You can't edit this question. " <a href="/questions/{id}">"Go back to it"</a></p>
+    <p>
+      if is_sent_back(@card) {
+        "This question has been sent back, and can't be edited until the crew replies. "
+      } else {
+        "You can't edit this question. "
+      }
+      <a href="/questions/{id}">"Go back to it"</a>
+    </p>
   }
 }
 

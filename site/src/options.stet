@@ -13,12 +13,21 @@ pub view OptionList(card: Card) {
         class.chosen={card.answer?.choice == option.id}
       >
         <OptionText card={card} position={position} option={option}/>
-        if card.answer?.choice == option.id {
-          <span class="badge primary"><Icon name={icons.check}/>"Answer"</span>
-        }
+        if card.answer?.choice == option.id { <AnswerBadge/> }
       </li>
     }
   </ul>
+  if card.answer is some(given) and given.accepted is not none {
+    <p class="option chosen">
+      <span class="option-text">{given.text}</span>
+      <span class="badge">"Designer's own"</span>
+      <AnswerBadge/>
+    </p>
+  }
+}
+
+view AnswerBadge() {
+  <span class="badge primary"><Icon name={icons.check}/>"Answer"</span>
 }
 
 pub view OptionText(card: Card, position: Int, option: Option) {

@@ -16,6 +16,7 @@ pub view Outcome(card: Card) {
   } else if card.built is some(event) {
     <Banner status={card.status} title="Built: {fallback}">
       <p>"{event.by} went ahead with the fallback. Any other answer causes {cost} of rework."</p>
+      if card.reason is some(reason) { <p class="written remark">{reason}</p> }
     </Banner>
   } else if card.status is :overdue {
     <Banner status={card.status} title="The deadline has passed">
@@ -40,6 +41,7 @@ view Answered(card: Card, given: Verdict) {
         "{given.event.by} answered, and there's no rework."
       }
     </p>
+    if given.accepted is some(event) { <p>"It's their own option, which {event.by} accepted."</p> }
     if not given.remark.is_blank() { <p class="written remark">{given.remark}</p> }
   </Banner>
 }

@@ -16,6 +16,9 @@ pub fn reference(card: Card) -> Text {
   "{card.shop_name} · Q{card.number}{place}"
 }
 
+pub fn awaits_answer(card: Card) -> Bool { card.status is :waiting | :overdue | :built }
+pub fn is_sent_back(card: Card) -> Bool { card.send_back?.is_open == true }
+
 // What a decision about this card is sent with.
 pub fn terms_of(card: Card) -> Terms {
   Terms {

@@ -2,7 +2,6 @@
 import widgets/relative_time { RelativeTime }
 import ../../share/hours { in_hours }
 import ../../src/card { Card, Event }
-import ../../src/changes { Changes }
 import ../../src/comments
 import ../../src/history { Entry }
 import ../../src/photos
@@ -11,16 +10,17 @@ import ./answer_form { AnswerForm }
 import ./change_list { ChangeList }
 import ./crew_actions { FinishButton, ReviseButtons }
 import ./discussion { Discussion }
+import ./exchange { Exchange, ObjectionText, Words }
 import ./gallery { Gallery }
 import ./go_ahead { GoAheadButton }
 import ./layout { Shell }
 import ./options { OptionList }
 import ./outcome { Outcome }
-import ./parts { StatusBadge, day_and_time, reference }
+import ./parts { StatusBadge, awaits_answer, day_and_time, reference }
 
 view QuestionScreen(id: Text) at "/questions/{id}" in Shell {
   live card = await Server.questions.one(id)
-  live edits = await Server.history.entries(id)
+  live entries = await Server.history.entries(id)
   live pictures = await Server.photos.list(id)
   live thread = await Server.comments.list(id)
 
@@ -34,11 +34,16 @@ view QuestionScreen(id: Text) at "/questions/{id}" in Shell {
   <div class="question">
     <div class="stack">
       <Outcome card={@card}/>
+      if awaits_answer(@card)
+          and @card.send_back is some(sent)
+          and (sent.is_open or sent.reply is not none) {
+        <Exchange sent={sent}/>
+      }
       if not @card.details.background.is_blank() {
         <p class="written">{@card.details.background}</p>
       }
       <Gallery key={id} id={id} pictures={@pictures}/>
-      if @card.allowed.has(:answer) and @card.status is :waiting | :overdue | :built {
+      if @card.allowed.has(:answer) and awaits_answer(@card) {
         <AnswerForm key={id} card={@card}/>
       } else {
         <OptionList card={@card}/>
@@ -51,7 +56,7 @@ view QuestionScreen(id: Text) at "/questions/{id}" in Shell {
     </div>
     <aside class="stack">
       <Stakes card={@card}/>
-      <History card={@card} edits={@edits}/>
+      <History card={@card} entries={@entries}/>
     </aside>
     <Discussion id={id} thread={@thread}/>
   </div>
@@ -73,22 +78,44 @@ view Stakes(card: Card) {
   </dl>
 }
 
-view History(card: Card, edits: [Entry]) {
+view History(card: Card, entries: [Entry]) {
   <ol class="history" aria-label="History">
     <Step event={card.asked} what="asked"/>
-    for position, entry in edits key position {
-      <Step event={entry.event} what="edited it" changes={entry.changes}/>
-    }
+    <Steps entries={entries.filter(it => not it.is_after_go_ahead)}/>
     if card.withdrawn is some(event) { <Step event={event} what="withdrew it"/> }
-    if card.built is some(event) { <Step event={event} what="went ahead"/> }
-    if card.answer is some(given) { <Step event={given.event} what="answered"/> }
+    if card.built is some(event) {
+      <Step event={event} what="went ahead">
+        if card.reason is some(reason) { <Words text={reason}/> }
+      </Step>
+    }
+    <Steps entries={entries.filter(it => it.is_after_go_ahead)}/>
+    if card.answer is some(given) {
+      <Step event={given.event} what="answered"/>
+      if given.accepted is some(event) { <Step event={event} what="accepted “{given.text}”"/> }
+    }
     if card.finished is some(event) { <Step event={event} what="ticked it off"/> }
   </ol>
 }
 
-view Step(event: Event, what: Str, changes: Changes = Changes {}) {
+view Steps(entries: [Entry]) {
+  for position, entry in entries key position {
+    match entry.message {
+      none => <Step event={entry.event} what="edited it">
+        <ChangeList changes={entry.changes}/>
+      </Step>
+      some(:sent_back(objection)) => <Step event={entry.event} what="sent it back">
+        <ObjectionText objection={objection}/>
+      </Step>
+      some(:replied(text)) => <Step event={entry.event} what="replied">
+        <Words text={text}/><ChangeList changes={entry.changes}/>
+      </Step>
+    }
+  }
+}
+
+view Step(event: Event, what: Str, children: view() = view() {}) {
   <li>
     <p><strong>{event.by}</strong>" {what}"</p><small class="muted">{day_and_time(event.at)}</small>
-    <ChangeList changes={changes}/>
+    children()
   </li>
 }
