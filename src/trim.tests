@@ -1,5 +1,6 @@
 // The scene that the tests of sending back share. It begins on Monday at 15:00, with Fay's
 // question.
+import test_tabs { BrowserTab }
 import server/scenarios { TestClient, wait }
 import ../share/details { Details, Option }
 import ../share/objection { Objection }
@@ -37,3 +38,8 @@ pub fn play_trim(scene: fn(Trim), details: Details = which_trim()) {
 }
 
 pub fn wait_until(at: Moment) { wait(at - Clock.now()) }
+
+// How often some words are on the screen, which includes any notice.
+pub fn times_said(tab: BrowserTab, words: Str) -> Int {
+  tab.screen().split_text(words).list().size - 1
+}

@@ -1,15 +1,20 @@
 // The foreman's button for going ahead with a fallback, and the dialog that it opens.
 import icons { Icon }
-import router
 import widgets/dialog
 import widgets/toasts
 import ../../share/hours { in_hours }
+import ../../share/objection { Note }
 import ../../src/card { Card }
 import ../../src/decisions
+import ./exchange { Exchange }
 import ./parts { terms_of }
+import ./stopped { Heading, Setback, Stopped, setback_from }
 
 // The question as it was when the button was pressed, since that's what the foreman agrees to.
 var proposed: Card? = none
+
+// By question id. These outlast the dialog, since an overtaken foreman may have to leave it.
+var reasons = Map<Text, Text>()
 
 pub view GoAheadButton(card: Card) {
   if card.status is :overdue and card.allowed.has(:go_ahead) {
@@ -30,12 +35,12 @@ pub view GoAheadDialog() {
 }
 
 view Confirmation(card: Card) {
-  var what_came_first: Text? = none
+  var setback: Setback? = none
+  live reason = @reasons.get(card.id) else ""
 
-  fn record() {
-    await Server.decisions.go_ahead(card.id, terms_of(card), none) catch refusal {
-      if refusal.code != "overtaken" { fail refusal }
-      @what_came_first = refusal.message
+  fn record(reason: Note?) {
+    await Server.decisions.go_ahead(card.id, terms_of(card), reason) catch refusal {
+      @setback = await setback_from(refusal, card.id)
       return
     }
 
@@ -43,43 +48,52 @@ view Confirmation(card: Card) {
     @proposed = none
   }
 
-  // The form stays when it's stopped. If it went, the page would repeat the refusal in a notice.
-  <form on.submit={await record()}>
-    if @what_came_first is some(news) {
-      <Stopped id={card.id} news={news}/>
+  <form on.submit={await record(form)}>
+    if @setback is some(it) {
+      <Stopped
+        title="Stop: your go-ahead wasn't recorded"
+        seen={card}
+        setback={it}
+        is_still_possible={it.card.status is :overdue}
+        on.go_on={
+          @proposed = it.card
+          @setback = none
+        }
+        on.leave={@proposed = none}
+      />
+      if not @reason.is_blank() { <p class="muted written">"Your reason was: {@reason}"</p> }
     } else {
-      <h2>"Go ahead with the fallback?"</h2>
+      <Heading text="Go ahead with the fallback?"/>
       <p class="muted">{card.details.title}</p>
+      if card.send_back is some(sent) { <Exchange sent={sent}/> }
       <p class="option fallback">
         <strong class="option-text">{card.details.fallback_text()}</strong>
       </p>
       <p>
         "This can't be taken back. If the designer later picks something else, that counts as {in_hours(card.details.undo_hours)} of rework."
       </p>
+      if card.send_back is some(sent) {
+        <div>
+          <label>
+            if sent.is_open {
+              "Why are you going ahead?"
+            } else {
+              "Why are you going ahead? (optional)"
+            }
+            <textarea
+              name="reason"
+              rows="2"
+              required={sent.is_open}
+              value={@reason}
+              on.input={@reasons[card.id] = value}
+            ></textarea>
+          </label>
+        </div>
+      }
       <footer>
         <button type="button" on.click={@proposed = none}>"Keep waiting"</button>
         <button class="go-ahead">"Record as built"</button>
       </footer>
     }
   </form>
-}
-
-view Stopped(id: Str, news: Str) {
-  <div class="banner bad" role="alert">
-    <Icon name={icons.octagon_alert}/>
-    <div>
-      <h2>"Stop: your go-ahead wasn't recorded"</h2>
-      <p>{news}</p>
-      <button
-        type="button"
-        autofocus
-        on.click={
-          router.push("/questions/{id}")
-          @proposed = none
-        }
-      >
-        "See the question"
-      </button>
-    </div>
-  </div>
 }

@@ -7,6 +7,7 @@ import widgets/dialog
 import widgets/toasts
 import widgets/tooltips
 import ../../src/account
+import ./acceptance { AcceptDialog }
 import ./desk_screen { desk_name }
 import ./go_ahead { GoAheadDialog }
 import ./sign_in { SignInAgain }
@@ -86,6 +87,7 @@ pub view Shell(children: view()) in Layout {
     <main class="flow"><drafts.UnsavedDrafts/>children()</main>
   </div>
   <GoAheadDialog/>
+  <AcceptDialog/>
   <dialog.ConfirmDialog/>
   <toasts.ToastList/>
   <tooltips.Tooltips/>

@@ -6,6 +6,7 @@ import ../../src/comments
 import ../../src/history { Entry }
 import ../../src/photos
 import ../../src/questions
+import ./acceptance { AcceptButton }
 import ./answer_form { AnswerForm }
 import ./change_list { ChangeList }
 import ./crew_actions { FinishButton, ReviseButtons }
@@ -38,6 +39,7 @@ view QuestionScreen(id: Text) at "/questions/{id}" in Shell {
           and @card.send_back is some(sent)
           and (sent.is_open or sent.reply is not none) {
         <Exchange sent={sent}/>
+        <div class="row actions"><AcceptButton card={@card}/></div>
       }
       if not @card.details.background.is_blank() {
         <p class="written">{@card.details.background}</p>

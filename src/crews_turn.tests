@@ -1,0 +1,137 @@
+// What the crew does about a send-back, through the page.
+import test_tabs { BrowserTab, css }
+import server/scenarios { checkpoint, wait }
+import ../share/objection { Objection }
+import ./cast { tonight }
+import ./history { history_in }
+import ./news_mail { mail_to }
+import ./trim {
+  Trim, ash, gap, oak, play_trim, steel, tuesday_night, times_said, wait_until, which_trim,
+}
+
+with scenarios, test_tabs
+
+const why = "Why are you going ahead?"
+
+fn in_dialog(tab: BrowserTab) -> List<Text> { tab.texts(css("dialog :is(.words, .request)")) }
+
+test "a foreman who's about to go ahead is shown a send-back, and then has to give a reason" {
+  play_trim(trim => {
+    Trim { team, id, .. } = trim
+    wait_until(tonight + 5m)
+    frank = team.frank.open_tab(if each(true, false) { "/" } else { "/questions/{id}" })
+    frank.click("Go ahead with the fallback")
+    expect not frank.is_visible(why)
+    team.dana.send(team.sending_back(id, steel))
+    wait(each(0s, 3s))
+    frank.click("Record as built")
+    expect team.card(id).built is none and not frank.is_visible("Record as built")
+    expect in_dialog(frank) == ["Neither is fire rated", "Own option Painted steel"]
+    expect times_said(frank, "dana has sent this question back.") == 1
+
+    wait(1s)
+    frank.click("I've read this")
+    expect in_dialog(frank) == ["Neither is fire rated", "Own option Painted steel"]
+    frank.type(why, each("", "  "))
+    frank.click("Record as built")
+    expect team.card(id).built is none and frank.count(css("dialog .field-error")) == 1
+
+    (since, reason) = (checkpoint(), "No steel on site, and the store opens at 8")
+    wait(1s)
+    frank.type(why, reason)
+    frank.click("Record as built")
+    frank.visit("/questions/{id}")
+    expect history_in(frank)[2] == "frank went ahead Mon, Mar 1, 10:05 PM {reason}"
+    wait(10s)
+    for name in ["dana", "dirk"] {
+      expect mail_to(name, since) is [only] and only.contains(reason)
+    }
+
+    expect not frank.is_visible("Accept the designer's option")
+    expect team.frank.send(team.accepting(id)) fails e and e.message.contains("no open send-back")
+
+    team.dana.send(team.answering(id, oak))
+    expect team.card(id).status is :confirmed and team.card(id).rework == 0
+  })
+}
+
+test "a foreman who's overtaken by a reply is shown it, and keeps his reason" {
+  play_trim(trim => {
+    Trim { team, id, .. } = trim
+    team.dana.send(team.sending_back(id, gap))
+    wait_until(tonight)
+    frank = team.frank.open_tab("/")
+    frank.click("Go ahead with the fallback")
+    frank.type(why, "We open at 8")
+    grants_time = each(false, true)
+    team.fay.send(team.replying(id, "42 mm", grants_time: grants_time))
+    frank.click("Record as built")
+    expect team.card(id).built is none and in_dialog(frank).has("42 mm")
+    expect frank.has_text(css("dialog"), "We open at 8")
+    wait(1s)
+    if grants_time {
+      frank.click("See the question")
+      expect frank.is_visible("Waiting") and not frank.is_visible("Go ahead with the fallback")
+    } else {
+      frank.click("I've read this")
+      expect frank.value("{why} (optional)") == "We open at 8"
+      frank.click("Record as built")
+      expect team.card(id).reason == "We open at 8"
+    }
+  })
+}
+
+test "whoever is about to accept is shown a newer send-back, and then an answer that beat them" {
+  play_trim(trim => {
+    Trim { team, dirk, id, .. } = trim
+    team.dana.send(team.sending_back(id, steel))
+    frank = team.frank.open_tab("/questions/{id}")
+    frank.click("Accept the designer's option")
+    team.fay.send(team.replying(id, "No steel on site"))
+    team.dana.send(team.sending_back(id, Objection {
+      note: "Then use board",
+      option: "Fire-rated MDF",
+    }))
+
+    wait(each(0s, 3s))
+    frank.click("Accept it")
+    expect team.card(id).answer is none and not frank.is_visible("Accept it")
+    expect in_dialog(frank) == ["Then use board", "Own option Fire-rated MDF"]
+
+    wait(1s)
+    frank.click("I've read this")
+    if each(false, true) {
+      dirk.send(team.answering(id, ash))
+      frank.click("Accept it")
+      expect times_said(frank, "dirk answered first, and chose “Ash”.") == 1
+      wait(1s)
+      frank.click("See the question")
+      expect frank.is_visible("Build this: Ash")
+    } else {
+      frank.click("Accept it")
+      expect frank.is_visible("Build this: Fire-rated MDF")
+    }
+  })
+}
+
+test "only those who may accept are offered it, and only if there's an option" {
+  play_trim(trim => {
+    Trim { team, fin, dirk, id } = trim
+    objection = each(steel, gap)
+    team.dana.send(team.sending_back(id, objection))
+    for (person, may_respond) in [
+      (team.fay, true),
+      (team.frank, true),
+      (fin, false),
+      (dirk, false),
+      (team.manager, false),
+    ] {
+      tab = person.open_tab("/questions/{id}")
+      expect tab.texts(css(".exchange .words")) == [Text(objection.note)]
+      expect tab.is_visible("Accept the designer's option") == (may_respond and objection == steel)
+      expect tab.is_visible("Withdraw") == may_respond and not tab.is_visible("Edit")
+    }
+
+    expect team.fay.open_tab("/questions/{id}/edit").screen().contains("until the crew replies")
+  })
+}
