@@ -1,4 +1,4 @@
-// What people say about a question, as when a designer needs a measurement before choosing.
+// What people say about a question. Unlike a send-back, a comment mails nobody and stops nothing.
 import server/backend { Tx, User }
 import server/private_rows { Private }
 import ./access

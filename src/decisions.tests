@@ -242,7 +242,9 @@ test "a go-ahead that arrives unnoticed can't be answered past, even by the keyb
     // Enter doesn't send a form that has no button in every browser, so this sends it as well.
     dana.press_in("Notch the panel", "enter")
     dana.fire_event(css(".question > :first-child form"), "submit")
-    expect dana.has_text(css("body"), "frank has gone ahead with “Shift the bay”")
+    expect dana.received_text().contains("frank has gone ahead with “Shift the bay”")
+    expect dana.is_visible("frank went ahead while you were deciding")
+    expect not dana.screen().contains("frank has gone ahead")  // The banner has said so.
     expect team.card(id).answer is none
 
     wait(1s)

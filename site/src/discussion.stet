@@ -29,7 +29,7 @@ pub view Discussion(id: Text, thread: [Comment]) {
           rows="2"
           required
           aria-label="Comment"
-          placeholder="Ask for a measurement, or add a detail"
+          placeholder="Add a detail"
         ></textarea>
       </div>
       <div class="row">

@@ -45,7 +45,7 @@ view QuestionScreen(id: Text) at "/questions/{id}" in Shell {
         <p class="written">{@card.details.background}</p>
       }
       <Gallery key={id} id={id} pictures={@pictures}/>
-      if @card.allowed.has(:answer) and awaits_answer(@card) {
+      if @card.allowed.has(:answer) {
         <AnswerForm key={id} card={@card}/>
       } else {
         <OptionList card={@card}/>

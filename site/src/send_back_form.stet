@@ -1,0 +1,75 @@
+// The designer's form for sending a question back.
+import drafts
+import editing { Draft }
+import ../../share/objection { Objection }
+import ../../src/card { Card }
+import ../../src/send_backs
+import ./layout { Field }
+import ./overtaken { Overtaken, reading_of }
+import ./parts { is_sent_back }
+
+pub const draft_name = "send-back"
+
+pub view SendBackForm(card: Card, reading: reading_of, on.sent, on.cancel) {
+  var draft = Draft<Objection>.blank()
+
+  // The field goes once the fallback is built, but the draft would still send what it held.
+  task drop_the_request {
+    run while card.built is not none and @draft.deadline.is_on()
+
+    @draft.deadline.set(none)
+  }
+
+  <form
+    class="card"
+    edits={edit @draft}
+    key={card.id}
+    on.submit={
+      await Server.send_backs.send(card.id, reading.seen, form) catch refusal {
+        return reading.note_refusal(refusal)
+      }
+
+      form.reset()
+      on.sent()
+    }
+  >
+    <h2>"Send it back"</h2>
+    <drafts.Autosave name={draft_name}/>
+    <div>
+      <label>
+        "Note for the crew"
+        <textarea rows="3" required autofocus value={edit @draft.note}></textarea>
+      </label>
+    </div>
+    <Field label="Your own option (optional)" value={edit @draft.option}/>
+    if card.built is none {
+      <Field
+        label="Ask for a later deadline (optional)"
+        type="datetime-local"
+        value={edit @draft.deadline}
+      />
+      <small class="muted">
+        "The deadline stays unless the crew grants yours, and the foreman may still go ahead."
+      </small>
+    }
+    if reading.is_overtaken {
+      <Overtaken card={card} reading={reading}/>
+    } else if is_sent_back(card) {
+      <p>"You can send this once the crew has replied."</p>
+    }
+    <footer>
+      <button
+        type="button"
+        on.click={
+          form.reset()
+          on.cancel()
+        }
+      >
+        "Cancel"
+      </button>
+      if not reading.is_overtaken and not is_sent_back(card) {
+        <button class="primary">"Send it back"</button>
+      }
+    </footer>
+  </form>
+}

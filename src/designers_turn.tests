@@ -1,0 +1,154 @@
+// Sending a question back through the page, and what becomes of a designer who's overtaken.
+import test_tabs { BrowserTab, css }
+import server/scenarios { becomes_true, wait }
+import ../share/objection { Objection }
+import ./cast { tonight }
+import ./trim {
+  Trim, ash, gap, play_trim, steel, times_said, tuesday_night, wait_until, which_trim,
+}
+import ./upkeep
+
+with scenarios, test_tabs
+
+pub const note = "Note for the crew"
+pub const own_option = "Your own option (optional)"
+pub const more_time = "Ask for a later deadline (optional)"
+
+// Has Dana fill in the form with her own option, and leaves it unsent.
+pub fn write_steel(trim: Trim) -> BrowserTab {
+  tab = trim.team.dana.open_tab("/questions/{trim.id}")
+  tab.click("Send it back instead")
+  tab.type(note, "Neither is fire rated")
+  tab.type(own_option, "Painted steel")
+  tab
+}
+
+pub fn press_send(tab: BrowserTab) { tab.click(css("button", text: "Send it back")) }
+
+fn still_has_steel(tab: BrowserTab) -> Bool {
+  tab.value(note) == "Neither is fire rated" and tab.value(own_option) == "Painted steel"
+}
+
+test "a send-back is saved whole and once, after a reload or whatever the network does" {
+  play_trim(trim => {
+    dana = write_steel(trim)
+    dana.type(more_time, "2027-03-02T22:00")
+    if each(false, true) { dana.reload() }
+    dana.set_network(each(:ok, :lost_request(1), :lost_reply(1)), only: "/_calls/send_backs/send")
+    press_send(dana)
+    expect becomes_true(30s, () => dana.address() == "/")
+    expect trim.team.edits(trim.id) is [only]
+      and only.message == :sent_back(Objection { ..steel, deadline: tuesday_night })
+    dana.click("Which trim?")
+    expect dana.is_visible("Send answer") and not dana.is_visible("Send it back instead")
+    expect not dana.is_visible(note) and not dana.screen().contains("while you were deciding")
+  })
+}
+
+test "a refused send-back says why at its field, and a canceled one doesn't come back" {
+  play_trim(trim => {
+    dana = write_steel(trim)
+    (field, typed, why) = each(
+      (own_option, " OAK ", "That's already one of the options."),
+      (more_time, "2027-03-01T22:00", "Ask for a later time than the deadline."),
+      (more_time, "2027-03-15T15:01", "Ask for at most 14 days from now."),
+      (note, " ", "Write from 1 to 2,000 characters."),
+    )
+
+    dana.type(field, typed)
+    press_send(dana)
+    expect dana.texts(css(".field-error")) == [Text(why)] and dana.is_focused(field)
+    dana.click("Cancel")
+    dana.reload()
+    expect not dana.is_visible(note) and trim.team.edits(trim.id).is_empty()
+  })
+}
+
+test "a designer whose send-back is overtaken by a go-ahead sees its cost, and can send it again" {
+  play_trim(trim => {
+    Trim { team, id, .. } = trim
+    wait_until(tonight + 5m)
+    dana = write_steel(trim)
+    dana.type(more_time, each("", "2027-03-02T22:00"))
+    dana.set_network(:late_request(2s))
+    press_send(dana)
+    team.frank.send(team.going_ahead(id))
+    wait(6s)
+    dana.set_network(:ok)
+    expect team.card(id).send_back is none and dana.count(css("button", text: "Send it back")) == 0
+    expect times_said(dana, "The crew has built “Oak”. Any other answer now causes 6 h of rework.")
+      == 1
+    expect not dana.screen().contains("frank has gone ahead")
+    expect still_has_steel(dana) and not dana.is_visible(more_time)
+
+    if each(false, true) { dana.reload() } else { dana.click("I've read this") }
+    wait(1s)
+    press_send(dana)
+    expect team.card(id).send_back?.objection == steel
+  })
+}
+
+test "a designer whose send-back is overtaken by another keeps it until the crew has replied" {
+  play_trim(trim => {
+    Trim { team, dirk, id, .. } = trim
+    dana = write_steel(trim)
+    dirk.send(team.sending_back(id, gap))
+    wait(3s)
+    expect dana.texts(css(".caution :is(h2, .words)"))
+      == ["dirk sent this back while you were deciding", "How wide is the gap?"]
+    dana.click("I've read this")
+    expect still_has_steel(dana) and dana.count(css("button", text: "Send it back")) == 0
+
+    team.fay.send(team.replying(id, "42 mm"))
+    wait(3s)
+    expect dana.texts(css(".caution :is(h2, .words)"))
+      == ["fay replied while you were deciding", "How wide is the gap?", "42 mm"]
+    expect not dana.is_visible("Send answer")
+    dana.click("I've read this")
+    wait(1s)
+    press_send(dana)
+    expect team.card(id).send_back?.objection == steel
+  })
+}
+
+test "a designer whose send-back comes after an answer or a withdrawal is told once, and keeps it" {
+  play_trim(trim => {
+    Trim { team, dirk, id, .. } = trim
+    dana = write_steel(trim)
+    (person, call, news) = each(
+      (dirk, team.answering(id, ash), "dirk answered while you were deciding"),
+      (
+        team.fay,
+        Server.upkeep.withdraw(id, which_trim()),
+        "fay withdrew this question while you were deciding",
+      ),
+    )
+
+    dana.set_network(:late_request(2s))
+    press_send(dana)
+    person.send(call)
+    wait(6s)
+    expect times_said(dana, news) == 1 and still_has_steel(dana)
+    expect dana.count(css(".form-error")) == 0 and not dana.is_visible("Dismiss")
+  })
+}
+
+test "a designer whose answer comes after an acceptance is told once, and keeps their remark" {
+  play_trim(trim => {
+    Trim { team, id, .. } = trim
+    team.dana.send(team.sending_back(id, steel))
+    dirk = trim.dirk.open_tab("/questions/{id}")
+    dirk.click("Ash")
+    dirk.type("Anything to add? (optional)", "Treat it first")
+    dirk.set_network(:late_request(2s))
+    dirk.click("Send answer")
+    team.frank.send(team.accepting(id))
+    wait(6s)
+    expect dirk.texts(css(".caution :is(h2, p)")) == [
+      "frank accepted dana's option while you were deciding",
+      "The answer is “Painted steel”, and it stands.",
+    ]
+    expect dirk.value("Anything to add? (optional)") == "Treat it first"
+    expect not dirk.screen().contains("That answer stands") and not dirk.is_visible("Send answer")
+  })
+}
