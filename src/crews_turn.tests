@@ -1,6 +1,6 @@
 // What the crew does about a send-back, through the page.
 import test_tabs { BrowserTab, css }
-import server/scenarios { checkpoint, wait }
+import server/scenarios { checkpoint, kill, start, wait }
 import ../share/objection { Objection }
 import ./cast { tonight }
 import ./history { history_in }
@@ -12,6 +12,7 @@ import ./trim {
 with scenarios, test_tabs
 
 const why = "Why are you going ahead?"
+const grant = "Reply and grant Tue, Mar 2, 10:00 PM"
 
 fn in_dialog(tab: BrowserTab) -> List<Text> { tab.texts(css("dialog :is(.words, .request)")) }
 
@@ -114,7 +115,7 @@ test "whoever is about to accept is shown a newer send-back, and then an answer 
   })
 }
 
-test "only those who may accept are offered it, and only if there's an option" {
+test "only its asker and the foreman are offered a reply, and an option or a time if there's one" {
   play_trim(trim => {
     Trim { team, fin, dirk, id } = trim
     objection = each(steel, gap)
@@ -129,9 +130,94 @@ test "only those who may accept are offered it, and only if there's an option" {
       tab = person.open_tab("/questions/{id}")
       expect tab.texts(css(".exchange .words")) == [Text(objection.note)]
       expect tab.is_visible("Accept the designer's option") == (may_respond and objection == steel)
+      expect tab.is_visible("Send reply") == may_respond
+      expect tab.is_visible(grant) == (may_respond and objection == gap)
       expect tab.is_visible("Withdraw") == may_respond and not tab.is_visible("Edit")
     }
 
     expect team.fay.open_tab("/questions/{id}/edit").screen().contains("until the crew replies")
+  })
+}
+
+test "a reply that grants the time puts the deadline back, in the replier's name" {
+  play_trim(trim => {
+    Trim { team, id, .. } = trim
+    team.dana.send(team.sending_back(id, gap))
+    expect team.card(id).details.deadline == tonight
+    wait_until(tonight + 30m)
+    fay = team.fay.open_tab("/questions/{id}")
+    fay.type("Your reply", "42 mm")
+    fay.set_network(each(:ok, :lost_reply(1)), only: "/_calls/send_backs/reply")
+    fay.click(grant)
+    wait(10s)
+    expect fay.is_visible("Waiting") and fay.is_visible("Edit") and not fay.is_visible("Your reply")
+    fay.close()
+
+    kill()
+    start([])
+    dana = team.dana.open_tab("/questions/{id}")
+    expect history_in(dana) == [
+      "fay asked Mon, Mar 1, 3:00 PM",
+      "dana sent it back Mon, Mar 1, 3:00 PM How wide is the gap? More time Until Tue, Mar 2, 10:00 PM",
+      "fay replied Mon, Mar 1, 10:30 PM 42 mm Deadline From Mar 1, 2027, 10:00 PM To Mar 2, 2027, 10:00 PM",
+    ]
+    expect dana.texts(css(".exchange .words")) == ["How wide is the gap?", "42 mm"]
+    dana.close()
+
+    wait_until(tuesday_night - 13h)
+    expect team.frank.send(team.going_ahead(id)) fails e and e.message.contains("still has time")
+    team.dana.send(team.answering(id, ash))
+    expect team.card(id).status is :to_build and team.card(id).rework == 0
+  })
+}
+
+test "a reply that's too late to grant the time stays in its form, and can go without it" {
+  play_trim(trim => {
+    Trim { team, id, .. } = trim
+    team.dana.send(team.sending_back(id, gap))
+    wait_until(tuesday_night)
+    fay = team.fay.open_tab("/questions/{id}")
+    fay.type("Your reply", "42 mm")
+    fay.click(grant)
+    expect times_said(fay, "can't be granted") == 1 and fay.value("Your reply") == "42 mm"
+    expect team.card(id).send_back?.is_open == true
+    wait(1s)
+    fay.click("Send reply")
+    expect team.card(id).details == which_trim() and team.edits(id).all(it => it.changes.is_empty())
+
+    frank = team.frank.open_tab("/")
+    expect frank.texts(css(".pile h2")) == ["Deadline passed"]
+    frank.click("Go ahead with the fallback")
+    expect in_dialog(frank)
+      == ["How wide is the gap?", "More time Until Tue, Mar 2, 10:00 PM", "42 mm"]
+    frank.click("Record as built")
+    expect team.card(id).status is :built and team.card(id).reason is none
+  })
+}
+
+test "whoever's reply is overtaken is told once, keeps it, and can send it to a newer send-back" {
+  play_trim(trim => {
+    Trim { team, id, .. } = trim
+    team.dana.send(team.sending_back(id, gap))
+    fay = team.fay.open_tab("/questions/{id}")
+    fay.type("Your reply", "42 mm")
+    fay.set_network(:late_request(2s))
+    fay.click(grant)
+    team.frank.send(team.replying(id, "I'll measure it"))
+    wait(6s)
+    fay.set_network(:ok)
+    expect fay.texts(css(".caution :is(h2, .words)"))
+      == ["frank replied while you were deciding", "How wide is the gap?", "I'll measure it"]
+    expect not fay.screen().contains("has replied to") and not fay.is_visible("Send reply")
+    fay.click("I've read this")
+    expect fay.value("Your reply") == "42 mm" and not fay.is_visible("Send reply")
+
+    team.dana.send(team.sending_back(id, Objection { note: "Well?" }))
+    wait(3s)
+    expect fay.is_visible("dana sent this back while you were deciding")
+    fay.click("I've read this")
+    wait(1s)
+    fay.click("Send reply")
+    expect team.card(id).send_back?.reply?.text == "42 mm" and team.card(id).details == which_trim()
   })
 }

@@ -18,6 +18,7 @@ import ./layout { Shell }
 import ./options { OptionList }
 import ./outcome { Outcome }
 import ./parts { StatusBadge, awaits_answer, day_and_time, reference }
+import ./reply_form { ReplyForm }
 
 view QuestionScreen(id: Text) at "/questions/{id}" in Shell {
   live card = await Server.questions.one(id)
@@ -41,6 +42,7 @@ view QuestionScreen(id: Text) at "/questions/{id}" in Shell {
         <Exchange sent={sent}/>
         <div class="row actions"><AcceptButton card={@card}/></div>
       }
+      <ReplyForm key={id} card={@card}/>
       if not @card.details.background.is_blank() {
         <p class="written">{@card.details.background}</p>
       }
