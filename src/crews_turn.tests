@@ -144,6 +144,7 @@ test "a reply that grants the time puts the deadline back, in the replier's name
     Trim { team, id, .. } = trim
     team.dana.send(team.sending_back(id, gap))
     expect team.card(id).details.deadline == tonight
+    expect team.fay.send(team.accepting(id)) fails e and e.message.contains("didn't give an option")
     wait_until(tonight + 30m)
     fay = team.fay.open_tab("/questions/{id}")
     fay.type("Your reply", "42 mm")

@@ -2,12 +2,14 @@
 import test_tabs { BrowserTab, css }
 import server/scenarios { TestClient, wait }
 import ../share/details { Details, Option, Terms }
+import ../share/objection { Objection }
 import ./account { signed_in }
 import ./cast { Team, high_street, soon, tonight }
 import ./comments
 import ./decisions
 import ./main { play }
-import ./people { invited }
+import ./old_data { play_on_data_before_send_backs }
+import ./people { id_of, invited }
 import ./photos { picture }
 import ./question { notch, pipe_details }
 import ./shops { Setup }
@@ -16,10 +18,11 @@ import ./upkeep
 with scenarios, test_tabs
 
 const phone_width = 390
+const phone_height = 844
 
 fn on_phone(person: TestClient, address: Str) -> BrowserTab {
   tab = person.open_tab(address)
-  tab.resize(phone_width, 844)
+  tab.resize(phone_width, phone_height)
   tab
 }
 
@@ -35,6 +38,35 @@ test "a place with no spaces can be read on the question's screen and on the des
     expect box.x >= 0.0 and box.x + box.width <= F64(phone_width)
     expect not tab.overflows_horizontally(reference) and not tab.overflows_horizontally(css("html"))
   })
+}
+
+test "a long note on an old question can be read before going ahead, and its option outlasts its designer" {
+  set_time_limit(2m)
+  play_on_data_before_send_backs((team, id) => {
+    note = unbroken(2_000)
+    team.dana.send(team.sending_back(id, Objection { note, option: "Painted steel" }))
+    dana_id = id_of(team.manager, "dana")
+    team.change_shop(setup => setup.team.retain(it => it != dana_id))
+    wait(team.card(id).details.deadline - Clock.now())
+
+    frank = on_phone(team.frank, "/questions/{id}")
+    frank.click("Go ahead with the fallback")
+    expect frank.texts(css("dialog .words")) == [copy note] and fits(frank)
+    expect is_in_view(frank, css("dialog h2"))
+    frank.scroll_by(css("dialog"), 0.0, 10_000.0)
+    expect is_in_view(frank, "Keep waiting") and is_in_view(frank, "Record as built")
+    frank.click("Keep waiting")
+    frank.click("Accept the designer's option")
+    frank.click("Accept it")
+    expect team.card(id).answer is some(given)
+      and given.text == "Painted steel"
+      and given.event.by == "dana"
+  })
+}
+
+fn is_in_view(tab: BrowserTab, target: Str) -> Bool {
+  box = tab.bounding_box(target)
+  box.y >= 0.0 and box.y + box.height <= F64(phone_height)
 }
 
 // ## Every screen, with no space in anything that was typed
@@ -158,6 +190,45 @@ test "whatever was typed wraps when the page quotes it" {
     manager.type("Team", "w")
     expect manager.count(css("[role=option]")) == 3
     if not fits(manager) { too_wide.push("the people to add to a team") }
+
+    expect too_wide == []
+  })
+}
+
+test "whatever was typed wraps in a send-back, and in all that can follow one" {
+  set_time_limit(5m)
+  play(() => {
+    team = unbroken_team()
+    id = team.ask(unbroken_details(soon))
+    address = "/questions/{id}"
+    objection = Objection { note: unbroken(2_000), option: unbroken(200), deadline: tonight }
+    var too_wide = List<Text>()
+    wait(5m)
+
+    (frank, dana) = (on_phone(team.frank, "/"), on_phone(team.dana, address))
+    frank.click("Go ahead with the fallback")
+    dana.click("Send it back instead")
+    team.dana.send(team.sending_back(id, objection))
+    wait(3s)
+    frank.click("Record as built")
+    expect frank.is_visible("I've read this") and dana.is_visible("I've read this")
+    if not fits(frank) {
+      too_wide.push("a go-ahead that was overtaken, over the desk")
+    }
+
+    if not fits(dana) { too_wide.push("a send-back that was overtaken") }
+
+    fay = on_phone(team.fay, address)
+    if not fits(fay) { too_wide.push("a reply") }
+    team.fay.send(team.replying(id, unbroken(2_000)))
+    team.frank.send(team.going_ahead(id, unbroken(2_000)))
+    team.dana.send(team.sending_back(id, Objection { ..objection, deadline: none }))
+    wait(3s)
+    fay.click("Accept the designer's option")
+    if not fits(fay) { too_wide.push("an acceptance") }
+    fay.click("Accept it")
+    expect fay.is_visible("Rework to do")
+    if not fits(fay) { too_wide.push("an accepted option, and its history") }
 
     expect too_wide == []
   })
