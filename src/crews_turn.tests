@@ -159,7 +159,7 @@ test "a reply that grants the time puts the deadline back, in the replier's name
     dana = team.dana.open_tab("/questions/{id}")
     expect history_in(dana) == [
       "fay asked Mon, Mar 1, 3:00 PM",
-      "dana sent it back Mon, Mar 1, 3:00 PM How wide is the gap? More time Until Tue, Mar 2, 10:00 PM",
+      "dana sent it back Mon, Mar 1, 3:00 PM How wide is the gap? Time asked for Until Tue, Mar 2, 10:00 PM",
       "fay replied Mon, Mar 1, 10:30 PM 42 mm Deadline From Mar 1, 2027, 10:00 PM To Mar 2, 2027, 10:00 PM",
     ]
     expect dana.texts(css(".exchange .words")) == ["How wide is the gap?", "42 mm"]
@@ -190,7 +190,7 @@ test "a reply that's too late to grant the time stays in its form, and can go wi
     expect frank.texts(css(".pile h2")) == ["Deadline passed"]
     frank.click("Go ahead with the fallback")
     expect in_dialog(frank)
-      == ["How wide is the gap?", "More time Until Tue, Mar 2, 10:00 PM", "42 mm"]
+      == ["How wide is the gap?", "Time asked for Until Tue, Mar 2, 10:00 PM", "42 mm"]
     frank.click("Record as built")
     expect team.card(id).status is :built and team.card(id).reason is none
   })

@@ -146,7 +146,7 @@ test "send-backs, replies, a reason and an acceptance are in order among the oth
     start([])
     expect history_in(team.manager.open_tab("/questions/{id}")) == [
       "fay asked Mon, Mar 1, 3:00 PM",
-      "dana sent it back Mon, Mar 1, 3:00 PM How wide is the gap? More time Until Tue, Mar 2, 10:00 PM",
+      "dana sent it back Mon, Mar 1, 3:00 PM How wide is the gap? Time asked for Until Tue, Mar 2, 10:00 PM",
       "fay replied Mon, Mar 1, 3:00 PM 42 mm Deadline From Mar 1, 2027, 10:00 PM To Mar 2, 2027, 10:00 PM",
       "fay edited it Mon, Mar 1, 3:00 PM Hours to undo From 6 h To 8 h",
       "dirk sent it back Mon, Mar 1, 3:00 PM Neither is fire rated Own option Painted steel",

@@ -9,7 +9,7 @@
 .subject { display: grid; grid-template-columns: minmax(0, 1fr); gap: .15rem; grid-column: 1 / -1 }
 .subject > a { color: inherit; font-size: 1rem; font-weight: 600; text-decoration: none }
 .subject > a::after { content: ""; position: absolute; inset: 0 }
-.about { display: flex; flex-wrap: wrap; gap: 0 .9rem }
+.about { display: flex; flex-wrap: wrap; gap: 0 .9rem; align-items: center }
 .extra { display: inline-flex; gap: .25rem; align-items: center }
 .extra :global(svg) { width: 1em; height: 1em }
 .desk-row .plan { display: flex; gap: .5rem; align-items: baseline; margin-top: .25rem }

@@ -26,7 +26,8 @@ pub view ObjectionText(objection: Objection) {
   }
   if objection.deadline is some(deadline) {
     <div class="request">
-      <span class="badge primary">"More time"</span><span>"Until {day_and_time(deadline)}"</span>
+      <span class="badge primary">"Time asked for"</span>
+      <span>"Until {day_and_time(deadline)}"</span>
     </div>
   }
 }

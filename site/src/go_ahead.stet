@@ -68,6 +68,7 @@ view Confirmation(card: Card) {
       if card.send_back is some(sent) { <Exchange sent={sent}/> }
       <p class="option fallback">
         <strong class="option-text">{card.details.fallback_text()}</strong>
+        <span class="badge hi-vis">"Fallback"</span>
       </p>
       <p>
         "This can't be taken back. If the designer later picks something else, that counts as {in_hours(card.details.undo_hours)} of rework."
