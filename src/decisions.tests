@@ -1,12 +1,15 @@
 import tasks
 import test_tabs { BrowserTab, css }
 import server/scenarios { becomes_true, power_loss, start, wait }
+import ../share/details { Details }
 import ../share/hours { Hours }
+import ../share/objection { Objection }
 import ./cast { Team, high_street, soon }
 import ./main { play }
 import ./people { invited }
-import ./question { notch, pipe_details, shift }
+import ./question { notch, shift }
 import ./rework
+import ./send_backs
 import ./upkeep
 
 with scenarios
@@ -95,53 +98,109 @@ test "an answer is saved once, even if the server crashes or its disk fails" {
 
 // ## Against a plain model
 
-type Step = time_passes | designer_looks | picks_fallback | picks_other | goes_ahead | withdraws
+type Step =
+  | time_passes
+  | designer_looks
+  | crew_looks
+  | picks_fallback
+  | picks_other
+  | goes_ahead
+  | goes_ahead_with_reason
+  | withdraws
+  | edits  // the title, and puts the deadline 5 minutes ahead
+  | sends_back
+  | offers_option
+  | asks_for_time  // until 8 minutes ahead
+  | replies
+  | grants
+  | accepts
 
-// The brief's rules for one question, written without the server's types.
+// The rules for one question, from the brief and NOTES.md, written without the server's types. Its
+// times are in minutes, and only whole ones pass.
 data Model {
-  is_due: Bool = false,
+  now: Int = 0,
+  deadline: Int = 5,
   is_built: Bool = false,
-  designer_knows: Bool = false,
+  designer_knows: Bool = true,
+  crew_knows: Bool = true,
   is_closed: Bool = false,
+  is_sent_back: Bool = false,
+  has_option: Bool = false,
+  wanted: Int? = none,
   rework: Hours = 0,
 }
 
 // Returns whether the step is accepted.
 fn Model.apply(edit self, step: Step) -> Bool {
+  (designer_may, crew_may) = (@designer_knows and not @is_closed, @crew_knows and not @is_closed)
   match step {
-    :time_passes => @is_due = true
-    :designer_looks => @designer_knows = @is_built
-    :picks_fallback | :picks_other if not @is_closed and @designer_knows == @is_built => {
-      @is_closed = true
-      if @is_built and step is :picks_other { @rework = 6.5 }
-    }
-    :goes_ahead if @is_due and not @is_built and not @is_closed => @is_built = true
+    :time_passes => @now += 5
+    :designer_looks => @designer_knows = true
+    :crew_looks => @crew_knows = true
+    :picks_fallback if designer_may => @is_closed = true
+    :picks_other if designer_may => @answer_differently()
+    :accepts if crew_may and @is_sent_back and @has_option => @answer_differently()
+    :goes_ahead if @is_sent_back => return false
+    :goes_ahead | :goes_ahead_with_reason if crew_may and @now >= @deadline and not @is_built =>
+      @is_built = true
     :withdraws if not @is_built and not @is_closed => @is_closed = true
+    :edits if not @is_built and not @is_closed and not @is_sent_back and @now + 5 >= @deadline =>
+      @deadline = @now + 5
+    :asks_for_time if @is_built or @now + 8 <= @deadline => return false
+    :sends_back | :offers_option | :asks_for_time if designer_may and not @is_sent_back => {
+      @has_option = step is :offers_option
+      @wanted = if step is :asks_for_time { @now + 8 } else { none }
+    }
+    :replies if crew_may and @is_sent_back => {}
+    :grants if crew_may and @is_sent_back and @wanted is some(time) and time > @now =>
+      @deadline = time
     else => return false
+  }
+
+  if step is not :time_passes | :designer_looks | :crew_looks {
+    @is_sent_back = step is :sends_back | :offers_option | :asks_for_time
+    @designer_knows = false
+    @crew_knows = false
   }
 
   true
 }
 
-test "in any order of events, the server accepts and totals what the model does" (
-  steps: [Step; 10],
-) {
-  set_time_limit(5m)
+fn Model.answer_differently(edit self) {
+  @is_closed = true
+  if @is_built { @rework = 6.5 }
+}
+
+// Takes each step on the server and in the model, which have to agree.
+fn compare_with_model(steps: [Step]) {
   play(() => {
-    (team, details) = (high_street(), pipe_details(soon))
+    team = high_street()
     id = team.ask()
-    var model = Model {}, seen = Terms { details, is_built: false }
-    for step in steps {
-      choice = if step is :picks_fallback { shift } else { notch }
+    var model = Model {}, by_designer = team.terms(id), by_crew = team.terms(id)
+    for position, step in steps {
+      (now, details) = (soon + 1m * (model.now - 5), team.card(id).details)
+      objection = Objection {
+        note: "No",
+        option: if step is :offers_option { "Move the pipe" } else { none },
+        deadline: if step is :asks_for_time { now + 8m } else { none },
+      }
+
       is_accepted = {
         match step {
           :time_passes => wait(5m)
-          :designer_looks => seen.is_built = team.card(id).built is not none
-          :picks_fallback | :picks_other =>
-            team.dana.send(Server.decisions.answer(id, seen, choice, ""))
-          :goes_ahead =>
-            team.frank.send(Server.decisions.go_ahead(id, Terms { details, is_built: false }, none))
+          :designer_looks => by_designer = team.terms(id)
+          :crew_looks => by_crew = team.terms(id)
+          :picks_fallback => team.dana.send(Server.decisions.answer(id, by_designer, shift, ""))
+          :picks_other => team.dana.send(Server.decisions.answer(id, by_designer, notch, ""))
+          :goes_ahead => team.frank.send(Server.decisions.go_ahead(id, by_crew, none))
+          :goes_ahead_with_reason => team.frank.send(Server.decisions.go_ahead(id, by_crew, "Due"))
           :withdraws => team.fay.send(Server.upkeep.withdraw(id, details))
+          :edits => team.revise(id, Details { ..details, title: "{position}", deadline: now + 5m })
+          :sends_back | :offers_option | :asks_for_time =>
+            team.dana.send(Server.send_backs.send(id, by_designer, objection))
+          :replies | :grants =>
+            team.fay.send(Server.send_backs.reply(id, by_crew, "Yes", step is :grants))
+          :accepts => team.fay.send(Server.send_backs.accept(id, by_crew))
         }
 
         true
@@ -153,8 +212,41 @@ test "in any order of events, the server accepts and totals what the model does"
       is_expected = model.apply(step)
       expect is_accepted == is_expected
       expect team.manager.send(Server.rework.by_shop())[0].hours == model.rework
+      card = team.card(id)
+      expect card.details.deadline == soon + 1m * (model.deadline - 5)
+      expect (card.send_back?.is_open == true) == model.is_sent_back
     }
   })
+}
+
+// These draw from just some of the steps, since few runs of them all would get far.
+const deciding: List<Step> = [
+  :time_passes, :designer_looks, :picks_fallback, :picks_other, :goes_ahead, :withdraws,
+]
+
+const settling: List<Step> = [:accepts, :picks_fallback, :picks_other, :withdraws]
+
+test "in any order of events, the server accepts and totals what the model does" (picks: [u8; 10]) {
+  set_time_limit(5m)
+  compare_with_model(picks.map(it => deciding[Int(it) % deciding.size]))
+}
+
+test "the same holds through any send-backs and replies, whoever has kept up with them" (
+  talk: [(u8, u8); 14],
+  ending: [(u8, u8); 4],
+) {
+  set_time_limit(5m)
+  talking =
+    Step.all.filter(step => not settling.has(step) and step is not :designer_looks | :crew_looks)
+  compare_with_model(
+    talk.flat_map(it => after_looks(talking, it)) + ending.flat_map(it => after_looks(settling, it))
+  )
+}
+
+// One of the steps, before which both sides usually look at the question.
+fn after_looks(steps: [Step], drawn: (u8, u8)) -> List<Step> {
+  step = steps[Int(drawn.0) % steps.size]
+  if drawn.1 % 4 == 3 { [step] } else { [:designer_looks, :crew_looks, step] }
 }
 
 // ## Through the page
