@@ -42,7 +42,9 @@ pub data Question {
   // These tell whether anything has happened since someone saw it, even an edit that was undone.
   edit_count: Int = 0,     // leaves out any that an earlier release saved
   message_count: Int = 0,  // send-backs and replies
-} where withdrawn is none or (built is none and answer is none)
+}
+  where withdrawn is none or (built is none and answer is none),
+    built is not none or send_back?.is_after_go_ahead != true
 
 pub Question is store.Row { undetailed_edit as "edited" }
 
@@ -274,6 +276,10 @@ pub fn Question.with_reply(self, seen: Terms, reply: Reply, grants_time: Bool) -
 
   deadline = sent.objection.deadline else fail Refusal.no_time_asked
   if deadline <= reply.stamp.at { fail Refusal.too_late_to_grant }
+  if @built is not none or deadline <= @details.deadline {
+    panic("only a later time is asked for, and nothing changes while a send-back is open")
+  }
+
   Question { ..replied, details: Details { ..@details, deadline }, edit_count: @edit_count + 1 }
 }
 
@@ -342,6 +348,25 @@ pub proof fn an_edit_is_never_decided_unseen(
     not (edited.with_go_ahead(edited.terms(), reason, stamp) returns _)
       and not (edited.with_go_ahead(was.terms(), reason, later.stamp) returns _)
       and not (edited.with_answer(was.terms(), later) returns _)
+  }
+}
+
+// A send-back stops a go-ahead from before it, but never one by a foreman who has seen it and gives
+// a reason. Nor does it move the deadline.
+pub proof fn a_send_back_is_seen_but_is_no_veto(
+  was: Question,
+  seen: Terms,
+  objection: Objection,
+  stamp: Stamp,
+  reason: Note,
+  later: Stamp,
+) {
+  claim if was.with_send_back(seen, objection, stamp) returns sent {
+    sent.details == was.details
+      and not (sent.with_go_ahead(seen, reason, later) returns _)
+      and not (sent.with_go_ahead(sent.terms(), none, later) returns _)
+      and (sent.with_go_ahead(sent.terms(), reason, later) returns _)
+        == (was.built is none and later.at >= was.details.deadline)
   }
 }
 

@@ -56,6 +56,43 @@ pub proof fn the_history_is_true(was: Question, new: Question, actor: Actor) {
   claim if changes_properly(was, new, actor) and new != only_edited { has_stamp(new, actor.stamp) }
 }
 
+// Within these rules, the crew is never told to build something that no designer chose, or that one
+// chose for a question which has since changed or been built.
+pub proof fn an_own_option_is_taken_as_it_was_sent(was: Question, new: Question, actor: Actor) {
+  spec is_step = changes_properly(was, new, actor)
+  spec is_as_it_stood = new.details == was.details and new.built == was.built
+
+  // A send-back only opens as its designer sends it, and whatever happens next closes it.
+  claim if is_step and is_with_the_crew(new) and new != was {
+    not is_with_the_crew(was)
+      and actor.role is :designer
+      and new.send_back?.stamp == actor.stamp
+      and is_as_it_stood
+  }
+
+  claim if is_step
+      and was.answer is none
+      and new.answer is some(given)
+      and not new.details.options.any(it => it.id == given.choice) {
+    is_with_the_crew(was)
+      and (actor.role is :foreman or actor.stamp.by == was.asked.by)
+      and was.send_back?.objection.option is some(option)
+      and given.accepted?.option == option
+      and given.stamp == was.send_back?.stamp
+      and is_as_it_stood
+  }
+}
+
+// Within these rules, terms that are out of date never come true again. So whoever's terms match
+// has seen the question's latest edit, send-back and reply.
+pub proof fn the_counts_miss_nothing(was: Question, new: Question, actor: Actor) {
+  claim if changes_properly(was, new, actor) {
+    new.edit_count == was.edit_count + (if new.details == was.details { 0 } else { 1 })
+      and new.message_count
+        == was.message_count + (if new.send_back == was.send_back { 0 } else { 1 })
+  }
+}
+
 spec fn has_stamp(saved: Question, stamp: Stamp) -> Bool {
   saved.asked == stamp
     or saved.undetailed_edit == stamp

@@ -340,10 +340,6 @@ test "a send-back is counted, changes nothing else, and is never taken back" (ro
     Question { ..sent_back, message_count: 0 },
     Question { ..sent_back, answer },
     Question { ..asked, message_count: 1 },
-    Question {
-      ..sent_back,
-      send_back: SendBack { stamp: by_dana, objection: steel, is_after_go_ahead: true },
-    },
   ] {
     expect not may_change(asked, new, by_dana, role)
   }
@@ -371,6 +367,11 @@ test "a send-back has a new option, and asks for a time that's later, to come an
   }
 
   expect not may_change(built, with_objection(built, steel), by_dana, :designer)
+}
+
+test "a send-back can't pass for one from before the go-ahead" {
+  backdated = Question { ..with_objection(asked, Objection { note: "Why?" }), built: by_frank }
+  expect not may_change(built, backdated, by_dana, :designer)
 }
 
 test "going ahead over a send-back takes a reason, which then never changes" {

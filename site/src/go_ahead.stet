@@ -48,6 +48,7 @@ view Confirmation(card: Card) {
     @proposed = none
   }
 
+  // allow(unchecked-edit): The field only starts with what this foreman typed, and replaces nothing.
   <form on.submit={await record(form)}>
     if @setback is some(it) {
       <Stopped
