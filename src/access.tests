@@ -16,6 +16,7 @@ import ./comments
 import ./decisions
 import ./desk
 import ./send_backs
+import ./trim { gap, steel }
 import ./upkeep
 
 // This fails if someone can see or change what's at another's store, or use what's only for
@@ -72,18 +73,20 @@ test "another store's team can't tell what was asked" with scenarios {
   })
 }
 
-test "another store's team can't tell what was answered, said or photographed" with scenarios {
+test "another store's team can't tell what was answered, sent back, said or photographed"
+    with scenarios {
   set_time_limit(5m)
   two_worlds.run(play, worlds => {
     (team, (flo, flo_id)) = (high_street(), invited("flo", :foreman))
     _ = team.manager.send(Server.shops.add(Setup { name: "Quayside", team: [flo_id] }))
-    id = team.ask()
+    (id, disputed) = (team.ask(), team.ask())
     wait(5m)
     team.frank.send(team.going_ahead(id))
 
     // Only the first world has any rework.
     for (one, other) in [
       (team.answering(id, notch), team.answering(id, shift)),
+      (team.sending_back(disputed, steel), team.sending_back(disputed, gap)),
       (Server.comments.add(id, "It's gas"), Server.comments.add(id, "It's water")),
       (Server.photos.add(id, picture()), Server.photos.add(id, picture("GIF89a, and a safe"))),
     ] {

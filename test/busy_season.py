@@ -9,6 +9,7 @@ from urllib.request import HTTPCookieProcessor, ProxyHandler, Request, build_ope
 URL = os.environ["URL"]
 QUESTIONS = 300
 EDITS = 300
+SEND_BACKS = 300
 STORES = 300
 PASSWORD = "a-long-test-password"
 
@@ -126,6 +127,48 @@ def check_long_history(foreman, designer, shop_id):
     assert answer(designer, id, details, is_built=False, edit_count=EDITS)[0] == 200
 
 
+def largest_objection(deadline=None):
+    asked_for = deadline and datetime.fromtimestamp(deadline, timezone.utc).isoformat()
+    return {"note": "🔨" * 2000, "option": "🔧" * 200, "deadline": asked_for}
+
+
+def terms_now(person, id):
+    card = person.call("questions/one", id=id)
+    return terms(card["details"], "built" in card, card["edit_count"], card["message_count"])
+
+
+def check_long_exchange(foreman, designer, shop_id):
+    """Each send-back has every part, and each reply grants the time."""
+    id, _ = ask_largest(foreman, shop_id, seconds_left=3600)
+    for number in range(SEND_BACKS):
+        objection = largest_objection(int(time.time()) + 7200 + number)
+        designer.call("send_backs/send", id=id, seen=terms_now(designer, id), objection=objection)
+        foreman.call("send_backs/reply", id=id, seen=terms_now(foreman, id), text="🔩" * 2000, grants_time=True)
+    entries = designer.call("history/entries", id=id)
+    assert [entry["event"]["by"] for entry in entries] == ["designer", "foreman"] * SEND_BACKS
+    assert all(entry["changes"]["deadline"] for entry in entries[1::2])
+
+
+def check_acceptances(foreman, designer, shop_id):
+    """Each own option is accepted just as the foreman also goes ahead over it."""
+    ids = [ask_largest(foreman, shop_id, seconds_left=5)[0] for _ in range(SEND_BACKS)]
+    for id in ids:
+        designer.call("send_backs/send", id=id, seen=terms_now(designer, id), objection=largest_objection())
+    desk = foreman.call("desk/open_questions")
+    assert sum("send_back" in card and card["send_back"]["is_open"] for card in desk) == SEND_BACKS
+    wait_for(lambda: foreman.call("questions/one", id=ids[-1])["status"] == "overdue")
+
+    with ThreadPoolExecutor(2) as pool:
+        for id in ids:
+            seen = terms_now(foreman, id)
+            accepting = pool.submit(foreman.attempt, "send_backs/accept", id=id, seen=seen)
+            going_ahead = pool.submit(foreman.attempt, "decisions/go_ahead", id=id, seen=seen, reason="🔨" * 2000)
+            refusals = [result for status, result in (accepting.result(), going_ahead.result()) if status != 200]
+            assert [refusal.get("code") for refusal in refusals] == ["overtaken"], refusals
+            card = foreman.call("questions/one", id=id)
+            assert card["status"] == ("to_build" if accepting.result()[0] == 200 else "built")
+
+
 def check_store_names(manager):
     """Each of the longest names is sent twice at once, in capitals and not."""
     def add(name):
@@ -159,6 +202,8 @@ def play(log_path):
     print(f"The foreman won {len(built)} of {QUESTIONS} races.")
     check_largest_photo(foreman, asked[0][0])
     check_long_history(foreman, designer, shop_id)
+    check_long_exchange(foreman, designer, shop_id)
+    check_acceptances(foreman, designer, shop_id)
     check_store_names(manager)
 
 
