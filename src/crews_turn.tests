@@ -68,11 +68,13 @@ test "a foreman who's overtaken by a reply is shown it, and keeps his reason" {
     team.fay.send(team.replying(id, "42 mm", grants_time: grants_time))
     frank.click("Record as built")
     expect team.card(id).built is none and in_dialog(frank).has("42 mm")
-    expect frank.has_text(css("dialog"), "We open at 8")
-    wait(1s)
+    wait(3s)
+    expect frank.value(why) == "We open at 8" and not frank.is_visible("Dismiss")
     if grants_time {
       frank.click("See the question")
       expect frank.is_visible("Waiting") and not frank.is_visible("Go ahead with the fallback")
+      wait(3s)
+      expect not frank.is_visible("Dismiss")
     } else {
       frank.click("I've read this")
       expect frank.value("{why} (optional)") == "We open at 8"
@@ -105,6 +107,7 @@ test "whoever is about to accept is shown a newer send-back, and then an answer 
       dirk.send(team.answering(id, ash))
       frank.click("Accept it")
       expect times_said(frank, "dirk answered first, and chose “Ash”.") == 1
+      expect not frank.is_visible("Dismiss")
       wait(1s)
       frank.click("See the question")
       expect frank.is_visible("Build this: Ash")
@@ -210,6 +213,7 @@ test "whoever's reply is overtaken is told once, keeps it, and can send it to a 
     expect fay.texts(css(".caution :is(h2, .words)"))
       == ["frank replied while you were deciding", "How wide is the gap?", "I'll measure it"]
     expect not fay.screen().contains("has replied to") and not fay.is_visible("Send reply")
+    expect not fay.is_visible("Dismiss")
     fay.click("I've read this")
     expect fay.value("Your reply") == "42 mm" and not fay.is_visible("Send reply")
 
@@ -220,5 +224,22 @@ test "whoever's reply is overtaken is told once, keeps it, and can send it to a 
     wait(1s)
     fay.click("Send reply")
     expect team.card(id).send_back?.reply?.text == "42 mm" and team.card(id).details == which_trim()
+  })
+}
+
+test "a reason that wasn't sent stays with its own question" {
+  play_trim(trim => {
+    Trim { team, id, .. } = trim
+    other = team.ask(which_trim(["Elm", "Yew"]))
+    for sent in [copy id, copy other] { team.dana.send(team.sending_back(sent, steel)) }
+    wait_until(tonight)
+    frank = team.frank.open_tab("/")
+    frank.click(css(".desk-row:first-child button"))
+    frank.type(why, "We open at 8")
+    for (row, kept) in [("first", "We open at 8"), ("last", "")] {
+      frank.click("Keep waiting")
+      frank.click(css(".desk-row:{row}-child button"))
+      expect frank.value(why) == kept
+    }
   })
 }

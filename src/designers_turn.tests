@@ -78,8 +78,8 @@ test "a designer whose send-back is overtaken by a go-ahead sees its cost, and c
     expect team.card(id).send_back is none and dana.count(css("button", text: "Send it back")) == 0
     expect times_said(dana, "The crew has built “Oak”. Any other answer now causes 6 h of rework.")
       == 1
-    expect not dana.screen().contains("frank has gone ahead")
-    expect still_has_steel(dana) and not dana.is_visible(more_time)
+    expect not dana.screen().contains("frank has gone ahead") and not dana.is_visible("Dismiss")
+    expect still_has_steel(dana) and dana.is_disabled(more_time) and dana.value(more_time) == ""
 
     if each(false, true) { dana.reload() } else { dana.click("I've read this") }
     wait(1s)
@@ -149,6 +149,7 @@ test "a designer whose answer comes after an acceptance is told once, and keeps 
       "The answer is “Painted steel”, and it stands.",
     ]
     expect dirk.value("Anything to add? (optional)") == "Treat it first"
+    expect not dirk.is_visible("Dismiss")
     expect not dirk.screen().contains("That answer stands") and not dirk.is_visible("Send answer")
   })
 }

@@ -7,7 +7,7 @@ import ../../src/card { Card }
 import ../../src/send_backs
 import ./exchange { Exchange }
 import ./parts { is_sent_back, terms_of }
-import ./stopped { Heading, Setback, Stopped, setback_from }
+import ./stopped { Heading, Setback, Stopped, WayOn, setback_from }
 
 // The question as it was when the button was pressed, since that's the option that they agree to.
 var proposed: Card? = none
@@ -48,8 +48,8 @@ view Confirmation(card: Card) {
 
   <form on.submit={await accept()}>
     if @setback is some(it) {
-      <Stopped
-        title="Stop: your acceptance wasn't recorded"
+      <Stopped title="Stop: your acceptance wasn't recorded" seen={card} setback={it}/>
+      <WayOn
         seen={card}
         setback={it}
         is_still_possible={can_accept(it.card)}

@@ -13,7 +13,7 @@ pub const draft_name = "send-back"
 pub view SendBackForm(card: Card, reading: reading_of, on.sent, on.cancel) {
   var draft = Draft<Objection>.blank()
 
-  // The field goes once the fallback is built, but the draft would still send what it held.
+  // The field is locked once the fallback is built, but the draft would still send what it held.
   task drop_the_request {
     run while card.built is not none and @draft.deadline.is_on()
 
@@ -42,16 +42,19 @@ pub view SendBackForm(card: Card, reading: reading_of, on.sent, on.cancel) {
       </label>
     </div>
     <Field label="Your own option (optional)" value={edit @draft.option}/>
-    if card.built is none {
-      <Field
-        label="Ask for a later deadline (optional)"
-        type="datetime-local"
-        value={edit @draft.deadline}
-      />
-      <small class="muted">
+    <Field
+      label="Ask for a later deadline (optional)"
+      type="datetime-local"
+      value={edit @draft.deadline}
+      disabled={card.built is not none}
+    />
+    <small class="muted">
+      if card.built is none {
         "The deadline stays unless the crew grants yours, and the foreman may still go ahead."
-      </small>
-    }
+      } else {
+        "You can't ask for more time once the fallback is built."
+      }
+    </small>
     if reading.is_overtaken {
       <Overtaken card={card} reading={reading}/>
     } else if is_sent_back(card) {

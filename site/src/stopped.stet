@@ -16,14 +16,7 @@ pub fn setback_from(refusal: CallError, id: Str) -> Setback {
 }
 
 // Draw this inside the dialog's form. If that went, the page would repeat the refusal in a notice.
-pub view Stopped(
-  title: Str,
-  seen: Card,
-  setback: Setback,
-  is_still_possible: Bool,
-  on.go_on,
-  on.leave,
-) {
+pub view Stopped(title: Str, seen: Card, setback: Setback) {
   <div class="banner bad" role="alert">
     <Icon name={icons.octagon_alert}/>
     <div><Heading text={title}/><p>{setback.news}</p></div>
@@ -31,6 +24,9 @@ pub view Stopped(
   if setback.card.message_count != seen.message_count and setback.card.send_back is some(sent) {
     <Exchange sent={sent}/>
   }
+}
+
+pub view WayOn(seen: Card, setback: Setback, is_still_possible: Bool, on.go_on, on.leave) {
   <footer>
     // A dialog doesn't show the whole question, so an edit has to be read on its screen.
     if is_still_possible and setback.card.edit_count == seen.edit_count {
