@@ -36,7 +36,7 @@ Anyone who can see a question can comment on it and add photos. A comment is nev
 ## Other rules that a user would notice
 - Someone who creates their own account is a fitter on no team, so they see nothing until a manager adds them to one.
 - A new question keeps the store that it was begun for. If that store stops taking the fitter's questions, they have to choose another.
-- A half-written question or edit stays on the device, whole and with its store, until it's sent or discarded. Signing out erases it, and so does another account's signing in. It may also go once the session has expired.
+- A half-written question, edit or send-back stays on the device, whole and with its store, until it's sent or discarded. Signing out erases it, and so does another account's signing in. It may also go once the session has expired.
 - If the form would now begin at another store, as from another link or after a manager's change, the half-written question is shown above it, and "Continue here" brings it back.
 - Two options, or two stores' names, read the same if they differ only in capitals, extra spaces, invisible characters or how an accent was typed.
 - A handed-over store's name still counts as taken. Stores that already share a name still work, and can be saved with the name left exactly as it is.
@@ -50,6 +50,7 @@ Anyone who can see a question can comment on it and add photos. A comment is nev
 - An edit counts as one that somebody hasn't seen, even if a later edit has undone it. A withdrawal is only stopped by a decision, or by a question that now reads differently.
 - A reply that grants the time is one step in the history, with its change of the deadline, and one mail. It can be granted on a question that an earlier release saved with two options that read the same.
 - When an option is accepted, the send-back's note is shown as the answer's remark.
+- If the fallback is built while a designer is writing a send-back, any time that they'd entered is cleared, and the rest stays.
 - The foreman may also give a reason once a send-back has been replied to. It's kept and mailed like any other.
 - An answer is final. A change of mind takes a new question, which only the crew can ask, and isn't counted as rework.
 - A question with an open send-back is in a group of its own on the desk. For the crew and managers that's "Sent back", which comes first and shows the note. For designers it's "With the crew", which comes last. It keeps its status, there and in the store's log, and counts in the desk's figures by that.

@@ -2,7 +2,7 @@
 
 A question desk between night shop fitters and daytime designers, written in Stet.
 
-A fitter leaves a question with a few options, the crew's fallback, a deadline and the hours it would take to undo, and can add photos. The designer works down a list that's sorted by deadline and hours at risk. After the deadline, the foreman may record going ahead with the fallback. If the designer then picks something else, the hours count as rework, which is totaled by store. A question's history shows every edit, and each shift is mailed what the other has done. NOTES.md says who may do what.
+A fitter leaves a question with a few options, the crew's fallback, a deadline and the hours it would take to undo, and can add photos. The designer works down a list that's sorted by deadline and hours at risk. A designer who can't accept any option can send the question back with a note, an option of their own or a request for more time, and the crew then accepts that option or replies. After the deadline, the foreman may record going ahead with the fallback. If the designer then picks something else, the hours count as rework, which is totaled by store. A question's history shows every edit, send-back and reply, and each shift is mailed what the other has done. NOTES.md says who may do what.
 
 ## Starting it
     ADMIN_EMAIL=you@example.com ADMIN_PASSWORD=choose-a-password stet run --watch
@@ -18,23 +18,29 @@ These hold for every change that the server can make, and it also checks them as
 - No store is added or renamed with a name that reads the same as another's, handed over or not.
 - Only the crew asks, with a deadline that's still to come, and never at a store that's been handed over.
 - No question is asked with two options that read the same, or edited to have them. What counts as reading the same, for options and for stores, is only tested.
-- Only a designer answers, and with one of the options.
-- Only a foreman goes ahead, never before the deadline, and never once there's an answer.
+- Only a designer answers, and with one of the options, unless their own is accepted.
+- Only a designer sends a question back, only while it awaits an answer, and never while another send-back is open. Their own option doesn't read like one of the question's. A time that they ask for is later than the deadline, still to come and at most 14 days away, and the fallback isn't built. Nothing else in the question changes.
+- Only its asker or a foreman replies to a send-back, and only while it's open. Until then the question isn't edited. The reply itself can only move the deadline, to the time that was asked for.
+- A designer's own option becomes the answer only when the asker or a foreman accepts it from an open send-back. It's then word for word, and has that designer's name and time. Any change to the question closes a send-back for good, so the question and what's built are as they were when it was sent.
+- Only a foreman goes ahead, never before the deadline, and never once there's an answer. Over an open send-back, they have to give a reason.
 - Only its asker or a foreman edits or withdraws a question, and only while nothing is decided. Its deadline is never brought forward. An edit has to leave it in the future, but a second is enough.
 - Only the crew ticks off an answer, and only if it left something to build.
 - Each of those steps is stamped with who really took it, and when.
-- Each edit adds one entry to the end of its question's history, and nothing else adds one. The entry has exactly the parts that changed, as they were and as they became (src/changes.stet). No entry is ever altered or removed, and nor is the stamp of an edit that an earlier release saved. Finding the words of the options and the fallback is only tested.
-- An answer, a go-ahead, a withdrawal or a tick is never changed or taken back.
-- A question's rework changes only when a designer picks something other than a fallback that was already recorded as built.
+- Each edit, send-back or reply adds one entry to the end of its question's history, and nothing else adds one. The entry has what was written, whether it followed the go-ahead, and exactly the parts that changed, as they were and as they became (src/changes.stet). A reply that grants the time is one entry. No entry is ever altered or removed, and nor is the stamp of an edit that an earlier release saved. Finding the words of the options and the fallback is only tested.
+- An answer, an acceptance, a go-ahead and its reason, a withdrawal or a tick is never changed or taken back.
+- A question's rework changes only when a designer picks something other than a fallback that was already recorded as built, or when the crew accepts an option that a designer sent after that.
 - Only a store's team or a manager adds a comment or a photo there, and in their own name. Neither is ever changed, and no comment is removed. A photo is removed only by a manager, or by whoever added it while they're on the team.
 - Only a manager sets someone else's name.
 
 ### What's accepted
-A request is accepted exactly when its sender is at that store, their role allows it, and it's one of these. The question is then saved with that change, and nothing else in it changes (src/mutation_proofs.stet and src/question.stet):
+A request is accepted exactly when its sender is at that store, their role allows it, and it's one of these. The question is then saved with that change, and nothing else in it changes (src/mutation_proofs.stet and src/question.stet). A sender is *up to date* if their page says that they saw the question as it is, whether it's built, and its every edit, send-back and reply.
 - A new question whose deadline is still to come and whose options read differently, at a store that hasn't been handed over.
-- An answer that picks an option of a question that's neither answered nor withdrawn, if the question and whether it's built are as the designer's page says that they saw them. If the page says that nothing was built, there's no rework.
-- A go-ahead on a question that's undecided, due, and as the foreman's page says that they saw it.
-- An edit of an undecided question that hasn't changed since its form began. Unless it changes nothing that a person could see, its options have to read differently, and its deadline has to be still to come and no earlier than before.
+- An answer that picks an option of a question that's neither answered nor withdrawn, if the designer is up to date. If the page says that nothing was built, there's no rework.
+- A go-ahead on a question that's undecided and due, if the foreman is up to date, and gives a reason where a send-back is open. So a send-back never takes away the right to go ahead.
+- A send-back within the rules above, if the designer is up to date.
+- A reply to an open send-back, if its sender is up to date. If it grants the time, one has to have been asked for, and be still to come.
+- An acceptance of an open send-back's option, if its sender is up to date.
+- An edit of an undecided question that has no open send-back, and hasn't changed since its form began. Unless it changes nothing that a person could see, its options have to read differently, and its deadline has to be still to come and no earlier than before.
 - A withdrawal of an undecided question that's as its sender's page says that they saw it.
 - The first tick on an answer that left something to build.
 - Any comment. That it's then saved is only tested.
@@ -44,10 +50,11 @@ A request is accepted exactly when its sender is at that store, their role allow
 - A store's total is the sum of the rework of all its questions, ticked off or not, and each question that has rework is listed with its hours. The report has each store that the person may see, once, and the hours that it lists add up to those stores' totals (src/rework.stet).
 - The desk has every question at a person's stores that awaits an answer or has something left to build, and no others. It goes by the earliest deadline and then the most hours.
 - A store's log has every one of its questions, with its rework.
-- Whoever can see a question is sent each of its saved edits, with its time and what it changed. Their order, and that an earlier release's stamp comes first, are only tested.
+- Whoever can see a question is sent each of its saved edits, send-backs and replies, with its time, its words and what it changed. Their order, and that an earlier release's stamp comes first, are only tested.
 - A question's status on the desk and on its own screen is right (`describes` in src/card.stet). It says to build or redo exactly when the crew could tick it off, and that the deadline has passed exactly when the foreman could go ahead.
+- On the desk and on its own screen, a question comes with its latest send-back whole, any reply to that, whether it's open, any reason for going ahead, and an accepted option's words.
 - Someone is let in to a store exactly when they're on its team or are a manager. The compiler checks that a query can only look inside its questions, edits, comments or photos through that check, and can't run the check in someone else's name.
-- Anyone else who tries to read, change or comment on one of its questions, list its edits, comments or photos, or remove a photo is refused just as if the question didn't exist (src/privacy_proofs.stet).
+- Anyone else who tries to read, change or comment on one of its questions, list its history, comments or photos, or remove a photo is refused just as if the question didn't exist (src/privacy_proofs.stet).
 
 ### Where the proofs stop
 - They take it on trust that sign-in found the right person, that the clock is right, and that Stet's libraries work as documented, such as the store, its indexes and the check for a stale edit.
@@ -56,20 +63,21 @@ A request is accepted exactly when its sender is at that store, their role allow
 - A new mutation has to keep the rules. But its acceptance and its refusals are only proved once it's added to mutation_proofs.stet or privacy_proofs.stet.
 
 ## What's only tested
-- Everything on the page. That includes which store a new question is sent to, the desk's store picker, searching the tables, adding up the total rework and the hours at risk, the desk's groups and the order that they're drawn in, the spreadsheet, and that whoever loses a race is shown what came first before they can go on.
+- Everything on the page. That includes which store a new question is sent to, the desk's store picker, searching the tables, adding up the total rework and the hours at risk, the desk's groups and the order that they're drawn in, the spreadsheet, and that whoever loses a race is shown what came first, once, before they can go on, and keeps what they typed. So it's proved that a go-ahead is refused unless its page says that it had the latest send-back, but only tested that the dialog draws it.
+- Who is mailed a send-back, a reply, an acceptance or a reason, and what the mail says.
 - That a half-written question or edit comes back whole, under its own store or none, that it goes once it's sent, discarded or signed out of, and that no other account is shown it (src/half_written.tests).
 - That whatever was typed wraps at 390 pixels, which src/phone.tests measures in Chromium.
 - The names and times that are shown, the store that the desk puts a question under, which buttons a person is offered, the questions' numbers, the desk's last tie-break by age, and the rest of each row of the log and the rework table.
 - That no other reply, and no mail, gives one store's questions, answers, comments or photos away to another team.
 - That a photo can be uploaded, fetched and removed, that only the team or a manager can fetch it, and the limits on photos.
 - Setting up stores, mail and accounts, apart from the rules above. That includes accepting a store whose name is free, or is left as it was.
-- That an earlier release's data still opens. src/old_data.tests starts on a folder that one wrote.
+- That an earlier release's data still opens. src/old_data.tests starts on folders that two of them wrote.
 - Lost replies, crashes, restarts and people acting at once. test/busy_season.py races real requests against the built server.
 
-That a question has two to five options, a fallback among them and from 0 to 999 hours is checked by their types on every call.
+That a question has two to five options, a fallback among them and from 0 to 999 hours, and the limits on a note, a reply, a reason and an own option, are checked by their types on every call.
 
 ## Reading the code
-Start with src/question.stet, which has each thing that can happen to a question, and src/access.stet, which says who may see and do what. The other files in src/ export what the screens in site/src/ call, and share/ has what both sides need. The files that end in _proofs.stet are only for the prover. src/decisions.tests plays out the race between a designer and a foreman.
+Start with src/question.stet, which has each thing that can happen to a question, and src/access.stet, which says who may see and do what. The other files in src/ export what the screens in site/src/ call, and share/ has what both sides need. The files that end in _proofs.stet are only for the prover. src/decisions.tests plays out the race between a designer and a foreman, and compares the server with a plain model. src/designers_turn.tests, src/crews_turn.tests and src/own_option.tests follow a send-back through the page.
 
 The page uses Stet's look, data tables, zoomable pictures, uploads, drafts, icons, dialogs, toasts, menus, tooltips and MultiSelect. It leaves out these parts:
 - The desk isn't a data table or a sortable list, since its order is a rule and not a preference.
