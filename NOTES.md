@@ -1,14 +1,18 @@
 # Notes
 
+## Open questions
+- Should putting off a night move a question that's sent back? The ticket says "the store's undecided questions", but each move is an edit, and rule 10 allows none while a send-back is open. The rule is kept: that question keeps its deadline, and the foreman is told so. They can reply, and then put off the night again.
+- Should sending the same time again move a question that was asked in between? It does if that's due earlier, since each request goes by the questions as they stand. The page's own retry after a lost reply doesn't, since it's answered as the first try was.
+
 ## Rules that must always hold
 Each person has one role, and a manager puts them on the teams of the stores where they work.
 
 | Role | Sees | Does |
 |-|-|-|
 | Fitter | Their own stores | Asks questions, edits or withdraws their own, replies to their send-backs or accepts their options, and ticks off answers as built |
-| Foreman | Their own stores | The same for anyone's question, and records going ahead with a fallback |
+| Foreman | Their own stores | The same for anyone's question, records going ahead with a fallback, and puts off a store's night |
 | Designer | Their own stores | Answers questions, or sends them back |
-| Manager | Every store, and people's email addresses | Sets up stores and teams, invites people and gives roles. Doesn't ask, answer, send back, reply, accept or go ahead |
+| Manager | Every store, and people's email addresses | Sets up stores and teams, invites people and gives roles. Doesn't ask, answer, send back, reply, accept, go ahead or put off a night |
 
 Anyone who can see a question can comment on it and add photos. A comment is never edited or removed. A photo is removed only by whoever added it, or by a manager.
 
@@ -32,6 +36,9 @@ Anyone who can see a question can comment on it and add photos. A comment is nev
 18. Only the asker or a foreman replies to a send-back or accepts its option, and only while it's open. A reply, an answer, a go-ahead or a withdrawal closes it for good. A reply grants only the deadline that was asked for, and only while that's still to come.
 19. A designer's own option becomes the answer only when the asker or a foreman accepts it, word for word, with the question and what's built just as that designer saw them. The question's own options stay as they are.
 20. Nobody goes ahead without being shown the latest send-back. Yet a send-back alone changes nothing in the question, so it never moves the deadline, or takes away the right to go ahead.
+21. Only a store's own foreman puts off its night, and no other store's question changes. The time is still to come, and at most 14 days away.
+22. Putting off a night changes nothing in a question but its deadline, and nothing at all in one that's answered, built or withdrawn. Each move is an edit in the foreman's name, so rules 8, 10 and 15 hold for it.
+23. The foreman is told exactly the questions that moved.
 
 ## Other rules that a user would notice
 - Someone who creates their own account is a fitter on no team, so they see nothing until a manager adds them to one.
@@ -49,11 +56,15 @@ Anyone who can see a question can comment on it and add photos. A comment is nev
 - A send-back's note, a reply or a reason isn't blank, and has up to 2,000 characters. A designer's own option has up to 200.
 - An edit counts as one that somebody hasn't seen, even if a later edit has undone it. A withdrawal is only stopped by a decision, or by a question that now reads differently.
 - A reply that grants the time is one step in the history, with its change of the deadline, and one mail. It can be granted on a question that an earlier release saved with two options that read the same.
+- Putting off a night moves each of the store's undecided questions that's due before the new time and has no open send-back, as they stand when it's saved. One that's due then or later keeps its deadline. They all move, or none does.
+- A night can be put off at a store that's been handed over. It also moves a question that an earlier release saved with two options that read the same.
+- After putting off a night, the foreman is also told, apart from those that moved, which questions are still due earlier because they're sent back.
 - When an option is accepted, the send-back's note is shown as the answer's remark.
 - If the fallback is built while a designer is writing a send-back, any time that they'd entered is cleared, and the rest stays.
 - The foreman may also give a reason once a send-back has been replied to. It's kept and mailed like any other.
 - An answer is final. A change of mind takes a new question, which only the crew can ask, and isn't counted as rework.
-- A question with an open send-back is in a group of its own on the desk. For the crew and managers that's "Sent back", which comes first and shows the note. For designers it's "With the crew", which comes last. It keeps its status, there and in the store's log, and counts in the desk's figures by that.
+- A question with an open send-back is in a group of its own on the desk. For the crew and managers that's "Sent back", which comes first and shows the note, the designer's own option and any time that they asked for. For designers it's "With the crew", which comes last. It keeps its status, there and in the store's log, and counts in the desk's figures by that.
+- For its first minute, a go-ahead or an answer reads "Built just now" or "Answered just now" on the desk.
 - The foreman may go ahead at the deadline itself.
 - Rework is the estimate of the hours to undo that stood at the go-ahead, and not the time really spent.
 - On the desk, the earliest deadline comes first, and the hours at risk break a tie.
