@@ -1,5 +1,6 @@
 import test_tabs { BrowserTab, css }
 import server/scenarios { becomes_true, wait }
+import ../share/objection { Objection }
 import ./cast { Standing, Team, high_street, soon, tonight }
 import ./main { play }
 import ./question { box_in, notch, shift }
@@ -194,5 +195,32 @@ test "what's sent back has a group of its own, in the usual order, and counts as
       )
       expect tab.texts(css(".stats dd")) == figures
     }
+  })
+}
+
+test "a row that's sent back has the designer's option and time, and its own deadline" {
+  play(() => {
+    team = high_street()
+    (option, time) = ("Own option Painted steel", "Time asked for Until Wed, Mar 3, 10:00 PM")
+    cases: List<(Objection, List<Text>)> = [
+      (Objection { ..steel, deadline: tonight + 48h }, [option, time]),
+      (Objection { ..steel, option: none, deadline: tonight + 48h }, [time]),
+      (steel, [option]),
+      (Objection { ..steel, option: none }, []),
+    ]
+
+    (objection, requests) = each(cases)
+    id = team.ask_about("Which trim?", 2, tonight)
+    team.dana.send(team.sending_back(id, objection))
+    frank = team.frank.open_tab("/")
+    expect frank.texts(css("#sent_back .note")) == ["dana: Neither is fire rated"]
+    expect frank.texts(css("#sent_back .request")) == requests
+    expect frank.texts(css("#sent_back .when small")) == ["Mon, Mar 1, 10:00 PM"]
+    expect frank.has_text(css("#sent_back .when"), "Due in 12 hours")
+
+    // Once it's replied to, neither is on offer any more.
+    team.fay.send(team.replying(id, "No steel on site"))
+    wait(3s)
+    expect titles(frank) == ["Which trim?"] and frank.count(css(".note, .request")) == 0
   })
 }

@@ -4,10 +4,11 @@ import widgets/relative_time { RelativeTime }
 import ../../share/hours { in_hours }
 import ../../src/card { Card }
 import ./crew_actions { FinishButton }
+import ./exchange { Requests }
 import ./go_ahead { GoAheadButton }
 import ./parts { StatusBadge, day_and_time, is_sent_back, reference }
 
-pub view DeskRow(card: Card, shows_note: Bool) {
+pub view DeskRow(card: Card, shows_send_back: Bool) {
   <li class="desk-row is-{card.status.name}">
     <div class="subject">
       <a href="/questions/{card.id}">{card.details.title}</a>
@@ -36,8 +37,9 @@ pub view DeskRow(card: Card, shows_note: Bool) {
           <span class="badge hi-vis">"Fallback"</span><span>{card.details.fallback_text()}</span>
         </p>
       }
-      if shows_note and card.send_back is some(sent) {
+      if shows_send_back and card.send_back is some(sent) {
         <p class="note written"><strong>"{sent.event.by}: "</strong>{sent.objection.note}</p>
+        <Requests objection={sent.objection}/>
       }
     </div>
     <p class="when">

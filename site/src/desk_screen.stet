@@ -67,7 +67,7 @@ view DeskScreen(edit shop: Text = "") at "/" in Shell {
         tone="warning"
         hint="The designer is waiting to hear from the crew."
         cards={sent_back}
-        shows_notes={true}
+        shows_send_backs={true}
       />
     }
     for status in @piles {
@@ -118,7 +118,7 @@ view Figures(cards: [Card]) {
 
 fn hours_to_undo(cards: [Card]) -> Text { in_hours(cards.sum(card => card.details.undo_hours)) }
 
-view Pile(title: Str, tone: Literal, hint: Str, cards: [Card], shows_notes: Bool = false, ...div) {
+view Pile(title: Str, tone: Literal, hint: Str, cards: [Card], shows_send_backs: Bool = false, ...div) {
   if cards.is_empty() { return }
   <div class="pile" ...>
     <div class="row">
@@ -127,7 +127,7 @@ view Pile(title: Str, tone: Literal, hint: Str, cards: [Card], shows_notes: Bool
       <p class="muted">{hint}</p>
     </div>
     <ul>
-      for card in cards { <DeskRow card={card} shows_note={shows_notes}/> }
+      for card in cards { <DeskRow card={card} shows_send_back={shows_send_backs}/> }
     </ul>
   </div>
 }

@@ -21,6 +21,11 @@ view Byline(event: Event, what: Str) {
 
 pub view ObjectionText(objection: Objection) {
   <Words text={objection.note}/>
+  <Requests objection={objection}/>
+}
+
+// The designer's own option and the time that they asked for, if they gave either.
+pub view Requests(objection: Objection) {
   if objection.option is some(option) {
     <div class="request"><span class="badge primary">"Own option"</span><span>{option}</span></div>
   }
