@@ -224,3 +224,36 @@ test "a row that's sent back has the designer's option and time, and its own dea
     expect titles(frank) == ["Which trim?"] and frank.count(css(".note, .request")) == 0
   })
 }
+
+test "what's built or answered says “just now” for a minute, and never reads as an order" {
+  play(() => {
+    team = high_street()
+    id = team.ask()
+    _ = team.ask_about("Later", 1, tonight)
+    wait(5m + each(0s, 27s))
+    frank = team.frank.open_tab("/")
+    expect frank.texts(css("#overdue .when strong")) == ["Due now"]
+
+    // The question is built, and then answered, which starts its minute again.
+    for (what, group) in [("Built", "built"), ("Answered", "to_redo")] {
+      if what == "Built" {
+        team.frank.send(team.going_ahead(id))
+      } else {
+        team.dana.send(team.answering(id, notch))
+      }
+
+      wait(3s)
+      var readings = List<Text>()
+      for second in 3..70 {
+        [reading] = frank.texts(css("#{group} .when strong")) else panic("there's one row")
+        if reading != readings.last() { readings.push(reading) }
+        if second == 58 { expect readings == ["{what} just now"] }
+        wait(1s)
+      }
+
+      expect readings == ["{what} just now", "{what} 1 minute ago"]
+      frank.reload()
+      expect frank.texts(css("#{group} .when strong")) == ["{what} 1 minute ago"]
+    }
+  })
+}

@@ -44,9 +44,9 @@ pub view DeskRow(card: Card, shows_send_back: Bool) {
     </div>
     <p class="when">
       if card.answer is some(given) {
-        <When what="Answered" at={given.event.at} is_past={true}/>
+        <Done what="Answered" at={given.event.at}/>
       } else if card.built is some(event) {
-        <When what="Built" at={event.at} is_past={true}/>
+        <Done what="Built" at={event.at}/>
       } else {
         <When what="Due" at={card.details.deadline} is_past={card.status is :overdue}/>
       }
@@ -66,4 +66,21 @@ pub view DeskRow(card: Card, shows_send_back: Bool) {
 view When(what: Str, at: Moment, is_past: Bool) {
   <strong>"{what} " <RelativeTime at={at} is_past={is_past}/></strong>
   <small class="muted">{day_and_time(at)}</small>
+}
+
+// For its first minute `RelativeTime` says "now", and "Built now" would read as an order.
+view Done(what: Str, at: Moment) {
+  var is_recent = Clock.now() < at + 1m
+
+  task grow_old {
+    while Clock.now() < at + 1m { await sleep(at + 1m - Clock.now()) }
+    @is_recent = false
+  }
+
+  if @is_recent {
+    <strong>"{what} just now"</strong>
+    <small class="muted">{day_and_time(at)}</small>
+  } else {
+    <When what={what} at={at} is_past={true}/>
+  }
 }
