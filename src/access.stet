@@ -10,8 +10,19 @@ import ./question { Question }
 import ./shelf_proofs { is_shelved, shelved }
 import ./state { Comment, Photo, Revision, Shelf, Shop, State }
 
-// To respond is to reply to a send-back, or to accept its option.
-pub type Action = read | discuss | ask | revise | answer | send_back | respond | go_ahead | finish
+// To respond is to reply to a send-back, or to accept its option. What's put off is a store's
+// night.
+pub type Action =
+  | read
+  | discuss
+  | ask
+  | revise
+  | answer
+  | send_back
+  | respond
+  | go_ahead
+  | finish
+  | put_off
 
 // Why someone at a store may not do something, or none if they may. The first row that matches
 // wins.
@@ -30,6 +41,8 @@ table refusal(action: Action, role: Role, is_asker: Bool) -> Str? {
   :send_back          | _                   | _    => "Only a designer can send it back."
   :go_ahead           | :foreman            | _    => none
   :go_ahead           | _                   | _    => "Only a foreman can go ahead."
+  :put_off            | :foreman            | _    => none
+  :put_off            | _                   | _    => "Only a foreman can put off a night."
 }
 
 // Whether the user's role lets them do this at their own stores.
@@ -109,7 +122,8 @@ spec fn role_allows(action: Action, user: User, saved: Question) -> Bool {
   match roles.with_rank(user.role) {
     :fitter => action is :read | :discuss | :ask | :finish
       or (action is :revise | :respond and saved.asked.by == user.id)
-    :foreman => action is :read | :discuss | :ask | :finish | :revise | :respond | :go_ahead
+    :foreman =>
+      action is :read | :discuss | :ask | :finish | :revise | :respond | :go_ahead | :put_off
     :designer => action is :read | :discuss | :answer | :send_back
     :manager => action is :read | :discuss
   }

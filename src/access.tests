@@ -15,6 +15,7 @@ import ./cast { high_street, tonight }
 import ./comments
 import ./decisions
 import ./desk
+import ./nights
 import ./send_backs
 import ./trim { gap, steel }
 import ./upkeep
@@ -68,6 +69,7 @@ test "another store's team can't tell what was asked" with scenarios {
     _ = flo.post_call(Server.send_backs.reply(id, seen, "Because", false))
     _ = flo.post_call(Server.send_backs.accept(id, seen))
     _ = flo.post_call(Server.photos.add(id, picture()))
+    _ = flo.post_call(Server.nights.put_off(team.shop_id, tonight + 24h))
     _ = dirk.post_call(Server.decisions.answer(id, seen, notch, ""))
     _ = dirk.post_call(Server.send_backs.send(id, seen, Objection { note: "Why?" }))
   })
@@ -163,4 +165,5 @@ fn work_a_shift(name: Str, shop_id: Str, foreman: TestClient, designer: TestClie
   built = Terms { details, is_built: true, message_count: 1 }
   designer.send(Server.decisions.answer(ids[0], built, notch, name))
   foreman.send(Server.upkeep.finish(ids[0]))
+  expect foreman.send(Server.nights.put_off(shop_id, details.deadline + 72h)).moved == [2]
 }

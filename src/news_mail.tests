@@ -80,7 +80,7 @@ test "nothing is mailed to an address whose invitation hasn't been accepted" wit
 // Who has been mailed since then, once for each mail.
 pub fn mailed(since: Checkpoint) -> List<Text> {
   wait(10s)
-  names: List<Text> = ["admin", "dana", "dirk", "fay", "fin", "frank"]
+  names: List<Text> = ["admin", "dana", "dirk", "fay", "fin", "flo", "frank"]
   names.flat_map(name => mail_to(name, since).map(_ => copy name))
 }
 

@@ -312,6 +312,17 @@ pub fn Question.with_details(self, details: Details, stamp: Stamp) -> Question {
   Question { ..self, details, edit_count: @edit_count + 1 }
 }
 
+pub fn Question.falls_due_before(self, until: Moment) -> Bool {
+  @is_undecided() and @details.deadline < until
+}
+
+// The question with its deadline put back, or none if it stays as it is. Like any edit, this waits
+// for an open send-back to be closed. It leaves the options alone, so it doesn't judge them again.
+pub fn Question.put_off(self, until: Moment) -> Question? {
+  if not @falls_due_before(until) or @open_send_back() is not none { return none }
+  Question { ..self, details: Details { ..@details, deadline: until }, edit_count: @edit_count + 1 }
+}
+
 pub fn Question.with_withdrawal(self, seen: Details, stamp: Stamp) -> Question {
   claim succeeds == (@answer is none and @withdrawn is none and @built is none and seen == @details)
   claim if succeeds { result == Question { ..self, withdrawn: stamp } }

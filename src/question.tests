@@ -142,3 +142,8 @@ test "the time can be granted on an old question whose options read the same" {
   reply = Reply { stamp: Stamp { by: "fay", at: due }, text: "42 mm" }
   expect sent.with_reply(sent.terms(), reply, true).details.deadline == due + 1h
 }
+
+test "an old question whose options read the same is put off like any other" {
+  earlier = Question { ..pipe_question(), details: offering("Oak trim", "Oak  trim", due) }
+  expect earlier.put_off(due + 1h)?.details == offering("Oak trim", "Oak  trim", due + 1h)
+}

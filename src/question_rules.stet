@@ -155,8 +155,14 @@ fn is_edited_properly(was: Question, new: Question, actor: Actor) -> Bool {
     and if is_with_the_crew(was) {
       grants_the_time(was, new)
     } else {
-      not has_lookalikes(new.details)
+      not has_lookalikes(new.details) or is_put_off(was, new, actor)
     }
+}
+
+// An earlier release may have saved two options that read the same, which mustn't hold up a night.
+fn is_put_off(was: Question, new: Question, actor: Actor) -> Bool {
+  actor.role is :foreman
+    and new.details == Details { ..was.details, deadline: new.details.deadline }
 }
 
 fn grants_the_time(was: Question, new: Question) -> Bool {

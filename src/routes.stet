@@ -9,6 +9,7 @@ import ./decisions
 import ./desk
 import ./history
 import ./news_mail
+import ./nights
 import ./people
 import ./photos
 import ./questions
@@ -34,6 +35,7 @@ pub fn add(edit router: backend.Router) {
   decisions.add_routes(edit router)
   desk.add_routes(edit router)
   history.add_routes(edit router)
+  nights.add_routes(edit router)
   people.add_routes(edit router)
   photos.add_routes(edit router)
   questions.add_routes(edit router)

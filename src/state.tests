@@ -180,6 +180,14 @@ test "no question is asked or edited into having lookalikes, but an old one can 
   expect may_change(earlier, Question { ..earlier, built: by_frank }, by_frank, :foreman)
 }
 
+test "an old question keeps its lookalikes through an edit only if a foreman puts it off" {
+  earlier = Question { ..asked, details: offering("Oak trim", "Oak  trim", due) }
+  put_off = Details { ..earlier.details, deadline: due + 1h }
+  expect may_change(earlier, edited(put_off), by_frank, :foreman)
+  expect not may_change(earlier, edited(put_off), by_fay, :fitter)
+  expect not may_change(earlier, edited(Details { ..put_off, undo_hours: 1 }), by_frank, :foreman)
+}
+
 test "only its asker or a foreman revises a question, while it's undecided" (role: Role) {
   for revised in [edited(), withdrawn] {
     expect may_change(asked, revised, by_frank, role) == (role is :foreman)

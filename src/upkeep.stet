@@ -3,9 +3,10 @@ import calls { Edit }
 import server/backend { Tx, User }
 import server/private_rows { Private }
 import ../share/details { Details }
-import ./access
+import ./access { Viewer }
 import ./changes
 import ./news_mail { announce }
+import ./question { Question }
 import ./refusals { explain }
 import ./state { Revision, State, stamp }
 
@@ -21,11 +22,23 @@ export mutation revise(
   edited = saved.with_details(details, stamp(tx)) catch why { fail explain(db, saved.details, why) }
   if edited == saved { return saved.details }
 
-  revision = Revision { stamp: stamp(tx), changes: changes.between(saved.details, edited.details) }
+  save_edit(edit db, edit tx, viewer, id, saved, edited)
+  edited.details
+}
+
+// Saves an edited question, adds the edit to its history, and mails the designers.
+pub fn save_edit(
+  edit db: State,
+  edit tx: Tx,
+  viewer: Viewer,
+  id: Text,
+  was: Question,
+  edited: Question,
+) {
+  revision = Revision { stamp: stamp(tx), changes: changes.between(was.details, edited.details) }
   db.questions.put(id, Private(viewer.shop_id(), edited))
   db.revisions.insert(db.next_revision(id), Private(viewer.shop_id(), revision))
   announce(edit tx, :edited, viewer.shop, id, edited)
-  edited.details
 }
 
 export mutation withdraw(user: User, edit db: State, edit tx: Tx, id: Text, seen: Details) {

@@ -118,7 +118,14 @@ view Figures(cards: [Card]) {
 
 fn hours_to_undo(cards: [Card]) -> Text { in_hours(cards.sum(card => card.details.undo_hours)) }
 
-view Pile(title: Str, tone: Literal, hint: Str, cards: [Card], shows_send_backs: Bool = false, ...div) {
+view Pile(
+  title: Str,
+  tone: Literal,
+  hint: Str,
+  cards: [Card],
+  shows_send_backs: Bool = false,
+  ...div,
+) {
   if cards.is_empty() { return }
   <div class="pile" ...>
     <div class="row">
@@ -127,7 +134,9 @@ view Pile(title: Str, tone: Literal, hint: Str, cards: [Card], shows_send_backs:
       <p class="muted">{hint}</p>
     </div>
     <ul>
-      for card in cards { <DeskRow card={card} shows_send_back={shows_send_backs}/> }
+      for card in cards {
+        <DeskRow card={card} shows_send_back={shows_send_backs}/>
+      }
     </ul>
   </div>
 }

@@ -1,0 +1,62 @@
+// The scene that the tests of putting off a night share. It begins on Monday at 21:00, with three
+// questions at High Street and one at Quayside.
+import calls { ExportCall }
+import server/scenarios { TestClient }
+import ../share/details { Details }
+import ./cast { Team, high_street, tonight }
+import ./main { play }
+import ./nights { Report }
+import ./people { id_of, invited }
+import ./question { pipe_details }
+import ./trim { wait_until }
+
+pub const monday_at_nine = tonight - 1h
+
+// Flo is a second foreman at High Street. Only Frank and Dana work at Quayside too.
+pub data Monday {
+  team: Team,
+  flo: TestClient,
+  quayside: Team,
+  q1: Text,
+  q2: Text,
+  q3: Text,
+  grout: Text,  // Quayside's Q1
+}
+
+pub fn play_monday(scene: fn(Monday)) {
+  play(() => {
+    team = high_street()
+    (quayside, fay_id) = (team.at_quayside(), id_of(team.manager, "fay"))
+    quayside.change_shop(setup => setup.team.retain(id => id != fay_id))
+    (flo, flo_id) = invited("flo", :foreman)
+    team.change_shop(setup => setup.team.push(flo_id))
+
+    q1 = team.ask_about("Pipe", 6, tonight - 2h)
+    q2 = team.ask_about("Trim", 2, tonight)
+    q3 = flo.send(team.asking(Details {
+      ..pipe_details(tonight + 4h),
+      title: "Safe",
+      undo_hours: 40,
+    }))
+
+    grout = team.frank.send(quayside.asking(Details {
+      ..pipe_details(tonight + 14h),
+      title: "Grout",
+      undo_hours: 3,
+    }))
+
+    wait_until(monday_at_nine)
+    scene(Monday { team, flo, quayside, q1, q2, q3, grout })
+  })
+}
+
+pub fn Monday.putting_off(self, until: Moment) -> ExportCall<Report> {
+  Server.nights.put_off(@team.shop_id, until)
+}
+
+pub fn Monday.ids(self) -> List<Text> { [copy @q1, copy @q2, copy @q3, copy @grout] }
+
+pub fn Monday.deadlines(self) -> List<Moment> { @ids().map(id => @team.card(id).details.deadline) }
+
+// How many edits and messages each question's history has.
+pub fn Monday.history_sizes(self) -> List<Int> { @ids().map(id => Int(@team.edits(id).size)) }
