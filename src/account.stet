@@ -11,13 +11,14 @@ pub type UserName = state.Name
 
 pub fn name_of(db: State, user_id: Str) -> Text { db.names.get(user_id) else "" }
 
-pub data Me { name: Text, role: Role, may_ask: Bool }
+pub data Me { name: Text, role: Role, may_ask: Bool, may_put_off: Bool }
 
 export query me(user: User, db: State) -> Me {
   Me {
     name: name_of(db, user.id),
     role: roles.with_rank(user.role),
     may_ask: access.may(user, :ask),
+    may_put_off: access.may(user, :put_off),
   }
 }
 

@@ -8,9 +8,11 @@ import ./cast { Team, high_street, soon, tonight }
 import ./comments
 import ./decisions
 import ./main { play }
+import ./monday { Monday, play_monday }
 import ./old_data { play_on_data_before_send_backs }
 import ./people { id_of, invited }
 import ./photos { picture }
+import ./put_off { back_when, told, tuesday_at_ten }
 import ./question { notch, pipe_details }
 import ./shops { Setup }
 import ./upkeep
@@ -61,6 +63,26 @@ test "a long note on an old question can be read before going ahead, and its opt
     expect team.card(id).answer is some(given)
       and given.text == "Painted steel"
       and given.event.by == "dana"
+  })
+}
+
+test "a foreman puts off the night at a store that's been handed over" {
+  set_time_limit(2m)
+  play_monday(monday => {
+    Monday { team, q2, .. } = monday
+    team.fay.send(Server.upkeep.withdraw(q2, team.card(q2).details))
+    team.change_shop(setup => { setup.is_handed_over = true })
+    withdrawn = team.card(q2)
+
+    frank = on_phone(team.frank, "/stores/{team.shop_id}")
+    expect is_in_view(frank, "Put off the night") and fits(frank)
+    frank.click("Put off the night")
+    expect [back_when, "Cancel", "Put it off"].all(it => is_in_view(frank, it)) and fits(frank)
+    frank.type(back_when, tuesday_at_ten)
+    frank.click("Put it off")
+    expect told(frank)[1..] == ["Q1 and Q3 moved to Tue, Mar 2, 10:00 PM."]
+    expect is_in_view(frank, "Done") and fits(frank)
+    expect team.card(q2) == withdrawn and monday.history_sizes() == [1, 0, 1, 0]
   })
 }
 
@@ -141,6 +163,7 @@ test "whatever was typed wraps, on every screen and in every dialog" {
       ("ticking off", team.fay, "/questions/{redone}", "Tick off as built"),
       ("a withdrawn question", team.fay, "/questions/{withdrawn}", ""),
       ("the log", team.fay, "/stores/{team.shop_id}", ""),
+      ("putting off the night", team.frank, "/stores/{team.shop_id}", "Put off the night"),
       ("the rework", team.fay, "/rework", ""),
       ("the account", team.fay, "/account", ""),
       ("the stores", team.manager, "/stores", ""),
@@ -217,6 +240,13 @@ test "whatever was typed wraps in a send-back, and in all that can follow one" {
     }
 
     if not fits(dana) { too_wide.push("a send-back that was overtaken") }
+
+    held = on_phone(team.frank, "/stores/{team.shop_id}")
+    held.click("Put off the night")
+    held.type(back_when, tuesday_at_ten)
+    held.click("Put it off")
+    expect held.is_visible("Done")
+    if not fits(held) { too_wide.push("a night that a send-back held up") }
 
     fay = on_phone(team.fay, address)
     if not fits(fay) { too_wide.push("a reply") }

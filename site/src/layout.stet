@@ -10,6 +10,7 @@ import ../../src/account
 import ./acceptance { AcceptDialog }
 import ./desk_screen { desk_name }
 import ./go_ahead { GoAheadDialog }
+import ./put_off { PutOffReceipt }
 import ./sign_in { SignInAgain }
 
 const app_name = "Answer Before We Build"
@@ -88,6 +89,7 @@ pub view Shell(children: view()) in Layout {
   </div>
   <GoAheadDialog/>
   <AcceptDialog/>
+  <PutOffReceipt/>
   <dialog.ConfirmDialog/>
   <toasts.ToastList/>
   <tooltips.Tooltips/>

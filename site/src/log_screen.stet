@@ -2,12 +2,15 @@
 import extra/data_table { DataTable, FilterOption, column }
 import ../../share/hours { in_hours }
 import ../../share/status { Status }
+import ../../src/account
 import ../../src/shop_log { Entry }
 import ../../src/shops
 import ./layout { Shell }
 import ./parts { StatusBadge }
+import ./put_off { PutOffButton }
 
 view LogScreen(id: Text) at "/stores/{id}" in Shell {
+  live me = await Server.account.me()
   live shop = await Server.shops.one(id)
   live entries = await Server.shop_log.entries(id)
   live statuses = Status.all.map(status => FilterOption { value: status.name, label: status.label })
@@ -21,12 +24,15 @@ view LogScreen(id: Text) at "/stores/{id}" in Shell {
   live table = data_table.table(@entries, entry => entry.id, @columns, default_sort: "-number")
 
   <title>{@shop.setup.name}</title>
-  <hgroup>
-    <h1>{@shop.setup.name}</h1>
-    <p>
-      "{@entries.size.with_noun("question", "questions")}, and {in_hours(@entries.sum(entry => entry.rework))} of rework"
-    </p>
-  </hgroup>
+  <header>
+    <hgroup>
+      <h1>{@shop.setup.name}</h1>
+      <p>
+        "{@entries.size.with_noun("question", "questions")}, and {in_hours(@entries.sum(entry => entry.rework))} of rework"
+      </p>
+    </hgroup>
+    if @me.may_put_off { <PutOffButton shop={@shop}/> }
+  </header>
   <DataTable table={@table} label="Questions" empty="Nobody has asked a question here yet.">
     view cell(entry, field) { <Cell entry={entry} field={field}/> }
   </DataTable>

@@ -1,0 +1,145 @@
+// Putting off a night, through the page.
+import test_tabs { BrowserTab, css }
+import server/scenarios { TestClient, checkpoint, wait }
+import ./cast { tonight }
+import ./history { history_in }
+import ./monday { Monday, play_monday }
+import ./news_mail { mailed }
+import ./question { notch }
+import ./trim { gap, tuesday_night }
+
+with scenarios, test_tabs
+
+pub const back_when = "When will the crew be back?"
+pub const tuesday_at_ten = "2027-03-02T22:00"
+
+fn open_form(monday: Monday, foreman: TestClient) -> BrowserTab {
+  tab = foreman.open_tab("/stores/{monday.team.shop_id}")
+  tab.click("Put off the night")
+  tab
+}
+
+fn send(tab: BrowserTab, until: Str = tuesday_at_ten) {
+  tab.type(back_when, until)
+  tab.click("Put it off")
+}
+
+pub fn told(tab: BrowserTab) -> List<Text> { tab.texts(css("dialog :is(h2, p)")) }
+
+const is_put_off = "The night is put off at High Street"
+
+test "the foreman is told what moved, and another store's question then heads the designer's list" {
+  play_monday(monday => {
+    dana = monday.team.dana.open_tab("/")
+    expect dana.texts(css(".desk-row a")) == ["Pipe", "Trim", "Safe", "Grout"]
+    expect dana.texts(css(".stats dd"))[0] == "51 h"
+
+    (frank, since) = (open_form(monday, monday.team.frank), checkpoint())
+    frank.set_network(each(:ok, :lost_request(1), :lost_reply(1)), only: "/_calls/nights/put_off")
+    send(frank)
+    expect mailed(since) == ["dana", "dana", "dana"]
+    expect told(frank) == [is_put_off, "Q1, Q2 and Q3 moved to Tue, Mar 2, 10:00 PM."]
+    frank.click("Done")
+    expect frank.count(css("dialog")) == 0 and not frank.is_visible("Dismiss")
+    expect frank.texts(css("tbody .badge")) == ["Waiting", "Waiting", "Waiting"]
+
+    expect dana.texts(css("#waiting .desk-row a")) == ["Grout", "Safe", "Pipe", "Trim"]
+    expect dana.texts(css(".when small"))
+      == ["12:00", "10:00", "10:00", "10:00"].map(time => "Tue, Mar 2, {time} PM")
+    expect dana.texts(css(".stats dd"))[0] == "51 h"
+    dana.visit("/questions/{monday.q1}")
+    expect history_in(dana) == [
+      "fay asked Mon, Mar 1, 9:00 AM",
+      "frank edited it Mon, Mar 1, 9:00 PM Deadline From Mar 1, 2027, 8:00 PM To Mar 2, 2027, 10:00 PM",
+    ]
+
+    flo = open_form(monday, monday.flo)
+    send(flo)
+    expect told(flo) == ["No questions moved at High Street"]
+  })
+}
+
+test "it goes by the questions as they stand when it's saved" {
+  play_monday(monday => {
+    Monday { team, flo, q1, q2, .. } = monday
+    frank = open_form(monday, team.frank)
+    frank.type(back_when, tuesday_at_ten)
+    flo.send(team.going_ahead(q1))
+    team.dana.send(team.answering(q2, notch))
+    q4 = team.ask_about("Shelf", 1, tonight + 1h)
+    (built, answered) = (team.card(q1), team.card(q2))
+    wait(each(0s, 3s))
+    frank.click("Put it off")
+    expect told(frank) == [is_put_off, "Q3 and Q4 moved to Tue, Mar 2, 10:00 PM."]
+    expect team.card(q1) == built and built.status is :built
+    expect team.card(q2) == answered and answered.status is :to_build
+    expect monday.deadlines() == [tonight - 2h, tonight, tuesday_night, tonight + 14h]
+    expect team.card(q4).details.deadline == tuesday_night
+
+    team.dana.send(team.answering(q1, notch))
+    expect team.card(q1).rework == 6
+  })
+}
+
+test "a time that's missing, has come or is too far off is refused at its field" {
+  play_monday(monday => {
+    (frank, were, since) = (open_form(monday, monday.team.frank), monday.deadlines(), checkpoint())
+    send(frank, "")
+    expect frank.count(css("dialog .field-error")) == 1
+    for (until, reason) in [
+      ("2027-03-01T21:00", "Choose a time that's still to come."),
+      ("2027-03-15T21:01", "Choose a time at most 14 days from now."),
+    ] {
+      wait(1s)
+      send(frank, until)
+      expect frank.texts(css("dialog .field-error")) == [reason] and frank.value(back_when) == until
+    }
+
+    expect monday.deadlines() == were and mailed(since) == []
+    send(frank, "2027-03-15T21:00")
+    expect told(frank) == [is_put_off, "Q1, Q2 and Q3 moved to Mon, Mar 15, 9:00 PM."]
+  })
+}
+
+test "only a foreman is offered the button" {
+  play_monday(monday => {
+    team = monday.team
+    for person in [team.fay, team.dana, team.manager] {
+      tab = person.open_tab("/stores/{team.shop_id}")
+      expect tab.is_visible("Pipe") and not tab.is_visible("Put off the night")
+    }
+  })
+}
+
+test "the foreman is told which questions a send-back held, apart from those that moved" {
+  play_monday(monday => {
+    Monday { team, q1, q3, .. } = monday
+    for id in [copy q1, copy q3] { team.dana.send(team.sending_back(id, gap)) }
+    held = "Sent back, and so not moved: Q1 and Q3. Reply to the designer, and then put off the night again."
+    frank = open_form(monday, team.frank)
+    send(frank)
+    expect told(frank) == [is_put_off, "Q2 moved to Tue, Mar 2, 10:00 PM.", held]
+
+    frank.click("Done")
+    wait(1s)
+    frank.click("Put off the night")
+    expect frank.value(back_when) == ""
+    send(frank)
+    expect told(frank) == ["No questions moved at High Street", held]
+  })
+}
+
+test "a foreman who leaves while it's being saved is still told" {
+  play_monday(monday => {
+    frank = monday.team.frank.open_tab("/stores")
+    frank.click("High Street")
+    frank.click("Put off the night")
+    frank.set_network(:late_request(5s), only: "/_calls/nights/put_off")
+    send(frank)
+    frank.back()
+    wait(10s)
+    expect frank.texts(css("h1")) == ["Stores"]
+    expect told(frank) == [is_put_off, "Q1, Q2 and Q3 moved to Tue, Mar 2, 10:00 PM."]
+    expect not frank.is_visible("Dismiss")
+  })
+}
