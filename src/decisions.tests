@@ -6,6 +6,7 @@ import ../share/hours { Hours }
 import ../share/objection { Objection }
 import ./cast { Team, high_street, soon }
 import ./main { play }
+import ./nights
 import ./people { invited }
 import ./question { notch, shift }
 import ./rework
@@ -114,6 +115,7 @@ type Step =
   | replies
   | grants
   | accepts
+  | puts_off  // the night, until 8 minutes ahead
 
 // The rules for one question, from the brief and NOTES.md, written without the server's types. Its
 // times are in minutes, and only whole ones pass.
@@ -130,7 +132,7 @@ data Model {
   rework: Hours = 0,
 }
 
-// Returns whether the step is accepted.
+// Returns whether the step is accepted, or for a night, whether the question moves.
 fn Model.apply(edit self, step: Step) -> Bool {
   (designer_may, crew_may) = (@designer_knows and not @is_closed, @crew_knows and not @is_closed)
   match step {
@@ -146,6 +148,8 @@ fn Model.apply(edit self, step: Step) -> Bool {
     :withdraws if not @is_built and not @is_closed => @is_closed = true
     :edits if not @is_built and not @is_closed and not @is_sent_back and @now + 5 >= @deadline =>
       @deadline = @now + 5
+    :puts_off if not @is_built and not @is_closed and not @is_sent_back and @now + 8 > @deadline =>
+      @deadline = @now + 8
     :asks_for_time if @is_built or @now + 8 <= @deadline => return false
     :sends_back | :offers_option | :asks_for_time if designer_may and not @is_sent_back => {
       @has_option = step is :offers_option
@@ -185,6 +189,7 @@ fn compare_with_model(steps: [Step]) {
         deadline: if step is :asks_for_time { now + 8m } else { none },
       }
 
+      var has_effect = true
       is_accepted = {
         match step {
           :time_passes => wait(5m)
@@ -201,11 +206,15 @@ fn compare_with_model(steps: [Step]) {
           :replies | :grants =>
             team.fay.send(Server.send_backs.reply(id, by_crew, "Yes", step is :grants))
           :accepts => team.fay.send(Server.send_backs.accept(id, by_crew))
+          :puts_off => {
+            report = team.frank.send(Server.nights.put_off(team.shop_id, now + 8m))
+            has_effect = report.moved == [1]
+          }
         }
 
-        true
+        has_effect
       } catch refusal {
-        expect refusal.kind is :invalid
+        expect refusal.kind is :invalid and step is not :puts_off
         false
       }
 

@@ -1,3 +1,5 @@
+import json
+import tasks
 import server/scenarios { checkpoint, kill, start, wait }
 import ../share/details { Details }
 import ./cast { tonight }
@@ -5,7 +7,7 @@ import ./changes { Change, Changes }
 import ./monday { Monday, monday_at_nine, play_monday }
 import ./news_mail { mail_to, mailed }
 import ./question { notch }
-import ./trim { gap, tuesday_night, wait_until }
+import ./trim { gap, steel, tuesday_night, wait_until }
 
 with scenarios
 
@@ -133,5 +135,39 @@ test "nobody decides from a screen that still shows the old deadline" {
     _ = team.frank.send(monday.putting_off(tuesday_night))
     expect team.dana.send(answering) fails e and e.code == "overtaken"
     expect flo.send(going_ahead) fails e and e.code == "overtaken"
+  })
+}
+
+test "when several act at once, each question moves once or not at all, and one foreman is told" {
+  play_monday(monday => {
+    Monday { team, flo, q1, q2, q3, .. } = monday
+    racing = [
+      flo.new_call(team.going_ahead(q1)),
+      team.frank.new_call(monday.putting_off(tuesday_night)),
+      team.dana.new_call(team.sending_back(q2, steel)),
+      flo.new_call(monday.putting_off(tuesday_night)),
+      team.dana.new_call(team.answering(q3, notch)),
+    ]
+
+    simulate(only: [], () => {
+      replies = tasks.map_index(racing.size, i => racing[i].send())
+      told = [1, 3].flat_map(i => json.decode<List<Int>>(replies[i].json_at("moved")))
+      for position, id in [q1, q2, q3] {
+        (card, has_moved) = (team.card(id), replies[2 * position].status() != 200)
+        expect (card.details.deadline == tuesday_night) == has_moved
+        expect told.count(number => number == card.number) == if has_moved { 1 } else { 0 }
+        expect card.edit_count == if has_moved { 1 } else { 0 }
+      }
+    })
+  })
+}
+
+test "the questions all move or none does, even if the server crashes or its disk fails" {
+  play_monday(monday => {
+    retrying = monday.team.frank.with_header("idempotency-key", "k1")
+    _ = simulate(() => retrying.post_call(monday.putting_off(tuesday_night)))
+    expect monday.history_sizes() is [0, 0, 0, 0] | [1, 1, 1, 0]
+    expect retrying.send(monday.putting_off(tuesday_night)) == Report { moved: [1, 2, 3] }
+    expect monday.history_sizes() == [1, 1, 1, 0]
   })
 }

@@ -12,6 +12,7 @@ import ./cast { Team }
 import ./desk
 import ./history { history_in }
 import ./main { play_on }
+import ./nights
 import ./people { id_of }
 import ./rework
 import ./shops
@@ -62,6 +63,14 @@ test "an edit that the old program saved keeps its stamp, and later edits follow
       "frank edited it Mon, Mar 1, 9:02 AM",
       "fay edited it Wed, Mar 3, 9:00 AM Hours to undo From 6 h To 8 h",
     ]
+  })
+}
+
+test "a question that the old program saved can be put off, after the edit that it had" {
+  play_on_old_data((team, id) => {
+    until = team.card(id).details.deadline + 24h
+    expect team.frank.send(Server.nights.put_off(team.shop_id, until)).moved == [1]
+    expect team.edits(id).map(entry => entry.changes.deadline?.became) == [none, until]
   })
 }
 

@@ -1,12 +1,13 @@
 // Putting off a night, through the page.
 import test_tabs { BrowserTab, css }
 import server/scenarios { TestClient, checkpoint, wait }
+import ../share/objection { Objection }
 import ./cast { tonight }
 import ./history { history_in }
 import ./monday { Monday, play_monday }
 import ./news_mail { mailed }
 import ./question { notch }
-import ./trim { gap, tuesday_night }
+import ./trim { gap, steel, tuesday_night }
 
 with scenarios, test_tabs
 
@@ -141,5 +142,26 @@ test "a foreman who leaves while it's being saved is still told" {
     expect frank.texts(css("h1")) == ["Stores"]
     expect told(frank) == [is_put_off, "Q1, Q2 and Q3 moved to Tue, Mar 2, 10:00 PM."]
     expect not frank.is_visible("Dismiss")
+  })
+}
+
+test "on a night that isn't put off, the foreman's desk says what was asked for and what's done" {
+  play_monday(monday => {
+    Monday { team, q2, q3, .. } = monday
+    team.dana.send(team.sending_back(q2, Objection { ..steel, deadline: tonight + 48h }))
+    frank = team.frank.open_tab("/")
+    expect frank.texts(css("#sent_back :is(.note, .request, .when small)")) == [
+      "dana: Neither is fire rated",
+      "Own option Painted steel",
+      "Time asked for Until Wed, Mar 3, 10:00 PM",
+      "Mon, Mar 1, 10:00 PM",
+    ]
+
+    frank.click("Go ahead with the fallback")
+    frank.click("Record as built")
+    expect frank.texts(css("#built .when strong")) == ["Built just now"]
+    team.dana.send(team.answering(q3, notch))
+    wait(3s)
+    expect frank.texts(css("#to_build .when strong")) == ["Answered just now"]
   })
 }

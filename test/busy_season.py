@@ -169,6 +169,23 @@ def check_acceptances(foreman, designer, shop_id):
             assert card["status"] == ("to_build" if accepting.result()[0] == 200 else "built")
 
 
+def check_nights(manager, foreman, designer, team):
+    """The same time is sent twice at once, while the designer answers the questions."""
+    shop_id = manager.call("shops/add", setup={"name": "Canceled", "team": team})
+    asked = [ask_largest(foreman, shop_id, seconds_left=3600) for _ in range(QUESTIONS)]
+    until = datetime.fromtimestamp(int(time.time()) + 86400, timezone.utc).isoformat()
+    with ThreadPoolExecutor(4) as pool:
+        answers = [pool.submit(answer, designer, *question, False) for question in asked[:20]]
+        nights = [pool.submit(foreman.call, "nights/put_off", shop_id=shop_id, until=until) for _ in range(2)]
+        answers += [pool.submit(answer, designer, *question, False) for question in asked[20:40]]
+
+    answered = [number for number, sent in enumerate(answers, 1) if sent.result()[0] == 200]
+    moved = [number for number in range(1, QUESTIONS + 1) if number not in answered]
+    assert sorted(night.result()["moved"] for night in nights) == [[], moved]
+    for number, (id, _) in enumerate(asked, 1):
+        assert len(designer.call("history/entries", id=id)) == (number in moved)
+
+
 def check_store_names(manager):
     """Each of the longest names is sent twice at once, in capitals and not."""
     def add(name):
@@ -204,6 +221,7 @@ def play(log_path):
     check_long_history(foreman, designer, shop_id)
     check_long_exchange(foreman, designer, shop_id)
     check_acceptances(foreman, designer, shop_id)
+    check_nights(manager, foreman, designer, team)
     check_store_names(manager)
 
 

@@ -14,7 +14,9 @@ var receipt: Receipt? = none
 pub view PutOffButton(shop: Shop) {
   var is_asking = false
 
-  <button on.click={@is_asking = true}><Icon name={icons.calendar_clock}/>"Put off the night"</button>
+  <button on.click={@is_asking = true}>
+    <Icon name={icons.calendar_clock}/>"Put off the night"
+  </button>
   if @is_asking {
     <dialog.Dialog aria-label="Put off the night" on.close={@is_asking = false}>
       <PutOffForm shop={shop} on.close={@is_asking = false}/>
