@@ -2,8 +2,13 @@
 // so it goes by the questions as they stand, and they all move or none does.
 import calls
 import server/backend { Tx, User }
-import ./access
-import ./state { State }
+import ../share/roles
+import ./access { Viewer }
+import ./night_proofs { is_held, is_kept, is_kept_or_edited, is_put_off, moves }
+import ./question { Question }
+import ./question_rules { Actor }
+import ./shelf_proofs { question_at, questions_at }
+import ./state { State, stamp }
 import ./upkeep { save_edit }
 
 const longest_absence = 336h  // 14 days
@@ -19,6 +24,30 @@ export mutation put_off(
   shop_id: Text,
   until: Moment,
 ) -> Report {
+  spec now = (old tx).now
+  claim succeeds
+    == (access.works_at(old db, user, shop_id)
+      and roles.with_rank(user.role) is :foreman
+      and now < until <= now + 14 * 24h)
+
+  // This is about every question, at every store.
+  claim if succeeds {
+    every id: Text { is_put_off(old db, db, shop_id, id, until, stamp(old tx)) }
+  }
+
+  // The proof of `State.rules` rests on this.
+  spec actor = Actor { stamp: stamp(old tx), role: :foreman }
+  claim if succeeds {
+    every id: Text { is_kept_or_edited(old db, db, shop_id, id, actor) }
+  }
+
+  // The foreman is told exactly the questions that moved.
+  spec all = questions_at(old db, shop_id)
+  claim if succeeds {
+    result.moved == all.filter(row => moves(row.1, until)).map(row => row.1.number)
+      and result.held == all.filter(row => is_held(row.1, until)).map(row => row.1.number)
+  }
+
   viewer = access.shop(db, user, shop_id)
   viewer.permit(:put_off)
   if until <= tx.now {
@@ -30,14 +59,59 @@ export mutation put_off(
   }
 
   var report = Report {}
-  for (id, saved) in access.questions(db, viewer, :open) {
-    if saved.put_off(until) is some(moved) {
-      save_edit(edit db, edit tx, viewer, id, saved, moved)
+  open = access.questions(db, viewer, :open)
+  proof shelf_proofs.a_shelf_has_each_once(db, shop_id, :open)
+  proof night_proofs.the_open_shelf_is_enough(all, until)
+  for done, (id, saved) in open {
+    invariant stamp(tx) == stamp(old tx)
+    invariant every other: Text {
+      if any i in 0..done { open[i].0 == other } {
+        is_put_off(old db, db, shop_id, other, until, stamp(tx))
+      } else {
+        is_kept(old db, db, other)
+      }
+    }
+
+    invariant report.moved
+      == open[..done].filter(row => moves(row.1, until)).map(row => row.1.number)
+    invariant report.held
+      == open[..done].filter(row => is_held(row.1, until)).map(row => row.1.number)
+
+    spec before = db
+    prove is_kept(old db, db, id)
+    prove identical(question_at(old db, shop_id, id), some(saved))
+    has_moved = move(edit db, edit tx, viewer, id, saved, until)
+    proof night_proofs.one_more_question(old db, before, db, shop_id, id, until, stamp(tx))
+    if has_moved {
       report.moved.push(saved.number)
     } else if saved.falls_due_before(until) {
       report.held.push(saved.number)
     }
   }
 
+  prove every id: Text { is_kept_or_edited(old db, db, shop_id, id, actor) } by {
+    night_proofs.a_move_is_an_edit(old db, db, shop_id, id, until, actor)
+  }
+
   report
+}
+
+// Returns whether the question moved.
+fn move(
+  edit db: State,
+  edit tx: Tx,
+  viewer: Viewer,
+  id: Text,
+  saved: Question,
+  until: Moment,
+) -> Bool {
+  proved require identical(question_at(db, viewer.shop_id(), id), some(saved))
+  claim result == moves(saved, until)
+  claim is_put_off(old db, db, viewer.shop_id(), id, until, stamp(old tx))
+  claim every other: Text { other == id or is_kept(old db, db, other) }
+  claim stamp(tx) == stamp(old tx)
+
+  moved = saved.put_off(until) else return false
+  save_edit(edit db, edit tx, viewer, id, saved, moved)
+  true
 }

@@ -381,6 +381,24 @@ pub proof fn a_send_back_is_seen_but_is_no_veto(
   }
 }
 
+// The designers really get the time, a retry does nothing more, and nobody acts on the old
+// deadline.
+pub proof fn a_question_that_is_put_off_waits(
+  was: Question,
+  until: Moment,
+  seen: Terms,
+  reason: Note?,
+  later: Answer,
+) {
+  claim if was.put_off(until) is some(moved) {
+    moved.details.deadline > was.details.deadline
+      and moved.put_off(until) is none
+      and not (later.stamp.at < until and moved.with_go_ahead(seen, reason, later.stamp) returns _)
+      and not (moved.with_go_ahead(was.terms(), reason, later.stamp) returns _)
+      and not (moved.with_answer(was.terms(), later) returns _)
+  }
+}
+
 fn Question.check_awaits_answer(self) {
   if @withdrawn is not none { fail Refusal.was_withdrawn }
   if @answer is some(given) { fail Refusal.was_answered(given) }

@@ -10,6 +10,12 @@ pub spec fn questions_at(db: State, shop_id: Str) -> List<(Text, Question)> {
   opened(db.questions.entries(), shop_id)
 }
 
+// The one with this id, if it's among them.
+pub spec fn question_at(db: State, shop_id: Str, id: Str) -> Question? {
+  stored = try db.questions.row(id)
+  copy (try stored.read(private_rows.read_as(shop_id)))
+}
+
 // Those of them that belong on a shelf.
 pub spec fn shelved(db: State, shop_id: Str, shelf: Shelf) -> List<(Text, Question)> {
   questions_at(db, shop_id).filter(row => belongs_on(shelf, row.1))
@@ -50,6 +56,27 @@ pub proof fn opening_keeps_the_shelf(
   if rows.size > 0 {
     opening_keeps_the_shelf(rows[..rows.size - 1], shop_id, shelf)
   }
+}
+
+// A shelf has each question that belongs on it, once, as the table has it.
+pub proof fn a_shelf_has_each_once(db: State, shop_id: Str, shelf: Shelf) {
+  spec rows = shelved(db, shop_id, shelf)
+  claim is_in_id_order(rows)
+  claim every (id, saved) in rows { identical(question_at(db, shop_id, id), some(saved)) }
+  claim every id: Text {
+    if question_at(db, shop_id, id) is some(saved) and belongs_on(shelf, saved) {
+      any row in rows { row.0 == id }
+    }
+  }
+
+  opening_keeps_the_order(db.questions.entries(), shop_id)
+}
+
+proof fn opening_keeps_the_order(rows: [(Text, Private<Question>)], shop_id: Str) {
+  require is_in_id_order(rows)
+  claim is_in_id_order(opened(rows, shop_id))
+
+  if rows.size > 0 { opening_keeps_the_order(rows[..rows.size - 1], shop_id) }
 }
 
 // A walk that finds just the right rows, in the order of their ids, has each of them once.

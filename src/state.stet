@@ -227,7 +227,7 @@ pub State is saved_state.Stored {
 
 // What a change to a question has to add to its history, or none if it's neither an edit nor a
 // message.
-fn revision_between(
+pub fn revision_between(
   old_row: Private<Question>?,
   new_row: Private<Question>?,
   actor: Actor,
