@@ -56,7 +56,7 @@ Anyone who can see a question can comment on it and add photos. A comment is nev
 - A send-back's note, a reply or a reason isn't blank, and has up to 2,000 characters. A designer's own option has up to 200.
 - An edit counts as one that somebody hasn't seen, even if a later edit has undone it. A withdrawal is only stopped by a decision, or by a question that now reads differently.
 - A reply that grants the time is one step in the history, with its change of the deadline, and one mail. It can be granted on a question that an earlier release saved with two options that read the same.
-- Putting off a night moves each of the store's undecided questions that's due before the new time and has no open send-back, as they stand when it's saved. One that's due then or later keeps its deadline. They all move, or none does.
+- Putting off a night moves each of the store's undecided questions that's due before the new time and has no open send-back, as they stand when it's saved. One that's due then or later keeps its deadline. They all move, or none does. The store saves at most 64 MiB at once, so it's refused if several thousand of the longest questions would move.
 - A night can be put off at a store that's been handed over. It also moves a question that an earlier release saved with two options that read the same.
 - After putting off a night, the foreman is also told, apart from those that moved, which questions are still due earlier because they're sent back.
 - When an option is accepted, the send-back's note is shown as the answer's remark.

@@ -2,7 +2,7 @@
 
 A question desk between night shop fitters and daytime designers, written in Stet.
 
-A fitter leaves a question with a few options, the crew's fallback, a deadline and the hours it would take to undo, and can add photos. The designer works down a list that's sorted by deadline and hours at risk. A designer who can't accept any option can send the question back with a note, an option of their own or a request for more time, and the crew then accepts that option or replies. After the deadline, the foreman may record going ahead with the fallback. If the designer then picks something else, the hours count as rework, which is totaled by store. A question's history shows every edit, send-back and reply, and each shift is mailed what the other has done. NOTES.md says who may do what.
+A fitter leaves a question with a few options, the crew's fallback, a deadline and the hours it would take to undo, and can add photos. The designer works down a list that's sorted by deadline and hours at risk. A designer who can't accept any option can send the question back with a note, an option of their own or a request for more time, and the crew then accepts that option or replies. After the deadline, the foreman may record going ahead with the fallback. If the designer then picks something else, the hours count as rework, which is totaled by store. If a store cancels a night, its foreman can put off its undecided questions all at once, from the store's screen. A question's history shows every edit, send-back and reply, and each shift is mailed what the other has done. NOTES.md says who may do what.
 
 ## Starting it
     ADMIN_EMAIL=you@example.com ADMIN_PASSWORD=choose-a-password stet run --watch
@@ -45,6 +45,14 @@ A request is accepted exactly when its sender is at that store, their role allow
 - The first tick on an answer that left something to build.
 - Any comment. That it's then saved is only tested.
 
+### Putting off a night
+These are in src/nights.stet and src/night_proofs.stet:
+- It's accepted exactly when its sender is a foreman on that store's team, and the time is still to come and at most 14 days away. The store may have been handed over.
+- A question moves exactly when it's at that store, is undecided, is due before that time and has no open send-back. Only its deadline changes, to that time. Its history gets one edit, in the foreman's name, with the old deadline, the new one and nothing else.
+- Every other question and its history stay as they were, at that store and at every other.
+- The reply has the numbers of exactly the questions that moved, and apart from them, those that only a send-back held. Putting those into words on the page is only tested.
+- A question that has moved doesn't move for the same time again, and nobody can go ahead with it before then. An answer or a go-ahead from before the move is refused (src/question.stet).
+
 ### What the page is sent
 - A question's rework is its hours to undo if the answer differs from a fallback that was built, and otherwise zero.
 - A store's total is the sum of the rework of all its questions, ticked off or not, and each question that has rework is listed with its hours. The report has each store that the person may see, once, and the hours that it lists add up to those stores' totals (src/rework.stet).
@@ -65,6 +73,7 @@ A request is accepted exactly when its sender is at that store, their role allow
 ## What's only tested
 - Everything on the page. That includes which store a new question is sent to, the desk's store picker, searching the tables, adding up the total rework and the hours at risk, the desk's groups and the order that they're drawn in, the spreadsheet, and that whoever loses a race is shown what came first, once, before they can go on, and keeps what they typed. So it's proved that a go-ahead is refused unless its page says that it had the latest send-back, but only tested that the dialog draws it.
 - Who is mailed a send-back, a reply, an acceptance or a reason, and what the mail says.
+- That putting off a night mails the designers once for each question that moved, and nobody otherwise. Also the reason that's given for a refusal, and that a stranger's is the same as for a store that doesn't exist.
 - That a half-written question or edit comes back whole, under its own store or none, that it goes once it's sent, discarded or signed out of, and that no other account is shown it (src/half_written.tests).
 - That whatever was typed wraps at 390 pixels, which src/phone.tests measures in Chromium.
 - The names and times that are shown, the store that the desk puts a question under, which buttons a person is offered, the questions' numbers, the desk's last tie-break by age, and the rest of each row of the log and the rework table.
@@ -77,12 +86,13 @@ A request is accepted exactly when its sender is at that store, their role allow
 That a question has two to five options, a fallback among them and from 0 to 999 hours, and the limits on a note, a reply, a reason and an own option, are checked by their types on every call.
 
 ## Reading the code
-Start with src/question.stet, which has each thing that can happen to a question, and src/access.stet, which says who may see and do what. The other files in src/ export what the screens in site/src/ call, and share/ has what both sides need. The files that end in _proofs.stet are only for the prover. src/decisions.tests plays out the race between a designer and a foreman, and compares the server with a plain model. src/designers_turn.tests, src/crews_turn.tests and src/own_option.tests follow a send-back through the page.
+Start with src/question.stet, which has each thing that can happen to a question, and src/access.stet, which says who may see and do what. The other files in src/ export what the screens in site/src/ call, and share/ has what both sides need. The files that end in _proofs.stet are only for the prover. src/decisions.tests plays out the race between a designer and a foreman, and compares the server with a plain model. src/designers_turn.tests, src/crews_turn.tests and src/own_option.tests follow a send-back through the page, and src/put_off.tests a night that's put off.
 
 The page uses Stet's look, data tables, zoomable pictures, uploads, drafts, icons, dialogs, toasts, menus, tooltips and MultiSelect. It leaves out these parts:
 - The desk isn't a data table or a sortable list, since its order is a rule and not a preference.
 - Its groups aren't tabs, which would hide a passed deadline behind another group.
 - The history isn't a diff view, which is made for long documents and code. People need each part whole, as it was and as it became.
+- What moved when a night was put off is told in a dialog and not a toast, since the list may be long and has to be read.
 - There are no keyboard shortcuts, since the crew works on phones and each decision is final.
 
 ## Putting it online
