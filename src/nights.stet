@@ -113,5 +113,7 @@ fn move(
 
   moved = saved.put_off(until) else return false
   save_edit(edit db, edit tx, viewer, id, saved, moved)
+  prove moved.details.fallback_text() == saved.details.fallback_text()
+  prove identical(question_at(db, viewer.shop_id(), id), some(moved))
   true
 }
