@@ -12,36 +12,40 @@ Open http://127.0.0.1:8081 and sign in with those, which makes you a manager. In
 `stet prove` checks the proofs, and `stet test --scripts` runs the tests, which need Node 22.15 or later, Chromium and Python 3. Run `stet accept` after changing a saved type.
 
 ## What's proved
+The *crew* are the fitters and foremen. A question is *undecided* until it's answered or withdrawn, or its fallback is built. A send-back is *open* until it's replied to, or there's an answer, a go-ahead or a withdrawal. Two texts *read the same* if they differ only in ways such as capitals or extra spaces.
+
 ### What can be saved
 These hold for every change that the server can make, and it also checks them as it runs (src/state.stet and src/question_rules.stet):
-- Only a manager changes a store, and only a store's team changes its questions. Neither is ever deleted.
+- Only a manager changes a store, and only a store's team changes its questions. No store or question is ever deleted.
 - No store is added or renamed with a name that reads the same as another's, handed over or not.
 - Only the crew asks, with a deadline that's still to come, and never at a store that's been handed over.
-- No question is asked with two options that read the same, or edited to have them. What counts as reading the same, for options and for stores, is only tested.
+- No question is asked with two options that read the same, or edited to have them.
 - Only a designer answers, and with one of the options, unless their own is accepted.
-- Only a designer sends a question back, only while it awaits an answer, and never while another send-back is open. Their own option doesn't read like one of the question's. A time that they ask for is later than the deadline, still to come and at most 14 days away, and the fallback isn't built. Nothing else in the question changes.
-- Only its asker or a foreman replies to a send-back, and only while it's open. Until then the question isn't edited. The reply itself can only move the deadline, to the time that was asked for.
+- Only a designer sends a question back, only while it awaits an answer, and never while another send-back is open. That changes nothing else in the question.
+- A designer's own option never reads the same as one of the question's. A designer only asks for time before the fallback is built, and that time is later than the deadline, still to come and at most 14 days away.
+- Only its asker or a foreman replies to a send-back, and only while it's open. An open send-back blocks every edit, except that the reply may move the deadline to the time that was asked for.
 - A designer's own option becomes the answer only when the asker or a foreman accepts it from an open send-back. It's then word for word, and has that designer's name and time. Any change to the question closes a send-back for good, so the question and what's built are as they were when it was sent.
 - Only a foreman goes ahead, never before the deadline, and never once there's an answer. Over an open send-back, they have to give a reason.
-- Only its asker or a foreman edits or withdraws a question, and only while nothing is decided. Its deadline is never brought forward. An edit has to leave it in the future, but a second is enough.
+- Only its asker or a foreman edits or withdraws a question, and only while nothing is decided. Its deadline is never brought forward. An edit has to leave the deadline in the future, but a second is enough.
 - Only the crew ticks off an answer, and only if it left something to build.
 - Each of those steps is stamped with who really took it, and when.
-- Each edit, send-back or reply adds one entry to the end of its question's history, and nothing else adds one. The entry has what was written, whether it followed the go-ahead, and exactly the parts that changed, as they were and as they became (src/changes.stet). A reply that grants the time is one entry. No entry is ever altered or removed, and nor is the stamp of an edit that an earlier release saved. Finding the words of the options and the fallback is only tested.
+- Each edit, send-back or reply adds one entry to the end of its question's history, and nothing else adds one. The entry has what was written, whether it followed the go-ahead, and exactly the parts that changed, as they were and as they became (src/changes.stet). A reply that grants the time is one entry.
+- Nothing in a history is ever altered or removed, including an edit that an earlier release saved.
 - An answer, an acceptance, a go-ahead and its reason, a withdrawal or a tick is never changed or taken back.
 - A question's rework changes only when a designer picks something other than a fallback that was already recorded as built, or when the crew accepts an option that a designer sent after that.
-- Only a store's team or a manager adds a comment or a photo there, and in their own name. Neither is ever changed, and no comment is removed. A photo is removed only by a manager, or by whoever added it while they're on the team.
+- Only a store's team or a manager adds a comment or a photo there, and in their own name. No comment or photo is ever changed, and no comment is removed. A photo is removed only by a manager, or by whoever added it while they're on the team.
 - Only a manager sets someone else's name.
 
 ### What's accepted
-A request is accepted exactly when its sender is at that store, their role allows it, and it's one of these. The question is then saved with that change, and nothing else in it changes (src/mutation_proofs.stet and src/question.stet). A sender is *up to date* if their page says that they saw the question as it is, whether it's built, and its every edit, send-back and reply.
+Each request below is accepted exactly when its sender may see that store, their role allows it, and it's as described. The question is then saved with that change, and no other (src/mutation_proofs.stet and src/question.stet). A sender is *up to date* if their page had the question as it now stands, with any go-ahead and every edit, send-back and reply.
 - A new question whose deadline is still to come and whose options read differently, at a store that hasn't been handed over.
-- An answer that picks an option of a question that's neither answered nor withdrawn, if the designer is up to date. If the page says that nothing was built, there's no rework.
+- An answer that picks an option of a question that's neither answered nor withdrawn, if the designer is up to date. If their page showed nothing as built, there's no rework.
 - A go-ahead on a question that's undecided and due, if the foreman is up to date, and gives a reason where a send-back is open. So a send-back never takes away the right to go ahead.
 - A send-back within the rules above, if the designer is up to date.
 - A reply to an open send-back, if its sender is up to date. If it grants the time, one has to have been asked for, and be still to come.
 - An acceptance of an open send-back's option, if its sender is up to date.
 - An edit of an undecided question that has no open send-back, and hasn't changed since its form began. Unless it changes nothing that a person could see, its options have to read differently, and its deadline has to be still to come and no earlier than before.
-- A withdrawal of an undecided question that's as its sender's page says that they saw it.
+- A withdrawal of an undecided question whose words, deadline and hours are as its sender's page had them. A send-back that they haven't seen doesn't stop it.
 - The first tick on an answer that left something to build.
 - Any comment. That it's then saved is only tested.
 
@@ -50,13 +54,13 @@ These are in src/nights.stet and src/night_proofs.stet:
 - It's accepted exactly when its sender is a foreman on that store's team, and the time is still to come and at most 14 days away. The store may have been handed over.
 - A question moves exactly when it's at that store, is undecided, is due before that time and has no open send-back. Only its deadline changes, to that time. Its history gets one edit, in the foreman's name, with the old deadline, the new one and nothing else.
 - Every other question and its history stay as they were, at that store and at every other.
-- The reply has the numbers of exactly the questions that moved, and apart from them, those that only a send-back held. Putting those into words on the page is only tested.
+- The server gives the foreman's page the numbers of exactly the questions that moved. It lists separately those that would have moved but for an open send-back. Showing them is only tested.
 - A question that has moved doesn't move for the same time again, and nobody can go ahead with it before then. An answer or a go-ahead from before the move is refused (src/question.stet).
 
 ### What the page is sent
 - A question's rework is its hours to undo if the answer differs from a fallback that was built, and otherwise zero.
-- A store's total is the sum of the rework of all its questions, ticked off or not, and each question that has rework is listed with its hours. The report has each store that the person may see, once, and the hours that it lists add up to those stores' totals (src/rework.stet).
-- The desk has every question at a person's stores that awaits an answer or has something left to build, and no others. It goes by the earliest deadline and then the most hours.
+- A store's total is the sum of the rework of all its questions, ticked off or not, and each question that has rework is listed with its hours. The report has each store that the person may see, once, and its listed hours add up to those stores' totals (src/rework.stet).
+- The desk is sent every question at a person's stores that awaits an answer or has something left to build, and no others. They come by the earliest deadline, and then the most hours. Splitting them into groups, and leaving the answered ones off a designer's desk, is only tested.
 - A store's log has every one of its questions, with its rework.
 - Whoever can see a question is sent each of its saved edits, send-backs and replies, with its time, its words and what it changed. Their order, and that an earlier release's stamp comes first, are only tested.
 - A question's status on the desk and on its own screen is right (`describes` in src/card.stet). It says to build or redo exactly when the crew could tick it off, and that the deadline has passed exactly when the foreman could go ahead.
@@ -66,7 +70,9 @@ These are in src/nights.stet and src/night_proofs.stet:
 
 ### Where the proofs stop
 - They take it on trust that sign-in found the right person, that the clock is right, and that Stet's libraries work as documented, such as the store, its indexes and the check for a stale edit.
-- They say nothing about a call that panics, a disk that fails, or how long a reply takes.
+- They tell options apart by their ids. Looking up the words of the fallback or the chosen option, for a screen or the history, is only tested. So is what counts as reading the same.
+- They say nothing about a call that panics, a disk that fails, or how long the server takes. Nor do they cover the limit of 64 MiB on one save, which stops a night from being put off if several thousand of the longest questions would move.
+- They're about a request's first try. If its response is lost and the page sends it again, the page gets the first try's response, even if the questions have changed since.
 - The rules are about this build's changes. Rows that an earlier release saved aren't checked against them.
 - A new mutation has to keep the rules. But its acceptance and its refusals are only proved once it's added to mutation_proofs.stet or privacy_proofs.stet.
 
@@ -77,11 +83,11 @@ These are in src/nights.stet and src/night_proofs.stet:
 - That a half-written question or edit comes back whole, under its own store or none, that it goes once it's sent, discarded or signed out of, and that no other account is shown it (src/half_written.tests).
 - That whatever was typed wraps at 390 pixels, which src/phone.tests measures in Chromium.
 - The names and times that are shown, the store that the desk puts a question under, which buttons a person is offered, the questions' numbers, the desk's last tie-break by age, and the rest of each row of the log and the rework table.
-- That no other reply, and no mail, gives one store's questions, answers, comments or photos away to another team.
+- That no other response, and no mail, gives one store's questions, answers, comments or photos away to another team.
 - That a photo can be uploaded, fetched and removed, that only the team or a manager can fetch it, and the limits on photos.
 - Setting up stores, mail and accounts, apart from the rules above. That includes accepting a store whose name is free, or is left as it was.
 - That an earlier release's data still opens. src/old_data.tests starts on folders that two of them wrote.
-- Lost replies, crashes, restarts and people acting at once. test/busy_season.py races real requests against the built server.
+- Lost responses, crashes, restarts and people acting at once. test/busy_season.py races real requests against the built server.
 
 That a question has two to five options, a fallback among them and from 0 to 999 hours, and the limits on a note, a reply, a reason and an own option, are checked by their types on every call.
 
