@@ -28,3 +28,29 @@ README.md or NOTES.md names each of these gaps. I tried them, and each could hur
 - On the built server: two foremen putting off one night amid 200 racing answers and go-aheads, and then a kill and a restart. The 139 questions that moved were each reported, recorded and mailed once. Also a stranger and each wrong role, 6,000 of the longest questions on the desk and in the log, control characters in mail, a mailbox that's refused among good ones, and inviting or joining with an address that's taken.
 - On the page: a put-off under an open edit, answer or go-ahead; two people editing the options; a kept edit or question after others' changes; an acceptance overtaken by a go-ahead; slow, lost and offline requests, and leaving during one; the first two minutes of "Built just now"; odd ways to type hours; the year 9999; both changes of the clocks in New York; the rework table and its spreadsheet; and the desk and the put-off's dialog at 390 pixels.
 - I only read the code for photos.
+
+## 2027-01-08, again, at ca54478
+I looked where the review above didn't: photos, slow lines, accounts and teams, long outages and damaged data. I found two more bugs. The code hasn't changed since that review, so its bugs and gaps are still open.
+
+### Bugs
+**1. On a slow line, a question's photos stop the foreman from going ahead with it.**
+- Input: an overdue question has six photos of 4 MB each, where the limits allow eight of 15 MB. Frank's phone gets 1.6 Mbit/s, and hasn't fetched them before. He opens the question from his desk, and five seconds later presses "Go ahead with the fallback" and "Record as built". This was Chromium with its network throttled, talking straight to the built server, as README.md allows on a local network. I didn't try a proxy that speaks HTTP/2, which may differ.
+- Right answer: it's recorded within a second or so, as it is on the same line with four such photos (0.3 s). A go-ahead is a small request, the crew works on phones, and its timing decides who wins the race in SPEC.md.
+- What it did: the go-ahead wasn't recorded. After 115 s the dialog said "That didn't get through, and wasn't saved. Please try again." It was the same with eight photos. In one such run Dana answered a minute after he had pressed, and her answer stood. Leaving the question doesn't help, since the desk also took 115 s to open. With five photos the go-ahead took 21 s, and with eight at 10 Mbit/s it took 14 s.
+
+**2. Mail that's held up for three days never goes out.**
+- Input: the mail relay is down, as it might be over a long weekend. Dana sends a question back, Fay replies, and Frank goes ahead with a reason. The relay comes back 73 hours later. This was a scene, with `set_peer("smtp", :down)`.
+- Right answer: Frank is mailed the send-back, and Dana the reply and the reason. NOTES.md says that "a send-back, a reply or a reason that was held up still goes out, whatever has happened since", and gives no limit.
+- What it did: neither was mailed anything in the next two days, even after a restart. After an outage of 71 hours, all three mails went. The words are still in the question's history.
+
+### For the owner to decide
+I don't count these as bugs, but I saw each, and it could hurt a user.
+1. **A store looks staffed when its only designer never accepted their invitation.** Ivy is invited at a mistyped address, and put on the team. After the invitation has expired, the store still lists her as its designer, without the warning "Without a designer, nobody can answer", and a new question is mailed to nobody. Only the People screen marks her as invited.
+2. **One manager can put back someone whom another has just taken off a team.** One adds Flo while the other removes Fay. The first is told "This changed while you were editing", but the dialog doesn't say what changed. "Keep mine" gives Fay the store again.
+3. **A half-written question is erased if the page is reloaded after its session has expired,** as NOTES.md allows. Fay is then only told that her last change "may not have been saved", with none of her words. It's kept if she signs in again without reloading.
+
+### What else I tried, and found right
+- Photos: odd names, an empty file, a HEIC, a script that begins like a GIF, and one byte over the limit; twelve of the largest at once; the same photo twice, with one removed; a stranger and a disabled account; 14.5 MB over a three-minute upload; lost and repeated requests; leaving, reloading, canceling or signing out during an upload; and enlarging or removing one, on a phone and on a desktop.
+- Accounts: two managers demoting each other at once, 150 times; inviting again, joining over an invitation, and withdrawing one under an open store form; losing a team, a role or an account while typing; signing out offline; and Back after signing out.
+- Saved data: a full or failing disk under a go-ahead, a full one under an upload, and a power cut after one; a photo's file or the journal cut short, which are both refused; and the order of comments through a restart, and with the clock set back.
+- The page: a half-written reply or answer after leaving and coming back; leaving during an answer that's then overtaken; two people ticking off one answer; nine tabs at once; a tab hidden for nine hours; sorting by rework; and a desk of 1,000 questions, which took 2 s on a slowed processor.
