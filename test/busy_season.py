@@ -3,6 +3,7 @@
 import json, os, re, subprocess, tempfile, time, uuid
 from concurrent.futures import ThreadPoolExecutor
 from datetime import datetime, timezone
+from http.cookiejar import CookieJar
 from urllib.error import HTTPError
 from urllib.request import HTTPCookieProcessor, ProxyHandler, Request, build_opener
 
@@ -16,7 +17,8 @@ PASSWORD = "a-long-test-password"
 
 class Person:
     def __init__(self):
-        self.browser = build_opener(ProxyHandler({}), HTTPCookieProcessor())
+        self.cookies = CookieJar()
+        self.browser = build_opener(ProxyHandler({}), HTTPCookieProcessor(self.cookies))
 
     def post(self, export, body, content_type):
         headers = {"content-type": content_type, "idempotency-key": str(uuid.uuid4()), "origin": URL}
@@ -103,8 +105,7 @@ def race(pool, foreman, designer, id, details):
     return going_ahead.result()[0] == 200
 
 
-def check_largest_photo(person, id):
-    photo = b"GIF89a".ljust(15_000_000, b"x")
+def add_photo(person, id, photo):
     arguments = json.dumps({"id": id, "photo": 1})  # An upload is given as its number of files.
     body = (
         f'--cut\r\nContent-Disposition: form-data; name="arguments"\r\n\r\n{arguments}\r\n'
@@ -112,6 +113,11 @@ def check_largest_photo(person, id):
     ).encode() + photo + b"\r\n--cut--\r\n"
     status, result = person.post("photos/add", body, "multipart/form-data; boundary=cut")
     assert status == 200, result
+
+
+def check_largest_photo(person, id):
+    photo = b"GIF89a".ljust(15_000_000, b"x")
+    add_photo(person, id, photo)
     assert person.get(f"/photos/{id}/{person.call('photos/list', id=id)[0]['id']}") == photo
 
 
