@@ -1,5 +1,5 @@
 """Drives a real Chromium, for the scripts that need its connections or a slow line."""
-import contextlib, fcntl, itertools, json, os, shutil, subprocess, tempfile, time
+import base64, contextlib, fcntl, itertools, json, os, select, shutil, subprocess, tempfile, time
 
 
 def find_chromium():
@@ -19,14 +19,17 @@ class Browser:
         number = next(self.numbers)
         message = {"id": number, "method": method, "params": params} | ({"sessionId": session} if session else {})
         os.write(self.commands, json.dumps(message).encode() + b"\0")
-        while (reply := self.receive()).get("id") != number:
+        end = time.monotonic() + 15
+        while (reply := self.receive(end)).get("id") != number:
             pass  # It's an event.
         assert "error" not in reply, (method, reply["error"])
         return reply["result"]
 
-    def receive(self):
+    def receive(self, end):
         pieces = [self.unread]
         while b"\0" not in pieces[-1]:
+            left = end - time.monotonic()
+            assert left > 0 and select.select([self.replies], [], [], left)[0], "Chromium is still waiting for a page."
             pieces.append(os.read(self.replies, 1 << 20))
             assert pieces[-1], "Chromium has ended."
         message, _, self.unread = b"".join(pieces).partition(b"\0")
@@ -52,25 +55,25 @@ def browser(url, person):
         try:
             yield Browser(url, person, commands, replies)
         finally:
-            os.close(commands), os.close(replies)  # That ends it.
+            process.terminate()
             process.wait()
+            os.close(commands), os.close(replies)
 
 
 class Tab:
-    def __init__(self, browser, path):
+    def __init__(self, browser, path, line=None):
         self.browser = browser
         self.id = browser.send("Target.createTarget", url="about:blank")["targetId"]
         self.session = browser.send("Target.attachToTarget", targetId=self.id, flatten=True)["sessionId"]
         self.send("Page.enable")
         self.send("Network.enable", maxTotalBufferSize=0)
         self.send("Emulation.setDeviceMetricsOverride", width=390, height=844, deviceScaleFactor=1, mobile=True)
-        self.visit(path)
+        self.set_line(line)
+        self.send("Page.navigate", url=browser.url + path)
+        self.wait_for("history.state != null && !document.body.ariaBusy")  # The page's script has taken over.
 
     def send(self, method, **params):
         return self.browser.send(method, self.session, **params)
-
-    def visit(self, path):
-        self.send("Page.navigate", url=self.browser.url + path)
 
     def set_line(self, bits_a_second):
         """None lifts the limit."""
@@ -88,7 +91,7 @@ class Tab:
         return found
 
     def shows(self, words, seconds=30):
-        self.wait_for(f"document.body.innerText.includes({json.dumps(words)})", seconds)
+        self.wait_for(f"document.body?.innerText.includes({json.dumps(words)})", seconds)
 
     def click(self, label):
         self.wait_for(f"""(() => {{
@@ -97,3 +100,8 @@ class Tab:
             control?.click();
             return control != null;
         }})()""")
+
+    def picture(self, selector):
+        """Waits for that <img> to be drawn, and returns the bytes that it was drawn from."""
+        address = self.wait_for(f"(it => it?.complete && it.naturalWidth && it.currentSrc)(document.querySelector('{selector}'))")
+        return base64.b64decode(self.send("Page.getResourceContent", frameId=self.id, url=address)["content"])
