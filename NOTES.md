@@ -39,6 +39,7 @@ Anyone who can see a question can comment on it and add photos. A comment is nev
 21. Only a store's own foreman puts off its night, and no other store's question changes. The time is still to come, and at most 14 days away.
 22. Putting off a night changes nothing in a question but its deadline, and nothing at all in one that's answered, built or withdrawn. Each move is an edit in the foreman's name, so rules 8, 10 and 15 hold for it.
 23. The foreman is told exactly the questions that moved.
+24. Loading photos never holds up a decision, or another screen.
 
 ## Other rules that a user would notice
 - Someone who creates their own account is a fitter on no team, so they see nothing until a manager adds them to one.
@@ -71,6 +72,7 @@ Anyone who can see a question can comment on it and add photos. A comment is nev
 - The open questions at a store that's been handed over can still be settled, and its rework still counts.
 - Times are entered and shown in the time zone of each person's device. The server's clock decides whether a deadline has passed.
 - A question takes up to 8 photos of up to 15 MB each, and there's no other quota. They are shown to the team as they were sent, with any location that the camera recorded.
+- Photos load one at a time, beginning with any that's enlarged, and only while their question is on the screen in a tab that's showing. Each says "Loading…" until it has all come. One that fails is tried again after the rest.
 - A store's designers are mailed each new question, edit, reply, acceptance and go-ahead, with any reason. The asker and the store's foremen are mailed each send-back, and the answer, accepted or not. A send-back, a reply or a reason that was held up still goes out, whatever has happened since. A mail gives the deadline in UTC.
 - "Hours at risk" adds up the hours to undo of the questions that are neither answered nor built. A fallback that's built but unanswered is listed after those and totaled apart, since its deadline no longer matters.
 - Rework still counts once the crew has ticked it off. Each person's totals cover only the stores that they can see.

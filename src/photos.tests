@@ -1,5 +1,5 @@
 import test_tabs { css }
-import server/scenarios { anonymous, kill, start }
+import server/scenarios { anonymous, kill, start, wait }
 import ./account { joined }
 import ./cast { high_street }
 import ./main { play }
@@ -21,11 +21,55 @@ test "a fitter adds a photo, opens it and removes it" with scenarios, test_tabs 
     tab.drop_files(css(".drop-zone"), ["pipe.gif"])
     expect team.dana.open_tab("/").texts(css(".extra")) == ["1 photo"]
     tab.click("Open photo 1")
-    expect team.dana.get(tab.attribute(css("dialog img"), "src") else "")
-      .contains("and then a pipe")
+    expect tab.count(css("dialog img")) == 1 and tab.received_text().contains("and then a pipe")
     tab.click("Remove")
     tab.click("Remove it")
     expect tab.count(css("img")) == 0
+  })
+}
+
+// test/slow_line.py has what needs a real browser's connections.
+test "a photo that won't load doesn't keep back the others, and is shown once it does"
+    with scenarios, test_tabs {
+  play(() => {
+    team = high_street()
+    id = team.ask()
+    for _ in 0..3 { team.fay.send(Server.photos.add(id, picture())) }
+    stuck = copy team.fay.send(Server.photos.list(id))[0].id
+    tab = team.frank.open_tab("/")
+    tab.set_network(:lost_request(1_000), only: "GET /photos/{id}/{stuck}")
+    tab.visit("/questions/{id}")
+    wait(1m)
+    expect tab.texts(css(".thumbnail")) == ["Loading…", "", ""] and tab.count(css("img")) == 2
+    tab.set_network(:ok)
+    wait(15s)
+    expect tab.count(css(".thumbnail img")) == 3 and not tab.is_visible("Loading…")
+  })
+}
+
+test "a hidden tab fetches its photos when it's shown, the enlarged one first"
+    with scenarios, test_tabs {
+  play(() => {
+    team = high_street()
+    id = team.ask()
+    for name in ["pipe", "trim", "safe"] {
+      team.fay.send(Server.photos.add(id, picture("GIF89a of a {name}")))
+    }
+
+    tab = team.frank.open_tab("/")
+    tab.set_network(:lost_request(1_000), only: "GET /photos/")
+    tab.visit("/questions/{id}")
+    tab.click("Open photo 3")
+    expect tab.texts(css("dialog .loading")) == ["Loading…"]
+    tab.hide()
+    tab.set_network(:ok)
+    wait(1m)
+    expect not tab.received_text().contains("GIF89a")
+
+    tab.show()
+    wait(1s)
+    fetched = tab.received_text().split_text("GIF89a of a ").list()[1..].map(it => Text(it[..4]))
+    expect fetched == ["safe", "pipe", "trim"] and tab.count(css("img")) == 4
   })
 }
 

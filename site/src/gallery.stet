@@ -1,6 +1,9 @@
 // A question's photos, which open large enough to read a tape measure in.
+import browser
 import icons { Icon }
+import tab
 import uploads
+import web
 import extra/zoomable { Zoomable }
 import widgets/dialog
 import ../../src/photos { Photo }
@@ -12,8 +15,51 @@ action attach(id: Text, file: File) {
   _ = await uploads.send(file, () => await Server.photos.add(id, file), group: id)
 }
 
+// Returns none if the photo didn't come whole.
+fn download(id: Str, photo_id: Str) -> File? {
+  request = web.Request { stale_ok: true, is_unattended: true }
+  :response(response) = await web.send("/photos/{id}/{photo_id}", request) else return none
+  if not response.ok() { return none }
+  File([Uint8Array(response.body)], photo_id, type: response.header("content-type"))
+}
+
+// A browser's tabs share six connections to the server, and a call waits if they're all taken. So
+// photos come one at a time, beginning with any that's enlarged, and stop when they're out of
+// sight. An <img src> would take a connection for each, and keep it after leaving the screen.
+helper downloads(id: Text, pictures: [Photo], enlarged: Text?) {
+  var files = Map<Text, File>()  // by their photos' ids
+  var failed = Set<Text>()
+
+  live wanted: Text? = pictures
+    .filter(photo => not @files.has(photo.id) and not @failed.has(photo.id))
+    .min_by(photo => photo.id != enlarged)?.id
+
+  pub fn file(photo_id: Str) -> File? { @files.get(photo_id) }
+
+  task load_the_next {
+    run while tab.visible
+    restart on @wanted
+
+    photo_id = @wanted else return
+    if await download(id, photo_id) is some(loaded) {
+      @files[photo_id] = loaded
+    } else {
+      @failed.add(photo_id)
+    }
+  }
+
+  // This waits for the rest, so that a photo which always fails doesn't keep them back.
+  task try_again {
+    run while @wanted is none and not @failed.is_empty()
+
+    await sleep(10s)
+    @failed.clear()
+  }
+}
+
 pub view Gallery(id: Text, pictures: [Photo]) {
   var opened: Text? = none
+  live loaded = downloads(id, pictures, @opened)
 
   <uploads.DropZone on.files={for file in value { attach(id, file) }}>
     <div class="thumbnails">
@@ -23,7 +69,7 @@ pub view Gallery(id: Text, pictures: [Photo]) {
           aria-label="Open photo {position + 1}"
           on.click={@opened = photo.id}
         >
-          <img src="/photos/{id}/{photo.id}" alt="" loading="lazy"/>
+          <Picture file={@loaded.file(photo.id)} alt=""/>
         </button>
       }
       <uploads.FileButton
@@ -36,11 +82,17 @@ pub view Gallery(id: Text, pictures: [Photo]) {
     <uploads.UploadList group={id}/>
   </uploads.DropZone>
   if pictures.find_where(photo => photo.id == @opened) is some(position) {
-    <Enlarged id={id} pictures={pictures} position={position} opened={edit @opened}/>
+    <Enlarged
+      id={id}
+      pictures={pictures}
+      position={position}
+      loaded={@loaded}
+      opened={edit @opened}
+    />
   }
 }
 
-view Enlarged(id: Text, pictures: [Photo], position: Size, edit opened: Text?) {
+view Enlarged(id: Text, pictures: [Photo], position: Size, loaded: downloads, edit opened: Text?) {
   fn show(index: Int) { @opened = pictures.get(index)?.id }
 
   fn remove(photo_id: Text) {
@@ -72,8 +124,16 @@ view Enlarged(id: Text, pictures: [Photo], position: Size, edit opened: Text?) {
         count={pictures.size}
         on.swipe={show(value)}
       >
-        <img src="/photos/{id}/{photo.id}" alt="Added by {photo.event.by}"/>
+        <Picture file={loaded.file(photo.id)} alt="Added by {photo.event.by}"/>
       </Zoomable>
     </div>
   </dialog.Dialog>
+}
+
+view Picture(file: File?, alt: Str) {
+  if file is some(it) {
+    <img file={it} alt={alt}/>
+  } else {
+    <span class="loading muted">"Loading…"</span>
+  }
 }
