@@ -60,3 +60,15 @@ pub fn Monday.deadlines(self) -> List<Moment> { @ids().map(id => @team.card(id).
 
 // How many edits and messages each question's history has.
 pub fn Monday.history_sizes(self) -> List<Int> { @ids().map(id => Int(@team.edits(id).size)) }
+
+// The same evening with only the usual team, and only Q1 and Q2.
+pub data QuietMonday { team: Team, q1: Text, q2: Text }
+
+pub fn play_quiet_monday(scene: fn(QuietMonday)) {
+  play(() => {
+    team = high_street()
+    (q1, q2) = (team.ask_about("Pipe", 6, tonight - 2h), team.ask_about("Trim", 2, tonight))
+    wait_until(monday_at_nine)
+    scene(QuietMonday { team, q1, q2 })
+  })
+}

@@ -2,12 +2,12 @@
 import test_tabs { BrowserTab, css }
 import server/scenarios { TestClient, checkpoint, wait }
 import ../share/objection { Objection }
-import ./cast { tonight }
+import ./cast { Team, tonight }
 import ./history { history_in }
-import ./monday { Monday, play_monday }
+import ./monday { Monday, QuietMonday, play_monday, play_quiet_monday }
 import ./news_mail { mailed }
 import ./question { notch }
-import ./trim { gap, steel, tuesday_night }
+import ./trim { gap, steel, times_said, tuesday_night }
 
 with scenarios, test_tabs
 
@@ -164,4 +164,62 @@ test "on a night that isn't put off, the foreman's desk says what was asked for 
     wait(3s)
     expect frank.texts(css("#to_build .when strong")) == ["Answered just now"]
   })
+}
+
+const doubt = "This may or may not have been saved. Please check."
+
+// Whether anything on the screen is about an earlier try, or has yet to be dismissed.
+fn has_old_news(tab: BrowserTab) -> Bool {
+  ["been saved", "earlier try", "Dismiss"].any(words => tab.screen().contains(words))
+}
+
+test "the same time again, after a lost response, goes by the questions as they then stand" {
+  play_quiet_monday(monday => {
+    QuietMonday { team, q1, q2 } = monday
+    team.dana.send(team.sending_back(q1, gap))
+    (frank, since) = (team.frank.open_tab("/stores/{team.shop_id}"), checkpoint())
+    frank.click("Put off the night")
+    frank.set_network(:lost_reply(1_000))
+    send(frank)
+    wait(2m)
+    expect times_said(frank, doubt) == 1 and has_old_news(frank)
+    expect team.card(q2).details.deadline == tuesday_night
+
+    has_canceled = each(true, false)
+    if has_canceled { frank.click("Cancel") }
+    frank.set_network(:ok)
+    team.fay.send(team.replying(q1, "42 mm"))
+    wait(10m)
+    if has_canceled {
+      frank.click("Put off the night")
+      frank.type(back_when, tuesday_at_ten)
+    }
+
+    frank.click("Put it off")
+    wait(10s)
+    expect told(frank) == [is_put_off, "Q1 moved to Tue, Mar 2, 10:00 PM."]
+    expect not has_old_news(frank)
+    for (id, title) in [(q1, "Pipe"), (q2, "Trim")] {
+      expect team.card(id).details.deadline == tuesday_night and editors(team, id) == ["frank"]
+      edits = since.outgoing_calls("MAIL dana@").filter(it => it.body.starts_with(title))
+      expect edits.count(it => it.header("subject").starts_with("Edited")) == 1
+    }
+  })
+}
+
+test "the page's own retry of a press gets that press's report" {
+  play_quiet_monday(monday => {
+    QuietMonday { team, q1, q2 } = monday
+    frank = team.frank.open_tab("/stores/{team.shop_id}")
+    frank.click("Put off the night")
+    frank.set_network(:lost_reply(1), only: "/_calls/nights/put_off")
+    send(frank)
+    wait(10s)
+    expect told(frank) == [is_put_off, "Q1 and Q2 moved to Tue, Mar 2, 10:00 PM."]
+    expect editors(team, q1) == ["frank"] and editors(team, q2) == ["frank"]
+  })
+}
+
+fn editors(team: Team, id: Str) -> List<Text> {
+  team.edits(id).filter(entry => entry.message is none).map(entry => copy entry.event.by)
 }
