@@ -223,3 +223,64 @@ test "the page's own retry of a press gets that press's report" {
 fn editors(team: Team, id: Str) -> List<Text> {
   team.edits(id).filter(entry => entry.message is none).map(entry => copy entry.event.by)
 }
+
+// What the foreman does about a press that has had no response.
+type Reaction = waits | cancels_early | cancels_late | goes_back
+
+test "whatever became of one press, the next is told just what it moved or left as sent back" {
+  set_time_limit(2m)
+  play_quiet_monday(monday => {
+    QuietMonday { team, q1, q2 } = monday
+    team.dana.send(team.sending_back(q1, gap))
+    frank = team.frank.open_tab("/stores")
+    frank.click("High Street")
+    frank.click("Put off the night")
+    match each(0..3) {
+      0 => frank.set_network(:lost_reply(1_000))
+      1 => frank.set_network(:lost_request(1_000))
+      else => frank.set_network(:lost_reply(1_000), only: "/_calls/")
+    }
+
+    send(frank)
+    reaction: Reaction = each(:waits, :cancels_early, :cancels_late, :goes_back)
+    wait(if reaction is :cancels_late { 2m } else { 33s })
+    match reaction {
+      :waits => {}
+      :cancels_early | :cancels_late => frank.click("Cancel")
+      :goes_back => frank.back()
+    }
+
+    wait(1m)
+    expect frank.screen().contains("may not have been saved")
+    frank.set_network(:ok)
+    var ids = [copy q1, copy q2].list()
+    match each(0..3) {
+      0 => team.fay.send(team.replying(q1, "42 mm"))
+      1 => team.dana.send(team.sending_back(q2, steel))
+      else => ids.push(team.ask_about("Shelf", 1, tonight + 1h))
+    }
+
+    wait(1m)
+    if frank.is_visible("Done") { frank.click("Done") }
+    if reaction is :goes_back { frank.forward() }
+    wait(1s)
+    if not frank.is_visible(back_when) { frank.click("Put off the night") }
+
+    before = ids.map(id => team.card(id))
+    send(frank)
+    wait(10s)
+    early = before.filter(card => card.details.deadline < tuesday_night)
+    moved = early.filter(card => team.card(card.id).details.deadline == tuesday_night)
+    held = early.filter(card => card.send_back?.is_open == true)
+    expect moved == early.filter(card => not held.has(card))
+    expect named(frank, " moved to ") == moved.map(card => "Q{card.number}")
+    expect named(frank, "Sent back, and so not moved") == held.map(card => "Q{card.number}")
+    expect frank.is_visible("Done") and not has_old_news(frank)
+  })
+}
+
+// The questions in the report's sentence that has these words.
+fn named(tab: BrowserTab, words: Str) -> List<Text> {
+  labels: List<Text> = ["Q1", "Q2", "Q3"]
+  labels.filter(label => told(tab).any(line => line.contains(words) and line.contains(label)))
+}
