@@ -1,8 +1,7 @@
 # Notes
 
 ## Open questions
-- Should putting off a night move a question that's sent back? The ticket says "the store's undecided questions", but each move is an edit, and rule 10 allows none while a send-back is open. The rule is kept: that question keeps its deadline, and the foreman is told so. They can reply, and then put off the night again.
-- Should sending the same time again move a question that was asked in between? It does if that's due earlier, since each request goes by the questions as they stand. The page's own retry after a lost reply doesn't, since it's answered as the first try was.
+None.
 
 ## Rules that must always hold
 Each person has one role, and a manager puts them on the teams of the stores where they work.
@@ -38,7 +37,7 @@ Anyone who can see a question can comment on it and add photos. A comment is nev
 20. Nobody goes ahead without being shown the latest send-back. Yet a send-back alone changes nothing in the question, so it never moves the deadline, or takes away the right to go ahead.
 21. Only a store's own foreman puts off its night, and no other store's question changes. The time is still to come, and at most 14 days away.
 22. Putting off a night changes nothing in a question but its deadline, and nothing at all in one that's answered, built or withdrawn. Each move is an edit in the foreman's name, so rules 8, 10 and 15 hold for it.
-23. The foreman is told exactly the questions that moved.
+23. The foreman is told exactly the questions that their press moved, or left as sent back.
 24. Loading photos never holds up a decision, or another screen.
 
 ## Other rules that a user would notice
@@ -58,6 +57,7 @@ Anyone who can see a question can comment on it and add photos. A comment is nev
 - An edit counts as one that somebody hasn't seen, even if a later edit has undone it. A withdrawal is only stopped by a decision, or by a question that now reads differently.
 - A reply that grants the time is one step in the history, with its change of the deadline, and one mail. It can be granted on a question that an earlier release saved with two options that read the same.
 - Putting off a night moves each of the store's undecided questions that's due before the new time and has no open send-back, as they stand when it's saved. One that's due then or later keeps its deadline. They all move, or none does. The store saves at most 64 MiB at once, so it's refused if several thousand of the longest questions would move.
+- Each press of "Put it off" is a new request, even in a form that was left open. So the same time again moves a question that has since been asked or replied to. Only the page's own retry of a press gets that press's report. While a press is unanswered, the form can't be opened again.
 - A night can be put off at a store that's been handed over. It also moves a question that an earlier release saved with two options that read the same.
 - After putting off a night, the foreman is also told, apart from those that moved, which questions are still due earlier because they're sent back.
 - When an option is accepted, the send-back's note is shown as the answer's remark.
