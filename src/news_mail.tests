@@ -1,10 +1,12 @@
-import server/scenarios { Checkpoint, checkpoint, set_peer, wait }
+import server/scenarios { Checkpoint, checkpoint, kill, set_peer, start, wait }
 import ../share/details { Details }
 import ./cast { high_street, tonight }
 import ./main { play }
+import ./monday { QuietMonday, play_quiet_monday }
 import ./people { id_of }
 import ./question { notch }
 import ./trim { Trim, gap, oak, play_trim, steel, wait_until }
+import ./upkeep
 
 pub fn mail_to(name: Str, since: Checkpoint) -> List<Text> {
   since.outgoing_calls("MAIL {name}@example.com").map(call => copy call.body)
@@ -138,6 +140,48 @@ test "each send-back, reply and reason that was held up goes out, in its own wor
     ] {
       expect mail_to(name, since).count(body => body.contains(words)) == 1
       expect not mail_to(name, since).any(body => body.contains("If there's no answer"))
+    }
+  })
+}
+
+fn subjects_to(name: Str, since: Checkpoint) -> List<Text> {
+  since.outgoing_calls("MAIL {name}@example.com").map(call => call.header("subject")).sorted()
+}
+
+test "mail that's held up for days goes once the relay is back, unless it's stale" with scenarios {
+  play_quiet_monday(monday => {
+    QuietMonday { team, q1, q2 } = monday
+    since = checkpoint()
+    set_peer("smtp", :down)
+    team.dana.send(team.sending_back(q1, gap))
+    team.fay.send(team.replying(q1, "42 mm"))
+    team.frank.send(team.going_ahead(q1, "The store opens at six"))
+    team.dana.send(team.answering(q2, notch))
+    q3 = team.ask_about("Shelf", 1, tonight)
+    team.fay.send(Server.upkeep.withdraw(q3, team.card(q3).details))
+    if each(true, false) {
+      wait(73h)
+    } else {
+      wait(5 * 24h)
+      kill()
+      start([])
+      wait(5 * 24h)
+    }
+
+    set_peer("smtp", :ok)
+    for time in [1h, 48h] {
+      wait(time)
+      for name in ["fay", "frank"] {
+        expect subjects_to(name, since)
+          == ["Answered: Q2 at High Street", "Sent back: Q1 at High Street"]
+      }
+
+      expect subjects_to("dana", since)
+        == ["Fallback built: Q1 at High Street", "Reply: Q1 at High Street"]
+    }
+
+    for words in ["42 mm", "The store opens at six"] {
+      expect mail_to("dana", since).count(body => body.contains(words)) == 1
     }
   })
 }
