@@ -185,3 +185,44 @@ test "mail that's held up for days goes once the relay is back, unless it's stal
     }
   })
 }
+
+test "however the relay fails, and for however long, every kind of mail goes when it's back"
+    with scenarios {
+  set_time_limit(2m)
+  play(() => {
+    team = high_street()
+    (edited, built) = (team.ask_about("Pipe", 1, tonight), team.ask())
+    wait(10m)
+    set_peer("smtp", each(:down, :stall, :drop, :status(421), :status(451)))
+    team.revise(edited, Details { ..team.card(edited).details, title: "Duct" })
+    team.dana.send(team.sending_back(built, gap))
+    team.fay.send(team.replying(built, "42 mm"))
+    team.frank.send(team.going_ahead(built, "The store opens at six"))
+    team.dana.send(team.sending_back(built, steel))
+    team.frank.send(team.accepting(built))
+    _ = team.ask_about("Trim", 1, tonight)
+    wait(each(1h, 40 * 24h, 1_000 * 24h))
+
+    since = checkpoint()
+    set_peer("smtp", :ok)
+    wait(1h)
+    headlines =
+      ["dana", "fay", "frank"].map(name => subjects_to(name, since).map(it => Text(it.cut(':').0)))
+    expect headlines[0] == ["Edited", "Fallback built", "New question", "Option accepted", "Reply"]
+    expect headlines[1] == ["Answered", "Sent back", "Sent back"] and headlines[2] == headlines[1]
+  })
+}
+
+test "mail that the relay refuses for good isn't tried again" with scenarios {
+  play(() => {
+    team = high_street()
+    set_peer("smtp", :status(550))
+    _ = team.ask_about("Refused", 1)
+    wait(1m)
+    since = checkpoint()
+    set_peer("smtp", :ok)
+    _ = team.ask_about("Taken", 1)
+    wait(24h)
+    expect mail_to("dana", since) is [only] and only.contains("Taken")
+  })
+}
