@@ -39,6 +39,7 @@ Anyone who can see a question can comment on it and add photos. A comment is nev
 22. Putting off a night changes nothing in a question but its deadline, and nothing at all in one that's answered, built or withdrawn. Each move is an edit in the foreman's name, so rules 8, 10 and 15 hold for it.
 23. The foreman is told exactly the questions that their press moved, or left as sent back.
 24. Loading photos never holds up a decision, or another screen.
+25. No outage of the mail relay, however long, loses mail about a question that should still go.
 
 ## Other rules that a user would notice
 - Someone who creates their own account is a fitter on no team, so they see nothing until a manager adds them to one.
@@ -74,6 +75,7 @@ Anyone who can see a question can comment on it and add photos. A comment is nev
 - A question takes up to 8 photos of up to 15 MB each, and there's no other quota. They are shown to the team as they were sent, with any location that the camera recorded.
 - Photos load one at a time, beginning with any that's enlarged, and only while their question is on the screen in a tab that's showing. Each says "Loading…" until it has all come. One that fails is tried again after the rest.
 - A store's designers are mailed each new question, edit, reply, acceptance and go-ahead, with any reason. The asker and the store's foremen are mailed each send-back, and the answer, accepted or not. A send-back, a reply or a reason that was held up still goes out, whatever has happened since. A mail gives the deadline in UTC.
+- Mail about a question waits for the relay, and is dropped only if it has gone stale, its reader has left, or the relay refuses its address or the message itself for good. Mail that an earlier release gave up on doesn't go.
 - "Hours at risk" adds up the hours to undo of the questions that are neither answered nor built. A fallback that's built but unanswered is listed after those and totaled apart, since its deadline no longer matters.
 - Rework still counts once the crew has ticked it off. Each person's totals cover only the stores that they can see.
 - Whatever a person typed wraps, on every screen at 390 pixels wide. A table may scroll in its own frame.

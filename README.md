@@ -78,7 +78,7 @@ These are in src/nights.stet and src/night_proofs.stet:
 
 ## What's only tested
 - Everything on the page. That includes which store a new question is sent to, the desk's store picker, searching the tables, adding up the total rework and the hours at risk, the desk's groups and the order that they're drawn in, the spreadsheet, and that whoever loses a race is shown what came first, once, before they can go on, and keeps what they typed. So it's proved that a go-ahead is refused unless its page says that it had the latest send-back, but only tested that the dialog draws it.
-- Who is mailed a send-back, a reply, an acceptance or a reason, and what the mail says.
+- Who is mailed a send-back, a reply, an acceptance or a reason, and what the mail says. Also that each kind of mail goes once the relay is back, which is tried with outages of up to 1,000 days.
 - That each press of "Put it off" is a new request and is shown its own report, whatever became of the press before.
 - That putting off a night mails the designers once for each question that moved, and nobody otherwise. Also the reason that's given for a refusal, and that a stranger's is the same as for a store that doesn't exist.
 - That a half-written question or edit comes back whole, under its own store or none, that it goes once it's sent, discarded or signed out of, and that no other account is shown it (src/half_written.tests).

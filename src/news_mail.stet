@@ -58,7 +58,13 @@ pub fn announce(
 // Sends the news until the server stops. account_mail.stet logs what's wrong with the settings.
 pub fn send_all() {
   (mailer, site_url) = (mail_settings.mailer(), mail_settings.site_url()) catch _ { return }
-  Outbox {}.run_calls(database, :one_peer, job => send(mailer, site_url, job.value))
+  options = jobs.Options { give_up: :not_ever }  // The relay may be down for any length of time.
+  Outbox {}.run_calls(
+    database,
+    :one_peer,
+    job => send(mailer, site_url, job.value),
+    options: options,
+  )
 }
 
 fn send(mailer: Mailer, site_url: Href, news: News) {
@@ -81,7 +87,10 @@ fn send(mailer: Mailer, site_url: Href, news: News) {
     text: "{saved.details.title}\n\n{body}\n\n{link}\n",
   }
 
-  jobs.require_sent(mail.try_send_smtp(mailer.relay, "", message))
+  // This queue would otherwise go on trying a mail that the relay has refused for good.
+  verdict = mail.try_send_smtp(mailer.relay, "", message)
+  if verdict is :give_up(refusal, _) { fail jobs.give_up(refusal) }
+  jobs.require_sent(verdict)
 }
 
 // Returns a headline and a body, or none if the news has gone stale while it waited to be sent.
