@@ -1,14 +1,17 @@
 import tasks
-import test_tabs { css, open_tab }
-import server/scenarios { wait }
-import ./account { join_by_form, signed_in }
+import test_tabs { BrowserTab, css, open_tab }
+import server/scenarios { anonymous, checkpoint, wait }
+import ./account { join_by_form, mailed_code, signed_in }
 import ./main { play }
+import ./news_mail { mail_to }
 import ./people { id_of, invited }
-import ./cast { high_street, tonight }
+import ./cast { Team, high_street, tonight }
 import ./comments
 import ./desk
 import ./photos { picture }
 import ./question { notch, pipe_details }
+import ./reset
+import ./trim { times_said }
 import ./upkeep
 
 test "a newcomer is on no team, and a sign-out clears every tab" with scenarios, test_tabs {
@@ -165,5 +168,58 @@ test "of two managers who give a store the same name at once, one is refused" wi
       expect replies.count(reply => reply.contains(name_is_taken)) == 1
       expect other.send(Server.shops.list()).count(shop => shop.setup.name == "Market Square") == 1
     })
+  })
+}
+
+const no_designer = "Without a designer, nobody can answer."
+const no_foreman = "Without a foreman, nobody can go ahead."
+
+// The names that are marked "Invited" on the store at this position in the list, and its warnings.
+fn gaps_at(tab: BrowserTab, position: Int) -> List<Text> {
+  card: Text = "article:nth-of-type({position + 1})"
+  marked = tab.texts(css("{card} li")).filter(row => row.contains("Invited"))
+  tab.texts(css("{card} .name")).filter(name => marked.any(row => row.contains(name)))
+    + tab.texts(css("{card} .alert"))
+}
+
+test "someone who hasn't accepted their invitation is marked, and doesn't staff a store"
+    with scenarios, test_tabs {
+  play(() => {
+    (team, inviting) = (high_street(), checkpoint())
+    team.manager.send(Server.people.invite("Ivy", "ivy@example.com", :designer))
+    team.manager.send(Server.people.invite("Ian", "ian@example.com", :foreman))
+    ivy_id = id_of(team.manager, "ivy")
+    team.change_shop(setup => setup.team.push(ivy_id))
+
+    office = team.manager.open_tab("/stores")
+    office.click("Add a store")
+    office.type("Name", "Quayside")
+    for name in ["fay", "Ivy", "Ian"] {
+      office.type("Team", name)
+      expect office.has_text(css("[role=option]"), "Invited") == (name != "fay")
+      office.click(css("[role=option]"))
+    }
+
+    expect times_said(office, "Invited") == 3  // once on High Street's card
+    office.click("Save")
+    fay = team.fay.open_tab("/stores")
+    for tab in [office, fay] {
+      expect gaps_at(tab, 0) == ["Ivy"]
+      expect gaps_at(tab, 1) == ["Ivy", "Ian", no_designer, no_foreman]
+    }
+
+    quayside = Team { ..team, shop_id: team.fay.send(Server.shops.list())[1].id }
+    asking = checkpoint()
+    _ = quayside.ask_about("Too early", 1)
+    wait(1m)
+    anonymous().send(Server.reset.set_password(mailed_code("ivy", inviting), "a-password"))
+    _ = quayside.ask_about("In time", 1)
+    wait(1m)
+    expect mail_to("ivy", asking) is [only] and only.contains("In time")
+    expect gaps_at(fay, 0) == [] and gaps_at(fay, 1) == ["Ian", no_foreman]
+
+    for tab in [office, fay] { tab.close() }
+    wait(8 * 24h)
+    expect gaps_at(signed_in("fay").open_tab("/stores"), 1) == ["Ian", no_foreman]
   })
 }
