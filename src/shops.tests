@@ -1,6 +1,7 @@
 import tasks
 import test_tabs { BrowserTab, css, open_tab }
 import server/scenarios { anonymous, checkpoint, wait }
+import ../share/roles { Role }
 import ./account { join_by_form, mailed_code, signed_in }
 import ./main { play }
 import ./news_mail { mail_to }
@@ -221,5 +222,35 @@ test "someone who hasn't accepted their invitation is marked, and doesn't staff 
     for tab in [office, fay] { tab.close() }
     wait(8 * 24h)
     expect gaps_at(signed_in("fay").open_tab("/stores"), 1) == ["Ian", no_foreman]
+  })
+}
+
+test "a store warns exactly when nobody in that role can sign in and see it"
+    with scenarios, test_tabs {
+  play(() => {
+    (manager, inviting) = (signed_in("admin"), checkpoint())
+    (role, warning) = each((Role.designer, no_designer), (Role.foreman, no_foreman))
+    manager.send(Server.people.invite("Ivy", "ivy@example.com", role))
+    id = id_of(manager, "ivy")
+    _ = manager.send(Server.shops.add(Setup { name: "Quayside", team: [copy id] }))
+    has_accepted = each(true, false)
+    if has_accepted {
+      anonymous().send(Server.reset.set_password(mailed_code("ivy", inviting), "a-password"))
+    }
+
+    if each(false, true) { manager.send(Server.people.set_disabled(id, true)) }
+    wait(each(1m, 8 * 24h))
+
+    signing_in = anonymous().post_call(Server.account.sign_in("ivy@example.com", "a-password"))
+    is_staffed = signing_in.status() == 200 and signed_in("ivy").send(Server.shops.list()).size == 1
+    office = signed_in("admin").open_tab("/stores")
+    expect office.is_visible(warning) == not is_staffed
+
+    // Wherever she's named, she's marked unless she has accepted.
+    office.click("Edit Quayside")
+    for place in [css("article"), css("dialog")] {
+      is_named = office.has_text(place, "Ivy")
+      expect office.has_text(place, "Invited") == (is_named and not has_accepted)
+    }
   })
 }
