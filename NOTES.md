@@ -43,6 +43,7 @@ Anyone who can see a question can comment on it and add photos. A comment is nev
 
 ## Other rules that a user would notice
 - Someone who creates their own account is a fitter on no team, so they see nothing until a manager adds them to one.
+- Until someone accepts their invitation, they're marked "Invited" wherever a team is listed or chosen. They can be put on a team, but aren't mailed its questions, and don't count as its designer or foreman, so the store's warnings still show.
 - A new question keeps the store that it was begun for. If that store stops taking the fitter's questions, they have to choose another.
 - A half-written question, edit or send-back stays on the device, whole and with its store, until it's sent or discarded. Signing out erases it, and so does another account's signing in. It may also go once the session has expired.
 - If the form would now begin at another store, as from another link or after a manager's change, the half-written question is shown above it, and "Continue here" brings it back.

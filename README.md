@@ -87,7 +87,7 @@ These are in src/nights.stet and src/night_proofs.stet:
 - That no other response, and no mail, gives one store's questions, answers, comments or photos away to another team.
 - That a photo can be uploaded, fetched and removed, that only the team or a manager can fetch it, and the limits on photos.
 - That loading photos holds up no screen or decision, and that each is shown as it was sent. test/slow_line.py allows three seconds in Chromium at 1.6 Mbit/s, and slow/photos_arrive.py, which is run by hand, waits there for every photo. Each window that's showing loads its own, so three side by side could still take all six of a browser's connections.
-- Setting up stores, mail and accounts, apart from the rules above. That includes accepting a store whose name is free, or is left as it was.
+- Setting up stores, mail and accounts, apart from the rules above. That includes accepting a store whose name is free, or is left as it was, marking whoever is only invited, and the warning that a store has no designer or no foreman.
 - That an earlier release's data still opens. src/old_data.tests starts on folders that two of them wrote.
 - Lost responses, crashes, restarts and people acting at once. test/busy_season.py races real requests against the built server.
 

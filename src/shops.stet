@@ -15,7 +15,8 @@ pub data Setup {
   is_handed_over: Bool = false,
 }
 
-pub data Teammate { key id: Text, name: Text, role: Role }
+// `is_invited` is true until they've accepted their invitation.
+pub data Teammate { key id: Text, name: Text, role: Role, is_invited: Bool }
 
 // `teammates` leaves out anyone whose account is disabled.
 pub data Shop { key id: Text, setup: Setup, teammates: List<Teammate> }
@@ -73,5 +74,10 @@ fn shown(viewer: access.Viewer) -> Shop {
 fn teammate(id: Str) -> Teammate? {
   member = try database.members().get(id)
   if member.disabled { return none }
-  Teammate { id, name: account.name_of(database.state(), id), role: roles.with_rank(member.role) }
+  Teammate {
+    id,
+    name: account.name_of(database.state(), id),
+    role: roles.with_rank(member.role),
+    is_invited: member.invited,
+  }
 }

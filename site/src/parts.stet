@@ -33,3 +33,5 @@ pub fn terms_of(card: Card) -> Terms {
 pub fn letter(position: Int) -> Text { "{Char(u8('A' + position))}" }
 
 pub view StatusBadge(status: Status) { <span class="badge {status.tone}">{status.label}</span> }
+
+pub view InvitedBadge() { <span class="badge warning">"Invited"</span> }

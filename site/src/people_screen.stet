@@ -7,6 +7,7 @@ import widgets/toasts
 import ../../share/roles { Role }
 import ../../src/people { Person }
 import ./layout { Field, Shell }
+import ./parts { InvitedBadge }
 
 view PeopleScreen() at "/people" in Shell {
   live everyone = await Server.people.list()
@@ -53,7 +54,7 @@ view PersonRow(person: Person) {
   <li tabindex="-1">
     <Avatar name={person.name}/>
     <div>{person.name}<small>{person.email}</small></div>
-    if person.is_invited { <span class="badge warning">"Invited"</span> }
+    if person.is_invited { <InvitedBadge/> }
     if person.is_disabled { <span class="badge danger">"Disabled"</span> }
     if person.may_change {
       <PersonMenu person={person}/>

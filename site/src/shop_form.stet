@@ -6,6 +6,7 @@ import widgets/dialog
 import ../../src/people { Person }
 import ../../src/shops { Setup, Shop }
 import ./layout { Field }
+import ./parts { InvitedBadge }
 
 // `shop` is none for a new one.
 pub view ShopDialog(shop: Shop?, on.close) {
@@ -65,10 +66,12 @@ view TeamPicker(edit team: Draft<List<Text>>) {
       on.search={@search = value}
       on.change={@team.set(value.map(option => option.value))}
     >
+      view chip(option) { <Teammate everyone={@known} option={option}/> }
+
       // Anyone can join under any name, so only the address shows who this really is.
       view row(option) {
         <span>
-          {option.label}<br/>
+          <Teammate everyone={@known} option={option}/><br/>
           <small class="muted">
             {@known.first_where(person => person.id == option.value)?.email else ""}
           </small>
@@ -76,6 +79,11 @@ view TeamPicker(edit team: Draft<List<Text>>) {
       }
     </combobox.MultiSelect>
   </div>
+}
+
+view Teammate(everyone: [Person], option: combobox.Option) {
+  {option.label}
+  if everyone.any(it => it.id == option.value and it.is_invited) { " " <InvitedBadge/> }
 }
 
 fn option_for(everyone: [Person], id: Str) -> combobox.Option {

@@ -5,6 +5,7 @@ import ../../share/roles { Role }
 import ../../src/account
 import ../../src/shops { Shop }
 import ./layout { Shell }
+import ./parts { InvitedBadge }
 import ./shop_form { ShopDialog }
 
 view ShopsScreen() at "/stores" in Shell {
@@ -64,6 +65,7 @@ view ShopCard(shop: Shop, may_edit: Bool) {
         <li>
           <Avatar name={person.name}/>
           <span class="name">{person.name}</span>
+          if person.is_invited { <InvitedBadge/> }
           <small class="muted">{person.role.label}</small>
         </li>
       }
@@ -81,5 +83,5 @@ view ShopCard(shop: Shop, may_edit: Bool) {
 }
 
 fn lacks(shop: Shop, role: Role) -> Bool {
-  not shop.setup.is_handed_over and not shop.teammates.any(person => person.role == role)
+  not shop.setup.is_handed_over and not shop.teammates.any(person => person.role == role and not person.is_invited)
 }
