@@ -3,6 +3,7 @@ import test_tabs { BrowserTab, css }
 import server/scenarios { becomes_true, wait }
 import ../share/objection { Objection }
 import ./cast { tonight }
+import ./monday { QuietMonday, play_quiet_monday }
 import ./trim {
   Trim, ash, gap, play_trim, steel, times_said, tuesday_night, wait_until, which_trim,
 }
@@ -151,5 +152,34 @@ test "a designer whose answer comes after an acceptance is told once, and keeps 
     expect dirk.value("Anything to add? (optional)") == "Treat it first"
     expect not dirk.is_visible("Dismiss")
     expect not dirk.screen().contains("That answer stands") and not dirk.is_visible("Send answer")
+  })
+}
+
+const wednesday_at_ten = "2027-03-03T22:00"
+
+test "a half-written send-back comes back, and loses only its time if the fallback is built" {
+  play_quiet_monday(monday => {
+    QuietMonday { team, q1, .. } = monday
+    var dana = team.dana.open_tab("/questions/{q1}")
+    dana.click("Send it back instead")
+    dana.type(note, "Neither is fire rated")
+    dana.type(own_option, "Painted steel")
+    dana.type(more_time, wednesday_at_ten)
+    has_closed = each(false, true)
+    if has_closed { dana.close() } else { dana.click("Answer Before We Build") }
+    is_built = each(true, false)
+    if is_built { team.frank.send(team.going_ahead(q1)) }
+    wait(5s)
+
+    if has_closed { dana = team.dana.open_tab("/") }
+    dana.click("Pipe")
+    if each(false, true) { dana.reload() }
+    wait(1s)
+    expect still_has_steel(dana) and not dana.screen().contains("be put back")
+    expect dana.value(more_time) == if is_built { "" } else { wednesday_at_ten }
+    expect dana.is_disabled(more_time) == is_built
+    press_send(dana)
+    deadline = if is_built { none } else { some(tonight + 48h) }
+    expect team.card(q1).send_back?.objection == Objection { ..steel, deadline }
   })
 }
