@@ -1,6 +1,7 @@
 // Sending a question back through the page, and what becomes of a designer who's overtaken.
 import test_tabs { BrowserTab, css }
 import server/scenarios { becomes_true, wait }
+import ../share/details { Details }
 import ../share/objection { Objection }
 import ./cast { tonight }
 import ./monday { QuietMonday, play_quiet_monday }
@@ -181,5 +182,40 @@ test "a half-written send-back comes back, and loses only its time if the fallba
     press_send(dana)
     deadline = if is_built { none } else { some(tonight + 48h) }
     expect team.card(q1).send_back?.objection == Objection { ..steel, deadline }
+  })
+}
+
+type Absence = desk | desk_and_back | closed_tab
+
+test "whatever happens while a designer is away, what they wrote is back in its fields" {
+  set_time_limit(2m)
+  play_trim(trim => {
+    Trim { team, dirk, id, .. } = trim
+    wait_until(tonight + 5m)
+    var dana = write_steel(trim)
+    dana.type(more_time, wednesday_at_ten)
+    absence: Absence = each(:desk, :desk_and_back, :closed_tab)
+    if absence is :closed_tab { dana.close() } else { dana.click("Answer Before We Build") }
+
+    is_built = each(true, false)
+    if is_built { team.frank.send(team.going_ahead(id)) }
+    match each(0..5) {
+      0 => dirk.send(team.sending_back(id, Objection { note: "How wide is the gap?" }))
+      1 => dirk.send(team.answering(id, ash))
+      2 if not is_built => team.revise(id, Details { ..which_trim(), deadline: tuesday_night })
+      3 if not is_built => team.fay.send(Server.upkeep.withdraw(id, which_trim()))
+      else => {}
+    }
+
+    wait(5s)
+    match absence {
+      :desk => dana.visit("/questions/{id}")
+      :desk_and_back => dana.back()
+      :closed_tab => dana = team.dana.open_tab("/questions/{id}")
+    }
+
+    wait(3s)
+    expect still_has_steel(dana) and not dana.screen().contains("be put back")
+    expect dana.value(more_time) == if is_built { "" } else { wednesday_at_ten }
   })
 }
