@@ -63,7 +63,7 @@ Anyone who can see a question can comment on it and add photos. A comment is nev
 - A night can be put off at a store that's been handed over. It also moves a question that an earlier release saved with two options that read the same.
 - After putting off a night, the foreman is also told, apart from those that moved, which questions are still due earlier because they're sent back.
 - When an option is accepted, the send-back's note is shown as the answer's remark.
-- If the fallback is built while a designer is writing a send-back, any time that they'd entered is cleared, and the rest stays.
+- If the fallback is built while a designer has a half-written send-back, whether it's open or not, any time that they'd entered is cleared, and the rest stays in its fields.
 - The foreman may also give a reason once a send-back has been replied to. It's kept and mailed like any other.
 - An answer is final. A change of mind takes a new question, which only the crew can ask, and isn't counted as rework.
 - A question with an open send-back is in a group of its own on the desk. For the crew and managers that's "Sent back", which comes first and shows the note, the designer's own option and any time that they asked for. For designers it's "With the crew", which comes last. It keeps its status, there and in the store's log, and counts in the desk's figures by that.

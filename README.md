@@ -81,7 +81,7 @@ These are in src/nights.stet and src/night_proofs.stet:
 - Who is mailed a send-back, a reply, an acceptance or a reason, and what the mail says. Also that each kind of mail goes once the relay is back, which is tried with outages of up to 1,000 days.
 - That each press of "Put it off" is a new request and is shown its own report, whatever became of the press before.
 - That putting off a night mails the designers once for each question that moved, and nobody otherwise. Also the reason that's given for a refusal, and that a stranger's is the same as for a store that doesn't exist.
-- That a half-written question or edit comes back whole, under its own store or none, that it goes once it's sent, discarded or signed out of, and that no other account is shown it (src/half_written.tests).
+- That a half-written question or edit comes back whole, under its own store or none, that it goes once it's sent, discarded or signed out of, and that no other account is shown it (src/half_written.tests). Also that a half-written send-back comes back whatever has happened to its question, with only its time cleared if the fallback is built (src/designers_turn.tests).
 - That whatever was typed wraps at 390 pixels, which src/phone.tests measures in Chromium.
 - The names and times that are shown, the store that the desk puts a question under, which buttons a person is offered, the questions' numbers, the desk's last tie-break by age, and the rest of each row of the log and the rework table.
 - That no other response, and no mail, gives one store's questions, answers, comments or photos away to another team.

@@ -10,8 +10,11 @@ import ./parts { is_sent_back }
 
 pub const draft_name = "send-back"
 
+const time_label = "Ask for a later deadline (optional)"
+
 pub view SendBackForm(card: Card, reading: reading_of, on.sent, on.cancel) {
   var draft = Draft<Objection>.blank()
+  var was_built_at_first = card.built is not none
 
   // The field is locked once the fallback is built, but the draft would still send what it held.
   task drop_the_request {
@@ -42,12 +45,19 @@ pub view SendBackForm(card: Card, reading: reading_of, on.sent, on.cancel) {
       </label>
     </div>
     <Field label="Your own option (optional)" value={edit @draft.option}/>
-    <Field
-      label="Ask for a later deadline (optional)"
-      type="datetime-local"
-      value={edit @draft.deadline}
-      disabled={card.built is not none}
-    />
+
+    // A kept draft isn't put back if it has changed a locked field, so the first isn't tied to it.
+    // One that's locked later stays, or the page would quote its time in a notice.
+    if @was_built_at_first {
+      <Field label={time_label} type="datetime-local" disabled/>
+    } else {
+      <Field
+        label={time_label}
+        type="datetime-local"
+        value={edit @draft.deadline}
+        disabled={card.built is not none}
+      />
+    }
     <small class="muted">
       if card.built is none {
         "The deadline stays unless the crew grants yours, and the foreman may still go ahead."
