@@ -29,7 +29,9 @@ task send {
   _ = {
     report = await Server.nights.put_off(shop.id, until)
     @receipt = Receipt { shop_name: shop.setup.name, until, report }
-  } catch error { @failure = error }
+  } catch error {
+    @failure = error
+  }
 
   @unanswered = none
 }
@@ -70,7 +72,13 @@ view PutOffForm(shop: Shop, on.close) {
 
   <form key={shop.id} on.submit={await put_off(form)}>
     <Heading text="Put off the night at {shop.setup.name}?"/>
-    <Field label="When will the crew be back?" name="until" type="datetime-local" value={edit @typed_time} required/>
+    <Field
+      label="When will the crew be back?"
+      name="until"
+      type="datetime-local"
+      value={edit @typed_time}
+      required
+    />
     <p>
       "Each undecided question that's due before then moves to that time, unless it's been sent back. A deadline can't be brought forward again."
     </p>

@@ -83,5 +83,6 @@ view ShopCard(shop: Shop, may_edit: Bool) {
 }
 
 fn lacks(shop: Shop, role: Role) -> Bool {
-  not shop.setup.is_handed_over and not shop.teammates.any(person => person.role == role and not person.is_invited)
+  not shop.setup.is_handed_over
+    and not shop.teammates.any(person => person.role == role and not person.is_invited)
 }
