@@ -52,6 +52,7 @@ Anyone who can see a question can comment on it and add photos. A comment is nev
 - There's no shortest notice for a question or an edit. An hour at night buys the designer nothing, and the history shows a late swap.
 - An edit has to leave the deadline in the future, so editing an overdue question means giving the designer more time.
 - If two people edit a question at once, the second is shown the first one's changes, and chooses wherever they clash.
+- If two managers edit a team at once, "Keep mine" saves the whole team as shown, even someone whom the other has just removed.
 - Whoever can see a question sees its history. It lists the edits oldest first, each with the parts that changed, as they were and as they became. Rewording the option that is the fallback also shows as a change of fallback.
 - An edit that's refused, or changes nothing, adds nothing to the history. Removing an option and typing it back in the same place changes nothing.
 - A question that was edited before the history kept details has that one stamp, with no detail, and later edits follow it.
