@@ -1,5 +1,5 @@
 import test_tabs { open_tab }
-import server/scenarios { TestClient, anonymous, checkpoint }
+import server/scenarios { TestClient, anonymous, checkpoint, wait }
 import ./account { mailed_code, signed_in }
 import ./main { play }
 import ./people
@@ -59,5 +59,33 @@ test "a manager can disable another, even the first, but not themselves" with sc
     ann.send(Server.people.set_disabled(id_of(ann, "admin"), true))
     expect first.send(Server.people.list()) fails e and e.kind is :signed_out
     expect ann.send(Server.people.set_disabled(ann_id, true)) fails e and e.kind is :forbidden
+  })
+}
+
+test "a change to an account is made again after a lost response, if it has since been undone"
+    with scenarios, test_tabs {
+  play(() => {
+    ((_, id), admin) = (invited("ann"), signed_in("admin"))
+    (choice, undoing) = each(
+      ("Disable", Server.people.set_disabled(id, false)),
+      ("Make foreman", Server.people.set_role(id, :fitter)),
+    )
+
+    office = admin.open_tab("/people")
+    office.set_network(:lost_reply(1_000))
+    office.click("Fitter: change ann@example.com")
+    office.click(choice)
+    wait(2m)
+    expect office.screen().contains("may not have been saved")
+    changed = admin.send(Server.people.list())
+    office.set_network(:ok)
+    admin.send(undoing)
+    wait(1m)
+    expect admin.send(Server.people.list()) != changed
+
+    office.click("Fitter: change ann@example.com")
+    office.click(choice)
+    expect admin.send(Server.people.list()) == changed
+    expect not office.screen().contains("earlier try")
   })
 }
