@@ -64,18 +64,37 @@ view PersonRow(person: Person) {
   </li>
 }
 
+type Change = role(Role) | disabled(Bool)
+
 view PersonMenu(person: Person) {
+  var chosen: Change? = none
+  var press_count = 0
+
+  fn choose(change: Change) {
+    @chosen = change
+    @press_count += 1
+  }
+
+  // If the menu made these calls, the page would take a press after a lost response for another try
+  // at the earlier one, even if another manager has undone that.
+  task send {
+    restart on @press_count
+
+    change = @chosen else return
+    match change {
+      :role(role) => await Server.people.set_role(person.id, role)
+      :disabled(is_disabled) => await Server.people.set_disabled(person.id, is_disabled)
+    }
+  }
+
   <menus.Menu aria-label="{person.role.label}: change {person.email}">
     view label() { {person.role.label} <Icon name={icons.chevron_down}/> }
     for role in Role.all {
-      <menus.RadioItem
-        checked={role == person.role}
-        on.click={await Server.people.set_role(person.id, role)}
-      >
+      <menus.RadioItem checked={role == person.role} on.click={choose(:role(role))}>
         "Make {role.name}"
       </menus.RadioItem>
     }
-    <menus.MenuItem on.click={await Server.people.set_disabled(person.id, not person.is_disabled)}>
+    <menus.MenuItem on.click={choose(:disabled(not person.is_disabled))}>
       if person.is_disabled { "Enable" } else { "Disable" }
     </menus.MenuItem>
     if person.is_invited {
