@@ -5,19 +5,19 @@ import server/two_worlds
 import ../share/details { Details, Terms }
 import ../share/objection { Objection }
 import ./account { joined, signed_in }
-import ./main { play }
-import ./people { invited }
-import ./photos { picture }
-import ./question { notch, pipe_details, shift }
-import ./shops { Setup }
-import ./questions { NewQuestion }
-import ./cast { high_street, tonight }
 import ./comments
 import ./decisions
 import ./desk
+import ./helpers/cast { high_street }
+import ./helpers/samples { gap, notch, picture, pipe_details, shift, steel }
+import ./helpers/times { tonight }
+import ./main { play }
 import ./nights
+import ./people { invited }
+import ./photos
+import ./questions { NewQuestion }
 import ./send_backs
-import ./trim { gap, steel }
+import ./shops { Setup }
 import ./upkeep
 
 // This fails if someone can see or change what's at another's store, or use what's only for

@@ -1,5 +1,5 @@
 import ../share/details { Option }
-import ./question { due, notch, pipe_details }
+import ./helpers/samples { due, notch, pipe_details }
 
 const pipe = pipe_details(due)
 

@@ -1,7 +1,7 @@
 import test_tabs { css }
 import server/scenarios { wait }
 import ./account { joined }
-import ./cast { high_street }
+import ./helpers/cast { high_street }
 import ./main { play }
 
 test "a designer and a fitter discuss a question, and a stranger can't join in"

@@ -2,12 +2,11 @@
 import test_tabs { BrowserTab, css }
 import server/scenarios { checkpoint, kill, start, wait }
 import ../share/objection { Objection }
-import ./cast { tonight }
-import ./history { history_in }
-import ./news_mail { mail_to }
-import ./trim {
-  Trim, ash, gap, oak, play_trim, steel, tuesday_night, times_said, wait_until, which_trim,
-}
+import ./helpers/mailbox { mail_to }
+import ./helpers/samples { ash, gap, oak, steel, which_trim }
+import ./helpers/screen { history_in, times_said }
+import ./helpers/times { tonight, tuesday_night, wait_until }
+import ./helpers/trim { Trim, play_trim }
 
 with scenarios, test_tabs
 

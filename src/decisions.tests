@@ -4,11 +4,12 @@ import server/scenarios { becomes_true, power_loss, start, wait }
 import ../share/details { Details }
 import ../share/hours { Hours }
 import ../share/objection { Objection }
-import ./cast { Team, high_street, soon }
+import ./helpers/cast { Team, high_street }
+import ./helpers/samples { notch, shift }
+import ./helpers/times { soon }
 import ./main { play }
 import ./nights
 import ./people { invited }
-import ./question { notch, shift }
 import ./rework
 import ./send_backs
 import ./upkeep

@@ -3,29 +3,15 @@ import test_tabs { BrowserTab, css }
 import server/scenarios { becomes_true, wait }
 import ../share/details { Details }
 import ../share/objection { Objection }
-import ./cast { tonight }
-import ./monday { QuietMonday, play_quiet_monday }
-import ./trim {
-  Trim, ash, gap, play_trim, steel, times_said, tuesday_night, wait_until, which_trim,
-}
+import ./helpers/forms { more_time, note, own_option, press_send, write_steel }
+import ./helpers/monday { QuietMonday, play_quiet_monday }
+import ./helpers/samples { ash, gap, steel, which_trim }
+import ./helpers/screen { times_said }
+import ./helpers/times { tonight, tuesday_night, wait_until }
+import ./helpers/trim { Trim, play_trim }
 import ./upkeep
 
 with scenarios, test_tabs
-
-pub const note = "Note for the crew"
-pub const own_option = "Your own option (optional)"
-pub const more_time = "Ask for a later deadline (optional)"
-
-// Has Dana fill in the form with her own option, and leaves it unsent.
-pub fn write_steel(trim: Trim) -> BrowserTab {
-  tab = trim.team.dana.open_tab("/questions/{trim.id}")
-  tab.click("Send it back instead")
-  tab.type(note, "Neither is fire rated")
-  tab.type(own_option, "Painted steel")
-  tab
-}
-
-pub fn press_send(tab: BrowserTab) { tab.click(css("button", text: "Send it back")) }
 
 fn still_has_steel(tab: BrowserTab) -> Bool {
   tab.value(note) == "Neither is fire rated" and tab.value(own_option) == "Painted steel"

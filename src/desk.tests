@@ -1,10 +1,10 @@
 import test_tabs { BrowserTab, css }
 import server/scenarios { becomes_true, wait }
 import ../share/objection { Objection }
-import ./cast { Standing, Team, high_street, soon, tonight }
+import ./helpers/cast { Standing, Team, high_street }
+import ./helpers/samples { box_in, notch, shift, steel }
+import ./helpers/times { soon, tonight }
 import ./main { play }
-import ./question { box_in, notch, shift }
-import ./trim { steel }
 import ./upkeep
 
 with scenarios, test_tabs

@@ -4,11 +4,12 @@ import test_tabs { BrowserTab, css, open_tab }
 import server/scenarios { wait }
 import ../share/details { Details, max_options, min_options }
 import ./account { sign_in_by_form }
-import ./cast { high_street, soon, tonight }
 import ./desk
+import ./helpers/cast { high_street }
+import ./helpers/samples { notch, pipe_details }
+import ./helpers/times { soon, tonight }
 import ./main { play }
 import ./people { id_of }
-import ./question { notch, pipe_details }
 import ./upkeep
 
 with scenarios, test_tabs

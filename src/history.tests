@@ -1,12 +1,15 @@
 import calls { Edit }
-import test_tabs { BrowserTab, css }
+import test_tabs { css }
 import server/scenarios { kill, start, wait }
 import ../share/details { Details, Option }
 import ../share/objection { Objection }
 import ./account { joined }
-import ./cast { high_street, soon, tonight }
+import ./helpers/cast { high_street }
+import ./helpers/samples { gap, steel }
+import ./helpers/screen { history_in }
+import ./helpers/times { soon, tonight, tuesday_night, wait_until }
+import ./helpers/trim { Trim, play_trim }
 import ./main { play }
-import ./trim { Trim, gap, play_trim, steel, tuesday_night, wait_until }
 import ./upkeep
 
 with scenarios, test_tabs
@@ -18,9 +21,6 @@ fn oak_or_ash(title: Str = "Oak or ash?") -> Details {
   options: List<Option> = [Option { id: oak, text: "Oak" }, Option { id: ash, text: "Ash" }]
   Details { title, options, fallback: oak, deadline: soon, undo_hours: 6 }
 }
-
-// Each step of the history that the page shows, with its time and all of its detail.
-pub fn history_in(tab: BrowserTab) -> List<Text> { tab.texts(css(".history > li")) }
 
 test "a typo fix doesn't hide that the foreman swapped the fallback at the last second" {
   play(() => {

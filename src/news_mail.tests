@@ -1,16 +1,14 @@
-import server/scenarios { Checkpoint, checkpoint, kill, set_peer, start, wait }
+import server/scenarios { checkpoint, kill, set_peer, start, wait }
 import ../share/details { Details }
-import ./cast { high_street, tonight }
+import ./helpers/cast { high_street }
+import ./helpers/mailbox { mail_to, mailed, subjects_to }
+import ./helpers/monday { QuietMonday, play_quiet_monday }
+import ./helpers/samples { gap, notch, oak, steel }
+import ./helpers/times { tonight, wait_until }
+import ./helpers/trim { Trim, play_trim }
 import ./main { play }
-import ./monday { QuietMonday, play_quiet_monday }
 import ./people { id_of }
-import ./question { notch }
-import ./trim { Trim, gap, oak, play_trim, steel, wait_until }
 import ./upkeep
-
-pub fn mail_to(name: Str, since: Checkpoint) -> List<Text> {
-  since.outgoing_calls("MAIL {name}@example.com").map(call => copy call.body)
-}
 
 test "the designer is mailed a question and a go-ahead, and the crew the answer" with scenarios {
   play(() => {
@@ -79,13 +77,6 @@ test "nothing is mailed to an address whose invitation hasn't been accepted" wit
   })
 }
 
-// Who has been mailed since then, once for each mail.
-pub fn mailed(since: Checkpoint) -> List<Text> {
-  wait(10s)
-  names: List<Text> = ["admin", "dana", "dirk", "fay", "fin", "flo", "frank"]
-  names.flat_map(name => mail_to(name, since).map(_ => copy name))
-}
-
 test "the asker and the foreman are mailed a send-back, and the designers a reply" with scenarios {
   play_trim(trim => {
     Trim { team, id, .. } = trim
@@ -142,10 +133,6 @@ test "each send-back, reply and reason that was held up goes out, in its own wor
       expect not mail_to(name, since).any(body => body.contains("If there's no answer"))
     }
   })
-}
-
-fn subjects_to(name: Str, since: Checkpoint) -> List<Text> {
-  since.outgoing_calls("MAIL {name}@example.com").map(call => call.header("subject")).sorted()
 }
 
 test "mail that's held up for days goes once the relay is back, unless it's stale" with scenarios {

@@ -2,12 +2,11 @@ import json
 import tasks
 import server/scenarios { checkpoint, kill, start, wait }
 import ../share/details { Details }
-import ./cast { tonight }
 import ./changes { Change, Changes }
-import ./monday { Monday, monday_at_nine, play_monday }
-import ./news_mail { mail_to, mailed }
-import ./question { notch }
-import ./trim { gap, steel, tuesday_night, wait_until }
+import ./helpers/mailbox { mail_to, mailed }
+import ./helpers/monday { Monday, monday_at_nine, play_monday }
+import ./helpers/samples { gap, notch, steel }
+import ./helpers/times { tonight, tuesday_night, wait_until }
 
 with scenarios
 

@@ -8,9 +8,9 @@ import test_tabs { css }
 import server/scenarios { kill, start, wait }
 import ../share/details { Details }
 import ./account { signed_in }
-import ./cast { Team }
 import ./desk
-import ./history { history_in }
+import ./helpers/cast { Team }
+import ./helpers/screen { history_in }
 import ./main { play_on }
 import ./nights
 import ./people { id_of }

@@ -3,12 +3,13 @@ import tasks
 import test_tabs { BrowserTab, css }
 import server/scenarios { checkpoint, wait }
 import ../share/objection { Objection }
-import ./cast { tonight }
-import ./designers_turn { press_send, write_steel }
-import ./history { history_in }
-import ./news_mail { mailed }
+import ./helpers/forms { press_send, write_steel }
+import ./helpers/mailbox { mailed }
+import ./helpers/samples { ash, steel, which_trim }
+import ./helpers/screen { history_in }
+import ./helpers/times { tonight, wait_until }
+import ./helpers/trim { Trim, play_trim }
 import ./rework
-import ./trim { Trim, ash, play_trim, steel, wait_until, which_trim }
 import ./upkeep
 
 with scenarios, test_tabs

@@ -1,10 +1,11 @@
 import test_tabs { open_tab }
 import server/scenarios { TestClient, anonymous, checkpoint, wait }
-import ./account { mailed_code, signed_in }
+import ../share/roles { Role }
+import ./account { signed_in }
+import ./helpers/mailbox { mailed_code }
 import ./main { play }
 import ./people
 import ./reset
-import ../share/roles { Role }
 
 // Returns someone whom the manager has invited, and their account's id.
 pub fn invited(name: Str, role: Role = :fitter) -> (TestClient, Text) {

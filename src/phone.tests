@@ -4,16 +4,18 @@ import server/scenarios { TestClient, wait }
 import ../share/details { Details, Option, Terms }
 import ../share/objection { Objection }
 import ./account { signed_in }
-import ./cast { Team, high_street, soon, tonight }
 import ./comments
 import ./decisions
+import ./helpers/cast { Team, high_street }
+import ./helpers/forms { back_when, tuesday_at_ten }
+import ./helpers/monday { Monday, play_monday }
+import ./helpers/samples { notch, picture, pipe_details }
+import ./helpers/screen { told }
+import ./helpers/times { soon, tonight }
 import ./main { play }
-import ./monday { Monday, play_monday }
 import ./old_data { play_on_data_before_send_backs }
 import ./people { id_of, invited }
-import ./photos { picture }
-import ./put_off { back_when, told, tuesday_at_ten }
-import ./question { notch, pipe_details }
+import ./photos
 import ./shops { Setup }
 import ./upkeep
 

@@ -1,17 +1,9 @@
 import test_tabs { css }
 import server/scenarios { anonymous, kill, start, wait }
 import ./account { joined }
-import ./cast { high_street }
+import ./helpers/cast { high_street }
+import ./helpers/samples { picture }
 import ./main { play }
-
-// A file's first bytes are all that the server goes by.
-pub fn picture(contents: Str = "GIF89a, and then a pipe") -> Picture {
-  calls.Upload {
-    client_file_name: "pipe.gif",
-    client_content_type: "image/gif",
-    bytes: contents.bytes,
-  }
-}
 
 test "a fitter adds a photo, opens it and removes it" with scenarios, test_tabs {
   play(() => {

@@ -2,17 +2,15 @@
 import test_tabs { BrowserTab, css }
 import server/scenarios { TestClient, checkpoint, wait }
 import ../share/objection { Objection }
-import ./cast { Team, tonight }
-import ./history { history_in }
-import ./monday { Monday, QuietMonday, play_monday, play_quiet_monday }
-import ./news_mail { mailed }
-import ./question { notch }
-import ./trim { gap, steel, times_said, tuesday_night }
+import ./helpers/cast { Team }
+import ./helpers/forms { back_when, tuesday_at_ten }
+import ./helpers/mailbox { mailed }
+import ./helpers/monday { Monday, QuietMonday, play_monday, play_quiet_monday }
+import ./helpers/samples { gap, notch, steel }
+import ./helpers/screen { history_in, times_said, told }
+import ./helpers/times { tonight, tuesday_night }
 
 with scenarios, test_tabs
-
-pub const back_when = "When will the crew be back?"
-pub const tuesday_at_ten = "2027-03-02T22:00"
 
 fn open_form(monday: Monday, foreman: TestClient) -> BrowserTab {
   tab = foreman.open_tab("/stores/{monday.team.shop_id}")
@@ -24,8 +22,6 @@ fn send(tab: BrowserTab, until: Str = tuesday_at_ten) {
   tab.type(back_when, until)
   tab.click("Put it off")
 }
-
-pub fn told(tab: BrowserTab) -> List<Text> { tab.texts(css("dialog :is(h2, p)")) }
 
 const is_put_off = "The night is put off at High Street"
 

@@ -1,44 +1,4 @@
-import ../share/details { Option }
-
-// The ids aren't the options' positions, and the fallback isn't the first, so that code which mixes
-// those up gets a different answer.
-pub const notch = 30
-pub const shift = 10
-pub const box_in = 20
-
-pub fn pipe_details(deadline: Moment) -> Details {
-  Details {
-    title: "A pipe is in the way",
-    options: [
-      Option { id: notch, text: "Notch the panel" },
-      Option { id: shift, text: "Shift the bay" },
-      Option { id: box_in, text: "Box it in" },
-    ],
-    fallback: shift,
-    deadline,
-    undo_hours: 6.5,
-  }
-}
-
-// The pipe question, with its first and last options reworded.
-pub fn offering(first: Str, last: Str, deadline: Moment) -> Details {
-  options: List<Option> = [
-    Option { id: notch, text: first },
-    Option { id: shift, text: "Shift the bay" },
-    Option { id: box_in, text: last },
-  ]
-  Details { ..pipe_details(deadline), options }
-}
-
-pub const due = Moment.epoch() + 10h
-
-pub fn pipe_question() -> Question {
-  Question { number: 1, details: pipe_details(due), asked: Stamp { by: "fay", at: Moment.epoch() } }
-}
-
-pub fn answer_of(choice: Int) -> Answer {
-  Answer { stamp: Stamp { by: "dana", at: due + 1h }, choice }
-}
+import ./helpers/samples { answer_of, due, notch, offering, pipe_details, pipe_question, shift }
 
 fn go_ahead(question: Question, at: Moment = due) -> Question {
   question.with_go_ahead(question.terms(), none, Stamp { by: "frank", at })
@@ -110,7 +70,7 @@ test "options that a reader could tell apart aren't lookalikes" {
 
 const at_five = Stamp { by: "dana", at: due - 5h }
 
-pub fn sent_back(question: Question, objection: Objection, stamp: Stamp = at_five) -> Question {
+fn sent_back(question: Question, objection: Objection, stamp: Stamp = at_five) -> Question {
   question.with_send_back(question.terms(), objection, stamp)
 }
 

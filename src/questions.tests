@@ -2,9 +2,10 @@ import test_tabs { BrowserTab, css, open_blank_tab }
 import server/scenarios { anonymous, kill, start, wait }
 import ./account { joined, sign_in_by_form }
 import ./desk
+import ./helpers/cast { Standing, Team, high_street }
+import ./helpers/samples { pipe_details }
+import ./helpers/times { tonight }
 import ./main { play }
-import ./question { pipe_details }
-import ./cast { Standing, Team, high_street, tonight }
 
 test "each store numbers its own questions" with scenarios {
   play(() => {

@@ -1,9 +1,10 @@
 import test_tabs { css }
 import server/scenarios { kill, start, wait }
 import ./account { joined }
-import ./cast { Team, high_street, unfindable_labels }
+import ./helpers/cast { Team, high_street }
+import ./helpers/samples { box_in, notch, shift }
+import ./helpers/screen { unfindable_labels }
 import ./main { play }
-import ./question { box_in, notch, shift }
 import ./upkeep
 
 with scenarios, test_tabs

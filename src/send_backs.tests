@@ -1,9 +1,10 @@
-import server/scenarios { wait }
+import server/scenarios
 import ../share/details { Details }
 import ./card { Card }
-import ./cast { tonight }
+import ./helpers/samples { ash, gap, oak, steel, which_trim }
+import ./helpers/times { tonight, tuesday_night, wait_until }
+import ./helpers/trim { Trim, play_trim }
 import ./people { invited }
-import ./trim { Trim, ash, gap, oak, play_trim, steel, tuesday_night, wait_until, which_trim }
 import ./upkeep
 
 with scenarios

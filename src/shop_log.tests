@@ -1,9 +1,11 @@
 import test_tabs { css }
 import server/scenarios { wait }
 import ../share/details { Details }
-import ./cast { high_street, soon, tonight, unfindable_labels }
+import ./helpers/cast { high_street }
+import ./helpers/samples { box_in, notch, pipe_details, shift }
+import ./helpers/screen { unfindable_labels }
+import ./helpers/times { soon, tonight }
 import ./main { play }
-import ./question { box_in, notch, pipe_details, shift }
 import ./upkeep
 
 test "a store's log has each of its questions and how it turned out, newest first"

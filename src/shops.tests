@@ -2,17 +2,18 @@ import tasks
 import test_tabs { BrowserTab, css, open_tab }
 import server/scenarios { anonymous, checkpoint, wait }
 import ../share/roles { Role }
-import ./account { join_by_form, mailed_code, signed_in }
-import ./main { play }
-import ./news_mail { mail_to }
-import ./people { id_of, invited }
-import ./cast { Team, high_street, tonight }
+import ./account { join_by_form, signed_in }
 import ./comments
 import ./desk
-import ./photos { picture }
-import ./question { notch, pipe_details }
+import ./helpers/cast { Team, high_street }
+import ./helpers/mailbox { mail_to, mailed_code }
+import ./helpers/samples { notch, picture, pipe_details }
+import ./helpers/screen { times_said }
+import ./helpers/times { tonight }
+import ./main { play }
+import ./people { id_of, invited }
+import ./photos
 import ./reset
-import ./trim { times_said }
 import ./upkeep
 
 test "a newcomer is on no team, and a sign-out clears every tab" with scenarios, test_tabs {

@@ -3,10 +3,8 @@
 import server/attachments
 import ../share/details { Details, Option, OptionText }
 import ./changes { Change }
-import ./question {
-  Acceptance, Answer, Reply, SendBack, answer_of, due, notch, offering, pipe_details, pipe_question,
-  shift,
-}
+import ./helpers/samples { answer_of, due, notch, offering, pipe_details, pipe_question, shift }
+import ./question { Acceptance, Answer, Reply, SendBack }
 
 const high_street = Shop { name: "High Street", address: "", team: ["fay", "frank", "dana"] }
 

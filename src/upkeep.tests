@@ -2,9 +2,10 @@ import tasks
 import test_tabs { css }
 import server/scenarios { wait }
 import ../share/details { Option }
-import ./cast { high_street, soon, tonight }
+import ./helpers/cast { high_street }
+import ./helpers/samples { notch, offering, pipe_details, shift }
+import ./helpers/times { soon, tonight }
 import ./main { play }
-import ./question { notch, offering, pipe_details, shift }
 
 with scenarios
 

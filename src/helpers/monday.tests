@@ -2,13 +2,13 @@
 // questions at High Street and one at Quayside.
 import calls { ExportCall }
 import server/scenarios { TestClient }
-import ../share/details { Details }
-import ./cast { Team, high_street, tonight }
-import ./main { play }
-import ./nights { Report }
-import ./people { id_of, invited }
-import ./question { pipe_details }
-import ./trim { wait_until }
+import ../../share/details { Details }
+import ../main { play }
+import ../nights { Report }
+import ../people { id_of, invited }
+import ./cast { Team, high_street }
+import ./samples { pipe_details }
+import ./times { tonight, wait_until }
 
 pub const monday_at_nine = tonight - 1h
 

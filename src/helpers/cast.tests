@@ -1,20 +1,19 @@
 // The people and the store that the scenes share.
 import calls { Edit, ExportCall }
-import test_tabs { BrowserTab, css }
-import time
-import server/scenarios { TestClient, wait }
-import ../share/details { Details, Terms, UndoHours }
-import ../share/objection { Note, Objection }
-import ./account { signed_in }
-import ./card { Card }
-import ./decisions
-import ./history { Entry }
-import ./people { id_of, invited }
-import ./question { pipe_details }
-import ./questions { NewQuestion }
-import ./send_backs
-import ./shops { Setup }
-import ./upkeep
+import server/scenarios { TestClient }
+import ../../share/details { Details, Terms, UndoHours }
+import ../../share/objection { Note, Objection }
+import ../account { signed_in }
+import ../card { Card }
+import ../decisions
+import ../history { Entry }
+import ../people { id_of, invited }
+import ../questions { NewQuestion }
+import ../send_backs
+import ../shops { Setup }
+import ../upkeep
+import ./samples { pipe_details }
+import ./times { soon }
 
 // Fay is a fitter, Frank is the foreman and Dana is the designer.
 pub data Team {
@@ -52,12 +51,6 @@ pub fn Team.set_standing(self, standing: Standing) {
     setup.team = if standing is :given_to_others { [] } else { copy ids }
   })
 }
-
-// A scene starts just after 09:00 UTC on this day, and its tabs are in UTC.
-pub const tonight = time.parse("2027-03-01T22:00:00Z") else panic("that's a time")
-
-// This is near enough for a scene to wait for with a tab open.
-pub const soon = tonight - 12h - 55m
 
 // Has Fay ask a question, and returns its id.
 pub fn Team.ask(self, details: Details = pipe_details(soon)) -> Text { @fay.send(@asking(details)) }
@@ -112,25 +105,4 @@ pub fn Team.revise(self, id: Str, details: Details) {
 pub fn Team.at_quayside(self) -> Team {
   setup = Setup { ..@manager.send(Server.shops.one(@shop_id)).setup, name: "Quayside" }
   Team { ..self, shop_id: @manager.send(Server.shops.add(setup)) }
-}
-
-// Searches a table for each label that its rows show, and returns those that don't find their row.
-// `labels` is a selector for them within a row.
-pub fn unfindable_labels(tab: BrowserTab, labels: Str) -> List<Text> {
-  var searches = List<(Text, Text)>()
-  for position, title in tab.texts(css("tbody a")) {
-    for text in tab.texts(css("tbody tr:nth-child({position + 1}) :is({labels})")) {
-      for label in text.split_text(" · ") { searches.push((Text(label), copy title)) }
-    }
-  }
-
-  expect not searches.is_empty()
-  var missed = List<Text>()
-  for (label, title) in searches {
-    tab.type(css("input[type=search]"), label)
-    wait(1s)
-    if not tab.texts(css("tbody a")).has(title) { missed.push(label) }
-  }
-
-  missed
 }
