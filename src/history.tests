@@ -1,31 +1,23 @@
 import calls { Edit }
 import test_tabs { css }
 import server/scenarios { kill, start, wait }
-import ../share/details { Details, Option }
+import ../share/details { Details }
 import ../share/objection { Objection }
 import ./account { joined }
 import ./helpers/cast { high_street }
-import ./helpers/samples { gap, steel }
+import ./helpers/samples { ash, gap, oak, steel, which_trim }
 import ./helpers/screen { history_in }
-import ./helpers/times { soon, tonight, tuesday_night, wait_until }
+import ./helpers/times { soon, tuesday_night, wait_until }
 import ./helpers/trim { Trim, play_trim }
 import ./main { play }
 import ./upkeep
 
 with scenarios, test_tabs
 
-const oak = 1
-const ash = 2
-
-fn oak_or_ash(title: Str = "Oak or ash?") -> Details {
-  options: List<Option> = [Option { id: oak, text: "Oak" }, Option { id: ash, text: "Ash" }]
-  Details { title, options, fallback: oak, deadline: soon, undo_hours: 6 }
-}
-
 test "a typo fix doesn't hide that the foreman swapped the fallback at the last second" {
   play(() => {
     team = high_street()
-    asked = oak_or_ash("Oak or ahs?")
+    asked = which_trim(title: "Oak or ahs?", deadline: soon)
     id = team.ask(asked)
     wait(soon - 1s - Clock.now())
     swapped = Details { ..asked, fallback: ash, undo_hours: 999, deadline: soon + 10m }
@@ -58,7 +50,7 @@ test "a typo fix doesn't hide that the foreman swapped the fallback at the last 
 test "of two people who edit at once, each is shown to have changed only their own part" {
   play(() => {
     team = high_street()
-    id = team.ask(Details { ..oak_or_ash(), deadline: tonight })
+    id = team.ask(which_trim())
     address = "/questions/{id}/edit"
     (fay, frank) = (team.fay.open_tab(address), team.frank.open_tab(address))
     frank.type("Option A", "Oak veneer")
@@ -90,9 +82,9 @@ test "of two people who edit at once, each is shown to have changed only their o
 test "the history shows a place and what was found being added and cleared" {
   play(() => {
     team = high_street()
-    id = team.ask(Details { ..oak_or_ash(), place: "Tills" })
+    id = team.ask(Details { ..which_trim(), place: "Tills" })
     tab = team.dana.open_tab("/questions/{id}")
-    team.revise(id, Details { ..oak_or_ash(), background: "It's gas" })
+    team.revise(id, Details { ..which_trim(), background: "It's gas" })
     wait(3s)
     expect tab.texts(css(".changes > div"))
       == ["Where From Tills To (blank)", "What was found From (blank) To It's gas"]
@@ -102,8 +94,8 @@ test "the history shows a place and what was found being added and cleared" {
 test "many edits stay in order and with their own question, and only its team can read them" {
   play(() => {
     team = high_street()
-    (id, other) = (team.ask(oak_or_ash("0")), team.ask())
-    for n in 1..=12 { team.revise(id, oak_or_ash("{n}")) }
+    (id, other) = (team.ask(which_trim(title: "0")), team.ask())
+    for n in 1..=12 { team.revise(id, which_trim(title: "{n}")) }
     expect team.edits(id).map(entry => copy entry.changes) == List.filled_by(12, n => {
       Changes { title: changes.Change { was: "{n}", became: "{n + 1}" } }
     })

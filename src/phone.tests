@@ -9,11 +9,11 @@ import ./decisions
 import ./helpers/cast { Team, high_street }
 import ./helpers/forms { back_when, tuesday_at_ten }
 import ./helpers/monday { Monday, play_monday }
+import ./helpers/old_folders { before_send_backs, play_on_old_data }
 import ./helpers/samples { notch, picture, pipe_details }
 import ./helpers/screen { told }
 import ./helpers/times { soon, tonight }
 import ./main { play }
-import ./old_data { play_on_data_before_send_backs }
 import ./people { id_of, invited }
 import ./photos
 import ./shops { Setup }
@@ -46,7 +46,7 @@ test "a place with no spaces can be read on the question's screen and on the des
 
 test "a long note on an old question can be read before going ahead, and its option outlasts its designer" {
   set_time_limit(2m)
-  play_on_data_before_send_backs((team, id) => {
+  play_on_old_data(before_send_backs, (team, id) => {
     note = unbroken(2_000)
     team.dana.send(team.sending_back(id, Objection { note, option: "Painted steel" }))
     dana_id = id_of(team.manager, "dana")

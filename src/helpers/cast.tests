@@ -3,6 +3,7 @@ import calls { Edit, ExportCall }
 import server/scenarios { TestClient }
 import ../../share/details { Details, Terms, UndoHours }
 import ../../share/objection { Note, Objection }
+import ../../share/roles { Role }
 import ../account { signed_in }
 import ../card { Card }
 import ../decisions
@@ -39,6 +40,13 @@ pub fn Team.change_shop(self, make_edit: fn(edit Setup)) {
   var changed = copy was
   make_edit(edit changed)
   _ = @manager.send(Server.shops.update(@shop_id, Edit.of(was, changed)))
+}
+
+// Invites one more person, and puts them on the team.
+pub fn Team.hire(self, name: Str, role: Role) -> TestClient {
+  (person, id) = invited(name, role)
+  @change_shop(setup => setup.team.push(id))
+  person
 }
 
 // What a manager can make of a store, as its team sees it.

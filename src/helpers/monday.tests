@@ -1,18 +1,34 @@
-// The scene that the tests of putting off a night share. It begins on Monday at 21:00, with three
-// questions at High Street and one at Quayside.
+// Two scenes that begin on Monday at 21:00, once the mail about their questions has gone.
 import calls { ExportCall }
 import server/scenarios { TestClient }
 import ../../share/details { Details }
 import ../main { play }
 import ../nights { Report }
-import ../people { id_of, invited }
+import ../people { id_of }
 import ./cast { Team, high_street }
 import ./samples { pipe_details }
 import ./times { tonight, wait_until }
 
 pub const monday_at_nine = tonight - 1h
 
-// Flo is a second foreman at High Street. Only Frank and Dana work at Quayside too.
+// The usual team, and two of Fay's questions. Q1 was due at 20:00, and Q2 is due at 22:00.
+pub data QuietMonday { team: Team, q1: Text, q2: Text }
+
+fn ask_pipe_and_trim() -> QuietMonday {
+  team = high_street()
+  (q1, q2) = (team.ask_about("Pipe", 6, tonight - 2h), team.ask_about("Trim", 2, tonight))
+  QuietMonday { team, q1, q2 }
+}
+
+pub fn play_quiet_monday(scene: fn(QuietMonday)) {
+  play(() => {
+    monday = ask_pipe_and_trim()
+    wait_until(monday_at_nine)
+    scene(monday)
+  })
+}
+
+// The same, with a second foreman, Flo, who has asked Q3. Frank and Dana work at Quayside too.
 pub data Monday {
   team: Team,
   flo: TestClient,
@@ -25,14 +41,11 @@ pub data Monday {
 
 pub fn play_monday(scene: fn(Monday)) {
   play(() => {
-    team = high_street()
+    QuietMonday { team, q1, q2 } = ask_pipe_and_trim()
     (quayside, fay_id) = (team.at_quayside(), id_of(team.manager, "fay"))
     quayside.change_shop(setup => setup.team.retain(id => id != fay_id))
-    (flo, flo_id) = invited("flo", :foreman)
-    team.change_shop(setup => setup.team.push(flo_id))
 
-    q1 = team.ask_about("Pipe", 6, tonight - 2h)
-    q2 = team.ask_about("Trim", 2, tonight)
+    flo = team.hire("flo", :foreman)
     q3 = flo.send(team.asking(Details {
       ..pipe_details(tonight + 4h),
       title: "Safe",
@@ -60,15 +73,3 @@ pub fn Monday.deadlines(self) -> List<Moment> { @ids().map(id => @team.card(id).
 
 // How many edits and messages each question's history has.
 pub fn Monday.history_sizes(self) -> List<Int> { @ids().map(id => Int(@team.edits(id).size)) }
-
-// The same evening with only the usual team, and only Q1 and Q2.
-pub data QuietMonday { team: Team, q1: Text, q2: Text }
-
-pub fn play_quiet_monday(scene: fn(QuietMonday)) {
-  play(() => {
-    team = high_street()
-    (q1, q2) = (team.ask_about("Pipe", 6, tonight - 2h), team.ask_about("Trim", 2, tonight))
-    wait_until(monday_at_nine)
-    scene(QuietMonday { team, q1, q2 })
-  })
-}

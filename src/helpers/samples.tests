@@ -50,9 +50,13 @@ pub fn answer_of(choice: Int) -> Answer {
 pub const oak = 1
 pub const ash = 2
 
-pub fn which_trim(woods: [Str] = ["Oak", "Ash"]) -> Details {
+pub fn which_trim(
+  woods: [Str] = ["Oak", "Ash"],
+  title: Str = "Which trim?",
+  deadline: Moment = tonight,
+) -> Details {
   options = List.filled_by(woods.size, i => Option { id: i + 1, text: woods[i] })
-  Details { title: "Which trim?", options, fallback: oak, deadline: tonight, undo_hours: 6 }
+  Details { title, options, fallback: oak, deadline, undo_hours: 6 }
 }
 
 pub const steel = Objection { note: "Neither is fire rated", option: "Painted steel" }

@@ -3,7 +3,6 @@
 import server/scenarios { TestClient, wait }
 import ../../share/details { Details }
 import ../main { play }
-import ../people { invited }
 import ./cast { Team, high_street }
 import ./samples { which_trim }
 import ./times { tonight, wait_until }
@@ -16,8 +15,7 @@ pub data Trim { team: Team, fin: TestClient, dirk: TestClient, id: Text }
 pub fn play_trim(scene: fn(Trim), details: Details = which_trim()) {
   play(() => {
     team = high_street()
-    ((fin, fin_id), (dirk, dirk_id)) = (invited("fin", :fitter), invited("dirk", :designer))
-    team.change_shop(setup => setup.team.extend([copy fin_id, copy dirk_id]))
+    (fin, dirk) = (team.hire("fin", :fitter), team.hire("dirk", :designer))
     wait_until(monday_at_three)
     id = team.ask(details)
     wait(10s)  // for its mail to go
