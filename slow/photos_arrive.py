@@ -7,9 +7,9 @@ import pathlib, sys
 
 sys.dont_write_bytecode = True
 sys.path.insert(0, str(pathlib.Path(__file__).parent.parent / "test"))
-from busy_season import URL, with_server
+from built_server import URL, with_server
 from chromium import Tab, browser
-from slow_line import SLOW, Store, open_desk, open_question, shows_thumbnails
+from photo_scene import SLOW, Store, open_desk, open_question, shows_thumbnails
 
 
 def play(log_path):
