@@ -3,8 +3,9 @@ import test_tabs { BrowserTab, css }
 import server/scenarios { checkpoint, kill, start, wait }
 import ../share/objection { Objection }
 import ./helpers/mailbox { mail_to }
+import ./helpers/monday { QuietMonday, play_quiet_monday }
 import ./helpers/samples { ash, gap, oak, steel, which_trim }
-import ./helpers/screen { history_in, times_said }
+import ./helpers/screen { history_in, times_said, told }
 import ./helpers/times { tonight, tuesday_night, wait_until }
 import ./helpers/trim { Trim, play_trim }
 
@@ -114,6 +115,30 @@ test "whoever is about to accept is shown a newer send-back, and then an answer 
       frank.click("Accept it")
       expect frank.is_visible("Build this: Fire-rated MDF")
     }
+  })
+}
+
+test "whoever is about to accept can back out, and is stopped by a reply that came first" {
+  play_quiet_monday(monday => {
+    QuietMonday { team, q2, .. } = monday
+    team.dana.send(team.sending_back(q2, steel))
+    fay = team.fay.open_tab("/questions/{q2}")
+    fay.click("Accept the designer's option")
+    fay.click("Not now")
+    expect fay.count(css("dialog")) == 0 and team.card(q2).send_back?.is_open == true
+
+    wait(1s)
+    fay.click("Accept the designer's option")
+    team.frank.send(team.replying(q2, "No steel on site"))
+    wait(each(0s, 3s))
+    fay.click("Accept it")
+    expect told(fay)[0] == "Stop: your acceptance wasn't recorded"
+    expect in_dialog(fay).has("No steel on site")
+    expect fay.texts(css("dialog button")) == ["See the question"]
+
+    wait(1s)
+    fay.click("See the question")
+    expect fay.is_visible("Waiting") and not fay.is_visible("Accept the designer's option")
   })
 }
 

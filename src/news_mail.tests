@@ -173,6 +173,25 @@ test "mail that's held up for days goes once the relay is back, unless it's stal
   })
 }
 
+test "a go-ahead with no reason isn't mailed if it's answered while the relay is down"
+    with scenarios {
+  play_quiet_monday(monday => {
+    QuietMonday { team, q1, .. } = monday
+    set_peer("smtp", :down)
+    team.answer_late(q1, notch)
+    wait(1h)
+
+    since = checkpoint()
+    set_peer("smtp", :ok)
+    wait(1h)
+    expect mail_to("dana", since).is_empty()
+    for name in ["fay", "frank"] {
+      expect mail_to(name, since) is [only]
+        and only.contains("The fallback has to come out: 6 h of rework.")
+    }
+  })
+}
+
 test "however the relay fails, and for however long, every kind of mail goes when it's back"
     with scenarios {
   set_time_limit(2m)

@@ -9,6 +9,7 @@ import ./helpers/monday { Monday, QuietMonday, play_monday, play_quiet_monday }
 import ./helpers/samples { gap, notch, steel }
 import ./helpers/screen { history_in, times_said, told }
 import ./helpers/times { tonight, tuesday_night }
+import ./nights
 
 with scenarios, test_tabs
 
@@ -138,6 +139,29 @@ test "a foreman who leaves while it's being saved is still told" {
     expect frank.texts(css("h1")) == ["Stores"]
     expect told(frank) == [is_put_off, "Q1, Q2 and Q3 moved to Tue, Mar 2, 10:00 PM."]
     expect not frank.is_visible("Dismiss")
+  })
+}
+
+test "a foreman who's about to go ahead is stopped if another puts off the night" {
+  play_quiet_monday(monday => {
+    QuietMonday { team, q1, .. } = monday
+    flo = team.hire("flo", :foreman)
+    frank = team.frank.open_tab(if each(true, false) { "/" } else { "/questions/{q1}" })
+    frank.click("Go ahead with the fallback")
+    _ = flo.send(Server.nights.put_off(team.shop_id, tuesday_night))
+    wait(each(0s, 3s))
+    frank.click("Record as built")
+    expect told(frank) == [
+      "Stop: your go-ahead wasn't recorded",
+      "This question has been edited since you saw it. Please read it again.",
+    ]
+    expect frank.texts(css("dialog button")) == ["See the question"]
+
+    wait(1s)
+    frank.click("See the question")
+    expect frank.address() == "/questions/{q1}" and frank.is_visible("Waiting")
+    expect frank.texts(css(".history p")) == ["fay asked", "flo edited it"]
+    expect not frank.is_visible("Go ahead with the fallback")
   })
 }
 

@@ -3,8 +3,9 @@ import server/scenarios { anonymous, kill, start, wait }
 import ./account { joined, sign_in_by_form }
 import ./desk
 import ./helpers/cast { Standing, Team, high_street }
+import ./helpers/monday { play_quiet_monday }
 import ./helpers/samples { pipe_details }
-import ./helpers/times { tonight }
+import ./helpers/times { tonight, wait_until }
 import ./main { play }
 
 test "each store numbers its own questions" with scenarios {
@@ -101,6 +102,17 @@ test "a fitter asks, and the fallback stays with its option when another is remo
     expect tab.texts(css(".option-text")) == ["Ash", "Steel"]
     expect tab.texts(css(".fallback .option-text")) == ["Ash"]
     expect tab.texts(css(".figure")) == ["Tue, Mar 2, 10:00 PM", "2.5 h"]
+  })
+}
+
+test "a night shift is offered the same deadlines on either side of midnight"
+    with scenarios, test_tabs {
+  play_quiet_monday(monday => {
+    if each(false, true) { wait_until(tonight + 4h) }
+    fay = monday.team.fay.open_tab("/ask")
+    expect fay.texts(css(".suggestions button")) == ["Tue 5:00 PM", "Tue 10:00 PM", "Wed 10:00 PM"]
+    fay.click("Tue 5:00 PM")
+    expect fay.value("Deadline") == "2027-03-02T17:00"
   })
 }
 

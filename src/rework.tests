@@ -2,8 +2,10 @@ import test_tabs { css }
 import server/scenarios { kill, start, wait }
 import ./account { joined }
 import ./helpers/cast { Team, high_street }
+import ./helpers/monday { QuietMonday, play_quiet_monday }
 import ./helpers/samples { box_in, notch, shift }
 import ./helpers/screen { unfindable_labels }
+import ./helpers/times { tonight, wait_until }
 import ./main { play }
 import ./upkeep
 
@@ -76,6 +78,28 @@ test "the spreadsheet has the table's rows, and can't run a title as a formula" 
     )
     expect lines[2].ends_with(",20.00,no") and lines[3].ends_with(",1.50,yes")
   })
+}
+
+test "rework of no hours is still listed, and a search narrows the spreadsheet but not the totals" {
+  play_quiet_monday(monday => {
+    QuietMonday { team, q1, q2 } = monday
+    wait_until(tonight + 30m)
+    for id in [copy q1, copy q2] { team.answer_late(id, notch) }
+    expect team.dana.open_tab("/questions/{q2}").is_visible("Rework to do")
+
+    tab = team.manager.open_tab("/rework")
+    totals = tab.texts(css(".stats dd"))
+    expect totals[..2] == ["6 h", "from 2 late answers"]
+    tab.type(css("input[type=search]"), "trim")
+    wait(1s)
+    expect tab.texts(css("tbody a")) == ["Trim"] and tab.texts(css(".stats dd")) == totals
+
+    tab.click("Download")
+    text = tab.downloads()[0].text()
+    [heading, row] = text.lines() else panic("there's one row")
+    expect heading.ends_with("Store,Number,Question,Built,Answer,Designer,Answered,Hours,Done")
+    expect row.starts_with("High Street,2,Trim,") and row.ends_with(",0.00,no")
+  }, trim_hours: 0)
 }
 
 test "nobody's total includes a store that they aren't on" {

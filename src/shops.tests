@@ -7,6 +7,7 @@ import ./comments
 import ./desk
 import ./helpers/cast { Team, high_street }
 import ./helpers/mailbox { mail_to, mailed_code }
+import ./helpers/monday { play_quiet_monday }
 import ./helpers/samples { notch, picture, pipe_details }
 import ./helpers/screen { times_said }
 import ./helpers/times { tonight }
@@ -122,6 +123,25 @@ test "a team has only people with accounts, once each" with scenarios {
     manager.send(Server.people.withdraw(ivy))
     expect manager.send(Server.shops.one(id)).setup.team.is_empty()
     expect manager.send(adding) fails e and e.message.contains("no longer has an account")
+  })
+}
+
+test "a withdrawn invitation's link is dead, and a new one doesn't bring back its teams"
+    with scenarios {
+  play_quiet_monday(monday => {
+    (team, first) = (monday.team, checkpoint())
+    usual_team = team.manager.send(Server.shops.one(team.shop_id))
+    team.manager.send(Server.people.invite("Ivy", "ivy@example.com", :designer))
+    (ivy_id, code) = (id_of(team.manager, "ivy"), mailed_code("ivy", first))
+    team.change_shop(setup => setup.team.push(ivy_id))
+    team.manager.send(Server.people.withdraw(ivy_id))
+    expect anonymous().send(Server.reset.set_password(code, "a-password")) fails e
+      and e.message == "This link has been used or has expired."
+
+    (ivy, _) = invited("ivy", :designer)
+    shop = team.manager.send(Server.shops.one(team.shop_id))
+    expect shop == usual_team and shop.teammates.map(it => copy it.name) == ["dana", "frank", "fay"]
+    expect ivy.send(Server.shops.list()).is_empty()
   })
 }
 

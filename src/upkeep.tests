@@ -1,11 +1,14 @@
 import tasks
 import test_tabs { css }
-import server/scenarios { wait }
+import server/scenarios { checkpoint, wait }
 import ../share/details { Option }
 import ./helpers/cast { high_street }
-import ./helpers/samples { notch, offering, pipe_details, shift }
+import ./helpers/mailbox { mailed }
+import ./helpers/monday { QuietMonday, play_quiet_monday }
+import ./helpers/samples { gap, notch, offering, pipe_details, shift }
 import ./helpers/times { soon, tonight }
 import ./main { play }
+import ./people { id_of }
 
 with scenarios
 
@@ -128,6 +131,42 @@ test "a withdrawn question can't be answered or built" with test_tabs {
     wait(5m)
     expect team.dana.send(team.answering(id, notch)) fails e and e.message.contains("withdrawn")
     expect team.frank.send(team.going_ahead(id)) fails e and e.message.contains("withdrawn")
+  })
+}
+
+test "a withdrawal isn't stopped by a send-back that came meanwhile, and mails nobody"
+    with test_tabs {
+  play_quiet_monday(monday => {
+    QuietMonday { team, q1, .. } = monday
+    (fay, sending) = (team.fay.open_tab("/questions/{q1}"), checkpoint())
+    fay.click("Withdraw")
+    team.dana.send(team.sending_back(q1, gap))
+    expect mailed(sending) == ["fay", "frank"]
+
+    withdrawing = checkpoint()
+    fay.click("Withdraw it")
+    expect team.card(q1).status is :withdrawn and mailed(withdrawing) == []
+    expect fay.texts(css(".history p")) == ["fay asked", "dana sent it back", "fay withdrew it"]
+    expect team.dana.open_tab("/").texts(css(".desk-row a")) == ["Trim"]
+  })
+}
+
+test "a fitter who is made a designer can answer her own question, but no longer change it"
+    with test_tabs {
+  play_quiet_monday(monday => {
+    QuietMonday { team, q2, .. } = monday
+    team.manager.send(Server.people.set_role(id_of(team.manager, "fay"), :designer))
+    fay = team.fay.open_tab("/questions/{q2}")
+    expect fay.is_visible("Send answer")
+      and not fay.is_visible("Edit")
+      and not fay.is_visible("Withdraw")
+    expect team.fay.send(Server.upkeep.withdraw(q2, team.card(q2).details)) fails e
+      and e.message == "Only its asker or a foreman can change it."
+
+    fay.click("Notch the panel")
+    fay.click("Send answer")
+    fay.visit("/questions/{q2}")
+    expect fay.texts(css(".history p")) == ["fay asked", "fay answered"]
   })
 }
 

@@ -1,7 +1,7 @@
 // Two scenes that begin on Monday at 21:00, once the mail about their questions has gone.
 import calls { ExportCall }
 import server/scenarios { TestClient }
-import ../../share/details { Details }
+import ../../share/details { Details, UndoHours }
 import ../main { play }
 import ../nights { Report }
 import ../people { id_of }
@@ -14,15 +14,15 @@ pub const monday_at_nine = tonight - 1h
 // The usual team, and two of Fay's questions. Q1 was due at 20:00, and Q2 is due at 22:00.
 pub data QuietMonday { team: Team, q1: Text, q2: Text }
 
-fn ask_pipe_and_trim() -> QuietMonday {
+fn ask_pipe_and_trim(trim_hours: UndoHours = 2) -> QuietMonday {
   team = high_street()
-  (q1, q2) = (team.ask_about("Pipe", 6, tonight - 2h), team.ask_about("Trim", 2, tonight))
+  (q1, q2) = (team.ask_about("Pipe", 6, tonight - 2h), team.ask_about("Trim", trim_hours, tonight))
   QuietMonday { team, q1, q2 }
 }
 
-pub fn play_quiet_monday(scene: fn(QuietMonday)) {
+pub fn play_quiet_monday(scene: fn(QuietMonday), trim_hours: UndoHours = 2) {
   play(() => {
-    monday = ask_pipe_and_trim()
+    monday = ask_pipe_and_trim(trim_hours)
     wait_until(monday_at_nine)
     scene(monday)
   })
