@@ -10,8 +10,8 @@ import ./question { Question }
 import ./shelf_proofs { is_shelved, shelved }
 import ./state { Comment, Photo, Revision, Shelf, Shop, State }
 
-// To respond is to reply to a send-back, or to accept its option. What's put off is a store's
-// night.
+// To discuss is to add a comment or a photo. To respond is to reply to a send-back, or to accept
+// its option. What's put off is a store's night.
 pub type Action =
   | read
   | discuss

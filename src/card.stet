@@ -6,7 +6,7 @@ import ../share/status { Status }
 import ./access { Action, Viewer }
 import ./account
 import ./question { Question, Stamp }
-import ./question_rules { is_with_the_crew }
+import ./question_rules { has_open_send_back }
 import ./shelf_proofs { shelved }
 import ./state { Shelf, State }
 
@@ -93,7 +93,7 @@ pub spec fn Card.shows(self, id: Str, saved: Question, now: Moment) -> Bool {
     and @reason == saved.reason
     and @send_back?.objection == saved.send_back?.objection
     and @send_back?.reply?.text == saved.send_back?.reply?.text
-    and (@send_back?.is_open == true) == is_with_the_crew(saved)
+    and (@send_back?.is_open == true) == has_open_send_back(saved)
     and @edit_count == saved.edit_count
     and @message_count == saved.message_count
 }
@@ -140,12 +140,12 @@ fn status_of(saved: Question, now: Moment) -> Status {
 // What each status means. This only reads fields, so a slip in `has_work` can't change it too.
 spec fn describes(status: Status, saved: Question, now: Moment) -> Bool {
   (is_built, is_answered) = (saved.built is not none, saved.answer is not none)
-  is_open = saved.withdrawn is none and not is_built and not is_answered
+  is_undecided = saved.withdrawn is none and not is_built and not is_answered
   picks_fallback = saved.answer?.choice == saved.details.fallback
   is_ticked = saved.finished is not none
   match status {
-    :waiting => is_open and now < saved.details.deadline
-    :overdue => is_open and now >= saved.details.deadline
+    :waiting => is_undecided and now < saved.details.deadline
+    :overdue => is_undecided and now >= saved.details.deadline
     :built => is_built and not is_answered
     :to_build => is_answered and not is_built and not is_ticked
     :finished => is_answered and not is_built and is_ticked

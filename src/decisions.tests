@@ -127,7 +127,7 @@ data Model {
   designer_knows: Bool = true,
   crew_knows: Bool = true,
   is_closed: Bool = false,
-  is_sent_back: Bool = false,
+  has_open_send_back: Bool = false,
   has_option: Bool = false,
   wanted: Int? = none,
   rework: Hours = 0,
@@ -142,28 +142,30 @@ fn Model.apply(edit self, step: Step) -> Bool {
     :crew_looks => @crew_knows = true
     :picks_fallback if designer_may => @is_closed = true
     :picks_other if designer_may => @answer_differently()
-    :accepts if crew_may and @is_sent_back and @has_option => @answer_differently()
-    :goes_ahead if @is_sent_back => return false
+    :accepts if crew_may and @has_open_send_back and @has_option => @answer_differently()
+    :goes_ahead if @has_open_send_back => return false
     :goes_ahead | :goes_ahead_with_reason if crew_may and @now >= @deadline and not @is_built =>
       @is_built = true
     :withdraws if not @is_built and not @is_closed => @is_closed = true
-    :edits if not @is_built and not @is_closed and not @is_sent_back and @now + 5 >= @deadline =>
-      @deadline = @now + 5
-    :puts_off if not @is_built and not @is_closed and not @is_sent_back and @now + 8 > @deadline =>
-      @deadline = @now + 8
+    :edits
+      if not @is_built and not @is_closed and not @has_open_send_back and @now + 5 >= @deadline =>
+        @deadline = @now + 5
+    :puts_off
+      if not @is_built and not @is_closed and not @has_open_send_back and @now + 8 > @deadline =>
+        @deadline = @now + 8
     :asks_for_time if @is_built or @now + 8 <= @deadline => return false
-    :sends_back | :offers_option | :asks_for_time if designer_may and not @is_sent_back => {
+    :sends_back | :offers_option | :asks_for_time if designer_may and not @has_open_send_back => {
       @has_option = step is :offers_option
       @wanted = if step is :asks_for_time { @now + 8 } else { none }
     }
-    :replies if crew_may and @is_sent_back => {}
-    :grants if crew_may and @is_sent_back and @wanted is some(time) and time > @now =>
+    :replies if crew_may and @has_open_send_back => {}
+    :grants if crew_may and @has_open_send_back and @wanted is some(time) and time > @now =>
       @deadline = time
     else => return false
   }
 
   if step is not :time_passes | :designer_looks | :crew_looks {
-    @is_sent_back = step is :sends_back | :offers_option | :asks_for_time
+    @has_open_send_back = step is :sends_back | :offers_option | :asks_for_time
     @designer_knows = false
     @crew_knows = false
   }
@@ -224,7 +226,7 @@ fn compare_with_model(steps: [Step]) {
       expect team.manager.send(Server.rework.by_shop())[0].hours == model.rework
       card = team.card(id)
       expect card.details.deadline == soon + 1m * (model.deadline - 5)
-      expect (card.send_back?.is_open == true) == model.is_sent_back
+      expect (card.send_back?.is_open == true) == model.has_open_send_back
     }
   })
 }

@@ -7,16 +7,16 @@ import ./state { State }
 
 export query open_questions(user: User, db: State, now: Now) -> List<Card> {
   spec shop_ids = access.shop_ids(db, user)
-  claim succeeds and result.size == shop_ids.sum(shop_id => shelved(db, shop_id, :open).size)
+  claim succeeds and result.size == shop_ids.sum(shop_id => shelved(db, shop_id, :desk).size)
   claim succeeds and every shop_id in shop_ids {
-    every (id, saved) in shelved(db, shop_id, :open) {
+    every (id, saved) in shelved(db, shop_id, :desk) {
       any listed in result { listed.shows(id, saved, now) }
     }
   }
 
   claim succeeds and every i in 1..result.size { not is_more_urgent(result[i], result[i - 1]) }
 
-  by_urgency(access.shops(db, user).flat_map(viewer => card.on_shelf(db, viewer, :open, now)))
+  by_urgency(access.shops(db, user).flat_map(viewer => card.on_shelf(db, viewer, :desk, now)))
 }
 
 // The earliest deadline comes first, and then the most hours at risk. Any tie that's left goes to

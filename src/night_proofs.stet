@@ -4,7 +4,7 @@ import server/private_rows { Private }
 import ../share/details { Details }
 import ./changes { Change, Changes }
 import ./question { Question, Stamp }
-import ./question_rules { Actor, changes_properly, is_with_the_crew }
+import ./question_rules { Actor, changes_properly, has_open_send_back }
 import ./shelf_proofs { belongs_on, question_at }
 import ./state { Revision, State, revision_between }
 
@@ -16,11 +16,11 @@ pub spec fn is_due_before(saved: Question, until: Moment) -> Bool {
 }
 
 pub spec fn moves(saved: Question, until: Moment) -> Bool {
-  is_due_before(saved, until) and not is_with_the_crew(saved)
+  is_due_before(saved, until) and not has_open_send_back(saved)
 }
 
 pub spec fn is_held(saved: Question, until: Moment) -> Bool {
-  is_due_before(saved, until) and is_with_the_crew(saved)
+  is_due_before(saved, until) and has_open_send_back(saved)
 }
 
 // Whether a question and its history are as they were.
@@ -34,7 +34,7 @@ pub spec fn is_kept(before: State, after: State, id: Text) -> Bool {
 }
 
 // Whether a question moved if it had to, by one edit of its deadline alone, and was otherwise kept.
-pub spec fn is_put_off(
+pub spec fn is_moved_or_kept(
   before: State,
   after: State,
   shop_id: Text,
@@ -72,21 +72,21 @@ pub proof fn one_more_question(
   until: Moment,
   stamp: Stamp,
 ) {
-  require is_kept(start, before, id), is_put_off(before, after, shop_id, id, until, stamp)
+  require is_kept(start, before, id), is_moved_or_kept(before, after, shop_id, id, until, stamp)
   require every other: Text { other == id or is_kept(before, after, other) }
-  claim is_put_off(start, after, shop_id, id, until, stamp)
+  claim is_moved_or_kept(start, after, shop_id, id, until, stamp)
   claim every other: Text {
     if other != id and is_kept(start, before, other) { is_kept(start, after, other) }
   }
 
   claim every other: Text {
-    if other != id and is_put_off(start, before, shop_id, other, until, stamp) {
-      is_put_off(start, after, shop_id, other, until, stamp)
+    if other != id and is_moved_or_kept(start, before, shop_id, other, until, stamp) {
+      is_moved_or_kept(start, after, shop_id, other, until, stamp)
     }
   }
 }
 
-// What `is_put_off` comes to, in the terms that `State.rules` uses.
+// What `is_moved_or_kept` comes to, in the terms that `State.rules` uses.
 pub spec fn is_kept_or_edited(
   before: State,
   after: State,
@@ -111,18 +111,21 @@ pub proof fn a_move_is_an_edit(
   actor: Actor,
 ) {
   require actor.role is :foreman, actor.stamp.at < until
-  require is_put_off(before, after, shop_id, id, until, actor.stamp)
+  require is_moved_or_kept(before, after, shop_id, id, until, actor.stamp)
   claim is_kept_or_edited(before, after, shop_id, id, actor)
 }
 
 // This is why a night only needs the one shelf.
-pub proof fn the_open_shelf_is_enough(all: [(Text, Question)], until: Moment) {
-  spec open = all.filter(row => belongs_on(:open, row.1))
-  claim identical(open.filter(row => moves(row.1, until)), all.filter(row => moves(row.1, until)))
+pub proof fn the_desk_shelf_is_enough(all: [(Text, Question)], until: Moment) {
+  spec on_desk = all.filter(row => belongs_on(:desk, row.1))
   claim identical(
-    open.filter(row => is_held(row.1, until)),
+    on_desk.filter(row => moves(row.1, until)),
+    all.filter(row => moves(row.1, until)),
+  )
+  claim identical(
+    on_desk.filter(row => is_held(row.1, until)),
     all.filter(row => is_held(row.1, until)),
   )
 
-  if all.size > 0 { the_open_shelf_is_enough(all[..all.size - 1], until) }
+  if all.size > 0 { the_desk_shelf_is_enough(all[..all.size - 1], until) }
 }

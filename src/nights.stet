@@ -4,7 +4,7 @@ import calls
 import server/backend { Tx, User }
 import ../share/roles
 import ./access { Viewer }
-import ./night_proofs { is_held, is_kept, is_kept_or_edited, is_put_off, moves }
+import ./night_proofs { is_held, is_kept, is_kept_or_edited, is_moved_or_kept, moves }
 import ./question { Question }
 import ./question_rules { Actor }
 import ./shelf_proofs { question_at, questions_at }
@@ -32,7 +32,9 @@ export mutation put_off(
 
   // This is about every question, at every store.
   claim if succeeds {
-    every id: Text { is_put_off(old db, db, shop_id, id, until, stamp(old tx)) }
+    every id: Text {
+      is_moved_or_kept(old db, db, shop_id, id, until, stamp(old tx))
+    }
   }
 
   // The proof of `State.rules` rests on this.
@@ -59,23 +61,23 @@ export mutation put_off(
   }
 
   var report = Report {}
-  open = access.questions(db, viewer, :open)
-  proof shelf_proofs.a_shelf_has_each_once(db, shop_id, :open)
-  proof night_proofs.the_open_shelf_is_enough(all, until)
-  for done, (id, saved) in open {
+  on_desk = access.questions(db, viewer, :desk)
+  proof shelf_proofs.a_shelf_has_each_once(db, shop_id, :desk)
+  proof night_proofs.the_desk_shelf_is_enough(all, until)
+  for done, (id, saved) in on_desk {
     invariant stamp(tx) == stamp(old tx)
     invariant every other: Text {
-      if any i in 0..done { open[i].0 == other } {
-        is_put_off(old db, db, shop_id, other, until, stamp(tx))
+      if any i in 0..done { on_desk[i].0 == other } {
+        is_moved_or_kept(old db, db, shop_id, other, until, stamp(tx))
       } else {
         is_kept(old db, db, other)
       }
     }
 
     invariant report.moved
-      == open[..done].filter(row => moves(row.1, until)).map(row => row.1.number)
+      == on_desk[..done].filter(row => moves(row.1, until)).map(row => row.1.number)
     invariant report.held
-      == open[..done].filter(row => is_held(row.1, until)).map(row => row.1.number)
+      == on_desk[..done].filter(row => is_held(row.1, until)).map(row => row.1.number)
 
     spec before = db
     prove is_kept(old db, db, id)
@@ -107,7 +109,7 @@ fn move(
 ) -> Bool {
   proved require identical(question_at(db, viewer.shop_id(), id), some(saved))
   claim result == moves(saved, until)
-  claim is_put_off(old db, db, viewer.shop_id(), id, until, stamp(old tx))
+  claim is_moved_or_kept(old db, db, viewer.shop_id(), id, until, stamp(old tx))
   claim every other: Text { other == id or is_kept(old db, db, other) }
   claim stamp(tx) == stamp(old tx)
 

@@ -24,7 +24,7 @@ fn send(tab: BrowserTab, until: Str = tuesday_at_ten) {
   tab.click("Put it off")
 }
 
-const is_put_off = "The night is put off at High Street"
+const moved_heading = "The night is put off at High Street"
 
 test "the foreman is told what moved, and another store's question then heads the designer's list" {
   play_monday(monday => {
@@ -36,7 +36,7 @@ test "the foreman is told what moved, and another store's question then heads th
     frank.set_network(each(:ok, :lost_request(1), :lost_reply(1)), only: "/_calls/nights/put_off")
     send(frank)
     expect mailed(since) == ["dana", "dana", "dana"]
-    expect told(frank) == [is_put_off, "Q1, Q2 and Q3 moved to Tue, Mar 2, 10:00 PM."]
+    expect told(frank) == [moved_heading, "Q1, Q2 and Q3 moved to Tue, Mar 2, 10:00 PM."]
     frank.click("Done")
     expect frank.count(css("dialog")) == 0 and not frank.is_visible("Dismiss")
     expect frank.texts(css("tbody .badge")) == ["Waiting", "Waiting", "Waiting"]
@@ -68,7 +68,7 @@ test "it goes by the questions as they stand when it's saved" {
     (built, answered) = (team.card(q1), team.card(q2))
     wait(each(0s, 3s))
     frank.click("Put it off")
-    expect told(frank) == [is_put_off, "Q3 and Q4 moved to Tue, Mar 2, 10:00 PM."]
+    expect told(frank) == [moved_heading, "Q3 and Q4 moved to Tue, Mar 2, 10:00 PM."]
     expect team.card(q1) == built and built.status is :built
     expect team.card(q2) == answered and answered.status is :to_build
     expect monday.deadlines() == [tonight - 2h, tonight, tuesday_night, tonight + 14h]
@@ -95,7 +95,7 @@ test "a time that's missing, has come or is too far off is refused at its field"
 
     expect monday.deadlines() == were and mailed(since) == []
     send(frank, "2027-03-15T21:00")
-    expect told(frank) == [is_put_off, "Q1, Q2 and Q3 moved to Mon, Mar 15, 9:00 PM."]
+    expect told(frank) == [moved_heading, "Q1, Q2 and Q3 moved to Mon, Mar 15, 9:00 PM."]
   })
 }
 
@@ -116,7 +116,7 @@ test "the foreman is told which questions a send-back held, apart from those tha
     held = "Sent back, and so not moved: Q1 and Q3. Reply to the designer, and then put off the night again."
     frank = open_form(monday, team.frank)
     send(frank)
-    expect told(frank) == [is_put_off, "Q2 moved to Tue, Mar 2, 10:00 PM.", held]
+    expect told(frank) == [moved_heading, "Q2 moved to Tue, Mar 2, 10:00 PM.", held]
 
     frank.click("Done")
     wait(1s)
@@ -137,7 +137,7 @@ test "a foreman who leaves while it's being saved is still told" {
     frank.back()
     wait(10s)
     expect frank.texts(css("h1")) == ["Stores"]
-    expect told(frank) == [is_put_off, "Q1, Q2 and Q3 moved to Tue, Mar 2, 10:00 PM."]
+    expect told(frank) == [moved_heading, "Q1, Q2 and Q3 moved to Tue, Mar 2, 10:00 PM."]
     expect not frank.is_visible("Dismiss")
   })
 }
@@ -217,7 +217,7 @@ test "the same time again, after a lost response, goes by the questions as they 
 
     frank.click("Put it off")
     wait(10s)
-    expect told(frank) == [is_put_off, "Q1 moved to Tue, Mar 2, 10:00 PM."]
+    expect told(frank) == [moved_heading, "Q1 moved to Tue, Mar 2, 10:00 PM."]
     expect not has_old_news(frank)
     for (id, title) in [(q1, "Pipe"), (q2, "Trim")] {
       expect team.card(id).details.deadline == tuesday_night and editors(team, id) == ["frank"]
@@ -235,7 +235,7 @@ test "the page's own retry of a press gets that press's report" {
     frank.set_network(:lost_reply(1), only: "/_calls/nights/put_off")
     send(frank)
     wait(10s)
-    expect told(frank) == [is_put_off, "Q1 and Q2 moved to Tue, Mar 2, 10:00 PM."]
+    expect told(frank) == [moved_heading, "Q1 and Q2 moved to Tue, Mar 2, 10:00 PM."]
     expect editors(team, q1) == ["frank"] and editors(team, q2) == ["frank"]
   })
 }

@@ -96,8 +96,8 @@ pub fn Question.terms(self) -> Terms {
 // decision since it was sent.
 pub fn Question.open_send_back(self) -> SendBack? {
   latest = try @send_back
-  is_open = @awaits_answer() and latest.is_after_go_ahead == (@built is not none)
-  if is_open and latest.reply is none { latest } else { none }
+  is_decided_since = not @awaits_answer() or latest.is_after_go_ahead != (@built is not none)
+  if is_decided_since or latest.reply is not none { none } else { latest }
 }
 
 // Whether the question awaits an answer, and nothing has happened to it since someone saw it.

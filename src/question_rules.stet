@@ -23,7 +23,7 @@ pub fn changes_properly(was: Question, new: Question, actor: Actor) -> Bool {
     and is_edited_properly(was, new, actor)
     and is_withdrawn_properly(was, new, actor)
     and is_finished_properly(was, new, actor)
-    and is_discussed_properly(was, new, actor)
+    and is_sent_back_or_replied_to_properly(was, new, actor)
 }
 
 // Whatever a mutation does within these rules, only a designer's answer can change a question's
@@ -63,8 +63,8 @@ pub proof fn an_own_option_is_taken_as_it_was_sent(was: Question, new: Question,
   spec is_as_it_stood = new.details == was.details and new.built == was.built
 
   // A send-back only opens as its designer sends it, and whatever happens next closes it.
-  claim if is_step and is_with_the_crew(new) and new != was {
-    not is_with_the_crew(was)
+  claim if is_step and has_open_send_back(new) and new != was {
+    not has_open_send_back(was)
       and actor.role is :designer
       and new.send_back?.stamp == actor.stamp
       and is_as_it_stood
@@ -74,7 +74,7 @@ pub proof fn an_own_option_is_taken_as_it_was_sent(was: Question, new: Question,
       and was.answer is none
       and new.answer is some(given)
       and not new.details.options.any(it => it.id == given.choice) {
-    is_with_the_crew(was)
+    has_open_send_back(was)
       and (actor.role is :foreman or actor.stamp.by == was.asked.by)
       and was.send_back?.objection.option is some(option)
       and given.accepted?.option == option
@@ -91,6 +91,12 @@ pub proof fn the_counts_miss_nothing(was: Question, new: Question, actor: Actor)
       and new.message_count
         == was.message_count + (if new.send_back == was.send_back { 0 } else { 1 })
   }
+}
+
+// These rules and the mutations agree on when a send-back is open. `Card.shows` says that the page
+// does too.
+pub proof fn open_means_one_thing(saved: Question) {
+  claim has_open_send_back(saved) == (saved.open_send_back() is not none)
 }
 
 spec fn has_stamp(saved: Question, stamp: Stamp) -> Bool {
@@ -126,7 +132,7 @@ fn is_answered_properly(was: Question, new: Question, actor: Actor) -> Bool {
 
 fn is_accepted_properly(was: Question, new: Question, actor: Actor) -> Bool {
   is_asker_or_foreman(was, actor)
-    and is_with_the_crew(was)
+    and has_open_send_back(was)
     and was.send_back is some(sent)
     and new.answer is some(given)
     and given.accepted?.option == sent.objection.option
@@ -141,7 +147,7 @@ fn goes_ahead_properly(was: Question, new: Question, actor: Actor) -> Bool {
   actor.role is :foreman
     and new.built == actor.stamp
     and actor.stamp.at >= was.details.deadline
-    and (new.reason is not none or not is_with_the_crew(was))
+    and (new.reason is not none or not has_open_send_back(was))
     and new.answer is none
 }
 
@@ -152,15 +158,15 @@ fn is_edited_properly(was: Question, new: Question, actor: Actor) -> Bool {
     and not changes.between(was.details, new.details).is_empty()
     and new.details.deadline >= was.details.deadline
     and new.details.deadline > actor.stamp.at
-    and if is_with_the_crew(was) {
+    and if has_open_send_back(was) {
       grants_the_time(was, new)
     } else {
-      not has_lookalikes(new.details) or is_put_off(was, new, actor)
+      not has_lookalikes(new.details) or foreman_moves_only_the_deadline(was, new, actor)
     }
 }
 
 // An earlier release may have saved two options that read the same, which mustn't hold up a night.
-fn is_put_off(was: Question, new: Question, actor: Actor) -> Bool {
+fn foreman_moves_only_the_deadline(was: Question, new: Question, actor: Actor) -> Bool {
   actor.role is :foreman
     and new.details == Details { ..was.details, deadline: new.details.deadline }
 }
@@ -193,8 +199,8 @@ fn is_finished_properly(was: Question, new: Question, actor: Actor) -> Bool {
     and (was.built is none or given.choice != was.details.fallback)
 }
 
-// Whether it has a send-back that's still open.
-pub fn is_with_the_crew(saved: Question) -> Bool {
+// The rules' own test of what `Question.open_send_back` finds.
+pub fn has_open_send_back(saved: Question) -> Bool {
   saved.send_back is some(sent)
     and sent.reply is none
     and saved.answer is none
@@ -202,10 +208,10 @@ pub fn is_with_the_crew(saved: Question) -> Bool {
     and sent.is_after_go_ahead == (saved.built is not none)
 }
 
-fn is_discussed_properly(was: Question, new: Question, actor: Actor) -> Bool {
+fn is_sent_back_or_replied_to_properly(was: Question, new: Question, actor: Actor) -> Bool {
   if new.send_back == was.send_back { return new.message_count == was.message_count }
   new.message_count == was.message_count + 1
-    and if is_with_the_crew(was) {
+    and if has_open_send_back(was) {
       is_replied_to_properly(was, new, actor)
     } else {
       is_sent_back_properly(was, new, actor)
@@ -227,7 +233,7 @@ fn is_sent_back_properly(was: Question, new: Question, actor: Actor) -> Bool {
   sent = new.send_back else return false
   actor.role is :designer
     and sent.stamp == actor.stamp
-    and is_with_the_crew(new)
+    and has_open_send_back(new)
     and new == Question { ..was, send_back: sent, message_count: new.message_count }
     and not (sent.objection.option is some(own) and reads_like_an_option(was.details, own))
     and (sent.objection.deadline is none or asks_for_time_properly(was, sent))

@@ -32,7 +32,7 @@ pub spec fn belongs_on(shelf: Shelf, saved: Question) -> Bool {
   is_settled = saved.answer is not none and (is_confirmed or saved.finished is not none)
   match shelf {
     :log => true
-    :open => saved.withdrawn is none and not is_settled
+    :desk => saved.withdrawn is none and not is_settled
     :built_then_answered => saved.built is not none and saved.answer is not none
   }
 }

@@ -45,14 +45,15 @@ pub data Revision {
 }
 
 // The lists that a store's questions are kept in, so that a screen needn't read its whole history.
-pub type Shelf = log | open | built_then_answered
+// The desk's has those that await an answer, or have something left to build.
+pub type Shelf = log | desk | built_then_answered
 
 fn is_on(shelf: Shelf, saved: Question) -> Bool {
   claim result == shelf_proofs.belongs_on(shelf, saved)
 
   match shelf {
     :log => true
-    :open => saved.awaits_answer() or (saved.has_work() and saved.finished is none)
+    :desk => saved.awaits_answer() or (saved.has_work() and saved.finished is none)
     :built_then_answered => saved.built is not none and saved.answer is not none
   }
 }

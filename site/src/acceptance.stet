@@ -6,14 +6,16 @@ import ../../share/hours { in_hours }
 import ../../src/card { Card }
 import ../../src/send_backs
 import ./exchange { Exchange }
-import ./parts { is_sent_back, terms_of }
+import ./parts { has_open_send_back, terms_of }
 import ./stopped { Heading, Setback, Stopped, WayOn, setback_from }
 
 // The question as it was when the button was pressed, since that's the option that they agree to.
 var proposed: Card? = none
 
 fn can_accept(card: Card) -> Bool {
-  card.allowed.has(:respond) and is_sent_back(card) and card.send_back?.objection.option is not none
+  card.allowed.has(:respond)
+    and has_open_send_back(card)
+    and card.send_back?.objection.option is not none
 }
 
 pub view AcceptButton(card: Card) {

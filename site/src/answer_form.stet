@@ -8,7 +8,7 @@ import ../../src/card { Card }
 import ../../src/decisions
 import ./options { OptionList, OptionText }
 import ./overtaken { Overtaken, reading_of }
-import ./parts { awaits_answer, is_sent_back }
+import ./parts { awaits_answer, has_open_send_back }
 import ./send_back_form { SendBackForm, draft_name }
 
 pub view AnswerForm(card: Card) {
@@ -48,7 +48,7 @@ pub view AnswerForm(card: Card) {
         <div class="row">
           <button class.primary={not @is_sending_back}>"Send answer"</button>
           <small class="muted">"An answer is final."</small>
-          if not @is_sending_back and not is_sent_back(card) {
+          if not @is_sending_back and not has_open_send_back(card) {
             <button type="button" class="end" on.click={@is_sending_back = true}>
               <Icon name={icons.corner_up_left}/>"Send it back instead"
             </button>

@@ -3,7 +3,7 @@ import icons { Icon }
 import widgets/dialog
 import ../../src/card { Card }
 import ../../src/upkeep
-import ./parts { is_sent_back }
+import ./parts { has_open_send_back }
 
 pub view FinishButton(card: Card) {
   fn finish(built: Str) {
@@ -46,7 +46,7 @@ pub view ReviseButtons(card: Card) {
   }
 }
 
-pub fn can_edit(card: Card) -> Bool { can_withdraw(card) and not is_sent_back(card) }
+pub fn can_edit(card: Card) -> Bool { can_withdraw(card) and not has_open_send_back(card) }
 
 fn can_withdraw(card: Card) -> Bool {
   card.status is :waiting | :overdue and card.allowed.has(:revise)

@@ -6,7 +6,7 @@ import ../../src/card { Card }
 import ./crew_actions { FinishButton }
 import ./exchange { Requests }
 import ./go_ahead { GoAheadButton }
-import ./parts { StatusBadge, day_and_time, is_sent_back, reference }
+import ./parts { StatusBadge, day_and_time, has_open_send_back, reference }
 
 pub view DeskRow(card: Card, shows_send_back: Bool) {
   <li class="desk-row is-{card.status.name}">
@@ -14,7 +14,7 @@ pub view DeskRow(card: Card, shows_send_back: Bool) {
       <a href="/questions/{card.id}">{card.details.title}</a>
       <small class="muted about">
         <span>{reference(card)}</span>
-        if is_sent_back(card) { <StatusBadge status={card.status}/> }
+        if has_open_send_back(card) { <StatusBadge status={card.status}/> }
         if card.photo_count > 0 {
           <span class="extra">
             <Icon name={icons.camera}/>{card.photo_count.with_noun("photo", "photos")}

@@ -10,7 +10,7 @@ import ../../src/desk
 import ../../src/shops
 import ./desk_row { DeskRow }
 import ./layout { Shell }
-import ./parts { day_and_time, is_sent_back }
+import ./parts { day_and_time, has_open_send_back }
 import ./shops_screen { NoShops }
 
 const designer_piles: List<Status> = [:overdue, :waiting, :built]
@@ -59,7 +59,7 @@ view DeskScreen(edit shop: Text = "") at "/" in Shell {
     <p class="empty"><Icon name={icons.circle_check}/>"All clear. No question is waiting."</p>
   } else {
     <Figures cards={@cards}/>
-    sent_back = @cards.filter(is_sent_back)
+    sent_back = @cards.filter(has_open_send_back)
     if @me.role is not :designer {
       <Pile
         id="sent_back"
@@ -76,7 +76,7 @@ view DeskScreen(edit shop: Text = "") at "/" in Shell {
         title={status.label}
         tone={status.tone}
         hint={explanation(status)}
-        cards={@cards.filter(card => card.status == status and not is_sent_back(card))}
+        cards={@cards.filter(card => card.status == status and not has_open_send_back(card))}
       />
     }
     if @me.role is :designer {

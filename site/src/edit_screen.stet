@@ -8,7 +8,7 @@ import ../../src/upkeep
 import ./crew_actions { can_edit }
 import ./layout { Shell }
 import ./outcome { Outcome }
-import ./parts { is_sent_back, reference }
+import ./parts { has_open_send_back, reference }
 import ./question_fields { QuestionFields }
 
 view EditScreen(id: Text) at "/questions/{id}/edit" in Shell {
@@ -21,7 +21,7 @@ view EditScreen(id: Text) at "/questions/{id}/edit" in Shell {
   } else {
     <Outcome card={@card}/>
     <p>
-      if is_sent_back(@card) {
+      if has_open_send_back(@card) {
         "This question has been sent back, and can't be edited until the crew replies. "
       } else {
         "You can't edit this question. "

@@ -17,7 +17,9 @@ pub fn reference(card: Card) -> Text {
 }
 
 pub fn awaits_answer(card: Card) -> Bool { card.status is :waiting | :overdue | :built }
-pub fn is_sent_back(card: Card) -> Bool { card.send_back?.is_open == true }
+
+// This is the server's word, from `Question.open_send_back`.
+pub fn has_open_send_back(card: Card) -> Bool { card.send_back?.is_open == true }
 
 // What a decision about this card is sent with.
 pub fn terms_of(card: Card) -> Terms {

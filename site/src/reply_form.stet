@@ -3,14 +3,14 @@ import widgets/toasts
 import ../../src/card { Card }
 import ../../src/send_backs
 import ./overtaken { Overtaken, reading_of }
-import ./parts { day_and_time, is_sent_back }
+import ./parts { day_and_time, has_open_send_back }
 
 pub view ReplyForm(card: Card) {
   // A reply that's been begun stays, with what was typed, even if someone else closes the
   // send-back.
   var has_begun = false
 
-  if card.allowed.has(:respond) and (is_sent_back(card) or @has_begun) {
+  if card.allowed.has(:respond) and (has_open_send_back(card) or @has_begun) {
     <Reply card={card} has_begun={edit @has_begun}/>
   }
 }
@@ -37,7 +37,7 @@ view Reply(card: Card, edit has_begun: Bool) {
     </div>
     if @reading.is_overtaken {
       <Overtaken card={card} reading={@reading}/>
-    } else if is_sent_back(card) {
+    } else if has_open_send_back(card) {
       // These are buttons, since a ticked box would still be ticked for a later send-back's time.
       <div class="row">
         <button name="grants_time" value="false">"Send reply"</button>

@@ -6,7 +6,7 @@ import ../../src/card { Card }
 import ../../src/send_backs
 import ./layout { Field }
 import ./overtaken { Overtaken, reading_of }
-import ./parts { is_sent_back }
+import ./parts { has_open_send_back }
 
 pub const draft_name = "send-back"
 
@@ -67,7 +67,7 @@ pub view SendBackForm(card: Card, reading: reading_of, on.sent, on.cancel) {
     </small>
     if reading.is_overtaken {
       <Overtaken card={card} reading={reading}/>
-    } else if is_sent_back(card) {
+    } else if has_open_send_back(card) {
       <p>"You can send this once the crew has replied."</p>
     }
     <footer>
@@ -80,7 +80,7 @@ pub view SendBackForm(card: Card, reading: reading_of, on.sent, on.cancel) {
       >
         "Cancel"
       </button>
-      if not reading.is_overtaken and not is_sent_back(card) {
+      if not reading.is_overtaken and not has_open_send_back(card) {
         <button class="primary">"Send it back"</button>
       }
     </footer>
