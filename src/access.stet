@@ -8,7 +8,7 @@ import ../share/roles { Role }
 import ./changes { Changes }
 import ./question { Question }
 import ./shelf_proofs { is_shelved, shelved }
-import ./state { Comment, Photo, Revision, Shelf, Shop, State }
+import ./state { Comment, HistoryStep, Photo, Shelf, Shop, State }
 
 // To discuss is to add a comment or a photo. To respond is to reply to a send-back, or to accept
 // its option. What's put off is a store's night.
@@ -169,32 +169,32 @@ pub fn comments(db: State, user: User, question_id: Str) -> List<(Text, Comment)
 }
 
 // A question's edits and messages, from the oldest on.
-pub fn revisions(db: State, user: User, question_id: Str) -> List<Revision> {
+pub fn history(db: State, user: User, question_id: Str) -> List<HistoryStep> {
   claim succeeds == (open_to(db, user, question_id, :read) is not none)
   claim if succeeds {
     every position: Int {
-      if revision_at(db, question_id, position) is some(it) {
+      if step_at(db, question_id, position) is some(it) {
         any listed in result { identical(listed, it) }
       }
     }
   }
 
   (viewer, saved) = question(db, user, question_id, :read)
-  rows = db.revisions.all().under(question_id).to_list()
+  rows = db.history.all().under(question_id).to_list()
   kept = rows.filter_map(row => copy (try row.1.read(viewer.reader)))
   stamp = saved.undetailed_edit else return kept
-  [Revision { stamp, changes: Changes {} }] + kept
+  [HistoryStep { stamp, changes: Changes {} }] + kept
 }
 
-pub fn Viewer.revision(self, db: State, question_id: Str, position: Int) -> Revision? {
-  stored = try db.revisions.get((question_id, position))
+pub fn Viewer.history_step(self, db: State, question_id: Str, position: Int) -> HistoryStep? {
+  stored = try db.history.get((question_id, position))
   copy (try stored.read(@reader))
 }
 
 // One of a question's saved edits or messages, whoever is asking.
-pub spec fn revision_at(db: State, id: Str, position: Int) -> Revision? {
+pub spec fn step_at(db: State, id: Str, position: Int) -> HistoryStep? {
   reader = private_rows.read_as((try db.questions.row(id)).owner)
-  stored = try db.revisions.row((id, position))
+  stored = try db.history.row((id, position))
   copy (try stored.read(reader))
 }
 

@@ -211,7 +211,8 @@ test "a reply that's too late to grant the time stays in its form, and can go wi
     expect team.card(id).send_back?.is_open == true
     wait(1s)
     fay.click("Send reply")
-    expect team.card(id).details == which_trim() and team.edits(id).all(it => it.changes.is_empty())
+    expect team.card(id).details == which_trim()
+      and team.history(id).all(it => it.changes.is_empty())
 
     frank = team.frank.open_tab("/")
     expect frank.texts(css(".pile h2")) == ["Deadline passed"]

@@ -25,7 +25,7 @@ test "a send-back is saved whole and once, after a reload or whatever the networ
     dana.set_network(each(:ok, :lost_request(1), :lost_reply(1)), only: "/_calls/send_backs/send")
     press_send(dana)
     expect becomes_true(30s, () => dana.address() == "/")
-    expect trim.team.edits(trim.id) is [only]
+    expect trim.team.history(trim.id) is [only]
       and only.message == :sent_back(Objection { ..steel, deadline: tuesday_night })
     dana.click("Which trim?")
     expect dana.is_visible("Send answer") and not dana.is_visible("Send it back instead")
@@ -48,7 +48,7 @@ test "a refused send-back says why at its field, and a canceled one doesn't come
     expect dana.texts(css(".field-error")) == [Text(why)] and dana.is_focused(field)
     dana.click("Cancel")
     dana.reload()
-    expect not dana.is_visible(note) and trim.team.edits(trim.id).is_empty()
+    expect not dana.is_visible(note) and trim.team.history(trim.id).is_empty()
   })
 }
 

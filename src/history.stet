@@ -4,7 +4,7 @@ import server/backend { User }
 import ./access
 import ./card { Event, event }
 import ./changes { Changes }
-import ./state { Message, Revision, State }
+import ./state { HistoryStep, Message, State }
 
 // One with no message is an edit. Its `changes` are empty only if it's from before they were kept.
 pub data Entry { event: Event, changes: Changes, message: Message?, is_after_go_ahead: Bool }
@@ -14,7 +14,7 @@ export query entries(user: User, db: State, id: Text) -> List<Entry> {
   claim succeeds == (access.open_to(db, user, id, :read) is not none)
   claim if succeeds {
     every position: Int {
-      if access.revision_at(db, id, position) is some(saved) {
+      if access.step_at(db, id, position) is some(saved) {
         any entry in result {
           entry.event.at == saved.stamp.at
             and entry.changes == saved.changes
@@ -25,8 +25,8 @@ export query entries(user: User, db: State, id: Text) -> List<Entry> {
     }
   }
 
-  access.revisions(db, user, id).map(it => {
-    Revision { stamp, changes, message, is_after_go_ahead } = it
+  access.history(db, user, id).map(it => {
+    HistoryStep { stamp, changes, message, is_after_go_ahead } = it
     Entry { event: event(db, stamp), changes, message, is_after_go_ahead }
   })
 }

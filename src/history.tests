@@ -96,11 +96,11 @@ test "many edits stay in order and with their own question, and only its team ca
     team = high_street()
     (id, other) = (team.ask(which_trim(title: "0")), team.ask())
     for n in 1..=12 { team.revise(id, which_trim(title: "{n}")) }
-    expect team.edits(id).map(entry => copy entry.changes) == List.filled_by(12, n => {
+    expect team.history(id).map(entry => copy entry.changes) == List.filled_by(12, n => {
       Changes { title: changes.Change { was: "{n}", became: "{n + 1}" } }
     })
 
-    expect team.edits(other).is_empty()
+    expect team.history(other).is_empty()
     expect joined("otto").send(Server.history.entries(id)) fails e and e.kind is :not_found
   })
 }
@@ -115,7 +115,7 @@ test "an edit whose reply was lost is in the history once" {
     tab.click("Save")
     if each(false, true) { tab.reload() }
     wait(1m)
-    expect team.edits(id).size == 1 and not tab.screen().contains("You typed this earlier")
+    expect team.history(id).size == 1 and not tab.screen().contains("You typed this earlier")
   })
 }
 

@@ -11,7 +11,7 @@ import ../share/roles { Role }
 import ./access
 import ./mail_settings { Mailer }
 import ./question { Question }
-import ./state { Revision, Shop, database }
+import ./state { HistoryStep, Shop, database }
 
 pub type Topic = asked | edited | built | answered | sent_back | replied | accepted
 
@@ -71,7 +71,7 @@ fn send(mailer: Mailer, site_url: Href, news: News) {
   member = database.members().get(news.user_id) else return
   (viewer, saved) = access.question_to_mail(database.state(), member, news.question_id) else return
   step = if news.position is some(position) {
-    viewer.revision(database.state(), news.question_id, position)
+    viewer.history_step(database.state(), news.question_id, position)
   } else {
     none
   }
@@ -95,7 +95,7 @@ fn send(mailer: Mailer, site_url: Href, news: News) {
 
 // Returns a headline and a body, or none if the news has gone stale while it waited to be sent.
 // What someone wrote never goes stale.
-fn wording(topic: Topic, saved: Question, step: Revision?) -> (Text, Text)? {
+fn wording(topic: Topic, saved: Question, step: HistoryStep?) -> (Text, Text)? {
   match topic {
     :asked | :edited if saved.is_undecided() =>
       (if topic is :asked { "New question" } else { "Edited" }, stakes(saved))

@@ -6,7 +6,7 @@ import ./changes { Change, Changes }
 import ./question { Question, Stamp }
 import ./question_rules { Actor, changes_properly, has_open_send_back }
 import ./shelf_proofs { belongs_on, question_at }
-import ./state { Revision, State, revision_between }
+import ./state { HistoryStep, State, step_between }
 
 pub spec fn is_due_before(saved: Question, until: Moment) -> Bool {
   saved.answer is none
@@ -27,9 +27,9 @@ pub spec fn is_held(saved: Question, until: Moment) -> Bool {
 pub spec fn is_kept(before: State, after: State, id: Text) -> Bool {
   opaque
   identical(after.questions.row(id), before.questions.row(id))
-    and after.revisions.count_in(:under(id)) == before.revisions.count_in(:under(id))
+    and after.history.count_in(:under(id)) == before.history.count_in(:under(id))
     and every position: Int {
-      identical(after.revisions.row((id, position)), before.revisions.row((id, position)))
+      identical(after.history.row((id, position)), before.history.row((id, position)))
     }
 }
 
@@ -51,13 +51,18 @@ pub spec fn is_moved_or_kept(
   new.details == Details { ..was.details, deadline: until }
     and new.edit_count == was.edit_count + 1
     and new == Question { ..was, details: new.details, edit_count: new.edit_count }
-    and adds_to_history(before, after, id, Private(shop_id, Revision { stamp, changes }))
+    and adds_to_history(before, after, id, Private(shop_id, HistoryStep { stamp, changes }))
 }
 
-spec fn adds_to_history(before: State, after: State, id: Text, entry: Private<Revision>) -> Bool {
-  next = before.revisions.count_in(:under(id))
+spec fn adds_to_history(
+  before: State,
+  after: State,
+  id: Text,
+  entry: Private<HistoryStep>,
+) -> Bool {
+  next = before.history.count_in(:under(id))
   0 <= next <= Int.max_value() and every position: Int {
-    (was, new) = (before.revisions.row((id, position)), after.revisions.row((id, position)))
+    (was, new) = (before.history.row((id, position)), after.history.row((id, position)))
     if position == next { was is none and new == entry } else { identical(new, was) }
   }
 }
@@ -98,7 +103,7 @@ pub spec fn is_kept_or_edited(
     or (question_at(before, shop_id, id) is some(was)
       and question_at(after, shop_id, id) is some(new)
       and (if changes_properly(was, new, actor) returns is_proper { is_proper })
-      and revision_between(before.questions.row(id), after.questions.row(id), actor) is some(entry)
+      and step_between(before.questions.row(id), after.questions.row(id), actor) is some(entry)
       and adds_to_history(before, after, id, entry))
 }
 

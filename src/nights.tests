@@ -27,14 +27,14 @@ test "each undecided question moves by one edit, in the foreman's name, which is
       card = team.card(was.id)
       expect card.status is :waiting
         and card.details == Details { ..was.details, deadline: tuesday_night }
-      [entry] = team.edits(was.id) else panic("there's one edit")
+      [entry] = team.history(was.id) else panic("there's one edit")
       expect entry.event.by == "frank" and monday_at_nine <= entry.event.at < monday_at_nine + 1m
       expect entry.message is none
         and entry.changes
           == Changes { deadline: Change { was: was.details.deadline, became: tuesday_night } }
     }
 
-    expect team.card(monday.grout) == were[3] and team.edits(monday.grout).is_empty()
+    expect team.card(monday.grout) == were[3] and team.history(monday.grout).is_empty()
 
     wait_until(tuesday_night - 1s)
     for foreman in [team.frank, monday.flo] {
@@ -80,7 +80,7 @@ test "a question that's sent back keeps its deadline until the crew has replied"
 
     // Q3 isn't due until later, so it isn't its send-back that holds it.
     expect team.frank.send(monday.putting_off(tonight + 1h)) == Report { moved: [1], held: [2] }
-    expect team.card(q2) == was and team.edits(q2).size == 1
+    expect team.card(q2) == was and team.history(q2).size == 1
 
     team.frank.send(team.replying(q2, "We're off tonight"))
     expect team.frank.send(monday.putting_off(tonight + 1h)) == Report { moved: [2] }

@@ -40,7 +40,7 @@ test "a question that the old program saved can be put off, after the edit that 
   play_on_old_data(before_edit_history, (team, id) => {
     until = team.card(id).details.deadline + 24h
     expect team.frank.send(Server.nights.put_off(team.shop_id, until)).moved == [1]
-    expect team.edits(id).map(entry => entry.changes.deadline?.became) == [none, until]
+    expect team.history(id).map(entry => entry.changes.deadline?.became) == [none, until]
   })
 }
 

@@ -129,7 +129,7 @@ test "of two send-backs and a go-ahead at the same time, only one is saved" {
       expect replies.count(reply => reply.contains("overtaken")) == 2
       is_built = replies[2].status() == 200
       expect (team.card(id).built is not none) == is_built
-      expect team.edits(id).size == if is_built { 0 } else { 1 }
+      expect team.history(id).size == if is_built { 0 } else { 1 }
     })
   })
 }
@@ -150,7 +150,7 @@ test "a refused send-back leaves no trace, and a withdrawal ends one that was sa
       expect person.send(team.sending_back(id, objection)) fails e and e.message.contains(why)
     }
 
-    expect team.edits(id).is_empty() and mailed(since).is_empty()
+    expect team.history(id).is_empty() and mailed(since).is_empty()
     team.dana.send(team.sending_back(id, Objection { ..steel, deadline: Clock.now() + 336h }))
     team.fay.send(Server.upkeep.withdraw(id, which_trim()))
     for person in [team.fay, team.frank, team.dana, team.manager] {

@@ -241,7 +241,7 @@ test "the page's own retry of a press gets that press's report" {
 }
 
 fn editors(team: Team, id: Str) -> List<Text> {
-  team.edits(id).filter(entry => entry.message is none).map(entry => copy entry.event.by)
+  team.history(id).filter(entry => entry.message is none).map(entry => copy entry.event.by)
 }
 
 // What the foreman does about a press that has had no response.

@@ -30,14 +30,14 @@ pub data Question {
   number: Int,  // from 1 at each store
   details: Details,
   asked: Stamp,
-  // from before `State.revisions` kept each edit, and never set now
+  // from before `State.history` kept each edit, and never set now
   undetailed_edit: Stamp? = none,
   withdrawn: Stamp? = none,
   built: Stamp? = none,  // when the foreman went ahead with the fallback
   reason: Note? = none,  // and why, which they have to give if it was sent back
   answer: Answer? = none,
   finished: Stamp? = none,      // when the crew had built the answer
-  send_back: SendBack? = none,  // only the latest, since `State.revisions` keeps them all
+  send_back: SendBack? = none,  // only the latest, since `State.history` keeps them all
 
   // These tell whether anything has happened since someone saw it, even an edit that was undone.
   edit_count: Int = 0,     // leaves out any that an earlier release saved

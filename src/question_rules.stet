@@ -44,7 +44,7 @@ pub proof fn only_a_late_answer_causes_rework(was: Question, new: Question, acto
 }
 
 // Within these rules, a question's history never blames the wrong person or gives the wrong time,
-// and every step is stamped. An edit's stamp is in `State.revisions`, which has rules of its own.
+// and every step is stamped. An edit's stamp is in `State.history`, which has rules of its own.
 pub proof fn the_history_is_true(was: Question, new: Question, actor: Actor) {
   claim if changes_properly(was, new, actor) {
     every stamp: Stamp {

@@ -9,7 +9,7 @@ import ./changes { Changes }
 import ./news_mail { announce }
 import ./question { Reply }
 import ./refusals { explain }
-import ./state { Revision, State, stamp }
+import ./state { HistoryStep, State, stamp }
 
 export mutation send(
   user: User,
@@ -24,16 +24,16 @@ export mutation send(
     fail explain(db, saved.details, why)
   }
 
-  revision = Revision {
+  step = HistoryStep {
     stamp: stamp(tx),
     changes: Changes {},
     message: :sent_back(objection),
     is_after_go_ahead: saved.built is not none,
   }
 
-  key = db.next_revision(id)
+  key = db.next_step_key(id)
   db.questions.put(id, Private(viewer.shop_id(), sent))
-  db.revisions.insert(key, Private(viewer.shop_id(), revision))
+  db.history.insert(key, Private(viewer.shop_id(), step))
   announce(edit tx, :sent_back, viewer.shop, id, sent, position: key.1)
 }
 
@@ -51,16 +51,16 @@ export mutation reply(
     fail explain(db, saved.details, why)
   }
 
-  revision = Revision {
+  step = HistoryStep {
     stamp: stamp(tx),
     changes: changes.between(saved.details, replied.details),
     message: :replied(text),
     is_after_go_ahead: saved.built is not none,
   }
 
-  key = db.next_revision(id)
+  key = db.next_step_key(id)
   db.questions.put(id, Private(viewer.shop_id(), replied))
-  db.revisions.insert(key, Private(viewer.shop_id(), revision))
+  db.history.insert(key, Private(viewer.shop_id(), step))
   announce(edit tx, :replied, viewer.shop, id, replied, position: key.1)
 }
 

@@ -25,7 +25,9 @@ test "only the store's designer sends a question back, and that changes nothing 
       and sent.event.by == "dana"
       and sent.is_open
     expect Card { ..after, send_back: none, message_count: 0 } == before
-    expect team.edits(id) is [only] and only.message == :sent_back(gap) and only.changes.is_empty()
+    expect team.history(id) is [only]
+      and only.message == :sent_back(gap)
+      and only.changes.is_empty()
   })
 }
 
@@ -37,7 +39,7 @@ test "while a send-back is open, there's no edit and no second one" {
       and e.message.contains("has to reply first")
     expect dirk.send(team.sending_back(id, steel)) fails e
       and e.message.contains("has to reply first")
-    expect team.edits(id).size == 1
+    expect team.history(id).size == 1
   })
 }
 
@@ -94,7 +96,7 @@ test "a designer can't ask for a time that has gone, or for any once the fallbac
     expect team.dana.send(team.sending_back(id, gap)) fails e
       and e.message.contains("can't ask for more time")
     team.dana.send(team.sending_back(id, steel))
-    expect team.card(id).send_back?.is_open == true and team.edits(id)[0].is_after_go_ahead
+    expect team.card(id).send_back?.is_open == true and team.history(id)[0].is_after_go_ahead
   })
 }
 
@@ -121,7 +123,7 @@ test "a reply hands the question back, to be edited or sent back again" {
       and e.message.contains("no open send-back")
     team.revise(id, which_trim(["Oak", "Elm"]))
     dirk.send(team.sending_back(id, gap))
-    expect team.edits(id).map(it => (copy it.event.by, copy it.message)) == [
+    expect team.history(id).map(it => (copy it.event.by, copy it.message)) == [
       ("dana", some(:sent_back(steel))),
       ("frank", some(:replied("No steel"))),
       ("fay", none),
@@ -140,12 +142,12 @@ test "a reply grants the time only if it says so, and only until that time has c
     if grants_time and not is_in_time {
       before = team.card(id)
       expect team.fay.send(replying) fails e and e.message.contains("can't be granted")
-      expect team.card(id) == before and team.edits(id).size == 1
+      expect team.card(id) == before and team.history(id).size == 1
     } else {
       team.fay.send(replying)
       deadline = if grants_time { tuesday_night } else { tonight }
       expect team.card(id).details == Details { ..which_trim(), deadline }
-      expect team.edits(id)[1].changes.is_empty() != grants_time
+      expect team.history(id)[1].changes.is_empty() != grants_time
     }
   })
 }

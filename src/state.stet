@@ -37,7 +37,7 @@ pub type Message = sent_back(Objection) | replied(Note)
 
 // A step in a question's history that can happen more than once: an edit, or a message. A reply
 // that grants the time is both.
-pub data Revision {
+pub data HistoryStep {
   stamp: Stamp,
   changes: Changes,
   message: Message? = none,
@@ -90,10 +90,10 @@ pub type State {
 
   // By their question's id, and then how many it had before. They're kept apart from the question,
   // so that no number of edits or messages slows the desk or a decision.
-  pub revisions: store.Table<(Text, Int), Private<Revision>> = store.Table(),
+  pub history: store.Table<(Text, Int), Private<HistoryStep>> = store.Table(),
 }
 
-pub State is store.Tables
+pub State is store.Tables { history as "revisions" }
 
 pub const database = saved_state.Database<State>.new()
 
@@ -115,7 +115,7 @@ pub State is saved_state.Stored {
   // This runs after every change, whichever mutation, job or sign-up made it. If a rule is broken,
   // nothing is saved. state.tests breaks each on purpose.
   fn rules(before: State, after: State, edit tx: saved_state.Tx) {
-    State { names, shops, questions, comments, photos, revisions } = after
+    State { names, shops, questions, comments, photos, history } = after
     is_manager = tx.role >= Role.manager.rank()
 
     only_own_name = names.all_changes(before.names, (member_id, _, _) => member_id == tx.user_id)
@@ -168,18 +168,18 @@ pub State is saved_state.Stored {
     proved require kept_handover
 
     all_recorded = questions.all_changes(before.questions, (id, was, new) => {
-      due = revision_between(was, new, actor) else return true
-      revisions.get(before.next_revision(id)) == due
+      due = step_between(was, new, actor) else return true
+      history.get(before.next_step_key(id)) == due
     })
 
     kept_recorded =
       tx.keeps_rule("each edit or message is added to its question's history", all_recorded)
     proved require kept_recorded
 
-    all_true = revisions.all_changes(before.revisions, (key, was, new) => {
+    all_true = history.all_changes(before.history, (key, was, new) => {
       was is none
-        and key == before.next_revision(key.0)
-        and new == revision_between(before.questions.get(key.0), questions.get(key.0), actor)
+        and key == before.next_step_key(key.0)
+        and new == step_between(before.questions.get(key.0), questions.get(key.0), actor)
     })
 
     kept_true = tx.keeps_rule("a history has only real steps, in order and for good", all_true)
@@ -228,17 +228,17 @@ pub State is saved_state.Stored {
 
 // What a change to a question has to add to its history, or none if it's neither an edit nor a
 // message.
-pub fn revision_between(
+pub fn step_between(
   old_row: Private<Question>?,
   new_row: Private<Question>?,
   actor: Actor,
-) -> Private<Revision>? {
+) -> Private<HistoryStep>? {
   (earlier, row) = (try old_row, try new_row)
   was = try earlier.read(private_rows.read_as(earlier.owner))
   new = try row.read(private_rows.read_as(row.owner))
   message = if new.send_back == was.send_back { none } else { latest_message(new) }
   if new.details == was.details and message is none { return none }
-  Private(row.owner, Revision {
+  Private(row.owner, HistoryStep {
     stamp: actor.stamp,
     changes: changes.between(was.details, new.details),
     message,
@@ -251,8 +251,8 @@ fn latest_message(saved: Question) -> Message? {
   if sent.reply is some(reply) { :replied(reply.text) } else { :sent_back(sent.objection) }
 }
 
-pub fn State.next_revision(self, question_id: Str) -> (Text, Int) {
-  (Text(question_id), @revisions.count_under(question_id))
+pub fn State.next_step_key(self, question_id: Str) -> (Text, Int) {
+  (Text(question_id), @history.count_under(question_id))
 }
 
 pub fn State.is_name_taken(self, name: Str, by_other_than: Str) -> Bool {

@@ -21,7 +21,7 @@ fn is_allowed(
   before.shops.insert("high", shop)
   before.shops.insert("quay", high_street)
   before.questions.insert("pipe", Private("high", saved))
-  before.revisions.insert(("pipe", 0), Private("high", typo_fix))
+  before.history.insert(("pipe", 0), Private("high", typo_fix))
   before.comments.insert(("pipe", "1"), Private("high", Comment { stamp: by_frank, text: "50 mm" }))
   before.photos.insert(("pipe", "0"), photo_by(Stamp { by: "lee", at: due }))  // who has since left
   before.photos.insert(("pipe", "1"), photo_by(early))
@@ -70,7 +70,7 @@ test "no store gets a name that reads like another's, but it can keep the one th
 // Returns whether the rules let whoever made the stamp turn one question into the other. If that's
 // an edit or a message, it's truly recorded.
 fn may_change(was: Question, new: Question, by: Stamp, role: Role) -> Bool {
-  revision = Revision {
+  step = HistoryStep {
     stamp: by,
     changes: changes.between(was.details, new.details),
     message: if new.send_back == was.send_back { none } else { latest_message(new) },
@@ -79,8 +79,8 @@ fn may_change(was: Question, new: Question, by: Stamp, role: Role) -> Bool {
 
   is_allowed(by.by, role, db => {
     db.questions.put("pipe", Private("high", new))
-    if new.details != was.details or revision.message is not none {
-      db.revisions.put(("pipe", 1), Private("high", revision))
+    if new.details != was.details or step.message is not none {
+      db.history.put(("pipe", 1), Private("high", step))
     }
   }, at: by.at, saved: was)
 }
@@ -207,12 +207,12 @@ test "an edit never brings the deadline forward, or leaves it in the past" {
   expect not may_change(asked, edited(swapped), by_frank, :foreman)
 }
 
-const typo_fix = Revision {
+const typo_fix = HistoryStep {
   stamp: early,
   changes: Changes { title: Change { was: "A pip", became: "A pipe is in the way" } },
 }
 
-const postponement = Revision {
+const postponement = HistoryStep {
   stamp: by_frank,
   changes: Changes { deadline: Change { was: due, became: due + 1h } },
 }
@@ -225,8 +225,8 @@ fn may_postpone(record: fn(edit State)) -> Bool {
   })
 }
 
-fn State.record(edit self, position: Int, revision: Revision, owner: Str = "high") {
-  @revisions.put(("pipe", position), Private(owner, revision))
+fn State.record(edit self, position: Int, step: HistoryStep, owner: Str = "high") {
+  @history.put(("pipe", position), Private(owner, step))
 }
 
 test "each edit is added to the end of its question's history, once" {
@@ -242,7 +242,7 @@ test "each edit is added to the end of its question's history, once" {
 
 test "an edit is recorded with who really made it, when, and all that it changed" {
   for stamp in [by_fay, early, Stamp { by: "frank", at: due + 1ms }] {
-    expect not may_postpone(db => db.record(1, Revision { ..postponement, stamp }))
+    expect not may_postpone(db => db.record(1, HistoryStep { ..postponement, stamp }))
   }
 
   for untrue in [
@@ -250,14 +250,14 @@ test "an edit is recorded with who really made it, when, and all that it changed
     Changes { deadline: Change { was: due + 1h, became: due } },
     Changes { ..postponement.changes, title: typo_fix.changes.title },
   ] {
-    expect not may_postpone(db => db.record(1, Revision { stamp: by_frank, changes: untrue }))
+    expect not may_postpone(db => db.record(1, HistoryStep { stamp: by_frank, changes: untrue }))
   }
 }
 
 test "nothing gets into a history without an edit that a person could see" (role: Role) {
   for was in [asked, built, answered] {
-    for revision in [postponement, Revision { stamp: by_frank, changes: Changes {} }] {
-      expect not is_allowed("frank", role, db => db.record(1, revision), saved: was)
+    for step in [postponement, HistoryStep { stamp: by_frank, changes: Changes {} }] {
+      expect not is_allowed("frank", role, db => db.record(1, step), saved: was)
     }
   }
 
@@ -267,11 +267,15 @@ test "nothing gets into a history without an edit that a person could see" (role
 }
 
 test "nothing in a history is altered or removed" (role: Role) {
-  expect not is_allowed("frank", role, db => db.revisions.remove(("pipe", 0)))
-  expect not is_allowed("frank", role, db => db.record(0, Revision { ..typo_fix, stamp: by_frank }))
+  expect not is_allowed("frank", role, db => db.history.remove(("pipe", 0)))
+  expect not is_allowed("frank", role, db => db.record(0, HistoryStep {
+    ..typo_fix,
+    stamp: by_frank,
+  }))
+
   expect not may_postpone(db => {
     db.record(1, postponement)
-    db.revisions.remove(("pipe", 0))
+    db.history.remove(("pipe", 0))
   })
 
   // Nor is the stamp that an earlier release left, and no other question gets one.
@@ -390,7 +394,7 @@ test "going ahead over a send-back takes a reason, which then never changes" {
 }
 
 test "a send-back is added to the history as it was written" {
-  entry = Revision { stamp: by_dana, changes: Changes {}, message: :sent_back(steel) }
+  entry = HistoryStep { stamp: by_dana, changes: Changes {}, message: :sent_back(steel) }
   expect not is_allowed(
     "dana",
     :designer,
@@ -398,8 +402,8 @@ test "a send-back is added to the history as it was written" {
   )
   for recorded in [
     entry,
-    Revision { ..entry, message: :sent_back(Objection { ..steel, option: none }) },
-    Revision { ..entry, is_after_go_ahead: true },
+    HistoryStep { ..entry, message: :sent_back(Objection { ..steel, option: none }) },
+    HistoryStep { ..entry, is_after_go_ahead: true },
   ] {
     expect is_allowed("dana", :designer, db => {
       db.questions.put("pipe", Private("high", sent_back))

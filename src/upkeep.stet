@@ -8,7 +8,7 @@ import ./changes
 import ./news_mail { announce }
 import ./question { Question }
 import ./refusals { explain }
-import ./state { Revision, State, stamp }
+import ./state { HistoryStep, State, stamp }
 
 export mutation revise(
   user: User,
@@ -35,9 +35,9 @@ pub fn save_edit(
   was: Question,
   edited: Question,
 ) {
-  revision = Revision { stamp: stamp(tx), changes: changes.between(was.details, edited.details) }
+  step = HistoryStep { stamp: stamp(tx), changes: changes.between(was.details, edited.details) }
   db.questions.put(id, Private(viewer.shop_id(), edited))
-  db.revisions.insert(db.next_revision(id), Private(viewer.shop_id(), revision))
+  db.history.insert(db.next_step_key(id), Private(viewer.shop_id(), step))
   announce(edit tx, :edited, viewer.shop, id, edited)
 }
 

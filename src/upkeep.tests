@@ -211,7 +211,7 @@ test "of two edits at the same time, one is saved whole and the other is refused
       expect replies[winner].status() == 200 and replies[loser].status() == 400
       expect replies[loser].contains("changed since you saw it")
       expect team.card(id).details == typed[winner]
-      expect team.edits(id) is [only]
+      expect team.history(id) is [only]
         and only.event.by == ["fay", "frank"][winner]
         and only.changes == changes.between(details, typed[winner])
     })

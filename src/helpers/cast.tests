@@ -73,7 +73,7 @@ pub fn Team.ask_about(self, title: Str, undo_hours: UndoHours, deadline: Moment 
 
 pub fn Team.card(self, id: Str) -> Card { @manager.send(Server.questions.one(id)) }
 
-pub fn Team.edits(self, id: Str) -> List<Entry> { @dana.send(Server.history.entries(id)) }
+pub fn Team.history(self, id: Str) -> List<Entry> { @dana.send(Server.history.entries(id)) }
 
 pub fn Team.terms(self, id: Str) -> Terms {
   Card { details, built, edit_count, message_count, .. } = @card(id)

@@ -72,4 +72,4 @@ pub fn Monday.ids(self) -> List<Text> { [copy @q1, copy @q2, copy @q3, copy @gro
 pub fn Monday.deadlines(self) -> List<Moment> { @ids().map(id => @team.card(id).details.deadline) }
 
 // How many edits and messages each question's history has.
-pub fn Monday.history_sizes(self) -> List<Int> { @ids().map(id => Int(@team.edits(id).size)) }
+pub fn Monday.history_sizes(self) -> List<Int> { @ids().map(id => Int(@team.history(id).size)) }
