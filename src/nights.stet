@@ -4,12 +4,12 @@ import calls
 import server/backend { Tx, User }
 import ../share/roles
 import ./access { Viewer }
+import ./history { save_step }
 import ./night_proofs { is_held, is_kept, is_kept_or_edited, is_moved_or_kept, moves }
 import ./question { Question }
 import ./question_rules { Actor }
 import ./shelf_proofs { question_at, questions_at }
 import ./state { State, stamp }
-import ./upkeep { save_edit }
 
 const longest_absence = 336h  // 14 days
 
@@ -114,7 +114,7 @@ fn move(
   claim stamp(tx) == stamp(old tx)
 
   moved = saved.put_off(until) else return false
-  save_edit(edit db, edit tx, viewer, id, saved, moved)
+  save_step(edit db, edit tx, viewer, id, saved, moved)
   prove moved.details.fallback_text() == saved.details.fallback_text()
   prove identical(question_at(db, viewer.shop_id(), id), some(moved))
   true

@@ -5,11 +5,11 @@ import server/private_rows { Private }
 import ../share/details { Terms }
 import ../share/objection { Note, Objection }
 import ./access
-import ./changes { Changes }
+import ./history { save_step }
 import ./news_mail { announce }
 import ./question { Reply }
 import ./refusals { explain }
-import ./state { HistoryStep, State, stamp }
+import ./state { State, stamp }
 
 export mutation send(
   user: User,
@@ -24,17 +24,7 @@ export mutation send(
     fail explain(db, saved.details, why)
   }
 
-  step = HistoryStep {
-    stamp: stamp(tx),
-    changes: Changes {},
-    message: :sent_back(objection),
-    is_after_go_ahead: saved.built is not none,
-  }
-
-  key = db.next_step_key(id)
-  db.questions.put(id, Private(viewer.shop_id(), sent))
-  db.history.insert(key, Private(viewer.shop_id(), step))
-  announce(edit tx, :sent_back, viewer.shop, id, sent, position: key.1)
+  save_step(edit db, edit tx, viewer, id, saved, sent, message: :sent_back(objection))
 }
 
 export mutation reply(
@@ -51,17 +41,7 @@ export mutation reply(
     fail explain(db, saved.details, why)
   }
 
-  step = HistoryStep {
-    stamp: stamp(tx),
-    changes: changes.between(saved.details, replied.details),
-    message: :replied(text),
-    is_after_go_ahead: saved.built is not none,
-  }
-
-  key = db.next_step_key(id)
-  db.questions.put(id, Private(viewer.shop_id(), replied))
-  db.history.insert(key, Private(viewer.shop_id(), step))
-  announce(edit tx, :replied, viewer.shop, id, replied, position: key.1)
+  save_step(edit db, edit tx, viewer, id, saved, replied, message: :replied(text))
 }
 
 export mutation accept(user: User, edit db: State, edit tx: Tx, id: Text, seen: Terms) {

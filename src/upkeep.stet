@@ -3,12 +3,10 @@ import calls { Edit }
 import server/backend { Tx, User }
 import server/private_rows { Private }
 import ../share/details { Details }
-import ./access { Viewer }
-import ./changes
-import ./news_mail { announce }
-import ./question { Question }
+import ./access
+import ./history { save_step }
 import ./refusals { explain }
-import ./state { HistoryStep, State, stamp }
+import ./state { State, stamp }
 
 export mutation revise(
   user: User,
@@ -22,23 +20,8 @@ export mutation revise(
   edited = saved.with_details(details, stamp(tx)) catch why { fail explain(db, saved.details, why) }
   if edited == saved { return saved.details }
 
-  save_edit(edit db, edit tx, viewer, id, saved, edited)
+  save_step(edit db, edit tx, viewer, id, saved, edited)
   edited.details
-}
-
-// Saves an edited question, adds the edit to its history, and mails the designers.
-pub fn save_edit(
-  edit db: State,
-  edit tx: Tx,
-  viewer: Viewer,
-  id: Text,
-  was: Question,
-  edited: Question,
-) {
-  step = HistoryStep { stamp: stamp(tx), changes: changes.between(was.details, edited.details) }
-  db.questions.put(id, Private(viewer.shop_id(), edited))
-  db.history.insert(db.next_step_key(id), Private(viewer.shop_id(), step))
-  announce(edit tx, :edited, viewer.shop, id, edited)
 }
 
 export mutation withdraw(user: User, edit db: State, edit tx: Tx, id: Text, seen: Details) {

@@ -9,6 +9,7 @@ import ./helpers/samples { gap, notch, offering, pipe_details, shift }
 import ./helpers/times { soon, tonight }
 import ./main { play }
 import ./people { id_of }
+import ./changes
 
 with scenarios
 
