@@ -15,7 +15,7 @@ Open http://127.0.0.1:8081 and sign in with those, which makes you a manager. In
 The *crew* are the fitters and foremen. A question is *undecided* until it's answered or withdrawn, or its fallback is built. A send-back is *open* until it's replied to, or there's an answer, a go-ahead or a withdrawal. Two texts *read the same* if they differ only in ways such as capitals or extra spaces.
 
 ### What can be saved
-These hold for every change that the server can make, and it also checks them as it runs (src/state.stet and src/question_rules.stet):
+These hold for every change that the server can make, and it also checks them as it runs (src/state_rules.stet and src/question_rules.stet):
 - Only a manager changes a store, and only a store's team changes its questions. No store or question is ever deleted.
 - No store is added or renamed with a name that reads the same as another's, handed over or not.
 - Only the crew asks, with a deadline that's still to come, and never at a store that's been handed over.

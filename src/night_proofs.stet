@@ -6,7 +6,8 @@ import ./changes { Change, Changes }
 import ./question { Question, Stamp }
 import ./question_rules { Actor, changes_properly, has_open_send_back }
 import ./shelf_proofs { belongs_on, question_at }
-import ./state { HistoryStep, State, step_between }
+import ./state { HistoryStep, State }
+import ./state_rules { step_between }
 
 pub spec fn is_due_before(saved: Question, until: Moment) -> Bool {
   saved.answer is none

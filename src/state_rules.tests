@@ -1,10 +1,13 @@
 // These tests break each rule in `State.rules` on purpose. The mutations never do, so nothing else
 // would notice if a rule were weakened or removed.
 import server/attachments
+import server/backend_uploads { SavedFile }
 import ../share/details { Details, Option, OptionText }
-import ./changes { Change }
+import ../share/objection { Objection }
+import ./changes { Change, Changes }
 import ./helpers/samples { answer_of, due, notch, offering, pipe_details, pipe_question, shift }
 import ./question { Acceptance, Answer, Reply, SendBack }
+import ./state { Comment, Photo, Shop }
 
 const high_street = Shop { name: "High Street", address: "", team: ["fay", "frank", "dana"] }
 
