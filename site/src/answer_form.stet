@@ -7,7 +7,7 @@ import ../../share/hours { in_hours }
 import ../../src/card { Card }
 import ../../src/decisions
 import ./options { OptionList, OptionText }
-import ./overtaken { Overtaken, reading_of }
+import ./overtaken_form { Overtaken, reading_of }
 import ./parts { awaits_answer, has_open_send_back }
 import ./send_back_form { SendBackForm, draft_name }
 

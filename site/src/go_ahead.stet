@@ -1,16 +1,13 @@
 // The foreman's button for going ahead with a fallback, and the dialog that it opens.
 import icons { Icon }
-import widgets/dialog
 import widgets/toasts
 import ../../share/hours { in_hours }
-import ../../share/objection { Note }
 import ../../src/card { Card }
 import ../../src/decisions
+import ./decision_dialog { DecisionDialog }
 import ./exchange { Exchange }
-import ./parts { terms_of }
-import ./stopped { Heading, Setback, Stopped, WayOn, setback_from }
+import ./heading { Heading }
 
-// The question as it was when the button was pressed, since that's what the foreman agrees to.
 var proposed: Card? = none
 
 // This outlasts the dialog, since an overtaken foreman may have to leave it and come back.
@@ -31,70 +28,40 @@ pub view GoAheadButton(card: Card) {
   }
 }
 
-// The layout draws this, so that it outlives its button. Otherwise an answer that arrived at the
-// last moment would close it, just as if the go-ahead had been saved.
 pub view GoAheadDialog() {
-  if @proposed is some(card) {
-    <dialog.AlertDialog aria-label="Go ahead" on.close={@proposed = none}>
-      <Confirmation key={card.id} card={card}/>
-    </dialog.AlertDialog>
-  }
+  card = @proposed else return
+
+  <DecisionDialog
+    key={card.id}
+    card={card}
+    proposed={edit @proposed}
+    label="Go ahead"
+    stop_title="Stop: your go-ahead wasn't recorded"
+    is_possible={latest => latest.status is :overdue}
+    on.confirm={
+      await Server.decisions.go_ahead(value.id, value.seen, value.reason)
+      toasts.show("The fallback is recorded as built.", kind: :success)
+    }
+  >
+    <Proposal card={card}/>
+    view reason_field() {
+      if card.send_back is some(sent) { <ReasonField is_required={sent.is_open}/> }
+    }
+    view buttons() {
+      <button type="button" on.click={@proposed = none}>"Keep waiting"</button>
+      <button class="go-ahead">"Record as built"</button>
+    }
+  </DecisionDialog>
 }
 
-view Confirmation(card: Card) {
-  var setback: Setback? = none
-
-  fn record(reason: Note?) {
-    await Server.decisions.go_ahead(card.id, terms_of(card), reason) catch refusal {
-      @setback = await setback_from(refusal, card.id)
-      return
-    }
-
-    toasts.show("The fallback is recorded as built.", kind: :success)
-    @proposed = none
-  }
-
-  // allow(unchecked-edit): The field starts with what this foreman typed, and replaces nothing.
-  <form on.submit={await record(form)}>
-    if @setback is some(it) {
-      <Stopped title="Stop: your go-ahead wasn't recorded" seen={card} setback={it}/>
-    } else {
-      <Proposal card={card}/>
-    }
-
-    // This stays when they're stopped, or the page would quote it in a notice.
-    if card.send_back is some(sent) {
-      <div>
-        <label>
-          "Why are you going ahead?"
-          if not sent.is_open { " (optional)" }
-          <textarea
-            name="reason"
-            rows="2"
-            required={sent.is_open}
-            value={edit @typed_reason}
-          ></textarea>
-        </label>
-      </div>
-    }
-    if @setback is some(it) {
-      <WayOn
-        seen={card}
-        setback={it}
-        is_still_possible={it.card.status is :overdue}
-        on.go_on={
-          @proposed = it.card
-          @setback = none
-        }
-        on.leave={@proposed = none}
-      />
-    } else {
-      <footer>
-        <button type="button" on.click={@proposed = none}>"Keep waiting"</button>
-        <button class="go-ahead">"Record as built"</button>
-      </footer>
-    }
-  </form>
+view ReasonField(is_required: Bool) {
+  <div>
+    <label>
+      "Why are you going ahead?"
+      if not is_required { " (optional)" }
+      <textarea name="reason" rows="2" required={is_required} value={edit @typed_reason}></textarea>
+    </label>
+  </div>
 }
 
 view Proposal(card: Card) {

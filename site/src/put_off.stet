@@ -7,7 +7,7 @@ import ../../src/nights { Report }
 import ../../src/shops { Shop }
 import ./layout { Field }
 import ./parts { day_and_time }
-import ./stopped { Heading }
+import ./heading { Heading }
 
 data Press { shop: Shop, until: Moment }
 data Receipt { shop_name: Text, until: Moment, report: Report }

@@ -2,7 +2,7 @@
 import widgets/toasts
 import ../../src/card { Card }
 import ../../src/send_backs
-import ./overtaken { Overtaken, reading_of }
+import ./overtaken_form { Overtaken, reading_of }
 import ./parts { day_and_time, has_open_send_back }
 
 pub view ReplyForm(card: Card) {

@@ -5,7 +5,7 @@ import ../../share/objection { Objection }
 import ../../src/card { Card }
 import ../../src/send_backs
 import ./layout { Field }
-import ./overtaken { Overtaken, reading_of }
+import ./overtaken_form { Overtaken, reading_of }
 import ./parts { has_open_send_back }
 
 pub const draft_name = "send-back"
