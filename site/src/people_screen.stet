@@ -8,6 +8,7 @@ import ../../share/roles { Role }
 import ../../src/people { Person }
 import ./layout { Field, Shell }
 import ./parts { InvitedBadge }
+import ./presses { presses }
 
 view PeopleScreen() at "/people" in Shell {
   live everyone = await Server.people.list()
@@ -67,20 +68,9 @@ view PersonRow(person: Person) {
 type Change = role(Role) | disabled(Bool)
 
 view PersonMenu(person: Person) {
-  var chosen: Change? = none
-  var press_count = 0
+  live changes = presses<Change>(send)
 
-  fn choose(change: Change) {
-    @chosen = change
-    @press_count += 1
-  }
-
-  // If the menu made these calls, the page would take a press after a lost response for another try
-  // at the earlier one, even if another manager has undone that.
-  task send {
-    restart on @press_count
-
-    change = @chosen else return
+  fn send(change: Change) {
     match change {
       :role(role) => await Server.people.set_role(person.id, role)
       :disabled(is_disabled) => await Server.people.set_disabled(person.id, is_disabled)
@@ -90,11 +80,11 @@ view PersonMenu(person: Person) {
   <menus.Menu aria-label="{person.role.label}: change {person.email}">
     view label() { {person.role.label} <Icon name={icons.chevron_down}/> }
     for role in Role.all {
-      <menus.RadioItem checked={role == person.role} on.click={choose(:role(role))}>
+      <menus.RadioItem checked={role == person.role} on.click={@changes.press(:role(role))}>
         "Make {role.name}"
       </menus.RadioItem>
     }
-    <menus.MenuItem on.click={choose(:disabled(not person.is_disabled))}>
+    <menus.MenuItem on.click={@changes.press(:disabled(not person.is_disabled))}>
       if person.is_disabled { "Enable" } else { "Disable" }
     </menus.MenuItem>
     if person.is_invited {

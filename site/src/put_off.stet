@@ -5,43 +5,37 @@ import widgets/dialog
 import widgets/toasts
 import ../../src/nights { Report }
 import ../../src/shops { Shop }
+import ./heading { Heading }
 import ./layout { Field }
 import ./parts { day_and_time }
-import ./heading { Heading }
+import ./presses { presses }
 
 data Press { shop: Shop, until: Moment }
 data Receipt { shop_name: Text, until: Moment, report: Report }
 
+type Progress = idle | unanswered | failed(CallError) | done(Receipt)
+
 // If only its field held this, the page would quote it in a notice once the form had gone.
 var typed_time: Moment? = none
 
-var unanswered: Press? = none
-var failure: CallError? = none  // the last press's
-var receipt: Receipt? = none
+// These outlast the form, so that the foreman is told even if they left while it was being saved.
+var progress = Progress.idle
+live requests = presses<Press>(send)
 
-// If the form made this call, the page would take a press after a lost response for another try at
-// the earlier one, and give it that one's report. A task's call is always new.
-task send {
-  run while @unanswered is not none
+fn send(press: Press) {
+  Press { shop, until } = press
+  report = await Server.nights.put_off(shop.id, until) catch error {
+    @progress = :failed(error)
 
-  Press { shop, until } = @unanswered else return
-  @failure = none
-  _ = {
-    report = await Server.nights.put_off(shop.id, until)
-    @receipt = Receipt { shop_name: shop.setup.name, until, report }
-  } catch error {
-    @failure = error
+    // This goes at the next press. The page's own notice would stay beside that one's report.
+    if error.kind is :uncertain {
+      _ = await toasts.show_with_button(error.message, "OK", kind: :warning, duration: 0s)
+    }
+
+    return
   }
 
-  @unanswered = none
-}
-
-// This goes at the next press. The page's own notice would stay beside that one's report.
-task warn_of_doubt {
-  run while @failure?.kind == :uncertain
-
-  words = @failure?.message else return
-  _ = await toasts.show_with_button(words, "OK", kind: :warning, duration: 0s)
+  @progress = :done(Receipt { shop_name: shop.setup.name, until, report })
 }
 
 pub view PutOffButton(shop: Shop) {
@@ -52,7 +46,7 @@ pub view PutOffButton(shop: Shop) {
     @is_asking = true
   }
 
-  <button disabled={@unanswered is not none} on.click={open_form()}>
+  <button disabled={@progress is :unanswered} on.click={open_form()}>
     <Icon name={icons.calendar_clock}/>"Put off the night"
   </button>
   if @is_asking {
@@ -64,9 +58,10 @@ pub view PutOffButton(shop: Shop) {
 
 view PutOffForm(shop: Shop, on.close) {
   fn put_off(until: Moment) {
-    @unanswered = Press { shop, until }
-    await until @unanswered is none
-    error = @failure else return await on.close()
+    @progress = :unanswered
+    @requests.press(Press { shop, until })
+    await until @progress is not :unanswered
+    :failed(error) = @progress else return await on.close()
     if error.kind is not :uncertain { fail error }
   }
 
@@ -89,11 +84,11 @@ view PutOffForm(shop: Shop, on.close) {
   </form>
 }
 
-// The layout draws this, so that the foreman is told even if they left while it was being saved.
+// The layout draws this, on whichever screen the foreman now is.
 pub view PutOffReceipt() {
-  if @receipt is some(Receipt { shop_name, until, report }) {
-    <dialog.AlertDialog aria-label="What moved" on.close={@receipt = none}>
-      <form on.submit={@receipt = none}>
+  if @progress is :done(Receipt { shop_name, until, report }) {
+    <dialog.AlertDialog aria-label="What moved" on.close={@progress = :idle}>
+      <form on.submit={@progress = :idle}>
         if report.moved.is_empty() {
           <Heading text="No questions moved at {shop_name}"/>
         } else {
