@@ -8,7 +8,7 @@ import ../../share/roles { Role }
 import ../../src/people { Person }
 import ./layout { Field, Shell }
 import ./parts { InvitedBadge }
-import ./presses { presses }
+import ./presses { Presses }
 
 view PeopleScreen() at "/people" in Shell {
   live everyone = await Server.people.list()
@@ -68,9 +68,12 @@ view PersonRow(person: Person) {
 type Change = role(Role) | disabled(Bool)
 
 view PersonMenu(person: Person) {
-  live changes = presses<Change>(send)
+  var presses = Presses<Change> {}
 
-  fn send(change: Change) {
+  task send {
+    restart on @presses.count
+
+    change = @presses.latest else return
     match change {
       :role(role) => await Server.people.set_role(person.id, role)
       :disabled(is_disabled) => await Server.people.set_disabled(person.id, is_disabled)
@@ -80,11 +83,11 @@ view PersonMenu(person: Person) {
   <menus.Menu aria-label="{person.role.label}: change {person.email}">
     view label() { {person.role.label} <Icon name={icons.chevron_down}/> }
     for role in Role.all {
-      <menus.RadioItem checked={role == person.role} on.click={@changes.press(:role(role))}>
+      <menus.RadioItem checked={role == person.role} on.click={@presses.add(:role(role))}>
         "Make {role.name}"
       </menus.RadioItem>
     }
-    <menus.MenuItem on.click={@changes.press(:disabled(not person.is_disabled))}>
+    <menus.MenuItem on.click={@presses.add(:disabled(not person.is_disabled))}>
       if person.is_disabled { "Enable" } else { "Disable" }
     </menus.MenuItem>
     if person.is_invited {

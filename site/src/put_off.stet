@@ -8,7 +8,7 @@ import ../../src/shops { Shop }
 import ./heading { Heading }
 import ./layout { Field }
 import ./parts { day_and_time }
-import ./presses { presses }
+import ./presses { Presses }
 
 data Press { shop: Shop, until: Moment }
 data Receipt { shop_name: Text, until: Moment, report: Report }
@@ -19,11 +19,13 @@ type Progress = idle | unanswered | failed(CallError) | done(Receipt)
 var typed_time: Moment? = none
 
 // These outlast the form, so that the foreman is told even if they left while it was being saved.
-var progress = Progress.idle
-live requests = presses<Press>(send)
+var presses = Presses<Press> {}
+var progress = Progress.idle  // of the latest press
 
-fn send(press: Press) {
-  Press { shop, until } = press
+task send {
+  restart on @presses.count
+
+  Press { shop, until } = @presses.latest else return
   report = await Server.nights.put_off(shop.id, until) catch error {
     @progress = :failed(error)
 
@@ -59,7 +61,7 @@ pub view PutOffButton(shop: Shop) {
 view PutOffForm(shop: Shop, on.close) {
   fn put_off(until: Moment) {
     @progress = :unanswered
-    @requests.press(Press { shop, until })
+    @presses.add(Press { shop, until })
     await until @progress is not :unanswered
     :failed(error) = @progress else return await on.close()
     if error.kind is not :uncertain { fail error }
