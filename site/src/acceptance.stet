@@ -31,7 +31,6 @@ pub view AcceptDialog() {
   <DecisionDialog
     key={card.id}
     card={card}
-    proposed={edit @proposed}
     label="Accept"
     stop_title="Stop: your acceptance wasn't recorded"
     is_possible={can_accept}
@@ -39,6 +38,8 @@ pub view AcceptDialog() {
       await Server.send_backs.accept(value.id, value.seen)
       toasts.show("The designer's option is the answer.", kind: :success)
     }
+    on.acknowledge={@proposed = value}
+    on.close={@proposed = none}
   >
     <Proposal card={card}/>
     view buttons() {

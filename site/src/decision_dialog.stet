@@ -18,17 +18,18 @@ pub data Decision { id: Text, seen: Terms, reason: Note? }
 data Setback { news: Text, card: Card }
 
 // `card` is the question as it was when the button was pressed, since that's what its sender agrees
-// to. It's kept in `proposed`, which is none once the dialog has closed.
+// to. `on.acknowledge` gives the newer one to show, once they've read what came first.
 //
 // Draw this in the layout, so that it outlives its button. Otherwise an answer that arrived at the
 // last moment would close it, just as if the decision had been saved.
 pub view DecisionDialog(
   card: Card,
-  edit proposed: Card?,
   label: Str,
   stop_title: Str,
   is_possible: fn(Card) -> Bool,
   on.confirm: Decision,
+  on.acknowledge: Card,
+  on.close,
   children: view(),
   reason_field: view(),
   buttons: view(),
@@ -42,22 +43,22 @@ pub view DecisionDialog(
       return
     }
 
-    @proposed = none
+    await on.close()
   }
 
   fn acknowledge(latest: Card) {
-    @proposed = latest
+    on.acknowledge(latest)
     @setback = none
   }
 
   fn see_the_question() {
     router.push("/questions/{card.id}")
-    @proposed = none
+    on.close()
   }
 
   // The form and its field stay when they're stopped, or the page would repeat the refusal and
   // quote their reason in a notice.
-  <dialog.AlertDialog aria-label={label} on.close={@proposed = none}>
+  <dialog.AlertDialog aria-label={label} on.close={on.close()}>
     // allow(unchecked-edit): A reason starts with what its sender typed, and replaces nothing.
     <form on.submit={await confirm(form)}>
       if @setback is some(it) {

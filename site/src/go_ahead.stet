@@ -34,7 +34,6 @@ pub view GoAheadDialog() {
   <DecisionDialog
     key={card.id}
     card={card}
-    proposed={edit @proposed}
     label="Go ahead"
     stop_title="Stop: your go-ahead wasn't recorded"
     is_possible={latest => latest.status is :overdue}
@@ -42,6 +41,8 @@ pub view GoAheadDialog() {
       await Server.decisions.go_ahead(value.id, value.seen, value.reason)
       toasts.show("The fallback is recorded as built.", kind: :success)
     }
+    on.acknowledge={@proposed = value}
+    on.close={@proposed = none}
   >
     <Proposal card={card}/>
     view reason_field() {
